@@ -1,0 +1,13 @@
+// Short ways to write the values that the tests share.
+import time
+import ./names { Name }
+import ./sailing { Call }
+
+pub fn name(typed: Str) -> Name { Name.read(typed) else panic("a test's names are valid") }
+
+// Day 1 is 2040-01-01.
+pub fn day(number: Int) -> time.Date {
+  time.Date { year: 2040, month: 1, day: 1 }.plus_days(number - 1) else panic("a test's days exist")
+}
+
+pub fn call(port: Str, number: Int) -> Call { Call { port: name(port), day: day(number) } }
