@@ -15,7 +15,7 @@ pub Name is FromText {
   misfit = "must be a name of 1 to 200 bytes, with no slash and no leading dot"
 
   fn read(typed: Str) -> Name? {
-    spelling = unicode.name_key(unicode.words(typed).list().join(" "))
+    spelling = unicode.name_key(unicode.words(typed).join(" "))
     if not (1 <= spelling.size <= max_bytes) { return none }
     if spelling.starts_with(".") { return none }
     if spelling.chars.any(c => c == '/' or c.is_unsafe_to_print()) { return none }

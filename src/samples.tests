@@ -1,6 +1,7 @@
 // Short ways to write the values that the tests share.
 import time
 import ./names { Name }
+import ./offers { Terms, Voyage }
 import ./sailing { Call }
 
 pub fn name(typed: Str) -> Name { Name.read(typed) else panic("a test's names are valid") }
@@ -11,3 +12,14 @@ pub fn day(number: Int) -> time.Date {
 }
 
 pub fn call(port: Str, number: Int) -> Call { Call { port: name(port), day: day(number) } }
+
+pub fn voyage(from: Str, load_day: Int, to: Str, discharge_day: Int) -> Voyage {
+  Voyage { load: call(from, load_day), discharge: call(to, discharge_day) }
+}
+
+pub fn noon(number: Int) -> Moment { day(number).start_of_day() + 12h }
+
+// The deadline is noon on day 1.
+pub fn terms(of: Voyage) -> Terms {
+  Terms { customer: "Acme", voyage: of, rate: none, deadline: noon(1) }
+}

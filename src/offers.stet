@@ -1,0 +1,131 @@
+// The firm offers that are made for a cargo, and how each one ends.
+import ./names { Name }
+import ./sailing { Call }
+
+// The ship has to be at the first call to load, and is free again at the second.
+pub data Voyage { load: Call, discharge: Call }
+  where load.day < discharge.day, "discharge has to be on a later day than loading"
+
+// A cargo's offers are numbered from 1, so that an answer says which terms it's about.
+pub data OfferId { cargo: Name, number: Int }
+
+pub OfferId is Shown {
+  fn text(self) -> Text { "{@cargo}/{@number}" }
+}
+
+pub OfferId is FromText {
+  misfit = "must be a cargo and an offer's number, such as crude/1"
+
+  fn read(typed: Str) -> OfferId? {
+    (cargo, number) = typed.cut('/')
+    OfferId { cargo: try Name.read(cargo), number: try (try number).to_int() }
+  }
+}
+
+pub data Terms { customer: Text, voyage: Voyage, rate: Text?, deadline: Moment }
+
+pub type Status = open | agreed(at: Moment) | expired | declined
+
+pub data Offer { id: OfferId, ship: Name, terms: Terms, status: Status }
+
+// A promise is an offer that holds its ship.
+pub fn Offer.is_promise(self) -> Bool {
+  claim result == (@status is :open | :agreed(_))
+
+  match @status {
+    :open | :agreed(_) => true
+    :expired | :declined => false
+  }
+}
+
+pub type Refusal = cargo_is_promised(Offer) | no_such_offer(OfferId) | has_ended(Offer)
+
+pub type Cargo { pub readonly name: Name, pub readonly offers: List<Offer> }
+  claim every i, offer in @offers { offer.id.cargo == @name and offer.id.number == i + 1 }
+
+  // A cargo is never promised twice.
+  claim every i, offer in @offers {
+    if offer.is_promise() { i == @offers.size - 1 }
+  }
+
+  // Nothing is agreed at or after its deadline.
+  claim every offer in @offers {
+    if offer.status is :agreed(at) { at < offer.terms.deadline }
+  }
+
+  // No offer is lost or has its terms changed, and the first outcome is final. So an acceptance and
+  // an expiry never both win, whatever times they're given.
+  claim every method { keeps_its_word(old @offers, @offers) }
+
+pub spec fn keeps_its_word(before: [Offer], after: [Offer]) -> Bool {
+  before.size <= after.size and every i, offer in before {
+    after[i].terms == offer.terms and (offer.status is :open or after[i].status == offer.status)
+  }
+}
+
+pub fn Cargo.new(name: Name) -> Cargo { Cargo { name, offers: [] } }
+
+pub fn Cargo.promise(self) -> Offer? {
+  claim every offer in @offers {
+    if offer.is_promise() { result == offer }
+  }
+
+  claim if result is some(offer) { offer.is_promise() and @offers.last() == offer }
+
+  latest = try @offers.last()
+  if latest.is_promise() { latest } else { none }
+}
+
+pub fn Cargo.offer(edit self, ship: Name, terms: Terms) {
+  claim fails == ((old self).promise() is not none)
+
+  if @promise() is some(promise) { fail Refusal.cargo_is_promised(promise) }
+  id = OfferId { cargo: @name, number: @offers.size + 1 }
+  @offers.push(Offer { id, ship, terms, status: :open })
+}
+
+// Ends the open offer if its deadline has come, and returns whether it did.
+pub fn Cargo.expire(edit self, now: Moment) -> Bool {
+  claim result
+    == ((old self).promise() is some(was) and was.status is :open and was.terms.deadline <= now)
+  claim if result { @offers.last()?.status == :expired } else { self == old self }
+
+  promise = @promise() else return false
+  if promise.status is not :open or now < promise.terms.deadline { return false }
+  @offers[@offers.size - 1].status = :expired
+  true
+}
+
+// Accepting again changes nothing, so a trader who never saw the answer can safely repeat it.
+pub fn Cargo.accept(edit self, number: Int, now: Moment) {
+  claim if succeeds { @offers[number - 1].status is :agreed(_) }
+  claim every was in old @offers {
+    if was.id.number == number and was.status is :open { succeeds == (now < was.terms.deadline) }
+  }
+
+  promise = @promise_numbered(number)
+  if promise.status is :agreed(_) { return }
+  if now >= promise.terms.deadline {
+    fail Refusal.has_ended(Offer { ..promise, status: :expired })
+  }
+
+  @offers[number - 1].status = :agreed(now)
+}
+
+pub fn Cargo.decline(edit self, number: Int) {
+  claim if succeeds { @promise() is none }
+
+  promise = @promise_numbered(number)
+  if promise.status is not :open { fail Refusal.has_ended(promise) }
+  @offers[number - 1].status = :declined
+}
+
+fn Cargo.promise_numbered(self, number: Int) -> Offer {
+  if not (1 <= number <= @offers.size) {
+    fail Refusal.no_such_offer(OfferId { cargo: @name, number })
+  }
+
+  offer = @offers[number - 1]
+  if not offer.is_promise() { fail Refusal.has_ended(offer) }
+  offer
+}
