@@ -2,7 +2,7 @@
 import time
 import ./names { Name }
 import ./offers { Terms, Voyage }
-import ./sailing { Call }
+import ./sailing { Call, Table }
 
 pub fn name(typed: Str) -> Name { Name.read(typed) else panic("a test's names are valid") }
 
@@ -23,3 +23,8 @@ pub fn noon(number: Int) -> Moment { day(number).start_of_day() + 12h }
 pub fn terms(of: Voyage) -> Terms {
   Terms { customer: "Acme", voyage: of, rate: none, deadline: noon(1) }
 }
+
+// Going from a to c is quicker by way of b, and there's no route from d to b or c.
+pub const sailing_days = "from,to,days\na,b,2\nb,c,3\na,c,9\na,d,1\n"
+
+pub fn sailing_table() -> Table { Table.parse(sailing_days) }

@@ -1,0 +1,146 @@
+// What a ship has promised, and whether she can promise one more voyage.
+import time
+import ./names { Name }
+import ./offers { Offer, Voyage }
+import ./sailing { Call, Table }
+
+// A ship's schedule as it stands on one day. A voyage is upcoming until its loading day has passed.
+pub data Schedule {
+  ship: Name,
+  today: time.Date,
+  position: Call,
+  last_begun: Offer?,
+  upcoming: List<Offer>,
+}
+
+// A passage that a voyage would need and the table doesn't allow, and what makes it necessary.
+pub data Obstacle { cause: Cause, from: Call, to: Call }
+pub type Cause = own_dates | position | promise(Offer)
+
+pub fn Schedule.new(ship: Name, position: Call, promises: [Offer], today: time.Date) -> Schedule {
+  // No promise is overlooked: each is upcoming, or is over by the time that the ship is free.
+  claim every promise in promises {
+    result.upcoming.has(promise) or promise.terms.voyage.discharge.day <= result.free_at().day
+  }
+
+  begun = promises.filter(promise => promise.terms.voyage.load.day < today)
+  upcoming = promises.filter(promise => promise.terms.voyage.load.day >= today)
+  last_begun = begun.max_by(promise => promise.terms.voyage.discharge.day)
+  Schedule { ship, today, position, last_begun, upcoming }
+}
+
+// Where and when the ship is free to sail for her upcoming voyages.
+pub fn Schedule.free_at(self) -> Call {
+  @voyage_since_position()?.terms.voyage.discharge else @position
+}
+
+fn Schedule.voyage_since_position(self) -> Offer? {
+  begun = try @last_begun
+  if begun.terms.voyage.discharge.day > @position.day { begun } else { none }
+}
+
+// Every two voyages have to fit, and not just neighbors. An offer between them may lapse, and the
+// table needn't make the direct passage as quick as the detour.
+pub spec fn can_honor(sailing: Table, start: Call, promises: [Offer]) -> Bool {
+  (every promise in promises { can_sail(sailing, start, promise.terms.voyage) })
+    and every first in promises {
+      every second in promises {
+        first == second or can_sail_both(sailing, first.terms.voyage, second.terms.voyage)
+      }
+    }
+}
+
+pub spec fn can_sail(sailing: Table, start: Call, voyage: Voyage) -> Bool {
+  sailing.arrives_in_time(start, voyage.load)
+    and sailing.arrives_in_time(voyage.load, voyage.discharge)
+}
+
+pub spec fn can_sail_both(sailing: Table, a: Voyage, b: Voyage) -> Bool {
+  sailing.arrives_in_time(a.discharge, b.load) or sailing.arrives_in_time(b.discharge, a.load)
+}
+
+// What `can_honor` means for customers: whichever promises are taken up, the ship can sail them in
+// order of loading, and reach each one in time from the one before.
+pub proof fn nobody_is_let_down(sailing: Table, start: Call, promises: [Offer], taken: [Offer]) {
+  require can_honor(sailing, start, promises), every promise in taken { promises.has(promise) }
+  require every i in 1..taken.size {
+    taken[i - 1] != taken[i]
+      and taken[i - 1].terms.voyage.load.day <= taken[i].terms.voyage.load.day
+  }
+
+  claim every i, promise in taken {
+    can_sail(
+      sailing,
+      if i == 0 { start } else { taken[i - 1].terms.voyage.discharge },
+      promise.terms.voyage,
+    )
+  }
+}
+
+// Returns what keeps the ship from promising this voyage too, or none if nothing does.
+pub fn Schedule.obstacle(self, sailing: Table, voyage: Voyage) -> Obstacle? {
+  claim (result is none) == @has_room(sailing, voyage)
+  claim if result is none { can_sail(sailing, @free_at(), voyage) }
+  claim if result is some(found) { not sailing.arrives_in_time(found.from, found.to) }
+  claim if result is some(found) and found.cause is :promise(named) {
+    (@upcoming.has(named) and not can_sail_both(sailing, named.terms.voyage, voyage))
+      or (@last_begun == named and not can_sail(sailing, named.terms.voyage.discharge, voyage))
+  }
+
+  passage(sailing, :own_dates, voyage.load, voyage.discharge)
+    else first_clash(sailing, @upcoming, voyage)
+    else @approach(sailing, @departure(voyage), voyage)
+}
+
+pub spec fn Schedule.has_room(self, sailing: Table, voyage: Voyage) -> Bool {
+  can_sail(sailing, @departure(voyage), voyage)
+    and every promise in @upcoming { can_sail_both(sailing, promise.terms.voyage, voyage) }
+}
+
+// A ship that has lain idle can't sail in the days that have gone by. But if she has agreed to an
+// earlier voyage, she's taken to have left in time for that.
+fn Schedule.departure(self, voyage: Voyage) -> Call {
+  claim result.port == @free_at().port and result.day >= @free_at().day
+  claim result.day >= @today or any promise in @upcoming {
+    promise.status is :agreed(_) and promise.terms.voyage.load.day < voyage.load.day
+  }
+
+  free = @free_at()
+  is_on_her_way = @upcoming.any(promise => {
+    promise.status is :agreed(_) and promise.terms.voyage.load.day < voyage.load.day
+  })
+
+  if is_on_her_way or free.day >= @today { free } else { Call { port: free.port, day: @today } }
+}
+
+fn Schedule.approach(self, sailing: Table, from: Call, voyage: Voyage) -> Obstacle? {
+  cause: Cause = match @last_begun {
+    some(begun) if begun.terms.voyage.discharge == from => :promise(begun)
+    else => :position
+  }
+
+  passage(sailing, cause, from, voyage.load)
+}
+
+fn first_clash(sailing: Table, promises: [Offer], voyage: Voyage) -> Obstacle? {
+  for promise in promises {
+    if clash(sailing, promise, voyage) is some(obstacle) { return obstacle }
+  }
+
+  none
+}
+
+fn clash(sailing: Table, promise: Offer, voyage: Voyage) -> Obstacle? {
+  claim (result is none) == can_sail_both(sailing, promise.terms.voyage, voyage)
+
+  promised = promise.terms.voyage
+  if promised.load.day <= voyage.load.day {
+    passage(sailing, :promise(promise), promised.discharge, voyage.load)
+  } else {
+    passage(sailing, :promise(promise), voyage.discharge, promised.load)
+  }
+}
+
+fn passage(sailing: Table, cause: Cause, from: Call, to: Call) -> Obstacle? {
+  if sailing.allows(from, to) { none } else { Obstacle { cause, from, to } }
+}
