@@ -1,10 +1,12 @@
 // The table of sailing days, and whether it lets a ship get from one port call to another.
 import csv
+import json { Json }
 import time
 import ./names { Name }
 
 // A ship's being at a port on a day, in UTC.
 pub data Call { port: Name, day: time.Date }
+pub Call is Json
 
 pub Call is Shown {
   fn text(self) -> Text { "{@port} {@day}" }

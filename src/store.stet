@@ -1,0 +1,78 @@
+// The files in a desk's folder, and their locks. Each save replaces one whole file, durably.
+import io
+import json { Json }
+import ./names { Name }
+import ./sailing { Call, Table }
+
+// `wait` is how long to wait for each lock.
+pub data Store { folder: Path, wait: Duration }
+
+pub data Ship { name: Name, position: Call }
+Ship is Json { is_saved = true }
+
+pub type Problem =
+  | no_desk
+  | desk_exists
+  | no_such_ship(Name)
+  | ship_exists(Name)
+  | busy(what: Text)
+  | damaged(file: Text, reason: Text)
+
+// The table is saved last, since a folder counts as a desk once it has one.
+pub fn Store.create(self, table_text: Str) {
+  io.make_folders("{@folder}/ships")
+  io.make_folders("{@folder}/cargoes")
+  _lock = @lock("{@folder}/", "the desk")
+  if io.exists(@table_path()) { fail Problem.desk_exists }
+  io.save(@table_path(), table_text)
+}
+
+pub fn Store.load_table(self) -> Table {
+  text = io.read_text(@table_path())
+  Table.parse(text) catch e { fail Problem.damaged("sailing-days.csv", e.reason) }
+}
+
+pub fn Store.ship_names(self) -> List<Name> {
+  io.list_names("{@folder}/ships").filter_map(file => Name.read(try file.strip_suffix(".json")))
+}
+
+pub fn Store.has_ship(self, name: Name) -> Bool { io.exists(@ship_path(name)) }
+
+pub fn Store.load_ship(self, name: Name) -> Ship {
+  file = "ships/{name}.json"
+  saved = io.read(@ship_path(name))
+  ship = json.decode_saved<Ship>(saved) catch e { fail Problem.damaged(file, "{e}") }
+  if ship.name != name { fail Problem.damaged(file, "it describes {ship.name}") }
+  ship
+}
+
+pub fn Store.save_ship(self, ship: Ship) {
+  io.save(@ship_path(ship.name), "{json.pretty(json.encode(ship))}\n")
+}
+
+// A command that was killed during a save may have left a file that can be read, but that a power
+// cut would take back. Call this after locking, before relying on what the files say.
+pub fn Store.sync(self) {
+  io.sync(@folder)
+  io.sync("{@folder}/ships")
+  io.sync("{@folder}/cargoes")
+}
+
+pub fn Store.lock_desk(self, shared: Bool) -> io.Lock {
+  if not io.exists(@table_path()) { fail Problem.no_desk }
+  @lock("{@folder}/", "the desk", shared)
+}
+
+pub fn Store.lock_ship(self, name: Name) -> io.Lock {
+  @lock("{@folder}/locks/ships/{name}/", "the ship {name}")
+}
+
+// A lock is an flock on a folder. One on the data file would be lost when a save replaced that, and
+// a lock file would belong to the first trader who used it.
+fn Store.lock(self, folder: Path, what: Str, shared: Bool = false) -> io.Lock {
+  io.make_folders(folder, durable: false)
+  io.lock(folder, @wait, shared) catch io.Error { reason: :busy, .. } { fail Problem.busy(what) }
+}
+
+fn Store.table_path(self) -> Path { "{@folder}/sailing-days.csv" }
+fn Store.ship_path(self, name: Name) -> Path { "{@folder}/ships/{name}.json" }
