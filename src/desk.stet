@@ -1,6 +1,15 @@
 // What each command locks, reads and saves, and in which order.
+//
+// Locks are taken in one order, so commands can't deadlock: the desk, then at most one cargo, then
+// ships by name. An offer changes only under its ship's lock. So that lock is enough to read her
+// schedule, and to expire her offers.
+//
+// A promise is in just one file, its cargo's, so every change to it takes effect in one rename.
+import io
 import time
 import ./names { Name }
+import ./offers { Cargo, Offer }
+import ./requests { Request }
 import ./sailing { Call, Table }
 import ./schedules { Schedule }
 import ./store { Problem, Ship, Store }
@@ -17,14 +26,74 @@ pub fn add_ship(store: Store, name: Name, position: Call) {
   check_ports(store.load_table(), [position])
   _ship_lock = store.lock_ship(name)
   if store.has_ship(name) { fail Problem.ship_exists(name) }
-  store.save_ship(Ship { name, position })
+  store.save_ship(Ship { name, position, cargoes: [] })
+}
+
+// Carries out a request, and returns the offer that it made or changed.
+pub fn trade(store: Store, name: Name, request: Request) -> Offer {
+  _desk_lock = store.lock_desk(shared: true)
+  _cargo_lock = store.lock_cargo(name)
+  is_new = not store.has_cargo(name)
+  last_ship = if is_new { none } else { store.load_cargo(name).offers.last()?.ship }
+  _ship_locks = lock_ships(store, [last_ship, request.ship()].filter_map(ship => ship))
+  now = begin(store)
+
+  // The cargo is read again, since its offer may have been expired while this waited for the ship.
+  var cargo = if is_new { Cargo(name) } else { store.load_cargo(name) }
+  _ = settle(store, edit cargo, now)
+  was = cargo.promise()
+  request.apply(edit cargo, now)
+  if cargo.promise() is some(promise) and not holds_same_ship(was, promise) {
+    reserve(store, promise, now)
+  }
+
+  store.save_cargo(cargo)
+  cargo.offers.last() else panic("a request that succeeds has an offer")
+}
+
+fn holds_same_ship(was: Offer?, promise: Offer) -> Bool {
+  was is some(held) and held.id == promise.id and held.ship == promise.ship
+}
+
+// Checks that the ship has room, and lists the cargo in her file. That has to come before the
+// promise is saved, so that a crash can leave a spare entry but never a promise that she can't
+// find.
+fn reserve(store: Store, promise: Offer, now: Moment) {
+  sailing = store.load_table()
+  check_ports(sailing, [promise.terms.voyage.load, promise.terms.voyage.discharge])
+  ship = store.load_ship(promise.ship)
+  promises = promises_of(store, ship, now)
+  schedule_of(ship, promises, now).check_promise(sailing, promise)
+
+  // Every listed cargo has a file, so a file that's lost can't pass for a ship that's free.
+  name = promise.id.cargo
+  if not store.has_cargo(name) { store.save_cargo(Cargo(name)) }
+
+  var cargoes = promises.map(held => held.id.cargo)
+  cargoes.push_unique(name)
+  store.save_ship(Ship { ..ship, cargoes })
+}
+
+pub fn ship_schedule(store: Store, name: Name) -> Schedule {
+  _desk_lock = store.lock_desk(shared: true)
+  _ship_locks = lock_ships(store, [name])
+  load_schedule(store, name, begin(store))
 }
 
 // Locks the whole desk, so that the schedules are all from one moment.
 pub fn fleet_schedules(store: Store) -> List<Schedule> {
   _desk_lock = store.lock_desk(shared: false)
   now = begin(store)
-  store.ship_names().map(name => schedule_of(store.load_ship(name), now))
+  store.ship_names().map(name => load_schedule(store, name, now))
+}
+
+fn lock_ships(store: Store, names: [Name]) -> List<io.Lock> {
+  var ordered = names.sorted_by(name => name.text())
+  ordered.dedup()
+  ordered.map(name => {
+    if not store.has_ship(name) { fail Problem.no_such_ship(name) }
+    store.lock_ship(name)
+  })
 }
 
 // Starts a command's turn, once it has its locks, and returns the time by which it's judged.
@@ -34,8 +103,33 @@ fn begin(store: Store) -> Moment {
   now
 }
 
-fn schedule_of(ship: Ship, now: Moment) -> Schedule {
-  Schedule(ship.name, ship.position, [], time.date(now))
+// An expiry is saved before anything relies on it. Otherwise, setting the clock back would revive
+// an offer whose ship had been promised to someone else.
+fn settle(store: Store, edit cargo: Cargo, now: Moment) -> Bool {
+  has_expired = cargo.expire(now)
+  if has_expired { store.save_cargo(cargo) }
+  has_expired
+}
+
+fn cargoes_holding(store: Store, ship: Ship) -> List<Cargo> {
+  ship.cargoes
+    .map(name => store.load_cargo(name))
+    .filter(cargo => cargo.promise()?.ship == ship.name)
+}
+
+fn promises_of(store: Store, ship: Ship, now: Moment) -> List<Offer> {
+  var cargoes = cargoes_holding(store, ship)
+  for edit cargo in cargoes { _ = settle(store, edit cargo, now) }
+  cargoes.filter_map(cargo => cargo.promise())
+}
+
+fn load_schedule(store: Store, name: Name, now: Moment) -> Schedule {
+  ship = store.load_ship(name)
+  schedule_of(ship, promises_of(store, ship, now), now)
+}
+
+fn schedule_of(ship: Ship, promises: [Offer], now: Moment) -> Schedule {
+  Schedule(ship.name, ship.position, promises, time.date(now))
 }
 
 fn check_ports(sailing: Table, calls: [Call]) {

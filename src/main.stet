@@ -2,11 +2,13 @@
 import cli
 import io
 import settings
-import system
 import time
 import ./desk
 import ./names { Name }
+import ./offers { Refusal, Terms }
+import ./requests { BadDates, Request }
 import ./sailing { BadTable, Call }
+import ./schedules { Blocked }
 import ./store { Problem, Store }
 import ./wording
 
@@ -20,11 +22,32 @@ data Options {
 type Command =
   | init(table: cli.File)  // make a desk, from a CSV table with the columns from, to and days
   | add_ship(ship: Name, port: Name, day: time.Date)  // add a ship that's free at a port from a day
-  | schedule  // list each ship's promises
+  | offer(cargo: Name, ship: Name, NewTerms)  // make a firm offer
+  | schedule(ship: Name?)  // list a ship's promises, or every ship's
+
+data NewTerms {
+  customer: Text,                // who may accept the offer
+  load: (Name, time.Date),       // where and when loading begins
+  discharge: (Name, time.Date),  // where and when discharge ends
+  reply_by: Moment,              // the deadline, such as 2027-03-01T17:00:00+01:00
+  rate: Text?,                   // the freight, such as "WS 85"
+}
 
 Options is cli.Cli { desk as "--desk DIR", command as "COMMAND" }
 
+NewTerms is cli.Cli {
+  customer as "--to CUSTOMER", load as "--load PORT DAY", discharge as "--discharge PORT DAY"
+}
+
+fn NewTerms.terms(self) -> Terms {
+  voyage = requests.voyage_between(call(@load), call(@discharge))
+  Terms { customer: @customer, voyage, rate: @rate, deadline: @reply_by }
+}
+
+fn call(typed: (Name, time.Date)) -> Call { Call { port: typed.0, day: typed.1 } }
+
 table Exit     | code: u8 {
+  refused      | 1
   mistaken     | 2
   busy         | 3
   file_trouble | 4
@@ -42,10 +65,16 @@ fn run(options: Options) {
       desk.add_ship(store, ship, Call { port, day })
       Console.print("{ship}: free at {port} {day}")
     }
-    :schedule => for schedule in desk.fleet_schedules(store) {
+    :offer(cargo, ship, given) => trade(store, cargo, :offer(ship, given.terms()))
+    :schedule(some(ship)) => Console.print(wording.schedule(desk.ship_schedule(store, ship)))
+    :schedule(none) => for schedule in desk.fleet_schedules(store) {
       Console.print(wording.schedule(schedule))
     }
   }
+}
+
+fn trade(store: Store, cargo: Name, request: Request) {
+  Console.print(wording.offer(desk.trade(store, cargo, request)))
 }
 
 fn read_table(file: cli.File) -> Text {
@@ -59,13 +88,17 @@ table exit_for(problem: Problem) -> Exit {
 }
 
 fn report(exit: Exit, message: Str) -> u8 {
-  io.report(exit.code, "firm: {system.unquoted_line(message)}")
+  io.print_error("firm: {message}")
+  exit.code
 }
 
 fn main() -> u8 {
   options = cli.read<Options>("firm", reject_repeats: true) catch e { return cli.report(e) }
   run(options) catch failure {
     return match failure {
+      Blocked(blocked) => report(:refused, wording.blocked(blocked))
+      Refusal(refusal) => report(:refused, wording.refusal(refusal))
+      BadDates(bad) => report(:mistaken, bad.message)
       BadTable(bad) => report(:mistaken, "the table can't be used: {bad.reason}")
       desk.UnknownPort(unknown) =>
         report(:mistaken, "{unknown.port} isn't in the table of sailing days")

@@ -1,7 +1,7 @@
 // These tests run the real main on a simulated machine.
 import server/scenarios {
-  CommandResult, check_all_or_nothing, check_concurrent, checkpoint, move_clock, run_command,
-  write_file,
+  CommandResult, check_all_or_nothing, check_concurrent, checkpoint, move_clock, remove_file,
+  run_command, write_file,
 }
 import ./samples { noon, sailing_days }
 
@@ -27,6 +27,14 @@ fn given(command: Str) { _ = output(command) }
 fn failure(exit_code: Int, message: Str) -> CommandResult {
   CommandResult { exit_code, stderr: "firm: {message}\n" }
 }
+
+// These are due at noon. No ship can carry both, as she'd have one day to get back from b to a.
+const due = "--reply-by 2040-01-01T12:00:00Z"
+const crude = "--to Acme --load a 2040-01-10 --discharge b 2040-01-12 {due}"
+const diesel = "--to Bolt --load a 2040-01-13 --discharge d 2040-01-14 {due}"
+
+const crude_line = "crude/1: aurora for Acme, a 2040-01-10 to b 2040-01-12"
+const until_noon = "open until 2040-01-01T12:00:00Z"
 
 test "a desk keeps its ships, and refuses mistakes" with scenarios {
   with_desk(() => {
@@ -59,4 +67,53 @@ test "of two traders who add the same ship, one wins" with scenarios {
 
 test "a desk is made completely or not at all" with scenarios {
   with_desk(() => check_all_or_nothing("--desk new init days.csv", reads: ["--desk new schedule"]))
+}
+
+test "an offer is recorded, or the promise in its way is named" with scenarios {
+  with_desk(() => {
+    expect output("offer crude aurora {crude}") == "{crude_line}, {until_noon}"
+    shortfall = "from b 2040-01-12 to a 2040-01-13 is 1 day, and sailing takes 2"
+    expect run_command("offer diesel aurora {diesel}")
+      == failure(1, "crude/1 stands in the way: {shortfall}\n  {crude_line}, {until_noon}")
+    expect run_command("offer crude borea {crude}")
+      == failure(1, "the cargo is already promised\n  {crude_line}, {until_noon}")
+    expect output("schedule aurora") == "aurora: free at a 2040-01-01\n  {crude_line}, {until_noon}"
+  })
+}
+
+test "an offer that could never be kept says why" with scenarios {
+  with_desk(() => {
+    offer = "offer crude aurora --to Acme {due}"
+    expect run_command("{offer} --load b 2040-01-10 --discharge d 2040-01-30")
+      == failure(1, "the voyage can't be sailed: the table has no sailing days from b to d")
+    expect run_command("{offer} --load c 2040-01-09 --discharge b 2040-01-30").stderr
+      .starts_with("firm: aurora can't get there from her position: from a 2040-01-01 to c")
+    expect run_command("{offer} --load a 2040-01-10 --discharge a 2040-01-10")
+      == failure(2, "discharge has to be on a later day than loading")
+    expect run_command("{offer} --load a 2039-12-31 --discharge b 2040-01-10")
+      == failure(2, "the deadline is after the loading day")
+    expect run_command("offer crude ceres {crude}") == failure(2, "there's no ship called ceres")
+
+    move_clock(2h)
+    expect run_command("offer crude aurora {crude}")
+      == failure(2, "the deadline has already passed")
+  })
+}
+
+test "a cargo's file that's lost or damaged doesn't free the ship" with scenarios {
+  with_desk(() => {
+    given("offer crude aurora {crude}")
+    file = "desk/cargoes/crude.json"
+    if each(true, false) { remove_file(file) } else { write_file(file, `{"name": "crude"}`) }
+    expect run_command("offer diesel aurora {diesel}").exit_code == 4
+  })
+}
+
+test "offers that race for a ship or a cargo take turns" with scenarios {
+  rival = each("offer diesel aurora {diesel}", "offer crude borea {crude}", "schedule")
+  with_desk(() => check_concurrent("offer crude aurora {crude}", rival, reads: ["schedule"]))
+}
+
+test "an offer is made completely or not at all" with scenarios {
+  with_desk(() => check_all_or_nothing("offer crude aurora {crude}", reads: ["schedule"]))
 }

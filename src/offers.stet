@@ -1,4 +1,5 @@
 // The firm offers that are made for a cargo, and how each one ends.
+import json { Json }
 import ./names { Name }
 import ./sailing { Call }
 
@@ -56,6 +57,8 @@ pub type Cargo { pub readonly name: Name, pub readonly offers: List<Offer> }
   // No offer is lost or has its terms changed, and the first outcome is final. So an acceptance and
   // an expiry never both win, whatever times they're given.
   claim every method { keeps_its_word(old @offers, @offers) }
+
+pub Cargo is Json { is_saved = true }
 
 pub spec fn keeps_its_word(before: [Offer], after: [Offer]) -> Bool {
   before.size <= after.size and every i, offer in before {

@@ -17,6 +17,9 @@ pub data Schedule {
 pub data Obstacle { cause: Cause, from: Call, to: Call }
 pub type Cause = own_dates | position | promise(Offer)
 
+// `sailing_days` is what the table gives for the obstacle's passage, if it has that route.
+pub data Blocked { ship: Name, obstacle: Obstacle, sailing_days: Size? }
+
 pub fn Schedule.new(ship: Name, position: Call, promises: [Offer], today: time.Date) -> Schedule {
   // No promise is overlooked: each is upcoming, or is over by the time that the ship is free.
   claim every promise in promises {
@@ -77,8 +80,35 @@ pub proof fn nobody_is_let_down(sailing: Table, start: Call, promises: [Offer], 
   }
 }
 
+// Fails unless the ship can keep this promise along with those that she has made for other cargoes.
+pub fn Schedule.check_promise(self, sailing: Table, promise: Offer) {
+  spec others = @without(promise.id.cargo)
+  claim succeeds == others.has_room(sailing, promise.terms.voyage)
+  claim if succeeds and can_honor(sailing, @free_at(), @upcoming) {
+    can_honor(sailing, @free_at(), others.upcoming + [promise])
+  }
+
+  if @without(promise.id.cargo).obstacle(sailing, promise.terms.voyage) is some(obstacle) {
+    fail @blocked_by(sailing, obstacle)
+  }
+}
+
+fn Schedule.without(self, cargo: Name) -> Schedule {
+  claim every promise in @upcoming { result.upcoming.has(promise) == (promise.id.cargo != cargo) }
+
+  Schedule { ..self, upcoming: @upcoming.filter(promise => promise.id.cargo != cargo) }
+}
+
+fn Schedule.blocked_by(self, sailing: Table, obstacle: Obstacle) -> Blocked {
+  Blocked {
+    ship: @ship,
+    obstacle,
+    sailing_days: sailing.days(obstacle.from.port, obstacle.to.port),
+  }
+}
+
 // Returns what keeps the ship from promising this voyage too, or none if nothing does.
-pub fn Schedule.obstacle(self, sailing: Table, voyage: Voyage) -> Obstacle? {
+fn Schedule.obstacle(self, sailing: Table, voyage: Voyage) -> Obstacle? {
   claim (result is none) == @has_room(sailing, voyage)
   claim if result is none { can_sail(sailing, @free_at(), voyage) }
   claim if result is some(found) { not sailing.arrives_in_time(found.from, found.to) }

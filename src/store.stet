@@ -2,12 +2,15 @@
 import io
 import json { Json }
 import ./names { Name }
+import ./offers { Cargo }
 import ./sailing { Call, Table }
 
 // `wait` is how long to wait for each lock.
 pub data Store { folder: Path, wait: Duration }
 
-pub data Ship { name: Name, position: Call }
+// `cargoes` has every cargo that holds the ship, and may have others. Only a cargo's own file says
+// what has been promised for it.
+pub data Ship { name: Name, position: Call, cargoes: List<Name> }
 Ship is Json { is_saved = true }
 
 pub type Problem =
@@ -50,6 +53,20 @@ pub fn Store.save_ship(self, ship: Ship) {
   io.save(@ship_path(ship.name), "{json.pretty(json.encode(ship))}\n")
 }
 
+pub fn Store.has_cargo(self, name: Name) -> Bool { io.exists(@cargo_path(name)) }
+
+pub fn Store.load_cargo(self, name: Name) -> Cargo {
+  file = "cargoes/{name}.json"
+  saved = io.read(@cargo_path(name))
+  cargo = json.decode_saved<Cargo>(saved) catch e { fail Problem.damaged(file, "{e}") }
+  if cargo.name != name { fail Problem.damaged(file, "it describes {cargo.name}") }
+  cargo
+}
+
+pub fn Store.save_cargo(self, cargo: Cargo) {
+  io.save(@cargo_path(cargo.name), "{json.pretty(json.encode(cargo))}\n")
+}
+
 // A command that was killed during a save may have left a file that can be read, but that a power
 // cut would take back. Call this after locking, before relying on what the files say.
 pub fn Store.sync(self) {
@@ -61,6 +78,10 @@ pub fn Store.sync(self) {
 pub fn Store.lock_desk(self, shared: Bool) -> io.Lock {
   if not io.exists(@table_path()) { fail Problem.no_desk }
   @lock("{@folder}/", "the desk", shared)
+}
+
+pub fn Store.lock_cargo(self, name: Name) -> io.Lock {
+  @lock("{@folder}/locks/cargoes/{name}/", "the cargo {name}")
 }
 
 pub fn Store.lock_ship(self, name: Name) -> io.Lock {
@@ -76,3 +97,4 @@ fn Store.lock(self, folder: Path, what: Str, shared: Bool = false) -> io.Lock {
 
 fn Store.table_path(self) -> Path { "{@folder}/sailing-days.csv" }
 fn Store.ship_path(self, name: Name) -> Path { "{@folder}/ships/{name}.json" }
+fn Store.cargo_path(self, name: Name) -> Path { "{@folder}/cargoes/{name}.json" }

@@ -1,8 +1,69 @@
 // What the program says to a trader.
-import ./schedules { Schedule }
+import printf
+import time
+import ./offers { Offer, Refusal }
+import ./schedules { Blocked, Schedule }
 import ./store { Problem }
 
-pub fn schedule(shown: Schedule) -> Text { "{shown.ship}: free at {shown.free_at()}" }
+pub fn offer(shown: Offer) -> Text {
+  terms = shown.terms
+  rate = if terms.rate is some(given) { " at {given}" } else { "" }
+  voyage = "{terms.voyage.load} to {terms.voyage.discharge}"
+  printf.replace_control_chars(
+    "{shown.id}: {shown.ship} for {terms.customer}{rate}, {voyage}, {status(shown)}"
+  )
+}
+
+fn status(of: Offer) -> Text {
+  match of.status {
+    :open => "open until {moment(of.terms.deadline)}"
+    :agreed(at) => "agreed at {moment(at)}"
+    :expired => "expired at {moment(of.terms.deadline)}"
+    :declined => "declined"
+  }
+}
+
+fn moment(at: Moment) -> Text { "{time.format(at).cut('.').0}Z" }
+
+pub fn schedule(shown: Schedule) -> Text {
+  var text = "{shown.ship}: free at {shown.free_at()}"
+  if shown.last_begun is some(begun) and begun.terms.voyage.discharge.day >= shown.today {
+    text.add("\n  {offer(begun)}")
+  }
+
+  for promise in shown.upcoming.sorted_by(held => held.terms.voyage.load.day) {
+    text.add("\n  {offer(promise)}")
+  }
+
+  text
+}
+
+pub fn refusal(met: Refusal) -> Text {
+  match met {
+    :cargo_is_promised(promise) => "the cargo is already promised\n  {offer(promise)}"
+    :no_such_offer(id) => "there's no offer {id}"
+    :has_ended(ended) => "the offer is no longer open\n  {offer(ended)}"
+  }
+}
+
+pub fn blocked(met: Blocked) -> Text {
+  match met.obstacle.cause {
+    :own_dates => "the voyage can't be sailed: {shortfall(met)}"
+    :position => "{met.ship} can't get there from her position: {shortfall(met)}"
+    :promise(promise) => "{promise.id} stands in the way: {shortfall(met)}\n  {offer(promise)}"
+  }
+}
+
+fn shortfall(met: Blocked) -> Text {
+  (from, to) = (met.obstacle.from, met.obstacle.to)
+  if to.day < from.day {
+    return "{met.ship} would be due at {to}, but not free until {from}"
+  }
+
+  days = met.sailing_days else return "the table has no sailing days from {from.port} to {to.port}"
+  available = time.days_between(from.day, to.day)
+  "from {from} to {to} is {available.with_noun("day", "days")}, and sailing takes {days}"
+}
 
 pub fn problem(met: Problem) -> Text {
   match met {

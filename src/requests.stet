@@ -1,0 +1,40 @@
+// What a trader can ask for a cargo. Whether the ship has room is for her schedule to say.
+import ./names { Name }
+import ./offers { Cargo, Terms, Voyage }
+import ./sailing { Call }
+
+pub type Request = | offer(ship: Name, terms: Terms)
+
+pub table BadDates       | message: Str {
+  deadline_passed        | "the deadline has already passed"
+  deadline_after_loading | "the deadline is after the loading day"
+  discharge_too_early    | "discharge has to be on a later day than loading"
+}
+
+// The ship that a request brings in, beside the one that the cargo was last offered on.
+pub fn Request.ship(self) -> Name? {
+  match self {
+    :offer(ship, _) => ship
+  }
+}
+
+pub fn Request.apply(self, edit cargo: Cargo, now: Moment) {
+  match self {
+    :offer(ship, terms) => {
+      check_deadline(terms, now)
+      cargo.offer(ship, terms)
+    }
+  }
+}
+
+pub fn voyage_between(load: Call, discharge: Call) -> Voyage {
+  if discharge.day <= load.day { fail BadDates.discharge_too_early }
+  Voyage { load, discharge }
+}
+
+fn check_deadline(terms: Terms, now: Moment) {
+  if terms.deadline <= now { fail BadDates.deadline_passed }
+  if terms.deadline > terms.voyage.load.day.start_of_day() + 24h {
+    fail BadDates.deadline_after_loading
+  }
+}
