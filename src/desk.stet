@@ -31,16 +31,11 @@ pub fn add_ship(store: Store, name: Name, position: Call) {
 
 // Carries out a request, and returns the offer that it made or changed.
 pub fn trade(store: Store, name: Name, request: Request) -> Offer {
-  _desk_lock = store.lock_desk(shared: true)
-  _cargo_lock = store.lock_cargo(name)
-  is_new = not store.has_cargo(name)
-  last_ship = if is_new { none } else { store.load_cargo(name).offers.last()?.ship }
-  _ship_locks = lock_ships(store, [last_ship, request.ship()].filter_map(ship => ship))
+  _locks = lock_cargo_and_ships(store, name, request.ship())
   now = begin(store)
-
-  // The cargo is read again, since its offer may have been expired while this waited for the ship.
-  var cargo = if is_new { Cargo(name) } else { store.load_cargo(name) }
+  var cargo = find_cargo(store, name)
   _ = settle(store, edit cargo, now)
+
   was = cargo.promise()
   request.apply(edit cargo, now)
   if cargo.promise() is some(promise) and not holds_same_ship(was, promise) {
@@ -74,6 +69,32 @@ fn reserve(store: Store, promise: Offer, now: Moment) {
   store.save_ship(Ship { ..ship, cargoes })
 }
 
+pub fn history(store: Store, name: Name) -> List<Offer> {
+  _locks = lock_cargo_and_ships(store, name, none)
+  now = begin(store)
+  var cargo = find_cargo(store, name)
+  _ = settle(store, edit cargo, now)
+  cargo.offers
+}
+
+pub fn ship_names(store: Store) -> List<Name> {
+  _desk_lock = store.lock_desk(shared: true)
+  store.ship_names()
+}
+
+// Ends the ship's offers whose deadlines have come, and returns them.
+pub fn expire(store: Store, name: Name) -> List<Offer> {
+  _desk_lock = store.lock_desk(shared: true)
+  _ship_locks = lock_ships(store, [name])
+  now = begin(store)
+  var cargoes = cargoes_holding(store, store.load_ship(name)), expired = List<Offer>()
+  for edit cargo in cargoes {
+    if settle(store, edit cargo, now) { expired.extend(cargo.offers.last_items(1)) }
+  }
+
+  expired
+}
+
 pub fn ship_schedule(store: Store, name: Name) -> Schedule {
   _desk_lock = store.lock_desk(shared: true)
   _ship_locks = lock_ships(store, [name])
@@ -85,6 +106,15 @@ pub fn fleet_schedules(store: Store) -> List<Schedule> {
   _desk_lock = store.lock_desk(shared: false)
   now = begin(store)
   store.ship_names().map(name => load_schedule(store, name, now))
+}
+
+// Read the cargo again after this, since its offer may be expired during the wait for its ship.
+fn lock_cargo_and_ships(store: Store, name: Name, new_ship: Name?) -> List<io.Lock> {
+  var locks: List<io.Lock> = [store.lock_desk(shared: true)]
+  locks.push(store.lock_cargo(name))
+  last_ship = find_cargo(store, name).offers.last()?.ship
+  locks.append(lock_ships(store, [last_ship, new_ship].filter_map(ship => ship)))
+  locks
 }
 
 fn lock_ships(store: Store, names: [Name]) -> List<io.Lock> {
@@ -109,6 +139,10 @@ fn settle(store: Store, edit cargo: Cargo, now: Moment) -> Bool {
   has_expired = cargo.expire(now)
   if has_expired { store.save_cargo(cargo) }
   has_expired
+}
+
+fn find_cargo(store: Store, name: Name) -> Cargo {
+  if store.has_cargo(name) { store.load_cargo(name) } else { Cargo(name) }
 }
 
 fn cargoes_holding(store: Store, ship: Ship) -> List<Cargo> {

@@ -5,7 +5,7 @@ import settings
 import time
 import ./desk
 import ./names { Name }
-import ./offers { Refusal, Terms }
+import ./offers { OfferId, Refusal, Terms }
 import ./requests { BadDates, Request }
 import ./sailing { BadTable, Call }
 import ./schedules { Blocked }
@@ -23,6 +23,10 @@ type Command =
   | init(table: cli.File)  // make a desk, from a CSV table with the columns from, to and days
   | add_ship(ship: Name, port: Name, day: time.Date)  // add a ship that's free at a port from a day
   | offer(cargo: Name, ship: Name, NewTerms)  // make a firm offer
+  | accept(offer: OfferId)  // record the customer's acceptance of an offer, such as crude/1
+  | decline(offer: OfferId)  // record that the customer has turned an offer down
+  | expire  // end and list the offers whose deadlines have come
+  | history(cargo: Name)  // list a cargo's offers, and how each ended
   | schedule(ship: Name?)  // list a ship's promises, or every ship's
 
 data NewTerms {
@@ -66,6 +70,12 @@ fn run(options: Options) {
       Console.print("{ship}: free at {port} {day}")
     }
     :offer(cargo, ship, given) => trade(store, cargo, :offer(ship, given.terms()))
+    :accept(id) => trade(store, id.cargo, :accept(id.number))
+    :decline(id) => trade(store, id.cargo, :decline(id.number))
+    :expire => for ship in desk.ship_names(store) {
+      for offer in desk.expire(store, ship) { Console.print(wording.offer(offer)) }
+    }
+    :history(cargo) => Console.print(wording.history(cargo, desk.history(store, cargo)))
     :schedule(some(ship)) => Console.print(wording.schedule(desk.ship_schedule(store, ship)))
     :schedule(none) => for schedule in desk.fleet_schedules(store) {
       Console.print(wording.schedule(schedule))

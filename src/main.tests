@@ -1,7 +1,8 @@
 // These tests run the real main on a simulated machine.
+import sim
 import server/scenarios {
-  CommandResult, check_all_or_nothing, check_concurrent, checkpoint, move_clock, remove_file,
-  run_command, write_file,
+  CommandResult, check_all_or_nothing, check_concurrent, checkpoint, move_clock, power_loss,
+  remove_file, run_command, write_file,
 }
 import ./samples { noon, sailing_days }
 
@@ -35,6 +36,7 @@ const diesel = "--to Bolt --load a 2040-01-13 --discharge d 2040-01-14 {due}"
 
 const crude_line = "crude/1: aurora for Acme, a 2040-01-10 to b 2040-01-12"
 const until_noon = "open until 2040-01-01T12:00:00Z"
+const crude_expired = "{crude_line}, expired at 2040-01-01T12:00:00Z"
 
 test "a desk keeps its ships, and refuses mistakes" with scenarios {
   with_desk(() => {
@@ -116,4 +118,86 @@ test "offers that race for a ship or a cargo take turns" with scenarios {
 
 test "an offer is made completely or not at all" with scenarios {
   with_desk(() => check_all_or_nothing("offer crude aurora {crude}", reads: ["schedule"]))
+}
+
+test "an agreed voyage holds the ship past its deadline" with scenarios {
+  with_desk(() => {
+    given("offer crude aurora {crude}")
+    agreed = output("accept crude/1")
+    expect agreed.starts_with("{crude_line}, agreed at 2040-01-01T10:00:")
+
+    move_clock(3h)
+    expect output("expire") == ""
+    expect output("accept crude/1") == agreed
+    expect run_command("decline crude/1") == failure(1, "the offer is no longer open\n  {agreed}")
+    expect run_command("offer diesel aurora {diesel.replace("T12", "T18")}").exit_code == 1
+  })
+}
+
+test "a declined offer frees the ship and the cargo" with scenarios {
+  with_desk(() => {
+    expect run_command("decline crude/1") == failure(1, "there's no offer crude/1")
+    given("offer crude aurora {crude}")
+    given("decline crude/1")
+    given("offer diesel aurora {diesel}")
+    second = output("offer crude borea {crude}")
+    expect output("history crude") == "{crude_line}, declined\n{second}"
+  })
+}
+
+test "expire lists each offer that it ends" with scenarios {
+  with_desk(() => {
+    given("offer crude aurora {crude}")
+    expect output("expire") == ""
+    move_clock(2h)
+    expect output("expire") == crude_expired
+    expect output("expire") == ""
+  })
+}
+
+test "whichever command meets an expiry, it outlasts a power cut and a clock set back"
+    with scenarios {
+  later_diesel = "offer diesel aurora {diesel.replace("T12", "T18")}"
+  command =
+    each("expire", "schedule", "schedule aurora", "history crude", "accept crude/1", later_diesel)
+  with_desk(() => {
+    given("offer crude aurora {crude}")
+    move_clock(2h)
+    expect run_command(command).exit_code == if command == "accept crude/1" { 1 } else { 0 }
+
+    power_loss()
+    move_clock(-1h)
+    expect run_command("accept crude/1")
+      == failure(1, "the offer is no longer open\n  {crude_expired}")
+  })
+}
+
+test "exactly one wins, wherever in an acceptance the deadline falls" with scenarios {
+  with_desk(() => {
+    given("offer crude aurora {crude}")
+    operation = each(1..=100)
+    rival = each("expire", "offer diesel aurora {diesel.replace("T12", "T18")}")
+    (acceptance, other) = sim.pause_at_file_operation(
+      operation,
+      1s,
+      () => run_command("accept crude/1"),
+      _ => {
+        move_clock(2h)
+        run_command(rival)
+      },
+    )
+
+    // The first pause is before the acceptance has its locks, and the last is after it has ended.
+    is_accepted = acceptance.exit_code == 0
+    if operation == 1 { expect not is_accepted }
+    if operation == 100 { expect other is none }
+
+    // A late acceptance that has the lock first records the expiry, and leaves `expire` none to
+    // list.
+    rival_won = other is some(ran) and not ran.stdout.is_empty()
+    expect not (is_accepted and rival_won)
+    if rival != "expire" { expect is_accepted or rival_won }
+    expect output("history crude")
+      == if is_accepted { acceptance.stdout.trim_end() } else { crude_expired }
+  })
 }

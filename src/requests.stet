@@ -3,7 +3,7 @@ import ./names { Name }
 import ./offers { Cargo, Terms, Voyage }
 import ./sailing { Call }
 
-pub type Request = | offer(ship: Name, terms: Terms)
+pub type Request = offer(ship: Name, terms: Terms) | accept(number: Int) | decline(number: Int)
 
 pub table BadDates       | message: Str {
   deadline_passed        | "the deadline has already passed"
@@ -15,6 +15,7 @@ pub table BadDates       | message: Str {
 pub fn Request.ship(self) -> Name? {
   match self {
     :offer(ship, _) => ship
+    :accept(_) | :decline(_) => none
   }
 }
 
@@ -24,6 +25,8 @@ pub fn Request.apply(self, edit cargo: Cargo, now: Moment) {
       check_deadline(terms, now)
       cargo.offer(ship, terms)
     }
+    :accept(number) => cargo.accept(number, now)
+    :decline(number) => cargo.decline(number)
   }
 }
 

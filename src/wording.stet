@@ -4,6 +4,7 @@ import time
 import ./offers { Offer, Refusal }
 import ./schedules { Blocked, Schedule }
 import ./store { Problem }
+import ./names { Name }
 
 pub fn offer(shown: Offer) -> Text {
   terms = shown.terms
@@ -24,6 +25,10 @@ fn status(of: Offer) -> Text {
 }
 
 fn moment(at: Moment) -> Text { "{time.format(at).cut('.').0}Z" }
+
+pub fn history(cargo: Name, made: [Offer]) -> Text {
+  if made.is_empty() { "{cargo}: no offers" } else { made.map(offer).join("\n") }
+}
 
 pub fn schedule(shown: Schedule) -> Text {
   var text = "{shown.ship}: free at {shown.free_at()}"
