@@ -6,7 +6,7 @@ import time
 import ./desk
 import ./names { Name }
 import ./offers { OfferId, Refusal, Terms }
-import ./requests { BadDates, Request }
+import ./requests { BadDates, Changes, Request }
 import ./sailing { BadTable, Call }
 import ./schedules { Blocked }
 import ./store { Problem, Store }
@@ -23,6 +23,7 @@ type Command =
   | init(table: cli.File)  // make a desk, from a CSV table with the columns from, to and days
   | add_ship(ship: Name, port: Name, day: time.Date)  // add a ship that's free at a port from a day
   | offer(cargo: Name, ship: Name, NewTerms)  // make a firm offer
+  | counter(offer: OfferId, ChangedTerms)  // replace an open offer with one on other terms
   | accept(offer: OfferId)  // record the customer's acceptance of an offer, such as crude/1
   | decline(offer: OfferId)  // record that the customer has turned an offer down
   | expire  // end and list the offers whose deadlines have come
@@ -37,15 +38,35 @@ data NewTerms {
   rate: Text?,                   // the freight, such as "WS 85"
 }
 
+data ChangedTerms {
+  load: (Name, time.Date)?,       // where and when loading begins
+  discharge: (Name, time.Date)?,  // where and when discharge ends
+  reply_by: Moment?,              // the new deadline
+  rate: Text?,                    // the new freight
+}
+
 Options is cli.Cli { desk as "--desk DIR", command as "COMMAND" }
 
 NewTerms is cli.Cli {
   customer as "--to CUSTOMER", load as "--load PORT DAY", discharge as "--discharge PORT DAY"
 }
 
+ChangedTerms is cli.Cli {
+  load as "--load PORT DAY", discharge as "--discharge PORT DAY"
+}
+
 fn NewTerms.terms(self) -> Terms {
   voyage = requests.voyage_between(call(@load), call(@discharge))
   Terms { customer: @customer, voyage, rate: @rate, deadline: @reply_by }
+}
+
+fn ChangedTerms.changes(self) -> Changes {
+  Changes {
+    load: @load.map(call),
+    discharge: @discharge.map(call),
+    rate: @rate,
+    deadline: @reply_by,
+  }
 }
 
 fn call(typed: (Name, time.Date)) -> Call { Call { port: typed.0, day: typed.1 } }
@@ -70,6 +91,7 @@ fn run(options: Options) {
       Console.print("{ship}: free at {port} {day}")
     }
     :offer(cargo, ship, given) => trade(store, cargo, :offer(ship, given.terms()))
+    :counter(id, given) => trade(store, id.cargo, :counter(id.number, given.changes()))
     :accept(id) => trade(store, id.cargo, :accept(id.number))
     :decline(id) => trade(store, id.cargo, :decline(id.number))
     :expire => for ship in desk.ship_names(store) {

@@ -201,3 +201,31 @@ test "exactly one wins, wherever in an acceptance the deadline falls" with scena
       == if is_accepted { acceptance.stdout.trim_end() } else { crude_expired }
   })
 }
+
+const earlier = "--load a 2040-01-09 --discharge b 2040-01-11"
+
+test "a counteroffer takes its offer's place, and can make room for another" with scenarios {
+  with_desk(() => {
+    given("offer crude aurora {crude} --rate WS90")
+    expect output("counter crude/1 {earlier}")
+      == "crude/2: aurora for Acme at WS90, a 2040-01-09 to b 2040-01-11, {until_noon}"
+    expect run_command("accept crude/1") == failure(
+      1,
+      "the offer is no longer open\n  {crude_line.replace("Acme", "Acme at WS90")}, replaced by crude/2",
+    )
+    given("offer diesel aurora {diesel}")
+
+    given("accept crude/2")
+    expect run_command("counter crude/2 --rate WS80").exit_code == 1
+  })
+}
+
+test "a counteroffer that doesn't fit leaves the offer standing" with scenarios {
+  with_desk(() => {
+    given("offer diesel aurora {diesel}")
+    original = output("offer crude aurora --to Acme {earlier} {due}")
+    expect run_command("counter crude/1 --discharge b 2040-01-12").stderr
+      .starts_with("firm: diesel/1 stands in the way")
+    expect output("history crude") == original
+  })
+}

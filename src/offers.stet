@@ -25,7 +25,7 @@ pub OfferId is FromText {
 
 pub data Terms { customer: Text, voyage: Voyage, rate: Text?, deadline: Moment }
 
-pub type Status = open | agreed(at: Moment) | expired | declined
+pub type Status = open | agreed(at: Moment) | expired | declined | countered
 
 pub data Offer { id: OfferId, ship: Name, terms: Terms, status: Status }
 
@@ -35,7 +35,7 @@ pub fn Offer.is_promise(self) -> Bool {
 
   match @status {
     :open | :agreed(_) => true
-    :expired | :declined => false
+    :expired | :declined | :countered => false
   }
 }
 
@@ -123,7 +123,25 @@ pub fn Cargo.decline(edit self, number: Int) {
   @offers[number - 1].status = :declined
 }
 
-fn Cargo.promise_numbered(self, number: Int) -> Offer {
+// Replaces an open offer with a new one on the same ship.
+pub fn Cargo.counter(edit self, number: Int, terms: Terms) {
+  claim if fails { self == old self }
+  claim if succeeds {
+    (old self).promise() is some(was)
+      and was.status is :open
+      and @promise() is some(promise)
+      and promise.id.number == number + 1
+      and promise.ship == was.ship
+      and promise.terms == terms
+  }
+
+  promise = @promise_numbered(number)
+  if promise.status is not :open { fail Refusal.has_ended(promise) }
+  @offers[number - 1].status = :countered
+  @offer(promise.ship, terms)
+}
+
+pub fn Cargo.promise_numbered(self, number: Int) -> Offer {
   if not (1 <= number <= @offers.size) {
     fail Refusal.no_such_offer(OfferId { cargo: @name, number })
   }

@@ -3,7 +3,14 @@ import ./names { Name }
 import ./offers { Cargo, Terms, Voyage }
 import ./sailing { Call }
 
-pub type Request = offer(ship: Name, terms: Terms) | accept(number: Int) | decline(number: Int)
+pub type Request =
+  | offer(ship: Name, terms: Terms)
+  | accept(number: Int)
+  | decline(number: Int)
+  | counter(number: Int, changes: Changes)
+
+// What a counteroffer leaves out stays as it was.
+pub data Changes { load: Call?, discharge: Call?, rate: Text?, deadline: Moment? }
 
 pub table BadDates       | message: Str {
   deadline_passed        | "the deadline has already passed"
@@ -15,7 +22,7 @@ pub table BadDates       | message: Str {
 pub fn Request.ship(self) -> Name? {
   match self {
     :offer(ship, _) => ship
-    :accept(_) | :decline(_) => none
+    :accept(_) | :decline(_) | :counter(_, _) => none
   }
 }
 
@@ -27,6 +34,20 @@ pub fn Request.apply(self, edit cargo: Cargo, now: Moment) {
     }
     :accept(number) => cargo.accept(number, now)
     :decline(number) => cargo.decline(number)
+    :counter(number, changes) => {
+      terms = changes.applied_to(cargo.promise_numbered(number).terms)
+      check_deadline(terms, now)
+      cargo.counter(number, terms)
+    }
+  }
+}
+
+fn Changes.applied_to(self, terms: Terms) -> Terms {
+  Terms {
+    customer: terms.customer,
+    voyage: voyage_between(@load else terms.voyage.load, @discharge else terms.voyage.discharge),
+    rate: @rate else terms.rate,
+    deadline: @deadline else terms.deadline,
   }
 }
 

@@ -21,6 +21,7 @@ fn status(of: Offer) -> Text {
     :agreed(at) => "agreed at {moment(at)}"
     :expired => "expired at {moment(of.terms.deadline)}"
     :declined => "declined"
+    :countered => "replaced by {of.id.cargo}/{of.id.number + 1}"
   }
 }
 
