@@ -24,6 +24,7 @@ type Command =
   | add_ship(ship: Name, port: Name, day: time.Date)  // add a ship that's free at a port from a day
   | offer(cargo: Name, ship: Name, NewTerms)  // make a firm offer
   | counter(offer: OfferId, ChangedTerms)  // replace an open offer with one on other terms
+  | substitute(offer: OfferId, ship: Name)  // move an offer or an agreed voyage to another ship
   | accept(offer: OfferId)  // record the customer's acceptance of an offer, such as crude/1
   | decline(offer: OfferId)  // record that the customer has turned an offer down
   | expire  // end and list the offers whose deadlines have come
@@ -92,6 +93,7 @@ fn run(options: Options) {
     }
     :offer(cargo, ship, given) => trade(store, cargo, :offer(ship, given.terms()))
     :counter(id, given) => trade(store, id.cargo, :counter(id.number, given.changes()))
+    :substitute(id, ship) => trade(store, id.cargo, :substitute(id.number, ship))
     :accept(id) => trade(store, id.cargo, :accept(id.number))
     :decline(id) => trade(store, id.cargo, :decline(id.number))
     :expire => for ship in desk.ship_names(store) {

@@ -229,3 +229,57 @@ test "a counteroffer that doesn't fit leaves the offer standing" with scenarios 
     expect output("history crude") == original
   })
 }
+
+test "a substitution moves the whole promise, and frees the first ship" with scenarios {
+  with_desk(() => {
+    var promise = output("offer crude aurora {crude} --rate WS90")
+    if each(false, true) { promise = output("accept crude/1") }
+    expect output("substitute crude/1 borea") == promise.replace("aurora", "borea")
+    expect run_command("offer diesel borea {diesel}").exit_code == 1
+    given("offer diesel aurora {diesel}")
+  })
+}
+
+test "a substitution that's refused leaves the original standing" with scenarios {
+  with_desk(() => {
+    given("offer crude aurora {crude}")
+    given("offer diesel borea {diesel}")
+    original = output("accept crude/1")
+    expect run_command("substitute crude/1 borea").stderr
+      .starts_with("firm: diesel/1 stands in the way")
+
+    move_clock(24h * 10)
+    expect run_command("substitute crude/1 borea")
+      == failure(1, "the loading day has passed\n  {original}")
+    expect output("schedule aurora") == "aurora: free at b 2040-01-12\n  {original}"
+  })
+}
+
+// Each of these works by itself, once `with_two_offers` has set the desk up.
+table Trade       | arguments: Str {
+  offer           | "offer naphtha borea {crude}"
+  counter         | "counter crude/1 --discharge b 2040-01-18"
+  accept          | "accept crude/1"
+  decline         | "decline crude/1"
+  substitute      | "substitute crude/1 borea"
+  substitute_back | "substitute jet/1 aurora"
+}
+
+fn with_two_offers(scene: fn()) {
+  with_desk(() => {
+    given("offer crude aurora {crude}")
+    given("offer jet borea --to Cirrus --load b 2040-01-17 --discharge c 2040-01-20 {due}")
+    scene()
+  })
+}
+
+test "two trades at once act as if one came after the other" with scenarios {
+  first = each(Trade.all)
+  second = each(Trade.all)
+  with_two_offers(() => check_concurrent(first.arguments, second.arguments, reads: ["schedule"]))
+}
+
+test "a kill, a power cut or a bad disk leaves all of a trade or none" with scenarios {
+  command = each(Trade.all).arguments
+  with_two_offers(() => check_all_or_nothing(command, reads: ["schedule", "history crude"]))
+}

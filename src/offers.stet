@@ -1,5 +1,6 @@
 // The firm offers that are made for a cargo, and how each one ends.
 import json { Json }
+import time
 import ./names { Name }
 import ./sailing { Call }
 
@@ -39,7 +40,11 @@ pub fn Offer.is_promise(self) -> Bool {
   }
 }
 
-pub type Refusal = cargo_is_promised(Offer) | no_such_offer(OfferId) | has_ended(Offer)
+pub type Refusal =
+  | cargo_is_promised(Offer)
+  | no_such_offer(OfferId)
+  | has_ended(Offer)
+  | has_loaded(Offer)
 
 pub type Cargo { pub readonly name: Name, pub readonly offers: List<Offer> }
   claim every i, offer in @offers { offer.id.cargo == @name and offer.id.number == i + 1 }
@@ -139,6 +144,24 @@ pub fn Cargo.counter(edit self, number: Int, terms: Terms) {
   if promise.status is not :open { fail Refusal.has_ended(promise) }
   @offers[number - 1].status = :countered
   @offer(promise.ship, terms)
+}
+
+// Moves an open offer or an agreed voyage to another ship. It keeps its number.
+pub fn Cargo.substitute(edit self, number: Int, ship: Name, today: time.Date) {
+  // Either the whole promise moves, or the original stands.
+  claim if fails { self == old self }
+  claim if succeeds {
+    (old self).promise() is some(was) and @promise() == Offer { ..was, ship }
+  }
+
+  claim if (old self).promise() is some(was) and was.id.number == number and was.ship != ship {
+    succeeds == (today <= was.terms.voyage.load.day)
+  }
+
+  promise = @promise_numbered(number)
+  if promise.ship == ship { return }
+  if promise.terms.voyage.load.day < today { fail Refusal.has_loaded(promise) }
+  @offers[number - 1].ship = ship
 }
 
 pub fn Cargo.promise_numbered(self, number: Int) -> Offer {

@@ -1,4 +1,5 @@
 // What a trader can ask for a cargo. Whether the ship has room is for her schedule to say.
+import time
 import ./names { Name }
 import ./offers { Cargo, Terms, Voyage }
 import ./sailing { Call }
@@ -8,6 +9,7 @@ pub type Request =
   | accept(number: Int)
   | decline(number: Int)
   | counter(number: Int, changes: Changes)
+  | substitute(number: Int, ship: Name)
 
 // What a counteroffer leaves out stays as it was.
 pub data Changes { load: Call?, discharge: Call?, rate: Text?, deadline: Moment? }
@@ -21,7 +23,7 @@ pub table BadDates       | message: Str {
 // The ship that a request brings in, beside the one that the cargo was last offered on.
 pub fn Request.ship(self) -> Name? {
   match self {
-    :offer(ship, _) => ship
+    :offer(ship, _) | :substitute(_, ship) => ship
     :accept(_) | :decline(_) | :counter(_, _) => none
   }
 }
@@ -39,6 +41,7 @@ pub fn Request.apply(self, edit cargo: Cargo, now: Moment) {
       check_deadline(terms, now)
       cargo.counter(number, terms)
     }
+    :substitute(number, ship) => cargo.substitute(number, ship, time.date(now))
   }
 }
 

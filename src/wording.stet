@@ -48,6 +48,7 @@ pub fn refusal(met: Refusal) -> Text {
   match met {
     :cargo_is_promised(promise) => "the cargo is already promised\n  {offer(promise)}"
     :no_such_offer(id) => "there's no offer {id}"
+    :has_loaded(promise) => "the loading day has passed\n  {offer(promise)}"
     :has_ended(ended) => "the offer is no longer open\n  {offer(ended)}"
   }
 }
