@@ -21,12 +21,31 @@ pub fn create(store: Store, table_text: Str) {
   store.create(table_text)
 }
 
+pub fn replace_table(store: Store, table_text: Str) {
+  sailing = Table.parse(table_text)
+  _desk_lock = store.lock_desk(shared: false)
+  now = begin(store)
+  for name in store.ship_names() { load_schedule(store, name, now).check_all(sailing) }
+  store.save_table(table_text)
+}
+
 pub fn add_ship(store: Store, name: Name, position: Call) {
   _desk_lock = store.lock_desk(shared: true)
   check_ports(store.load_table(), [position])
   _ship_lock = store.lock_ship(name)
   if store.has_ship(name) { fail Problem.ship_exists(name) }
   store.save_ship(Ship { name, position, cargoes: [] })
+}
+
+pub fn report_position(store: Store, name: Name, position: Call) -> Schedule {
+  _desk_lock = store.lock_desk(shared: true)
+  _ship_locks = lock_ships(store, [name])
+  now = begin(store)
+  sailing = store.load_table()
+  check_ports(sailing, [position])
+  moved = load_schedule(store, name, now).with_position(sailing, position)
+  store.save_ship(Ship { ..store.load_ship(name), position })
+  moved
 }
 
 // Carries out a request, and returns the offer that it made or changed.

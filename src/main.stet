@@ -21,7 +21,9 @@ data Options {
 
 type Command =
   | init(table: cli.File)  // make a desk, from a CSV table with the columns from, to and days
+  | sailing_days(table: cli.File)  // replace the table, if every promise can still be kept
   | add_ship(ship: Name, port: Name, day: time.Date)  // add a ship that's free at a port from a day
+  | position(ship: Name, port: Name, day: time.Date)  // report where and when a ship is next free
   | offer(cargo: Name, ship: Name, NewTerms)  // make a firm offer
   | counter(offer: OfferId, ChangedTerms)  // replace an open offer with one on other terms
   | substitute(offer: OfferId, ship: Name)  // move an offer or an agreed voyage to another ship
@@ -87,9 +89,16 @@ fn run(options: Options) {
       desk.create(store, read_table(file))
       Console.print("the desk is ready")
     }
+    :sailing_days(file) => {
+      desk.replace_table(store, read_table(file))
+      Console.print("the table has been replaced")
+    }
     :add_ship(ship, port, day) => {
       desk.add_ship(store, ship, Call { port, day })
       Console.print("{ship}: free at {port} {day}")
+    }
+    :position(ship, port, day) => {
+      Console.print(wording.schedule(desk.report_position(store, ship, Call { port, day })))
     }
     :offer(cargo, ship, given) => trade(store, cargo, :offer(ship, given.terms()))
     :counter(id, given) => trade(store, id.cargo, :counter(id.number, given.changes()))

@@ -283,3 +283,45 @@ test "a kill, a power cut or a bad disk leaves all of a trade or none" with scen
   command = each(Trade.all).arguments
   with_two_offers(() => check_all_or_nothing(command, reads: ["schedule", "history crude"]))
 }
+
+test "a new position can't strand a promise, or cut a voyage short" with scenarios {
+  with_desk(() => {
+    given("offer crude aurora {crude}")
+    given("accept crude/1")
+    in_the_way = "firm: crude/1 stands in the way"
+    given("position aurora b 2040-01-08")
+    expect run_command("position aurora b 2040-01-09").stderr.starts_with(in_the_way)
+    expect output("schedule aurora").starts_with("aurora: free at b 2040-01-08\n")
+
+    move_clock(24h * 10)
+    expect run_command("position aurora b 2040-01-11").stderr.starts_with(in_the_way)
+    expect run_command("position aurora a 2040-01-13").stderr.starts_with(in_the_way)
+    given("position aurora b 2040-01-15")
+  })
+}
+
+test "a new table is taken only if every promise can still be kept" with scenarios {
+  with_desk(() => {
+    given("offer crude aurora {crude}")
+    write_file("quicker.csv", "{sailing_days}b,a,1\n")
+    given("sailing-days quicker.csv")
+    given("offer diesel aurora {diesel}")
+    expect run_command("sailing-days days.csv").stderr
+      .starts_with("firm: diesel/1 stands in the way")
+    expect run_command("sailing-days missing.csv")
+      == failure(2, "the table can't be used: missing.csv: no such file or folder")
+  })
+}
+
+test "an offer takes turns with a new table or position" with scenarios {
+  with_desk(() => {
+    write_file("slower.csv", "from,to,days\na,b,3\n")
+    change = each("sailing-days slower.csv", "position aurora b 2040-01-09")
+    offer = "offer crude aurora {crude}"
+    if each(true, false) {
+      check_concurrent(change, offer, reads: ["schedule"])
+    } else {
+      check_concurrent(offer, change, reads: ["schedule"])
+    }
+  })
+}

@@ -93,6 +93,37 @@ pub fn Schedule.check_promise(self, sailing: Table, promise: Offer) {
   }
 }
 
+// Fails with a promise that the ship couldn't keep, as after a change of table or position.
+pub fn Schedule.check_all(self, sailing: Table) {
+  claim succeeds == can_honor(sailing, @free_at(), @upcoming)
+
+  for promise in @upcoming {
+    voyage = promise.terms.voyage
+    obstacle = passage(sailing, :promise(promise), @free_at(), voyage.load)
+      else passage(sailing, :promise(promise), voyage.load, voyage.discharge)
+      else first_clash(sailing, @upcoming.filter(other => other != promise), voyage)
+    if obstacle is some(found) { fail @blocked_by(sailing, found) }
+  }
+}
+
+// A trader's report of where the ship is free is believed, unless it contradicts a promise.
+pub fn Schedule.with_position(self, sailing: Table, position: Call) -> Schedule {
+  claim if succeeds {
+    result.free_at() == position and can_honor(sailing, position, @upcoming)
+  }
+
+  if @last_begun is some(begun) {
+    end = begun.terms.voyage.discharge
+    if position.day < end.day or (end.day >= @today and not sailing.allows(end, position)) {
+      fail @blocked_by(sailing, Obstacle { cause: :promise(begun), from: end, to: position })
+    }
+  }
+
+  moved = Schedule { ..self, position }
+  moved.check_all(sailing)
+  moved
+}
+
 fn Schedule.without(self, cargo: Name) -> Schedule {
   claim every promise in @upcoming { result.upcoming.has(promise) == (promise.id.cargo != cargo) }
 

@@ -27,8 +27,10 @@ pub fn Store.create(self, table_text: Str) {
   io.make_folders("{@folder}/cargoes")
   _lock = @lock("{@folder}/", "the desk")
   if io.exists(@table_path()) { fail Problem.desk_exists }
-  io.save(@table_path(), table_text)
+  @save_table(table_text)
 }
+
+pub fn Store.save_table(self, text: Str) { io.save(@table_path(), text) }
 
 pub fn Store.load_table(self) -> Table {
   text = io.read_text(@table_path())
