@@ -50,6 +50,21 @@ pub fn report_position(store: Store, name: Name, position: Call) -> Schedule {
 
 // Carries out a request, and returns the offer that it made or changed.
 pub fn trade(store: Store, name: Name, request: Request) -> Offer {
+  // No promise is saved until its ship is reserved, unless it already had that ship and those
+  // terms.
+  claim before Store.save_cargo(_, saved) {
+    if saved.promise() is some(promise) {
+      reserve(promise: promise) returned _ or any find_cargo returned found {
+        found.promise() is some(held) and held.ship == promise.ship and held.terms == promise.terms
+      }
+    }
+  }
+
+  // What the trader is told is what was saved.
+  claim if succeeds {
+    last Store.save_cargo(_, saved) returned _ and saved.offers.last() == result
+  }
+
   _locks = lock_cargo_and_ships(store, name, request.ship())
   now = begin(store)
   var cargo = find_cargo(store, name)
@@ -73,6 +88,13 @@ fn holds_same_ship(was: Offer?, promise: Offer) -> Bool {
 // promise is saved, so that a crash can leave a spare entry but never a promise that she can't
 // find.
 fn reserve(store: Store, promise: Offer, now: Moment) {
+  claim if succeeds { Schedule.check_promise(promise: promise) returned _ }
+  claim if succeeds {
+    last Store.save_ship(_, saved) returned _
+      and saved.name == promise.ship
+      and saved.cargoes.has(promise.id.cargo)
+  }
+
   sailing = store.load_table()
   check_ports(sailing, [promise.terms.voyage.load, promise.terms.voyage.discharge])
   ship = store.load_ship(promise.ship)
