@@ -1,10 +1,13 @@
 // These tests run the real main on a simulated machine.
+import random
 import sim
+import tasks
 import server/scenarios {
   CommandResult, check_all_or_nothing, check_concurrent, checkpoint, move_clock, power_loss,
   remove_file, run_command, write_file,
 }
-import ./samples { noon, sailing_days }
+import ./model { Model, Trip }
+import ./samples { day, noon, sailing_days }
 
 // Starts at 10:00 on 2040-01-01, with the ships aurora and borea free at port a.
 fn with_desk(scene: fn()) {
@@ -322,6 +325,80 @@ test "an offer takes turns with a new table or position" with scenarios {
       check_concurrent(change, offer, reads: ["schedule"])
     } else {
       check_concurrent(offer, change, reads: ["schedule"])
+    }
+  })
+}
+
+test "whatever fails among three traders, a ship is promised once, and no success is lost"
+    with scenarios {
+  with_desk(() => {
+    given("offer crude aurora {crude}")
+    commands = [
+      "substitute crude/1 borea",
+      "offer diesel borea {diesel}",
+      "offer jet aurora {diesel}",
+    ]
+    results = simulate(() => tasks.map(commands, command => run_command(command)))
+    power_loss()
+
+    fleet = output("schedule")
+    expect fleet.count("crude/1") == 1
+    expect fleet.count("aurora for") <= 1 and fleet.count("borea for") <= 1
+    for ran in results {
+      if ran.exit_code == 0 { expect fleet.contains(ran.stdout.trim_end()) }
+    }
+  })
+}
+
+const ships: List<Text> = ["aurora", "borea"]
+const ports: List<Text> = ["a", "b", "c"]
+
+// Makes a random request of the model. Returns the same as a command, and whether it should work.
+fn random_trade(edit expected: Model, edit rng: random.Rng) -> (Text, Bool) {
+  (cargo, ship, from, to) = (rng.below(20), rng.below(2), rng.below(3), rng.below(3))
+  load = expected.today + rng.below(30)
+  trip = Trip { from, load, to, discharge: load + max(1, model.days(from, to) - 1 + rng.below(4)) }
+  last_day = min(load, expected.today + rng.below(8))
+  terms = "--load {ports[from]} {day(load)} --discharge {ports[to]} {day(trip.discharge)} --reply-by {noon(last_day)}"
+  if expected.deals.is_empty() or rng.below(2) == 0 {
+    return (
+      "offer c{cargo} {ships[ship]} --to Acme {terms}",
+      expected.offer(cargo, ship, trip, last_day),
+    )
+  }
+
+  // Recent offers are the likeliest to be open.
+  at = expected.deals.size - 1 - rng.below(min(6, expected.deals.size))
+  id = "c{expected.deals[at].cargo}/{expected.deals[at].number}"
+  match rng.below(8) {
+    0..=2 => ("counter {id} {terms}", expected.counter(at, trip, last_day))
+    3..=5 => ("substitute {id} {ships[ship]}", expected.substitute(at, ship))
+    6 => ("accept {id}", expected.accept(at))
+    else => ("decline {id}", expected.decline(at))
+  }
+}
+
+test "a month of trading matches the model" with scenarios {
+  with_desk(() => {
+    var rng = random.new(each(0..20)), expected = Model {}
+    for _ in 0..30 {
+      for _ in 0..8 {
+        (command, should_work) = random_trade(edit expected, edit rng)
+        expect run_command(command).exit_code == if should_work { 0 } else { 1 }
+        expect expected.can_keep_every_promise(0) and expected.can_keep_every_promise(1)
+      }
+
+      move_clock(24h)
+      expected.pass_a_day()
+    }
+
+    expect expected.deals.size >= 10
+    for deal in expected.deals {
+      trip = deal.trip
+      voyage = "{ports[trip.from]} {day(trip.load)} to {ports[trip.to]} {day(trip.discharge)}"
+      expect output("history c{deal.cargo}").contains(
+        "c{deal.cargo}/{deal.number}: {ships[deal.ship]} for Acme, {voyage}, {deal.state.name}"
+      )
     }
   })
 }

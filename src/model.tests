@@ -1,0 +1,98 @@
+// A slow, plain desk for the tests to compare the program with. It shares none of the program's
+// code. Ships, cargoes, ports and days are numbers, and each ship starts at port 0 on day 1.
+
+pub data Trip { from: Int, load: Int, to: Int, discharge: Int }
+
+// An open deal lapses once the day `due` is over.
+pub data Deal { cargo: Int, number: Int, ship: Int, trip: Trip, due: Int, state: State = :open }
+pub type State = open | agreed | expired | declined | replaced
+
+pub data Model { today: Int = 1, deals: List<Deal> = [] }
+
+// The table in samples.tests, for its ports a, b and c.
+pub fn days(from: Int, to: Int) -> Int { [[0, 2, 9], [2, 0, 3], [9, 3, 0]][from][to] }
+
+fn comes_before(first: Trip, second: Trip) -> Bool {
+  first.discharge + days(first.to, second.from) <= second.load
+}
+
+fn Deal.is_live(self) -> Bool { @state is :open | :agreed }
+
+fn Model.has_room(self, deal: Deal) -> Bool {
+  trip = deal.trip
+  var port = 0, free = 1, is_idle = true
+  for other in @deals.sorted_by(each => each.trip.load) {
+    if not other.is_live() or other.ship != deal.ship or other.cargo == deal.cargo { continue }
+    if other.trip.load < @today {
+      (port, free) = (other.trip.to, other.trip.discharge)
+    } else if comes_before(other.trip, trip) {
+      if other.state is :agreed { is_idle = false }
+    } else if not comes_before(trip, other.trip) {
+      return false
+    }
+  }
+
+  if is_idle { free = max(free, @today) }
+  free + days(port, trip.from) <= trip.load
+    and trip.load + days(trip.from, trip.to) <= trip.discharge
+}
+
+// Each of these returns whether the desk should agree to the request.
+pub fn Model.offer(edit self, cargo: Int, ship: Int, trip: Trip, due: Int) -> Bool {
+  earlier = @deals.filter(deal => deal.cargo == cargo)
+  made = Deal { cargo, number: earlier.size + 1, ship, trip, due }
+  if earlier.any(deal => deal.is_live()) or not @has_room(made) { return false }
+  @deals.push(made)
+  true
+}
+
+pub fn Model.counter(edit self, at: Int, trip: Trip, due: Int) -> Bool {
+  made = Deal { ..@deals[at], number: @deals[at].number + 1, trip, due }
+  if made.state is not :open or not @has_room(made) { return false }
+  @deals[at].state = :replaced
+  @deals.push(made)
+  true
+}
+
+pub fn Model.substitute(edit self, at: Int, ship: Int) -> Bool {
+  moved = Deal { ..@deals[at], ship }
+  if not moved.is_live() { return false }
+  if moved == @deals[at] { return true }
+  if moved.trip.load < @today or not @has_room(moved) { return false }
+  @deals[at] = moved
+  true
+}
+
+pub fn Model.accept(edit self, at: Int) -> Bool {
+  if not @deals[at].is_live() { return false }
+  @deals[at].state = :agreed
+  true
+}
+
+pub fn Model.decline(edit self, at: Int) -> Bool {
+  if @deals[at].state is not :open { return false }
+  @deals[at].state = :declined
+  true
+}
+
+pub fn Model.pass_a_day(edit self) {
+  @today += 1
+  for edit deal in @deals {
+    if deal.state is :open and deal.due < @today { deal.state = :expired }
+  }
+}
+
+// Sails the ship from day 1, once for each way that her customers could answer their open offers.
+pub fn Model.can_keep_every_promise(self, ship: Int) -> Bool {
+  promised =
+    @deals.filter(deal => deal.ship == ship and deal.is_live()).sorted_by(deal => deal.trip.load)
+  can_sail_on(0, 1, promised)
+}
+
+fn can_sail_on(port: Int, day: Int, promised: [Deal]) -> Bool {
+  next = promised.first() else return true
+  if next.state is :open and not can_sail_on(port, day, promised[1..]) { return false }
+  day + days(port, next.trip.from) <= next.trip.load
+    and next.trip.load + days(next.trip.from, next.trip.to) <= next.trip.discharge
+    and can_sail_on(next.trip.to, next.trip.discharge, promised[1..])
+}
