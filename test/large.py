@@ -1,0 +1,68 @@
+#!/usr/bin/env python3
+"""Runs each command on a desk far larger than a real one, and prints how long it took."""
+import json
+import os
+import subprocess
+import time
+from datetime import date, timedelta
+
+PORTS, SHIPS, VOYAGES_EACH, VOYAGES_OF_BUSIEST = 500, 300, 20, 2000
+
+
+def day(n):
+    return str(date.today() + timedelta(days=n + 2))
+
+
+def run(command, exit_code=0):
+    start = time.monotonic()
+    ran = subprocess.run([os.environ["PROGRAM"], *command.split()], capture_output=True, text=True)
+    print(f"{time.monotonic() - start:.2f} s  {command[:40]}")
+    assert ran.returncode == exit_code, ran.stderr
+    return ran.stdout + ran.stderr
+
+
+def load(path):
+    with open(f"desk/{path}.json") as file:
+        return json.load(file)
+
+
+def save(path, value):
+    with open(f"desk/{path}.json", "w") as file:
+        json.dump(value, file)
+
+
+with open("days.csv", "w") as table:
+    table.write("from,to,days\n")
+    table.writelines(f"p{a},p{b},2\n" for a in range(PORTS) for b in range(a))
+
+terms = f"--to Acme --load p0 {day(0)} --discharge p1 {day(2)} --reply-by {day(0)}T00:00:00Z"
+run("init days.csv")
+run(f"add-ship spare p0 {day(0)}")
+run(f"offer sample spare {terms}")
+
+# The rest of the desk is copied from those two files, which is quicker than trading.
+ship, cargo = load("ships/spare"), load("cargoes/sample")
+[offer] = cargo["offers"]
+total = 0
+for s in range(SHIPS):
+    names = [f"c{s}-{n}" for n in range(VOYAGES_EACH if s else VOYAGES_OF_BUSIEST)]
+    total += len(names)
+    save(f"ships/s{s}", {**ship, "name": f"s{s}", "cargoes": names})
+    for n, name in enumerate(names):
+        cargo["name"], offer["id"] = name, f"{name}/1"
+        offer["ship"] = f"s{s}"
+        offer["terms"]["voyage"]["load"]["day"] = day(4 * n)
+        offer["terms"]["voyage"]["discharge"]["day"] = day(4 * n + 2)
+        save(f"cargoes/{name}", cargo)
+
+run("decline sample/1")
+assert "c0-0/1 stands in the way" in run(f"offer extra s0 {terms}", exit_code=1)
+run("counter c0-0/1 --rate WS90")
+run("substitute c0-0/2 spare")
+run(f"offer extra s0 {terms}")
+run("accept extra/1")
+run(f"position s0 p0 {day(-1)}")
+run("sailing-days days.csv")
+assert run("expire") == ""
+assert run("history c0-0").count("\n") == 2
+assert run("schedule").count("for Acme") == total + 1
