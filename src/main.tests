@@ -402,3 +402,16 @@ test "a month of trading matches the model" with scenarios {
     }
   })
 }
+
+test "an expiry that was interrupted is made durable before anyone is told of it" with scenarios {
+  with_desk(() => {
+    given("offer crude aurora {crude}")
+    move_clock(2h)
+    _ = simulate(() => run_command("expire"))
+    expect output("history crude") == crude_expired
+
+    power_loss()
+    move_clock(-1h)
+    expect run_command("accept crude/1").exit_code == 1
+  })
+}
