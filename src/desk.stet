@@ -29,22 +29,30 @@ pub fn replace_table(store: Store, table_text: Str) {
   store.save_table(table_text)
 }
 
-pub fn add_ship(store: Store, name: Name, position: Call) {
+pub fn add_ship(store: Store, name: Name, position: Call) -> Schedule {
   _desk_lock = store.lock_desk(shared: true)
-  check_ports(store.load_table(), [position])
   _ship_lock = store.lock_ship(name)
+  now = begin(store)
   if store.has_ship(name) { fail Problem.ship_exists(name) }
-  store.save_ship(Ship { name, position, cargoes: [] })
+
+  // A ship that's added again, after her file was lost, still has her promises.
+  cargoes = store.cargo_names().filter(cargo => store.load_cargo(cargo).promise()?.ship == name)
+  save_position(store, Ship { name, position, cargoes }, now)
 }
 
 pub fn report_position(store: Store, name: Name, position: Call) -> Schedule {
   _desk_lock = store.lock_desk(shared: true)
   _ship_locks = lock_ships(store, [name])
   now = begin(store)
+  save_position(store, Ship { ..store.load_ship(name), position }, now)
+}
+
+fn save_position(store: Store, ship: Ship, now: Moment) -> Schedule {
   sailing = store.load_table()
-  check_ports(sailing, [position])
-  moved = load_schedule(store, name, now).with_position(sailing, position)
-  store.save_ship(Ship { ..store.load_ship(name), position })
+  check_ports(sailing, [ship.position])
+  promises = promises_of(store, ship, now)
+  moved = schedule_of(ship, promises, now).with_position(sailing, ship.position)
+  store.save_ship(ship)
   moved
 }
 

@@ -94,8 +94,7 @@ fn run(options: Options) {
       Console.print("the table has been replaced")
     }
     :add_ship(ship, port, day) => {
-      desk.add_ship(store, ship, Call { port, day })
-      Console.print("{ship}: free at {port} {day}")
+      Console.print(wording.schedule(desk.add_ship(store, ship, Call { port, day })))
     }
     :position(ship, port, day) => {
       Console.print(wording.schedule(desk.report_position(store, ship, Call { port, day })))

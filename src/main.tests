@@ -114,6 +114,15 @@ test "a cargo's file that's lost or damaged doesn't free the ship" with scenario
   })
 }
 
+test "a ship that's added again after her file was lost keeps her promises" with scenarios {
+  with_desk(() => {
+    promise = output("offer crude aurora {crude}")
+    remove_file("desk/ships/aurora.json")
+    expect output("add-ship aurora a 2040-01-01") == "aurora: free at a 2040-01-01\n  {promise}"
+    expect run_command("offer diesel aurora {diesel}").exit_code == 1
+  })
+}
+
 test "offers that race for a ship or a cargo take turns" with scenarios {
   rival = each("offer diesel aurora {diesel}", "offer crude borea {crude}", "schedule")
   with_desk(() => check_concurrent("offer crude aurora {crude}", rival, reads: ["schedule"]))

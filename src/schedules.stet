@@ -161,7 +161,8 @@ pub spec fn Schedule.has_room(self, sailing: Table, voyage: Voyage) -> Bool {
 // A ship that has lain idle can't sail in the days that have gone by. But if she has agreed to an
 // earlier voyage, she's taken to have left in time for that.
 fn Schedule.departure(self, voyage: Voyage) -> Call {
-  claim result.port == @free_at().port and result.day >= @free_at().day
+  claim result.port == @free_at().port
+  claim result.day == @free_at().day or (result.day == @today and @today > @free_at().day)
   claim result.day >= @today or any promise in @upcoming {
     promise.status is :agreed(_) and promise.terms.voyage.load.day < voyage.load.day
   }

@@ -37,8 +37,11 @@ pub fn Store.load_table(self) -> Table {
   Table.parse(text) catch e { fail Problem.damaged("sailing-days.csv", e.reason) }
 }
 
-pub fn Store.ship_names(self) -> List<Name> {
-  io.list_names("{@folder}/ships").filter_map(file => Name.read(try file.strip_suffix(".json")))
+pub fn Store.ship_names(self) -> List<Name> { names_in("{@folder}/ships") }
+pub fn Store.cargo_names(self) -> List<Name> { names_in("{@folder}/cargoes") }
+
+fn names_in(folder: Path) -> List<Name> {
+  io.list_names(folder).filter_map(file => Name.read(try file.strip_suffix(".json")))
 }
 
 pub fn Store.has_ship(self, name: Name) -> Bool { io.exists(@ship_path(name)) }
