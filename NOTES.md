@@ -23,3 +23,28 @@ SPEC.md is silent on these. Each has the answer that the program gives today.
 5. An offer that fits is recorded, and a refusal names what really stands in its way.
 6. What a trader was told is recorded stays recorded, through a kill, a power cut or another trader's
    command.
+
+## Other rules
+- Days are whole days in UTC. A ship may arrive on the day that she loads, and sail or load again on
+  the day that discharge ends. Time in port is for the trader to include in the discharge day.
+- Discharge ends on a later day than loading begins, with at least the sailing days between them.
+- The table is CSV with the columns from, to and days. A row serves both ways unless the way back has
+  its own. A route with no row can't be sailed, and isn't pieced together from others.
+- A voyage has to fit with each upcoming promise and with where the ship is next free, and not just
+  with its neighbors, since those may lapse or move.
+- An idle ship can set out today at the earliest. She's taken to have left in time for an earlier
+  voyage that's agreed, but not for one that's only offered: if she has, report her position.
+- An acceptance in time is never refused for the schedule. Sailing in time is the desk's job.
+- Once a voyage's loading day has passed, its ship can't be substituted, and is next free where it ends.
+- A position is refused if it would strand a promise, or cut short a voyage that has begun. For a
+  ship that's running late, first move the promise that she'd miss.
+- A deadline has to be in the future, and no later than the end of the loading day. At the deadline
+  itself, the offer has expired.
+- A counteroffer gets the next number, and keeps the ship, the customer and any terms that it doesn't
+  give. A substitution keeps the number, so an acceptance that races with it still counts.
+- Repeating an acceptance or a substitution succeeds and changes nothing.
+- `expire` lists only the offers that it ends itself.
+- Names ignore case and extra spaces, and are shown in lower case. As they name files, they have at
+  most 200 bytes, with no slash, control character or leading dot.
+- A cargo's file that's lost or damaged stops trading on a ship that lists it, until it's restored. A
+  ship's file that's lost is rebuilt by `add-ship`.
