@@ -2,9 +2,10 @@
 import random
 import sim
 import tasks
+import time
 import server/scenarios {
   CommandResult, check_all_or_nothing, check_concurrent, checkpoint, move_clock, power_loss,
-  remove_file, run_command, write_file,
+  read_file, remove_file, run_command, write_file,
 }
 import ./model { Model, Trip }
 import ./samples { day, noon, sailing_days }
@@ -322,6 +323,131 @@ test "a new table is taken only if every promise can still be kept" with scenari
       .starts_with("firm: diesel/1 stands in the way")
     expect run_command("sailing-days missing.csv")
       == failure(2, "the table can't be used: missing.csv: no such file or folder")
+  })
+}
+
+fn atlantic_table(rotterdam_to_bonny: Int, houston_to_bonny: Int = 20) -> Text {
+  """
+    from,to,days
+    Rotterdam,Houston,16
+    Rotterdam,Bonny,{rotterdam_to_bonny}
+    Houston,Bonny,{houston_to_bonny}
+    Faraway,Bonny,9000
+    """
+}
+
+// Starts at 10:00 on 2027-01-08, with no ships.
+fn with_atlantic_desk(scene: fn()) {
+  scenarios.run(main, autostart: false, files: [("days.csv", atlantic_table(14))], () => {
+    today = time.Date { year: 2027, month: 1, day: 8 }
+    move_clock(today.start_of_day() + 10h - Moment.from_ms(checkpoint().at))
+    expect output("init days.csv") == "the desk is ready"
+    scene()
+  })
+}
+
+const to_houston = "--to Acme --discharge Houston 2027-02-20 --reply-by 2027-01-15T12:00:00Z"
+
+fn stranded(promise: Str, shortfall: Str) -> CommandResult {
+  failure(1, "{promise.cut(':').0} stands in the way: {shortfall}\n  {promise}")
+}
+
+test "a table is refused if an idle ship, setting out today, would miss an offer" with scenarios {
+  with_atlantic_desk(() => {
+    given("add-ship Aurora Rotterdam 2026-12-29")
+    offer = output("offer crude Aurora --load Bonny 2027-01-22 {to_houston}")
+    days = each(15, 20, 25)
+    write_file("slower.csv", atlantic_table(days))
+    expect run_command("sailing-days slower.csv") == stranded(
+      offer,
+      "from rotterdam 2027-01-08 to bonny 2027-01-22 is 14 days, and sailing takes {days}",
+    )
+    expect read_file("desk/sailing-days.csv") == atlantic_table(14)
+
+    // Arriving on the loading day is in time.
+    given("sailing-days days.csv")
+  })
+}
+
+test "lying idle at a past position brings a ship no nearer to an offer" with scenarios {
+  with_atlantic_desk(() => {
+    given("add-ship Borea Bonny 2027-01-08")
+    offer = output("offer crude Borea --load Bonny 2027-01-23 {to_houston}")
+    command = each("position", "add-ship")
+    file = "desk/ships/borea.json"
+    if command == "add-ship" { remove_file(file) }
+
+    saved = read_file(file)
+    since = each("2027-01-08", "2027-01-07", "2027-01-03")
+    expect run_command("{command} Borea Houston {since}") == stranded(
+      offer,
+      "from houston 2027-01-08 to bonny 2027-01-23 is 15 days, and sailing takes 20",
+    )
+    expect read_file(file) == saved
+
+    given("{command} Borea Rotterdam 2027-01-03")
+    expect output("schedule") == "borea: free at rotterdam 2027-01-03\n  {offer}"
+  })
+}
+
+test "an offer that has slipped out of reach blocks any table until its ship is reported"
+    with scenarios {
+  with_atlantic_desk(() => {
+    given("add-ship Aurora Rotterdam 2027-01-08")
+    given("add-ship Borea Bonny 2027-01-08")
+    offer = output("offer crude Aurora --load Bonny 2027-01-22 {to_houston}")
+    move_clock(24h)
+    refusal = stranded(
+      offer,
+      "from rotterdam 2027-01-09 to bonny 2027-01-22 is 13 days, and sailing takes 14",
+    )
+    expect run_command("sailing-days days.csv") == refusal
+    expect run_command("position Aurora Rotterdam 2027-01-08") == refusal
+    given("position Borea Houston 2027-01-09")
+
+    given("position Aurora Bonny 2027-01-22")
+    given("sailing-days days.csv")
+  })
+}
+
+test "a ship is taken to have left for an agreed voyage and what follows, but not what precedes"
+    with scenarios {
+  with_desk(() => {
+    terms = "--to Acme --reply-by 2040-01-10T12:00:00Z"
+    first = output("offer crude aurora --load c 2040-01-10 --discharge c 2040-01-11 {terms}")
+    given("offer jet aurora --load c 2040-01-11 --discharge b 2040-01-14 {terms}")
+    move_clock(24h * 7)
+    change = each("sailing-days days.csv", "position aurora a 2040-01-01")
+    if each(true, false) {
+      given("accept crude/1")
+      given(change)
+    } else {
+      given("accept jet/1")
+      expect run_command(change)
+        == stranded(first, "from a 2040-01-08 to c 2040-01-10 is 2 days, and sailing takes 9")
+    }
+  })
+}
+
+test "years of lying idle don't count toward a passage" with scenarios {
+  with_atlantic_desk(() => {
+    write_file("too-slow.csv", atlantic_table(9000))
+    write_file("slower.csv", atlantic_table(15, 24))
+    terms = "bonny 2040-03-15 to houston 2040-04-08, open until 2040-02-20T17:00:00Z"
+    expect output("add-ship Aurora Rotterdam 2000-01-01") == "aurora: free at rotterdam 2000-01-01"
+    voyage = "--load Bonny 2040-03-15 --discharge Houston 2040-04-08"
+    expect output("offer crude Aurora --to Acme {voyage} --reply-by 2040-02-20T17:00:00Z")
+      == "crude/1: aurora for Acme, {terms}"
+    for change in ["sailing-days too-slow.csv", "position Aurora Faraway 2000-01-01"] {
+      ran = run_command(change)
+      expect (ran.exit_code, ran.stdout) == (1, "") and ran.stderr.contains("crude/1")
+    }
+
+    countered = "crude/2: aurora for Acme at WS 85, {terms}"
+    expect output(`counter crude/1 --rate "WS 85"`) == countered
+    expect output("position Aurora Houston 2020-01-01")
+      == "aurora: free at houston 2020-01-01\n  {countered}"
+    expect output("sailing-days slower.csv") == "the table has been replaced"
   })
 }
 
