@@ -492,7 +492,13 @@ const ports: List<Text> = ["a", "b", "c"]
 fn random_trade(edit expected: Model, edit rng: random.Rng) -> (Text, Bool) {
   (cargo, ship, from, to) = (rng.below(20), rng.below(2), rng.below(3), rng.below(3))
   load = expected.today + rng.below(30)
-  trip = Trip { from, load, to, discharge: load + max(1, model.days(from, to) - 1 + rng.below(4)) }
+  trip = Trip {
+    from,
+    load,
+    to,
+    discharge: load + max(1, expected.days[from][to] - 1 + rng.below(4)),
+  }
+
   last_day = min(load, expected.today + rng.below(8))
   terms = "--load {ports[from]} {day(load)} --discharge {ports[to]} {day(trip.discharge)} --reply-by {noon(last_day)}"
   if expected.deals.is_empty() or rng.below(2) == 0 {
@@ -534,6 +540,45 @@ test "a month of trading matches the model" with scenarios {
       expect output("history c{deal.cargo}").contains(
         "c{deal.cargo}/{deal.number}: {ships[deal.ship]} for Acme, {voyage}, {deal.state.name}"
       )
+    }
+  })
+}
+
+// Like `random_trade`, for a position that's often in the past.
+fn random_position(edit expected: Model, edit rng: random.Rng) -> (Text, Bool) {
+  (ship, port, free) = (rng.below(2), rng.below(3), expected.today - 10 + rng.below(15))
+  ("position {ships[ship]} {ports[port]} {day(free)}", expected.report_position(ship, port, free))
+}
+
+// Like `random_trade`, for a table in which one passage is quicker, slower or the same.
+fn random_table(edit expected: Model, edit rng: random.Rng) -> (Text, Bool) {
+  (from, to, days) = (rng.below(3), rng.below(3), rng.below(13))
+  var proposed = copy expected.days, text = "from,to,days\n"
+  proposed[from][to] = days
+  for a, row in proposed {
+    for b, passage in row { text.add("{ports[a]},{ports[b]},{passage}\n") }
+  }
+
+  write_file("new.csv", text)
+  ("sailing-days new.csv", expected.change_passage(from, to, days))
+}
+
+test "a month of new tables and positions, among trades, matches the model" with scenarios {
+  with_desk(() => {
+    var rng = random.new(each(0..20)), expected = Model {}
+    for _ in 0..30 {
+      for _ in 0..6 {
+        (command, should_work) = match rng.below(4) {
+          0 => random_position(edit expected, edit rng)
+          1 => random_table(edit expected, edit rng)
+          else => random_trade(edit expected, edit rng)
+        }
+
+        expect run_command(command).exit_code == if should_work { 0 } else { 1 }
+      }
+
+      move_clock(24h)
+      expected.pass_a_day()
     }
   })
 }

@@ -7,34 +7,44 @@ pub data Trip { from: Int, load: Int, to: Int, discharge: Int }
 pub data Deal { cargo: Int, number: Int, ship: Int, trip: Trip, due: Int, state: State = :open }
 pub type State = open | agreed | expired | declined | replaced
 
-pub data Model { today: Int = 1, deals: List<Deal> = [] }
+pub data Model {
+  today: Int = 1,
+  deals: List<Deal> = [],
+  positions: [(Int, Int); 2] = [(0, 1), (0, 1)],            // each ship's port and day
+  days: [[Int; 3]; 3] = [[0, 2, 9], [2, 0, 3], [9, 3, 0]],  // ports a, b and c of samples.tests
+}
 
-// The table in samples.tests, for its ports a, b and c.
-pub fn days(from: Int, to: Int) -> Int { [[0, 2, 9], [2, 0, 3], [9, 3, 0]][from][to] }
-
-fn comes_before(first: Trip, second: Trip) -> Bool {
-  first.discharge + days(first.to, second.from) <= second.load
+fn Model.comes_before(self, first: Trip, second: Trip) -> Bool {
+  first.discharge + @days[first.to][second.from] <= second.load
 }
 
 fn Deal.is_live(self) -> Bool { @state is :open | :agreed }
 
-fn Model.has_room(self, deal: Deal) -> Bool {
+fn Model.has_room(self, deal: Deal, has_left: Bool = false) -> Bool {
   trip = deal.trip
-  var port = 0, free = 1, is_idle = true
+  var (port, free) = @positions[deal.ship]
+  var is_idle = not has_left
   for other in @deals.sorted_by(each => each.trip.load) {
     if not other.is_live() or other.ship != deal.ship or other.cargo == deal.cargo { continue }
     if other.trip.load < @today {
-      (port, free) = (other.trip.to, other.trip.discharge)
-    } else if comes_before(other.trip, trip) {
+      if other.trip.discharge > free { (port, free) = (other.trip.to, other.trip.discharge) }
+    } else if @comes_before(other.trip, trip) {
       if other.state is :agreed { is_idle = false }
-    } else if not comes_before(trip, other.trip) {
+    } else if not @comes_before(trip, other.trip) {
       return false
     }
   }
 
   if is_idle { free = max(free, @today) }
-  free + days(port, trip.from) <= trip.load
-    and trip.load + days(trip.from, trip.to) <= trip.discharge
+  free + @days[port][trip.from] <= trip.load
+    and trip.load + @days[trip.from][trip.to] <= trip.discharge
+}
+
+// Each open offer could be made anew today, and the ship has left in time for each agreed voyage.
+fn Model.strands_nothing(self, ship: Int) -> Bool {
+  @deals
+    .filter(deal => deal.ship == ship and deal.is_live() and deal.trip.load >= @today)
+    .all(deal => @has_room(deal, has_left: deal.state is :agreed))
 }
 
 // Each of these returns whether the desk should agree to the request.
@@ -75,6 +85,29 @@ pub fn Model.decline(edit self, at: Int) -> Bool {
   true
 }
 
+pub fn Model.change_passage(edit self, from: Int, to: Int, days: Int) -> Bool {
+  var changed = copy self
+  changed.days[from][to] = days
+  if not (changed.strands_nothing(0) and changed.strands_nothing(1)) { return false }
+  self = changed
+  true
+}
+
+pub fn Model.report_position(edit self, ship: Int, port: Int, day: Int) -> Bool {
+  for deal in @deals {
+    trip = deal.trip
+    if deal.ship != ship or not deal.is_live() or trip.load >= @today { continue }
+    onward = if trip.discharge >= @today { @days[trip.to][port] } else { 0 }
+    if day < trip.discharge + onward { return false }
+  }
+
+  var changed = copy self
+  changed.positions[ship] = (port, day)
+  if not changed.strands_nothing(ship) { return false }
+  self = changed
+  true
+}
+
 pub fn Model.pass_a_day(edit self) {
   @today += 1
   for edit deal in @deals {
@@ -86,13 +119,13 @@ pub fn Model.pass_a_day(edit self) {
 pub fn Model.can_keep_every_promise(self, ship: Int) -> Bool {
   promised =
     @deals.filter(deal => deal.ship == ship and deal.is_live()).sorted_by(deal => deal.trip.load)
-  can_sail_on(0, 1, promised)
+  @can_sail_on(0, 1, promised)
 }
 
-fn can_sail_on(port: Int, day: Int, promised: [Deal]) -> Bool {
+fn Model.can_sail_on(self, port: Int, day: Int, promised: [Deal]) -> Bool {
   next = promised.first() else return true
-  if next.state is :open and not can_sail_on(port, day, promised[1..]) { return false }
-  day + days(port, next.trip.from) <= next.trip.load
-    and next.trip.load + days(next.trip.from, next.trip.to) <= next.trip.discharge
-    and can_sail_on(next.trip.to, next.trip.discharge, promised[1..])
+  if next.state is :open and not @can_sail_on(port, day, promised[1..]) { return false }
+  day + @days[port][next.trip.from] <= next.trip.load
+    and next.trip.load + @days[next.trip.from][next.trip.to] <= next.trip.discharge
+    and @can_sail_on(next.trip.to, next.trip.discharge, promised[1..])
 }

@@ -80,6 +80,27 @@ pub proof fn nobody_is_let_down(sailing: Table, start: Call, promises: [Offer], 
   }
 }
 
+// The ship can honor her promises in the days that are left. Only an agreed voyage, and whatever
+// follows it, may rely on her having set out before today.
+pub spec fn can_still_honor(
+  sailing: Table,
+  start: Call,
+  promises: [Offer],
+  today: time.Date,
+) -> Bool {
+  can_honor(sailing, start, promises) and every promise in promises {
+    promise.status is :agreed(_)
+      or follows_agreed_voyage(promise.terms.voyage, promises)
+      or sailing.arrives_in_time(Call { port: start.port, day: today }, promise.terms.voyage.load)
+  }
+}
+
+pub spec fn follows_agreed_voyage(voyage: Voyage, promises: [Offer]) -> Bool {
+  any promise in promises {
+    promise.status is :agreed(_) and promise.terms.voyage.load.day < voyage.load.day
+  }
+}
+
 // Fails unless the ship can keep this promise along with those that she has made for other cargoes.
 pub fn Schedule.check_promise(self, sailing: Table, promise: Offer) {
   spec others = @without(promise.id.cargo)
@@ -95,7 +116,7 @@ pub fn Schedule.check_promise(self, sailing: Table, promise: Offer) {
 
 // Fails with a promise that the ship couldn't keep, as after a change of table or position.
 pub fn Schedule.check_all(self, sailing: Table) {
-  claim succeeds == can_honor(sailing, @free_at(), @upcoming)
+  claim succeeds == can_still_honor(sailing, @free_at(), @upcoming, @today)
 
   for promise in @upcoming {
     voyage = promise.terms.voyage
@@ -108,9 +129,10 @@ pub fn Schedule.check_all(self, sailing: Table) {
 
 // A trader's report of where the ship is free is believed, unless it contradicts a promise.
 pub fn Schedule.with_position(self, sailing: Table, position: Call) -> Schedule {
-  claim if succeeds {
-    result.free_at() == position and can_honor(sailing, position, @upcoming)
-  }
+  claim if succeeds { result.free_at() == position }
+  claim succeeds
+    == (can_still_honor(sailing, position, @upcoming, @today)
+      and not @cuts_voyage_short(sailing, position))
 
   if @last_begun is some(begun) {
     end = begun.terms.voyage.discharge
@@ -122,6 +144,12 @@ pub fn Schedule.with_position(self, sailing: Table, position: Call) -> Schedule 
   moved = Schedule { ..self, position }
   moved.check_all(sailing)
   moved
+}
+
+// The position is before the end of a voyage that has begun, or too far from one that's under way.
+pub spec fn Schedule.cuts_voyage_short(self, sailing: Table, position: Call) -> Bool {
+  end = @last_begun?.terms.voyage.discharge else return false
+  if end.day < @today { position.day < end.day } else { not sailing.arrives_in_time(end, position) }
 }
 
 fn Schedule.without(self, cargo: Name) -> Schedule {
@@ -163,9 +191,7 @@ pub spec fn Schedule.has_room(self, sailing: Table, voyage: Voyage) -> Bool {
 fn Schedule.departure(self, voyage: Voyage) -> Call {
   claim result.port == @free_at().port
   claim result.day == @free_at().day or (result.day == @today and @today > @free_at().day)
-  claim result.day >= @today or any promise in @upcoming {
-    promise.status is :agreed(_) and promise.terms.voyage.load.day < voyage.load.day
-  }
+  claim result.day >= @today or follows_agreed_voyage(voyage, @upcoming)
 
   free = @free_at()
   is_on_her_way = @upcoming.any(promise => {
