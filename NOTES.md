@@ -20,9 +20,12 @@ SPEC.md is silent on these. Each has the answer that the program gives today.
 2. An acceptance and an expiry never both win, even if the clock is set back.
 3. Substituting a ship either moves the whole promise or leaves the original standing.
 4. A cargo is never promised twice, and nobody is held to terms other than those they accepted.
-5. An offer that fits is recorded, and a refusal names what really stands in its way.
+5. An offer that fits is recorded, and so is a table or a position that breaks no promise. A refusal
+   names what really stands in the way.
 6. What a trader was told is recorded stays recorded, through a kill, a power cut or another trader's
    command.
+7. After a table or a position is taken, the ships it concerns can still honor all their open offers
+   and agreed voyages. Each open offer is judged as a new one on its terms would be that day.
 
 ## Other rules
 - Days are whole days in UTC. A ship may arrive on the day that she loads, and sail or load again on
@@ -32,8 +35,8 @@ SPEC.md is silent on these. Each has the answer that the program gives today.
   its own. A route with no row can't be sailed, and isn't pieced together from others.
 - A voyage has to fit with each upcoming promise and with where the ship is next free, and not just
   with its neighbors, since those may lapse or move.
-- An idle ship can set out today at the earliest. She's taken to have left in time for an earlier
-  voyage that's agreed, but not for one that's only offered: if she has, report her position.
+- A past position that strands nothing is recorded with its own day. A refusal counts from the day
+  that the ship can set out.
 - An acceptance in time is never refused for the schedule. Sailing in time is the desk's job.
 - Once a voyage's loading day has passed, its ship can't be substituted, and is next free where it ends.
 - A position is refused if it would strand a promise, or cut short a voyage that has begun. For a

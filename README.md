@@ -40,6 +40,15 @@ The exit code is 0 if it's done, 1 if it's refused, 2 for a mistake in the comma
 busy for all of `--wait` (30 s), and 4 for trouble with a file. After a 4 or a kill, the change was
 made completely or not at all, and `history` or `schedule` shows which for a trade.
 
+## When a ship can set out
+An idle ship can set out today at the earliest, however long she has been free. A new table or position
+is refused unless each open offer that it concerns could be made anew today. That includes an offer
+that the passing days have already put out of reach: if she has sailed for it, report her position.
+
+There's one limit. A ship is taken to have left in time for an agreed voyage, and so for whatever
+follows it. Those are counted from the day that she was free, even if it's past, and `firm` can't tell
+whether she really left.
+
 ## The desk's folder
 It's `--desk DIR`, or `$FIRM_DESK`, or ./desk. Traders share it on one Linux machine, and each has to
 be able to write everything in it.
@@ -57,7 +66,9 @@ About a ship's schedule, given her promises and the table (src/schedules.stet):
   Whichever of them are taken up, she reaches each in time from the one before.
 - A voyage fails the check only if it needs a passage that the table doesn't allow, and a promise that
   is found in its way really clashes with it.
-- A new table or position passes its check only if she can still honor her upcoming promises.
+- A new table or position passes its check exactly when she can still honor her upcoming promises,
+  setting out no earlier than today except for an agreed voyage and what follows it. A position also
+  mustn't cut short a voyage that has begun.
 
 About a cargo's offers (src/offers.stet):
 - An offer's first outcome is final, so an acceptance and an expiry never both win. An open offer can
@@ -73,6 +84,7 @@ the check and been listed in that ship's file.
   files, and saving an expiry before relying on it. The tests race commands, set the clock back, and
   try a kill, a power cut and a failing disk at each file operation. test/run.sh races real processes.
 - That schedules stay possible as the days pass, by comparing months of random trades with a model.
+  Other months mix in new tables and positions, and compare which are taken.
 - Reading names, the table and the command line, carrying terms over to a counteroffer, and the messages.
 
 A cargo's file is checked against its rules each time that it's read. Sharing a desk between several

@@ -80,8 +80,7 @@ pub proof fn nobody_is_let_down(sailing: Table, start: Call, promises: [Offer], 
   }
 }
 
-// The ship can honor her promises in the days that are left. Only an agreed voyage, and whatever
-// follows it, may rely on her having set out before today.
+// The ship can honor her promises in the days that are left.
 pub spec fn can_still_honor(
   sailing: Table,
   start: Call,
@@ -89,10 +88,15 @@ pub spec fn can_still_honor(
   today: time.Date,
 ) -> Bool {
   can_honor(sailing, start, promises) and every promise in promises {
-    promise.status is :agreed(_)
-      or follows_agreed_voyage(promise.terms.voyage, promises)
-      or sailing.arrives_in_time(Call { port: start.port, day: today }, promise.terms.voyage.load)
+    is_in_reach(sailing, Call { port: start.port, day: today }, promise, promises)
   }
+}
+
+// Only an agreed voyage, and whatever follows it, may rely on her having set out before `now`.
+pub spec fn is_in_reach(sailing: Table, now: Call, promise: Offer, promises: [Offer]) -> Bool {
+  promise.status is :agreed(_)
+    or follows_agreed_voyage(promise.terms.voyage, promises)
+    or sailing.arrives_in_time(now, promise.terms.voyage.load)
 }
 
 pub spec fn follows_agreed_voyage(voyage: Voyage, promises: [Offer]) -> Bool {
@@ -119,12 +123,25 @@ pub fn Schedule.check_all(self, sailing: Table) {
   claim succeeds == can_still_honor(sailing, @free_at(), @upcoming, @today)
 
   for promise in @upcoming {
-    voyage = promise.terms.voyage
-    obstacle = passage(sailing, :promise(promise), @free_at(), voyage.load)
-      else passage(sailing, :promise(promise), voyage.load, voyage.discharge)
-      else first_clash(sailing, @upcoming.filter(other => other != promise), voyage)
-    if obstacle is some(found) { fail @blocked_by(sailing, found) }
+    if @obstacle_to_keeping(sailing, promise) is some(found) { fail @blocked_by(sailing, found) }
   }
+}
+
+// An open offer is judged as a new one would be, but she's taken to have left in time for an agreed
+// voyage.
+fn Schedule.obstacle_to_keeping(self, sailing: Table, promise: Offer) -> Obstacle? {
+  claim (result is none)
+    == (can_sail(sailing, @free_at(), promise.terms.voyage)
+      and is_in_reach(sailing, Call { port: @free_at().port, day: @today }, promise, @upcoming)
+      and every other in @upcoming {
+        other == promise or can_sail_both(sailing, other.terms.voyage, promise.terms.voyage)
+      })
+
+  voyage = promise.terms.voyage
+  start = if promise.status is :agreed(_) { @free_at() } else { @departure(voyage) }
+  passage(sailing, :promise(promise), start, voyage.load)
+    else passage(sailing, :promise(promise), voyage.load, voyage.discharge)
+    else first_clash(sailing, @upcoming.filter(other => other != promise), voyage)
 }
 
 // A trader's report of where the ship is free is believed, unless it contradicts a promise.
