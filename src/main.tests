@@ -451,6 +451,23 @@ test "years of lying idle don't count toward a passage" with scenarios {
   })
 }
 
+test "init checks the promises of a desk whose table was lost" with scenarios {
+  with_atlantic_desk(() => {
+    given("add-ship Aurora Rotterdam 2026-12-29")
+    offer = output("offer crude Aurora --load Bonny 2027-01-22 {to_houston}")
+    remove_file("desk/sailing-days.csv")
+    write_file("slower.csv", atlantic_table(20))
+    expect run_command("init slower.csv") == stranded(
+      offer,
+      "from rotterdam 2027-01-08 to bonny 2027-01-22 is 14 days, and sailing takes 20",
+    )
+    expect read_file("desk/sailing-days.csv") is none
+
+    given("init days.csv")
+    expect output("schedule") == "aurora: free at rotterdam 2026-12-29\n  {offer}"
+  })
+}
+
 test "an offer takes turns with a new table or position" with scenarios {
   with_desk(() => {
     write_file("slower.csv", "from,to,days\na,b,3\n")
