@@ -7,10 +7,31 @@ import ./desk
 import ./names { Name }
 import ./offers { OfferId, Refusal, Terms }
 import ./requests { BadDates, Changes, Request }
-import ./sailing { BadTable, Call }
-import ./schedules { Blocked }
+import ./sailing { BadTable, Call, Table }
+import ./schedules { Blocked, Schedule }
 import ./store { Problem, Store }
 import ./wording
+
+// No command saves a table until every ship on the desk has passed the check with it.
+claim before Store.save_table(_, text) {
+  last Table.parse(text) returned sailing
+    and last Store.ship_names returned ships
+    and every ship in ships {
+      any Schedule.check_all(schedule, checked) returned _ {
+        schedule.ship == ship and identical(checked, sailing)
+      }
+    }
+}
+
+// Nor does one save a position that hasn't passed its check, unless the ship already had it.
+claim before Store.save_ship(_, saved) {
+  (last Schedule.with_position returned moved
+      and moved.ship == saved.name
+      and moved.position == saved.position)
+    or (last Store.load_ship returned was
+      and was.name == saved.name
+      and was.position == saved.position)
+}
 
 // Keeps a tanker desk from making firm offers that its ships can't all honor.
 data Options {
