@@ -50,4 +50,6 @@ SPEC.md is silent on these. Each has the answer that the program gives today.
 - Names ignore case and extra spaces, and are shown in lower case. As they name files, they have at
   most 200 bytes, with no slash, control character or leading dot.
 - A cargo's file that's lost or damaged stops trading on a ship that lists it, until it's restored. A
-  ship's file that's lost is rebuilt by `add-ship`.
+  ship's file that's lost is rebuilt by `add-ship`, and a lost table by `init`. Both check the promises
+  that stand, as for any position or table. A ship whose file is lost isn't checked against a new table
+  until she's added again, and her offers can't be answered until then.

@@ -16,17 +16,41 @@ import ./store { Problem, Ship, Store }
 
 pub data UnknownPort { port: Name }
 
+// The folder may already have ships and promises, if it's a desk whose table was lost.
 pub fn create(store: Store, table_text: Str) {
-  _ = Table.parse(table_text)
-  store.create(table_text)
+  sailing = Table.parse(table_text)
+  _desk_lock = store.lock_new_desk()
+  check_fleet(store, sailing)
+  store.save_table(table_text)
 }
 
 pub fn replace_table(store: Store, table_text: Str) {
   sailing = Table.parse(table_text)
   _desk_lock = store.lock_desk(shared: false)
-  now = begin(store)
-  for name in store.ship_names() { load_schedule(store, name, now).check_all(sailing) }
+  check_fleet(store, sailing)
   store.save_table(table_text)
+}
+
+fn check_fleet(store: Store, sailing: Table) {
+  claim if succeeds {
+    last Store.ship_names returned ships and every ship in ships {
+      any Schedule.check_all(schedule, checked) returned _ {
+        schedule.ship == ship and identical(checked, sailing)
+      }
+    }
+  }
+
+  now = begin(store)
+  ships = store.ship_names()
+  for at, name in ships {
+    invariant every ship in ships[..at] {
+      any Schedule.check_all(schedule, checked) returned _ {
+        schedule.ship == ship and identical(checked, sailing)
+      }
+    }
+
+    load_schedule(store, name, now).check_all(sailing)
+  }
 }
 
 pub fn add_ship(store: Store, name: Name, position: Call) -> Schedule {

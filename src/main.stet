@@ -15,12 +15,8 @@ import ./wording
 // No command saves a table until every ship on the desk has passed the check with it.
 claim before Store.save_table(_, text) {
   last Table.parse(text) returned sailing
-    and last Store.ship_names returned ships
-    and every ship in ships {
-      any Schedule.check_all(schedule, checked) returned _ {
-        schedule.ship == ship and identical(checked, sailing)
-      }
-    }
+    and last desk.check_fleet(_, checked) returned _
+    and identical(checked, sailing)
 }
 
 // Nor does one save a position that hasn't passed its check, unless the ship already had it.

@@ -21,13 +21,13 @@ pub type Problem =
   | busy(what: Text)
   | damaged(file: Text, reason: Text)
 
-// The table is saved last, since a folder counts as a desk once it has one.
-pub fn Store.create(self, table_text: Str) {
+// Makes a desk's folders and locks it. It counts as a desk once its table is saved.
+pub fn Store.lock_new_desk(self) -> io.Lock {
   io.make_folders("{@folder}/ships")
   io.make_folders("{@folder}/cargoes")
-  _lock = @lock("{@folder}/", "the desk")
+  lock = @lock("{@folder}/", "the desk")
   if io.exists(@table_path()) { fail Problem.desk_exists }
-  @save_table(table_text)
+  lock
 }
 
 pub fn Store.save_table(self, text: Str) { io.save(@table_path(), text) }

@@ -63,6 +63,8 @@ run(f"offer extra s0 {terms}")
 run("accept extra/1")
 run(f"position s0 p0 {day(-1)}")
 run("sailing-days days.csv")
+os.remove("desk/sailing-days.csv")
+run("init days.csv")
 assert run("expire") == ""
 assert run("history c0-0").count("\n") == 2
 assert run("schedule").count("for Acme") == total + 1
