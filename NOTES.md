@@ -1,18 +1,7 @@
 # Notes
 
 ## Open questions
-SPEC.md is silent on these. Each has the answer that the program gives today.
-- **Does a counteroffer hold the ship?** Yes, whichever side proposed it. It replaces the open offer
-  with a new firm one, and if it doesn't fit, the old one stands. If a customer counters and the desk
-  won't hold the ship on those terms, record the offer as declined.
-- **When does an acceptance count?** When its command has the locks, by this machine's clock. It
-  can't be backdated, so one that waits for a lock until the deadline has come is late.
-- **Is loading a day or a window (a laycan)?** A day. To hold a whole window, give its first day, and
-  the day on which discharge would end if loading began on its last.
-- **Can the desk take a promise back?** No. An offer ends only by an answer or its deadline, and an
-  agreed voyage can move to another ship but can't be canceled.
-- **Does a substitution need the customer's consent, or a ship of the same size?** That's left to the
-  trader. The program knows only where ships are, and when.
+None.
 
 ## Rules that must always hold
 1. Every ship could honor all her open offers and agreed voyages together, including travel between
@@ -30,6 +19,8 @@ SPEC.md is silent on these. Each has the answer that the program gives today.
 ## Other rules
 - Days are whole days in UTC. A ship may arrive on the day that she loads, and sail or load again on
   the day that discharge ends. Time in port is for the trader to include in the discharge day.
+- Loading is on one day, and not in a window (a laycan). To hold a whole window, give its first day,
+  and the day on which discharge would end if loading began on its last.
 - Discharge ends on a later day than loading begins, with at least the sailing days between them.
 - The table is CSV with the columns from, to and days. A row serves both ways unless the way back has
   its own. A route with no row can't be sailed, and isn't pieced together from others.
@@ -37,12 +28,20 @@ SPEC.md is silent on these. Each has the answer that the program gives today.
   with its neighbors, since those may lapse or move.
 - A past position that strands nothing is recorded with its own day. A refusal counts from the day
   that the ship can set out.
+- An acceptance counts when its command has the locks, by this machine's clock. It can't be backdated,
+  so one that waits for a lock until the deadline has come is late.
 - An acceptance in time is never refused for the schedule. Sailing in time is the desk's job.
+- The desk can't take a promise back. An offer ends only by an answer or its deadline, and an agreed
+  voyage can move to another ship but can't be canceled.
+- The customer's consent to a substitution, and the new ship's size, are left to the trader.
 - Once a voyage's loading day has passed, its ship can't be substituted, and is next free where it ends.
 - A position is refused if it would strand a promise, or cut short a voyage that has begun. For a
   ship that's running late, first move the promise that she'd miss.
 - A deadline has to be in the future, and no later than the end of the loading day. At the deadline
   itself, the offer has expired.
+- A counteroffer holds the ship, whichever side proposed it. It replaces the open offer with a new
+  firm one, and if it doesn't fit, the old one stands. If a customer counters and the desk won't hold
+  the ship on those terms, record the offer as declined.
 - A counteroffer gets the next number, and keeps the ship, the customer and any terms that it doesn't
   give. A substitution keeps the number, so an acceptance that races with it still counts.
 - Repeating an acceptance or a substitution succeeds and changes nothing.
