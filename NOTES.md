@@ -26,8 +26,8 @@ None.
   its own. A route with no row can't be sailed, and isn't pieced together from others.
 - A voyage has to fit with each upcoming promise and with where the ship is next free, and not just
   with its neighbors, since those may lapse or move.
-- A past position that strands nothing is recorded with its own day. A refusal counts from the day
-  that the ship can set out.
+- A past position that strands nothing is recorded with its own day. A refusal for an offer that's out
+  of reach counts from the day that the ship can set out.
 - An acceptance counts when its command has the locks, by this machine's clock. It can't be backdated,
   so one that waits for a lock until the deadline has come is late.
 - An acceptance in time is never refused for the schedule. Sailing in time is the desk's job.

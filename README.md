@@ -79,8 +79,9 @@ About a cargo's offers (src/offers.stet):
 About a trade (src/desk.stet): a promise with a new ship or new terms is saved only after it has passed
 the check and been listed in that ship's file.
 
-About every command (src/main.stet): a table is saved only after each ship that has a file has passed
-the check with it, and a new position only after it has passed its check.
+About every command (src/main.stet): a table is saved only after each ship that was found has passed
+the check with it, and a new position only after it has passed its check. Finding the ships, and giving
+those checks the right day and a position's check the desk's table, are only tested.
 
 ## What's only tested
 - That those rules carry over to files and processes: the locks, finding a ship's promises in the
