@@ -1,7 +1,9 @@
 # Notes
 
 ## Open questions
-None.
+- **Should a late ship's agreed voyage be movable even if that strands the open offer after it?** Today
+  it's refused, to keep rule 1. But her late position is refused too while she holds that voyage. So if
+  no other ship can take the offer, the trader has to wait until it's answered or expires.
 
 ## Rules that must always hold
 1. Every ship could honor all her open offers and agreed voyages together, including travel between
@@ -33,6 +35,8 @@ None.
 - An acceptance in time is never refused for the schedule. Sailing in time is the desk's job.
 - The desk can't take a promise back. An offer ends only by an answer or its deadline, and an agreed
   voyage can move to another ship but can't be canceled.
+- An agreed voyage can't be moved off a ship if, setting out today, she'd then miss an open offer that
+  was in reach. The refusal names that offer. Report her position, or move the offer first.
 - The customer's consent to a substitution, and the new ship's size, are left to the trader.
 - Once a voyage's loading day has passed, its ship can't be substituted, and is next free where it ends.
 - A position is refused if it would strand a promise, or cut short a voyage that has begun. For a

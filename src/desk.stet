@@ -105,7 +105,14 @@ pub fn trade(store: Store, name: Name, request: Request) -> Offer {
   was = cargo.promise()
   request.apply(edit cargo, now)
   if cargo.promise() is some(promise) and not holds_same_ship(was, promise) {
-    reserve(store, promise, now)
+    sailing = store.load_table()
+
+    // Only an agreed voyage can be what keeps another promise in reach.
+    if was is some(moved) and moved.status is :agreed(_) {
+      load_schedule(store, moved.ship, now).check_release(sailing, name)
+    }
+
+    reserve(store, sailing, promise, now)
   }
 
   store.save_cargo(cargo)
@@ -119,7 +126,7 @@ fn holds_same_ship(was: Offer?, promise: Offer) -> Bool {
 // Checks that the ship has room, and lists the cargo in her file. That has to come before the
 // promise is saved, so that a crash can leave a spare entry but never a promise that she can't
 // find.
-fn reserve(store: Store, promise: Offer, now: Moment) {
+fn reserve(store: Store, sailing: Table, promise: Offer, now: Moment) {
   claim if succeeds { Schedule.check_promise(promise: promise) returned _ }
   claim if succeeds {
     last Store.save_ship(_, saved) returned _
@@ -127,7 +134,6 @@ fn reserve(store: Store, promise: Offer, now: Moment) {
       and saved.cargoes.has(promise.id.cargo)
   }
 
-  sailing = store.load_table()
   check_ports(sailing, [promise.terms.voyage.load, promise.terms.voyage.discharge])
   ship = store.load_ship(promise.ship)
   promises = promises_of(store, ship, now)

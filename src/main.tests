@@ -268,6 +268,71 @@ test "a substitution that's refused leaves the original standing" with scenarios
   })
 }
 
+// On day 8, aurora is 9 days from c, and reaches jet only if she has already left for crude.
+fn with_offer_after_agreed_voyage(scene: fn(Str, Str)) {
+  with_desk(() => {
+    terms = "--to Acme --reply-by 2040-01-10T12:00:00Z"
+    given("offer crude aurora --load c 2040-01-10 --discharge c 2040-01-11 {terms}")
+    agreed = output("accept crude/1")
+    offer = output("offer jet aurora --load c 2040-01-11 --discharge b 2040-01-14 {terms}")
+    given("position borea c 2040-01-01")
+    move_clock(24h * 7)
+    scene(agreed, offer)
+  })
+}
+
+test "a substitution can't leave the first ship with an offer that she can't reach" with scenarios {
+  with_offer_after_agreed_voyage((agreed, offer) => {
+    fleet = output("schedule")
+    expect run_command("substitute crude/1 borea")
+      == stranded(offer, "from a 2040-01-08 to c 2040-01-11 is 3 days, and sailing takes 9")
+    expect output("schedule") == fleet
+
+    given(
+      each(
+        "position aurora c 2040-01-10",
+        "substitute jet/1 borea",
+        "decline jet/1",
+        "accept jet/1",
+      )
+    )
+    expect output("substitute crude/1 borea") == agreed.replace("aurora", "borea")
+  })
+}
+
+test "the first ship may set out today, and reach her next offer on its loading day"
+    with scenarios {
+  with_offer_after_agreed_voyage((_, _) => {
+    load = each(16, 17)
+    given("counter jet/1 --load c {day(load)} --discharge b 2040-01-20")
+    expect run_command("substitute crude/1 borea").exit_code == if load == 17 { 0 } else { 1 }
+  })
+}
+
+test "an offer that was already out of reach doesn't hold up a substitution" with scenarios {
+  with_desk(() => {
+    terms = "--to Acme --reply-by 2040-01-10T12:00:00Z"
+    given("offer jet aurora --load c 2040-01-10 --discharge b 2040-01-13 {terms}")
+    given("offer crude aurora --load a 2040-01-20 --discharge b 2040-01-22 {terms}")
+    given("accept crude/1")
+    move_clock(24h * 7)
+    given("substitute crude/1 borea")
+  })
+}
+
+test "a substitution takes turns with an offer that relies on the voyage it moves" with scenarios {
+  with_offer_after_agreed_voyage((_, _) => {
+    given("decline jet/1")
+    voyage = "--load c 2040-01-11 --discharge b 2040-01-14"
+    commands = [
+      "substitute crude/1 borea",
+      "offer jet aurora --to Acme {voyage} --reply-by 2040-01-10T12:00:00Z",
+    ]
+    first = each(0, 1)
+    check_concurrent(commands[first], commands[1 - first], reads: ["schedule"])
+  })
+}
+
 // Each of these works by itself, once `with_two_offers` has set the desk up.
 table Trade       | arguments: Str {
   offer           | "offer naphtha borea {crude}"

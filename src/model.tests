@@ -69,7 +69,15 @@ pub fn Model.substitute(edit self, at: Int, ship: Int) -> Bool {
   if not moved.is_live() { return false }
   if moved == @deals[at] { return true }
   if moved.trip.load < @today or not @has_room(moved) { return false }
-  @deals[at] = moved
+
+  var changed = copy self
+  changed.deals[at] = moved
+  for deal in @deals {
+    is_left_open = deal.ship == @deals[at].ship and deal.state is :open and deal != @deals[at]
+    if is_left_open and @has_room(deal) and not changed.has_room(deal) { return false }
+  }
+
+  self = changed
   true
 }
 

@@ -118,6 +118,25 @@ pub fn Schedule.check_promise(self, sailing: Table, promise: Offer) {
   }
 }
 
+// Fails with an open offer that the ship would no longer reach if she gave up this cargo, since she
+// could then no longer be taken to have left for it. One that's already out of reach doesn't count,
+// as keeping the cargo wouldn't help it.
+pub fn Schedule.check_release(self, sailing: Table, cargo: Name) {
+  rest = @without(cargo)
+  for promise in rest.upcoming {
+    if rest.obstacle_to_reaching(sailing, promise) is some(found)
+        and @obstacle_to_reaching(sailing, promise) is none {
+      fail @blocked_by(sailing, found)
+    }
+  }
+}
+
+fn Schedule.obstacle_to_reaching(self, sailing: Table, promise: Offer) -> Obstacle? {
+  voyage = promise.terms.voyage
+  if promise.status is :agreed(_) or @is_on_her_way_before(voyage) { return none }
+  passage(sailing, :promise(promise), Call { port: @free_at().port, day: @today }, voyage.load)
+}
+
 // Fails with a promise that the ship couldn't keep, as after a change of table or position.
 pub fn Schedule.check_all(self, sailing: Table) {
   claim succeeds == can_still_honor(sailing, @free_at(), @upcoming, @today)
@@ -211,11 +230,14 @@ fn Schedule.departure(self, voyage: Voyage) -> Call {
   claim result.day >= @today or follows_agreed_voyage(voyage, @upcoming)
 
   free = @free_at()
-  is_on_her_way = @upcoming.any(promise => {
+  if free.day >= @today or @is_on_her_way_before(voyage) { return free }
+  Call { port: free.port, day: @today }
+}
+
+fn Schedule.is_on_her_way_before(self, voyage: Voyage) -> Bool {
+  @upcoming.any(promise => {
     promise.status is :agreed(_) and promise.terms.voyage.load.day < voyage.load.day
   })
-
-  if is_on_her_way or free.day >= @today { free } else { Call { port: free.port, day: @today } }
 }
 
 fn Schedule.approach(self, sailing: Table, from: Call, voyage: Voyage) -> Obstacle? {

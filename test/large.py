@@ -61,6 +61,8 @@ run("counter c0-0/1 --rate WS90")
 run("substitute c0-0/2 spare")
 run(f"offer extra s0 {terms}")
 run("accept extra/1")
+run("accept c0-1/1")
+run("substitute c0-1/1 spare")
 run(f"position s0 p0 {day(-1)}")
 run("sailing-days days.csv")
 os.remove("desk/sailing-days.csv")
