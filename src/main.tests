@@ -570,6 +570,11 @@ test "whatever fails among three traders, a ship is promised once, and no succes
 const ships: List<Text> = ["aurora", "borea"]
 const ports: List<Text> = ["a", "b", "c"]
 
+fn trip_options(trip: Trip, last_day: Int) -> Text {
+  load = "--load {ports[trip.from]} {day(trip.load)}"
+  "{load} --discharge {ports[trip.to]} {day(trip.discharge)} --reply-by {noon(last_day)}"
+}
+
 // Makes a random request of the model. Returns the same as a command, and whether it should work.
 fn random_trade(edit expected: Model, edit rng: random.Rng) -> (Text, Bool) {
   (cargo, ship, from, to) = (rng.below(20), rng.below(2), rng.below(3), rng.below(3))
@@ -582,7 +587,7 @@ fn random_trade(edit expected: Model, edit rng: random.Rng) -> (Text, Bool) {
   }
 
   last_day = min(load, expected.today + rng.below(8))
-  terms = "--load {ports[from]} {day(load)} --discharge {ports[to]} {day(trip.discharge)} --reply-by {noon(last_day)}"
+  terms = trip_options(trip, last_day)
   if expected.deals.is_empty() or rng.below(2) == 0 {
     return (
       "offer c{cargo} {ships[ship]} --to Acme {terms}",
@@ -606,8 +611,10 @@ test "a month of trading matches the model" with scenarios {
     var rng = random.new(each(0..20)), expected = Model {}
     for _ in 0..30 {
       for _ in 0..8 {
+        missed = expected.missed_from_today()
         (command, should_work) = random_trade(edit expected, edit rng)
         expect run_command(command).exit_code == if should_work { 0 } else { 1 }
+        expect missed.has_all(expected.missed_from_today())
         expect expected.can_keep_every_promise(0) and expected.can_keep_every_promise(1)
       }
 
@@ -623,6 +630,36 @@ test "a month of trading matches the model" with scenarios {
         "c{deal.cargo}/{deal.number}: {ships[deal.ship]} for Acme, {voyage}, {deal.state.name}"
       )
     }
+  })
+}
+
+// Random months seldom have two ships far apart, one of which has long been due to sail.
+test "whichever of two promises is moved, and whenever, no ship is left late" with scenarios {
+  with_desk(() => {
+    var expected = Model {}
+    given("position borea c 2040-01-01")
+    expect expected.report_position(1, 2, 1)
+
+    for cargo, (port, load) in [(each(1, 2), 10), (each(1, 2), 14)] {
+      trip = Trip { from: port, load, to: port, discharge: load + 1 }
+      given("offer c{cargo} aurora --to Acme {trip_options(trip, load)}")
+      expect expected.offer(cargo, 0, trip, load)
+      if each(true, false) {
+        given("accept c{cargo}/1")
+        expect expected.accept(cargo)
+      }
+    }
+
+    for _ in 0..each(0, 4, 5, 9, 10) {
+      move_clock(24h)
+      expected.pass_a_day()
+    }
+
+    missed = expected.missed_from_today()
+    moved = each(0, 1)
+    expect run_command("substitute c{moved}/1 borea").exit_code
+      == if expected.substitute(moved, 1) { 0 } else { 1 }
+    expect missed.has_all(expected.missed_from_today())
   })
 }
 
@@ -650,6 +687,7 @@ test "a month of new tables and positions, among trades, matches the model" with
     var rng = random.new(each(0..20)), expected = Model {}
     for _ in 0..30 {
       for _ in 0..6 {
+        missed = expected.missed_from_today()
         (command, should_work) = match rng.below(4) {
           0 => random_position(edit expected, edit rng)
           1 => random_table(edit expected, edit rng)
@@ -657,6 +695,10 @@ test "a month of new tables and positions, among trades, matches the model" with
         }
 
         expect run_command(command).exit_code == if should_work { 0 } else { 1 }
+        expect missed.has_all(expected.missed_from_today())
+        if should_work and command.starts_with("sailing-days") {
+          expect expected.missed_from_today().is_empty()
+        }
       }
 
       move_clock(24h)

@@ -137,3 +137,38 @@ fn Model.can_sail_on(self, port: Int, day: Int, promised: [Deal]) -> Bool {
     and next.trip.load + @days[next.trip.from][next.trip.to] <= next.trip.discharge
     and @can_sail_on(next.trip.to, next.trip.discharge, promised[1..])
 }
+
+// The cargoes that some ship would be late for, for some way that the open offers could be
+// answered. Unlike `can_keep_every_promise`, this lets her leave before today only once she has an
+// agreed voyage to sail for.
+pub fn Model.missed_from_today(self) -> Set<Int> {
+  var missed = Set<Int>()
+  for ship, position in @positions {
+    var (port, free) = position
+    var upcoming = List<Deal>()
+    for deal in @deals.sorted_by(each => each.trip.load) {
+      if deal.ship != ship or not deal.is_live() { continue }
+      if deal.trip.load >= @today {
+        upcoming.push(deal)
+      } else if deal.trip.discharge > free {
+        (port, free) = (deal.trip.to, deal.trip.discharge)
+      }
+    }
+
+    @find_missed(port, free, upcoming, edit missed)
+  }
+
+  missed
+}
+
+fn Model.find_missed(self, port: Int, free: Int, upcoming: [Deal], edit missed: Set<Int>) {
+  next = upcoming.first() else return
+  if next.state is :open { @find_missed(port, free, upcoming[1..], edit missed) }
+
+  trip = next.trip
+  leaves = if next.state is :agreed { free } else { max(free, @today) }
+  is_in_time = leaves + @days[port][trip.from] <= trip.load
+    and trip.load + @days[trip.from][trip.to] <= trip.discharge
+  if not is_in_time { _ = missed.add(next.cargo) }
+  @find_missed(trip.to, trip.discharge, upcoming[1..], edit missed)
+}
