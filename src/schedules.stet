@@ -105,12 +105,64 @@ pub spec fn follows_agreed_voyage(voyage: Voyage, promises: [Offer]) -> Bool {
   }
 }
 
+// What `can_still_honor` adds for customers: whichever open offers are taken up beside the agreed
+// voyages, the ship needn't have left before today, unless it's for an agreed voyage.
+pub proof fn no_offer_needs_days_gone_by(
+  sailing: Table,
+  start: Call,
+  promises: [Offer],
+  today: time.Date,
+  taken: [Offer],
+  first: Offer,
+) {
+  require can_still_honor(sailing, start, promises, today), promises.has(first)
+  require every promise in promises {
+    if promise.status is :agreed(_) { taken.has(promise) }
+  }
+
+  require every promise in taken { first.terms.voyage.load.day <= promise.terms.voyage.load.day }
+
+  claim first.status is :agreed(_)
+    or sailing.arrives_in_time(Call { port: start.port, day: today }, first.terms.voyage.load)
+}
+
+// Of the promises that are left, none was in reach before and is out of reach now.
+pub spec fn strands_nothing(sailing: Table, now: Call, before: [Offer], left: [Offer]) -> Bool {
+  every promise in left {
+    if is_in_reach(sailing, now, promise, before) { is_in_reach(sailing, now, promise, left) }
+  }
+}
+
+// Only giving up an agreed voyage needs a check. An open offer may end or move at any time.
+pub proof fn losing_open_offers_strands_nothing(
+  sailing: Table,
+  start: Call,
+  before: [Offer],
+  left: [Offer],
+  today: time.Date,
+) {
+  require every promise in left { before.has(promise) }
+  require every promise in before { promise.status is :open or left.has(promise) }
+
+  claim strands_nothing(sailing, Call { port: start.port, day: today }, before, left)
+  claim if can_still_honor(sailing, start, before, today) {
+    can_still_honor(sailing, start, left, today)
+  }
+}
+
 // Fails unless the ship can keep this promise along with those that she has made for other cargoes.
 pub fn Schedule.check_promise(self, sailing: Table, promise: Offer) {
   spec others = @without(promise.id.cargo)
   claim succeeds == others.has_room(sailing, promise.terms.voyage)
   claim if succeeds and can_honor(sailing, @free_at(), @upcoming) {
     can_honor(sailing, @free_at(), others.upcoming + [promise])
+  }
+
+  // The same holds in the days that are left, if what it replaces, if anything, is an open offer.
+  claim if succeeds
+      and can_still_honor(sailing, @free_at(), @upcoming, @today)
+      and every held in @upcoming { held.id.cargo != promise.id.cargo or held.status is :open } {
+    can_still_honor(sailing, @free_at(), others.upcoming + [promise], @today)
   }
 
   if @without(promise.id.cargo).obstacle(sailing, promise.terms.voyage) is some(obstacle) {
@@ -122,6 +174,13 @@ pub fn Schedule.check_promise(self, sailing: Table, promise: Offer) {
 // could then no longer be taken to have left for it. One that's already out of reach doesn't count,
 // as keeping the cargo wouldn't help it.
 pub fn Schedule.check_release(self, sailing: Table, cargo: Name) {
+  spec left = @without(cargo).upcoming
+  spec now = Call { port: @free_at().port, day: @today }
+  claim succeeds == strands_nothing(sailing, now, @upcoming, left)
+  claim if succeeds and can_still_honor(sailing, @free_at(), @upcoming, @today) {
+    can_still_honor(sailing, @free_at(), left, @today)
+  }
+
   rest = @without(cargo)
   for promise in rest.upcoming {
     if rest.obstacle_to_reaching(sailing, promise) is some(found)
@@ -132,6 +191,12 @@ pub fn Schedule.check_release(self, sailing: Table, cargo: Name) {
 }
 
 fn Schedule.obstacle_to_reaching(self, sailing: Table, promise: Offer) -> Obstacle? {
+  claim (result is none)
+    == is_in_reach(sailing, Call { port: @free_at().port, day: @today }, promise, @upcoming)
+  claim if result is some(found) {
+    found.cause == :promise(promise) and not sailing.arrives_in_time(found.from, found.to)
+  }
+
   voyage = promise.terms.voyage
   if promise.status is :agreed(_) or @is_on_her_way_before(voyage) { return none }
   passage(sailing, :promise(promise), Call { port: @free_at().port, day: @today }, voyage.load)
@@ -190,6 +255,8 @@ pub spec fn Schedule.cuts_voyage_short(self, sailing: Table, position: Call) -> 
 
 fn Schedule.without(self, cargo: Name) -> Schedule {
   claim every promise in @upcoming { result.upcoming.has(promise) == (promise.id.cargo != cargo) }
+  claim every promise in result.upcoming { @upcoming.has(promise) }
+  claim result == Schedule { ..self, upcoming: result.upcoming }
 
   Schedule { ..self, upcoming: @upcoming.filter(promise => promise.id.cargo != cargo) }
 }
@@ -218,7 +285,9 @@ fn Schedule.obstacle(self, sailing: Table, voyage: Voyage) -> Obstacle? {
 }
 
 pub spec fn Schedule.has_room(self, sailing: Table, voyage: Voyage) -> Bool {
-  can_sail(sailing, @departure(voyage), voyage)
+  can_sail(sailing, @free_at(), voyage)
+    and (follows_agreed_voyage(voyage, @upcoming)
+      or sailing.arrives_in_time(Call { port: @free_at().port, day: @today }, voyage.load))
     and every promise in @upcoming { can_sail_both(sailing, promise.terms.voyage, voyage) }
 }
 
