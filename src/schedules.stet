@@ -26,6 +26,24 @@ pub fn Schedule.new(ship: Name, position: Call, promises: [Offer], today: time.D
     result.upcoming.has(promise) or promise.terms.voyage.discharge.day <= result.free_at().day
   }
 
+  claim result.ship == ship and result.position == position and result.today == today
+  claim every promise in result.upcoming {
+    promises.has(promise) and promise.terms.voyage.load.day >= today
+  }
+
+  claim every promise in promises {
+    if promise.terms.voyage.load.day >= today {
+      result.upcoming.has(promise)
+    } else {
+      result.last_begun is some(latest)
+        and promise.terms.voyage.discharge.day <= latest.terms.voyage.discharge.day
+    }
+  }
+
+  claim if result.last_begun is some(latest) {
+    promises.has(latest) and latest.terms.voyage.load.day < today
+  }
+
   begun = promises.filter(promise => promise.terms.voyage.load.day < today)
   upcoming = promises.filter(promise => promise.terms.voyage.load.day >= today)
   last_begun = begun.max_by(promise => promise.terms.voyage.discharge.day)
@@ -34,6 +52,11 @@ pub fn Schedule.new(ship: Name, position: Call, promises: [Offer], today: time.D
 
 // Where and when the ship is free to sail for her upcoming voyages.
 pub fn Schedule.free_at(self) -> Call {
+  claim result.day >= @position.day
+  claim result == @position
+    or (result == @last_begun?.terms.voyage.discharge and result.day > @position.day)
+  claim if @last_begun is some(begun) { result.day >= begun.terms.voyage.discharge.day }
+
   @voyage_since_position()?.terms.voyage.discharge else @position
 }
 
@@ -77,6 +100,40 @@ pub proof fn nobody_is_let_down(sailing: Table, start: Call, promises: [Offer], 
       if i == 0 { start } else { taken[i - 1].terms.voyage.discharge },
       promise.terms.voyage,
     )
+  }
+}
+
+// Once a voyage has begun, the ship can honor the rest from where it ends.
+pub proof fn voyages_that_begin_strand_nothing(
+  sailing: Table,
+  ship: Name,
+  position: Call,
+  promises: [Offer],
+  earlier: time.Date,
+  later: time.Date,
+) {
+  require earlier <= later
+
+  spec before = Schedule(ship, position, promises, earlier)
+  spec after = Schedule(ship, position, promises, later)
+  claim if can_honor(sailing, before.free_at(), before.upcoming) {
+    can_honor(sailing, after.free_at(), after.upcoming)
+  }
+
+  if not can_honor(sailing, before.free_at(), before.upcoming) { return }
+  prove every promise in after.upcoming { before.upcoming.has(promise) }
+  if before.upcoming.first_where(promise => promise.terms.voyage.load.day < later) is some(begun) {
+    prove before.free_at().day < begun.terms.voyage.discharge.day
+    prove after.last_begun is some(latest)
+      and before.upcoming.has(latest)
+      and after.free_at() == latest.terms.voyage.discharge
+    prove every promise in after.upcoming {
+      can_sail(sailing, after.free_at(), promise.terms.voyage)
+    }
+  } else {
+    prove promises.filter(promise => promise.terms.voyage.load.day < later)
+      == promises.filter(promise => promise.terms.voyage.load.day < earlier)
+    prove after.free_at() == before.free_at()
   }
 }
 
