@@ -7,7 +7,7 @@ import server/scenarios {
   CommandResult, check_all_or_nothing, check_concurrent, checkpoint, move_clock, power_loss,
   read_file, remove_file, run_command, write_file,
 }
-import ./model { Model, Trip }
+import ./model { Deal, Model, Trip }
 import ./samples { day, noon, sailing_days }
 
 // Starts at 10:00 on 2040-01-01, with the ships aurora and borea free at port a.
@@ -230,6 +230,21 @@ test "a counteroffer takes its offer's place, and can make room for another" wit
 
     given("accept crude/2")
     expect run_command("counter crude/2 --rate WS80").exit_code == 1
+  })
+}
+
+test "a deadline may be as late as the end of the loading day, however it comes about"
+    with scenarios {
+  with_desk(() => {
+    given("offer crude aurora {crude}")
+    too_late = failure(2, "the deadline is after the loading day")
+    expect run_command("counter crude/1 --reply-by 2040-01-11T00:00:01Z") == too_late
+    given("counter crude/1 --reply-by 2040-01-11T00:00:00Z")
+    expect run_command("counter crude/2 --load a 2040-01-09") == too_late
+
+    // So an offer is never still open once its voyage would have begun.
+    move_clock(24h * 9 + 14h)
+    expect output("schedule aurora") == "aurora: free at a 2040-01-01"
   })
 }
 
@@ -575,8 +590,12 @@ fn trip_options(trip: Trip, last_day: Int) -> Text {
   "{load} --discharge {ports[trip.to]} {day(trip.discharge)} --reply-by {noon(last_day)}"
 }
 
-// Makes a random request of the model. Returns the same as a command, and whether it should work.
-fn random_trade(edit expected: Model, edit rng: random.Rng) -> (Text, Bool) {
+fn exit_code_for(is_taken: Bool) -> Int {
+  if is_taken { 0 } else { 1 }
+}
+
+// Makes a random request of the model. Returns the same as a command, and its exit code.
+fn random_trade(edit expected: Model, edit rng: random.Rng) -> (Text, Int) {
   (cargo, ship, from, to) = (rng.below(20), rng.below(2), rng.below(3), rng.below(3))
   load = expected.today + rng.below(30)
   trip = Trip {
@@ -589,20 +608,83 @@ fn random_trade(edit expected: Model, edit rng: random.Rng) -> (Text, Bool) {
   last_day = min(load, expected.today + rng.below(8))
   terms = trip_options(trip, last_day)
   if expected.deals.is_empty() or rng.below(2) == 0 {
+    customer = "Firm{rng.below(100)}"
+    rate: Text? = if rng.below(2) == 0 { "WS{rng.below(100)}" } else { none }
+    rate_option = if rate is some(given) { "--rate {given}" } else { "" }
     return (
-      "offer c{cargo} {ships[ship]} --to Acme {terms}",
-      expected.offer(cargo, ship, trip, last_day),
+      "offer c{cargo} {ships[ship]} --to {customer} {terms} {rate_option}",
+      exit_code_for(expected.offer(cargo, ship, trip, last_day, customer, rate)),
     )
   }
 
   // Recent offers are the likeliest to be open.
   at = expected.deals.size - 1 - rng.below(min(6, expected.deals.size))
-  id = "c{expected.deals[at].cargo}/{expected.deals[at].number}"
-  match rng.below(8) {
-    0..=2 => ("counter {id} {terms}", expected.counter(at, trip, last_day))
+  deal = expected.deals[at]
+  id = "c{deal.cargo}/{deal.number}"
+  (command, is_taken) = match rng.below(11) {
+    0..=2 => ("counter {id} {terms}", expected.counter(at, Deal { ..deal, trip, due: last_day }))
     3..=5 => ("substitute {id} {ships[ship]}", expected.substitute(at, ship))
     6 => ("accept {id}", expected.accept(at))
-    else => ("decline {id}", expected.decline(at))
+    7 => ("decline {id}", expected.decline(at))
+    else => return random_partial_counter(edit expected, at, edit rng)
+  }
+
+  (command, exit_code_for(is_taken))
+}
+
+// Like `random_trade`, for a counteroffer that may give or leave out each term.
+fn random_partial_counter(edit expected: Model, at: Int, edit rng: random.Rng) -> (Text, Int) {
+  var deal = copy expected.deals[at]
+  var command = "counter c{deal.cargo}/{deal.number}"
+  if rng.below(2) == 0 {
+    (deal.trip.from, deal.trip.load) = (rng.below(3), deal.trip.load - 4 + rng.below(6))
+    command.add(" --load {ports[deal.trip.from]} {day(deal.trip.load)}")
+  }
+
+  if rng.below(2) == 0 {
+    (deal.trip.to, deal.trip.discharge) = (rng.below(3), deal.trip.discharge - 1 + rng.below(6))
+    command.add(" --discharge {ports[deal.trip.to]} {day(deal.trip.discharge)}")
+  }
+
+  if rng.below(2) == 0 {
+    deal.due += rng.below(6) - 2
+    command.add(" --reply-by {noon(deal.due)}")
+  }
+
+  if rng.below(2) == 0 {
+    rate = "WS{rng.below(100)}"
+    command.add(" --rate {rate}")
+    deal.rate = rate
+  }
+
+  is_mistaken = deal.is_live() and expected.has_bad_dates(deal)
+  is_taken = expected.counter(at, deal)
+  (command, if is_mistaken { 2 } else { exit_code_for(is_taken) })
+}
+
+// How `history` lists a deal. An agreed one goes on with the time of its acceptance.
+fn history_line(deal: Deal) -> Text {
+  trip = deal.trip
+  voyage = "{ports[trip.from]} {day(trip.load)} to {ports[trip.to]} {day(trip.discharge)}"
+  rate = if deal.rate is some(given) { " at {given}" } else { "" }
+  outcome = match deal.state {
+    :open => "open until {day(deal.due)}T12:00:00Z"
+    :agreed => "agreed at"
+    :expired => "expired at {day(deal.due)}T12:00:00Z"
+    :declined => "declined"
+    :replaced => "replaced by c{deal.cargo}/{deal.number + 1}"
+  }
+
+  "c{deal.cargo}/{deal.number}: {ships[deal.ship]} for {deal.customer}{rate}, {voyage}, {outcome}"
+}
+
+// Every offer is on file with the model's ship, terms and outcome, and no other is.
+fn expect_histories(expected: Model) {
+  for cargo, deals in expected.deals.group_by(deal => deal.cargo) {
+    history = output("history c{cargo}")
+    lines = history.lines()
+    expect lines.size == deals.size
+    for at, deal in deals { expect lines[at].starts_with(history_line(deal)) }
   }
 }
 
@@ -610,10 +692,10 @@ test "a month of trading matches the model" with scenarios {
   with_desk(() => {
     var rng = random.new(each(0..20)), expected = Model {}
     for _ in 0..30 {
-      for _ in 0..8 {
+      for _ in 0..10 {
         missed = expected.missed_from_today()
-        (command, should_work) = random_trade(edit expected, edit rng)
-        expect run_command(command).exit_code == if should_work { 0 } else { 1 }
+        (command, exit_code) = random_trade(edit expected, edit rng)
+        expect run_command(command).exit_code == exit_code
         expect missed.has_all(expected.missed_from_today())
         expect expected.can_keep_every_promise(0) and expected.can_keep_every_promise(1)
       }
@@ -623,13 +705,7 @@ test "a month of trading matches the model" with scenarios {
     }
 
     expect expected.deals.size >= 10
-    for deal in expected.deals {
-      trip = deal.trip
-      voyage = "{ports[trip.from]} {day(trip.load)} to {ports[trip.to]} {day(trip.discharge)}"
-      expect output("history c{deal.cargo}").contains(
-        "c{deal.cargo}/{deal.number}: {ships[deal.ship]} for Acme, {voyage}, {deal.state.name}"
-      )
-    }
+    expect_histories(expected)
   })
 }
 
@@ -658,19 +734,20 @@ test "whichever of two promises is moved, and whenever, no ship is left late" wi
     missed = expected.missed_from_today()
     moved = each(0, 1)
     expect run_command("substitute c{moved}/1 borea").exit_code
-      == if expected.substitute(moved, 1) { 0 } else { 1 }
+      == exit_code_for(expected.substitute(moved, 1))
     expect missed.has_all(expected.missed_from_today())
   })
 }
 
 // Like `random_trade`, for a position that's often in the past.
-fn random_position(edit expected: Model, edit rng: random.Rng) -> (Text, Bool) {
+fn random_position(edit expected: Model, edit rng: random.Rng) -> (Text, Int) {
   (ship, port, free) = (rng.below(2), rng.below(3), expected.today - 10 + rng.below(15))
-  ("position {ships[ship]} {ports[port]} {day(free)}", expected.report_position(ship, port, free))
+  is_taken = expected.report_position(ship, port, free)
+  ("position {ships[ship]} {ports[port]} {day(free)}", exit_code_for(is_taken))
 }
 
 // Like `random_trade`, for a table in which one passage is quicker, slower or the same.
-fn random_table(edit expected: Model, edit rng: random.Rng) -> (Text, Bool) {
+fn random_table(edit expected: Model, edit rng: random.Rng) -> (Text, Int) {
   (from, to, days) = (rng.below(3), rng.below(3), rng.below(13))
   var proposed = copy expected.days, text = "from,to,days\n"
   proposed[from][to] = days
@@ -679,24 +756,24 @@ fn random_table(edit expected: Model, edit rng: random.Rng) -> (Text, Bool) {
   }
 
   write_file("new.csv", text)
-  ("sailing-days new.csv", expected.change_passage(from, to, days))
+  ("sailing-days new.csv", exit_code_for(expected.change_passage(from, to, days)))
 }
 
 test "a month of new tables and positions, among trades, matches the model" with scenarios {
   with_desk(() => {
     var rng = random.new(each(0..20)), expected = Model {}
     for _ in 0..30 {
-      for _ in 0..6 {
+      for _ in 0..7 {
         missed = expected.missed_from_today()
-        (command, should_work) = match rng.below(4) {
+        (command, exit_code) = match rng.below(4) {
           0 => random_position(edit expected, edit rng)
           1 => random_table(edit expected, edit rng)
           else => random_trade(edit expected, edit rng)
         }
 
-        expect run_command(command).exit_code == if should_work { 0 } else { 1 }
+        expect run_command(command).exit_code == exit_code
         expect missed.has_all(expected.missed_from_today())
-        if should_work and command.starts_with("sailing-days") {
+        if exit_code == 0 and command.starts_with("sailing-days") {
           expect expected.missed_from_today().is_empty()
         }
       }
@@ -704,6 +781,8 @@ test "a month of new tables and positions, among trades, matches the model" with
       move_clock(24h)
       expected.pass_a_day()
     }
+
+    expect_histories(expected)
   })
 }
 

@@ -4,7 +4,17 @@
 pub data Trip { from: Int, load: Int, to: Int, discharge: Int }
 
 // An open deal lapses once the day `due` is over.
-pub data Deal { cargo: Int, number: Int, ship: Int, trip: Trip, due: Int, state: State = :open }
+pub data Deal {
+  cargo: Int,
+  number: Int,
+  ship: Int,
+  trip: Trip,
+  due: Int,
+  customer: Text = "Acme",
+  rate: Text? = none,
+  state: State = :open,
+}
+
 pub type State = open | agreed | expired | declined | replaced
 
 pub data Model {
@@ -18,7 +28,7 @@ fn Model.comes_before(self, first: Trip, second: Trip) -> Bool {
   first.discharge + @days[first.to][second.from] <= second.load
 }
 
-fn Deal.is_live(self) -> Bool { @state is :open | :agreed }
+pub fn Deal.is_live(self) -> Bool { @state is :open | :agreed }
 
 fn Model.has_room(self, deal: Deal, has_left: Bool = false) -> Bool {
   trip = deal.trip
@@ -48,20 +58,33 @@ fn Model.strands_nothing(self, ship: Int) -> Bool {
 }
 
 // Each of these returns whether the desk should agree to the request.
-pub fn Model.offer(edit self, cargo: Int, ship: Int, trip: Trip, due: Int) -> Bool {
+pub fn Model.offer(
+  edit self,
+  cargo: Int,
+  ship: Int,
+  trip: Trip,
+  due: Int,
+  customer: Str = "Acme",
+  rate: Text? = none,
+) -> Bool {
   earlier = @deals.filter(deal => deal.cargo == cargo)
-  made = Deal { cargo, number: earlier.size + 1, ship, trip, due }
+  made = Deal { cargo, number: earlier.size + 1, ship, trip, due, customer, rate }
   if earlier.any(deal => deal.is_live()) or not @has_room(made) { return false }
   @deals.push(made)
   true
 }
 
-pub fn Model.counter(edit self, at: Int, trip: Trip, due: Int) -> Bool {
-  made = Deal { ..@deals[at], number: @deals[at].number + 1, trip, due }
-  if made.state is not :open or not @has_room(made) { return false }
+// `changed` is the deal at `at`, with whichever terms the counteroffer gives.
+pub fn Model.counter(edit self, at: Int, changed: Deal) -> Bool {
+  made = Deal { ..changed, number: changed.number + 1 }
+  if made.state is not :open or @has_bad_dates(made) or not @has_room(made) { return false }
   @deals[at].state = :replaced
   @deals.push(made)
   true
+}
+
+pub fn Model.has_bad_dates(self, deal: Deal) -> Bool {
+  not (@today <= deal.due <= deal.trip.load < deal.trip.discharge)
 }
 
 pub fn Model.substitute(edit self, at: Int, ship: Int) -> Bool {

@@ -1,7 +1,7 @@
 // What a trader can ask for a cargo. Whether the ship has room is for her schedule to say.
 import time
 import ./names { Name }
-import ./offers { Cargo, Terms, Voyage }
+import ./offers { Cargo, Offer, Terms, Voyage }
 import ./sailing { Call }
 
 pub type Request =
@@ -29,6 +29,22 @@ pub fn Request.ship(self) -> Name? {
 }
 
 pub fn Request.apply(self, edit cargo: Cargo, now: Moment) {
+  claim if fails { cargo == old cargo }
+  claim cargo.name == old cargo.name and offers.keeps_its_word(old cargo.offers, cargo.offers)
+  claim if succeeds {
+    cargo.offers.last() is some(made) and @is_met_by((old cargo).promise(), made, now)
+  }
+
+  // An open offer can be accepted or countered exactly when the dates allow it.
+  claim if (old cargo).promise() is some(was) and was.status is :open {
+    match self {
+      :accept(number) => succeeds == (number == was.id.number and now < was.terms.deadline)
+      :counter(number, changes) =>
+        succeeds == (number == was.id.number and changes.leaves_valid_dates(was.terms, now))
+      else => true
+    }
+  }
+
   match self {
     :offer(ship, terms) => {
       check_deadline(terms, now)
@@ -43,6 +59,53 @@ pub fn Request.apply(self, edit cargo: Cargo, now: Moment) {
     }
     :substitute(number, ship) => cargo.substitute(number, ship, time.date(now))
   }
+}
+
+// `made` is what the request asks for, given that `before` was the cargo's promise.
+pub spec fn Request.is_met_by(self, before: Offer?, made: Offer, now: Moment) -> Bool {
+  match self {
+    :offer(ship, terms) => before is none
+      and made.ship == ship
+      and made.terms == terms
+      and made.status is :open
+      and is_valid_deadline(terms.deadline, terms.voyage.load, now)
+    :accept(number) => before is some(was)
+      and was.id.number == number
+      and made == if was.status is :open { Offer { ..was, status: :agreed(now) } } else { was }
+    :decline(number) => before is some(was)
+      and was.id.number == number
+      and was.status is :open
+      and made == Offer { ..was, status: :declined }
+    :counter(number, changes) => before is some(was)
+      and was.id.number == number
+      and was.status is :open
+      and made.id.number == number + 1
+      and made.ship == was.ship
+      and made.status is :open
+      and changes.are_all_that_differs(was.terms, made.terms)
+    :substitute(number, ship) => before is some(was)
+      and was.id.number == number
+      and made == Offer { ..was, ship }
+  }
+}
+
+// A counteroffer keeps the customer, and each term that it doesn't give.
+pub spec fn Changes.are_all_that_differs(self, before: Terms, after: Terms) -> Bool {
+  after.customer == before.customer
+    and after.voyage.load == (@load else before.voyage.load)
+    and after.voyage.discharge == (@discharge else before.voyage.discharge)
+    and after.deadline == (@deadline else before.deadline)
+    and after.rate == if @rate is none { before.rate } else { @rate }
+}
+
+pub spec fn Changes.leaves_valid_dates(self, before: Terms, now: Moment) -> Bool {
+  load = @load else before.voyage.load
+  load.day < (@discharge else before.voyage.discharge).day
+    and is_valid_deadline(@deadline else before.deadline, load, now)
+}
+
+pub spec fn is_valid_deadline(deadline: Moment, load: Call, now: Moment) -> Bool {
+  now < deadline <= load.day.start_of_day() + 24h
 }
 
 fn Changes.applied_to(self, terms: Terms) -> Terms {
