@@ -215,9 +215,17 @@ fn begin(store: Store) -> Moment {
 // An expiry is saved before anything relies on it. Otherwise, setting the clock back would revive
 // an offer whose ship had been promised to someone else.
 fn settle(store: Store, edit cargo: Cargo, now: Moment) -> Bool {
+  claim if succeeds and cargo != old cargo { has_saved_expiry(old cargo) }
+
   has_expired = cargo.expire(now)
   if has_expired { store.save_cargo(cargo) }
   has_expired
+}
+
+spec fn has_saved_expiry(cargo: Cargo) -> Bool {
+  any Store.save_cargo(_, saved) returned _ {
+    saved.name == cargo.name and saved.offers.last()?.status == :expired
+  }
 }
 
 fn find_cargo(store: Store, name: Name) -> Cargo {
@@ -225,14 +233,73 @@ fn find_cargo(store: Store, name: Name) -> Cargo {
 }
 
 fn cargoes_holding(store: Store, ship: Ship) -> List<Cargo> {
+  claim if succeeds { has_read_cargoes(ship) }
+  claim if succeeds {
+    every Store.load_cargo returned cargo {
+      cargo.promise()?.ship != ship.name or result.has(cargo)
+    }
+  }
+
+  claim if succeeds {
+    every cargo in result {
+      cargo.promise()?.ship == ship.name and Store.load_cargo returned cargo
+    }
+  }
+
   ship.cargoes
     .map(name => store.load_cargo(name))
     .filter(cargo => cargo.promise()?.ship == ship.name)
 }
 
+// The cargo's promise, if it's on this ship and hasn't run out.
+spec fn promise_on(cargo: Cargo, ship: Name, now: Moment) -> Offer? {
+  latest = try cargo.offers.last()
+  stands = latest.status is :agreed(_) or (latest.status is :open and now < latest.terms.deadline)
+  if stands and latest.ship == ship { latest } else { none }
+}
+
+spec fn has_read_cargoes(ship: Ship) -> Bool {
+  every name in ship.cargoes { Store.load_cargo(_, name) returned _ }
+}
+
 fn promises_of(store: Store, ship: Ship, now: Moment) -> List<Offer> {
+  // Each cargo that she lists is read, and no promise there is left out.
+  claim if succeeds { has_read_cargoes(ship) }
+  claim if succeeds {
+    every Store.load_cargo returned cargo {
+      if promise_on(cargo, ship.name, now) is some(promise) { result.has(promise) }
+    }
+  }
+
+  // Nor is any made up, or kept after its deadline.
+  claim if succeeds {
+    every promise in result {
+      any Store.load_cargo returned cargo { promise_on(cargo, ship.name, now) == promise }
+    }
+  }
+
+  // An offer that's left out for its deadline has been saved as expired.
+  claim if succeeds {
+    after Store.load_cargo returned cargo {
+      cargo.promise()?.ship != ship.name
+        or promise_on(cargo, ship.name, now) is not none
+        or has_saved_expiry(cargo)
+    }
+  }
+
   var cargoes = cargoes_holding(store, ship)
-  for edit cargo in cargoes { _ = settle(store, edit cargo, now) }
+  spec found = cargoes
+  for at, edit cargo in cargoes {
+    invariant cargoes.size == found.size
+    invariant every i in at..found.size { cargoes[i] == found[i] }
+    invariant every i in 0..at { cargoes[i].promise() == promise_on(found[i], ship.name, now) }
+    invariant every i in 0..at {
+      cargoes[i].promise() is not none or has_saved_expiry(found[i])
+    }
+
+    _ = settle(store, edit cargo, now)
+  }
+
   cargoes.filter_map(cargo => cargo.promise())
 }
 
