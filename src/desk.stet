@@ -40,6 +40,8 @@ fn check_fleet(store: Store, sailing: Table) {
     }
   }
 
+  claim before Schedule.check_all(schedule, _) { is_filed_schedule(schedule) }
+
   now = begin(store)
   ships = store.ship_names()
   for at, name in ships {
@@ -301,6 +303,26 @@ fn promises_of(store: Store, ship: Ship, now: Moment) -> List<Offer> {
   }
 
   cargoes.filter_map(cargo => cargo.promise())
+}
+
+// The schedule has all the promises that were just found for its ship, and is for the clock's day.
+pub spec fn is_whole_schedule(schedule: Schedule) -> Bool {
+  last Clock.now returned now
+    and last promises_of(_, ship, found_at) returned promises
+    and found_at == now
+    and schedule == Schedule(ship.name, ship.position, promises, time.date(now))
+}
+
+// Its ship's position and cargoes are also those in her file.
+pub spec fn is_filed_schedule(schedule: Schedule) -> Bool {
+  is_whole_schedule(schedule)
+    and last Store.load_ship returned filed
+    and last promises_of(_, ship, _) returned _
+    and ship == filed
+}
+
+pub spec fn is_filed_table(sailing: Table) -> Bool {
+  last Store.load_table returned filed and identical(filed, sailing)
 }
 
 fn load_schedule(store: Store, name: Name, now: Moment) -> Schedule {

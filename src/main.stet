@@ -29,6 +29,21 @@ claim before Store.save_ship(_, saved) {
       and was.position == saved.position)
 }
 
+// A check is given the ship's whole schedule as it stands today, and the desk's table.
+claim before Schedule.check_promise(schedule, sailing, promise) {
+  schedule.ship == promise.ship
+    and desk.is_filed_schedule(schedule)
+    and desk.is_filed_table(sailing)
+}
+
+claim before Schedule.check_release(schedule, sailing, _) {
+  desk.is_filed_schedule(schedule) and desk.is_filed_table(sailing)
+}
+
+claim before Schedule.with_position(schedule, sailing, _) {
+  desk.is_whole_schedule(schedule) and desk.is_filed_table(sailing)
+}
+
 // Keeps a tanker desk from making firm offers that its ships can't all honor.
 data Options {
   desk: cli.File?,       // the desk's folder (otherwise $FIRM_DESK, or ./desk)
