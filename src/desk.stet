@@ -62,8 +62,22 @@ pub fn add_ship(store: Store, name: Name, position: Call) -> Schedule {
   if store.has_ship(name) { fail Problem.ship_exists(name) }
 
   // A ship that's added again, after her file was lost, still has her promises.
-  cargoes = store.cargo_names().filter(cargo => store.load_cargo(cargo).promise()?.ship == name)
-  save_position(store, Ship { name, position, cargoes }, now)
+  save_position(store, Ship { name, position, cargoes: find_cargoes_of(store, name) }, now)
+}
+
+fn find_cargoes_of(store: Store, ship: Name) -> List<Name> {
+  claim if succeeds {
+    last Store.cargo_names returned names
+      and every name in names { Store.load_cargo(_, name) returned _ }
+  }
+
+  claim if succeeds {
+    every Store.load_cargo returned cargo {
+      cargo.promise()?.ship != ship or result.has(cargo.name)
+    }
+  }
+
+  store.cargo_names().filter(name => store.load_cargo(name).promise()?.ship == ship)
 }
 
 pub fn report_position(store: Store, name: Name, position: Call) -> Schedule {
@@ -88,10 +102,41 @@ pub fn trade(store: Store, name: Name, request: Request) -> Offer {
   // terms.
   claim before Store.save_cargo(_, saved) {
     if saved.promise() is some(promise) {
-      reserve(promise: promise) returned _ or any find_cargo returned found {
-        found.promise() is some(held) and held.ship == promise.ship and held.terms == promise.terms
-      }
+      reserve(promise: promise) returned _
+        or (last find_cargo returned found
+          and found.promise() is some(held)
+          and held.ship == promise.ship
+          and held.terms == promise.terms)
     }
+  }
+
+  // Nor does an agreed voyage leave a ship until she has passed the check without it.
+  claim before Store.save_cargo(_, saved) {
+    if saved.promise() is some(promise) {
+      last find_cargo returned found
+        and if found.promise() is some(held) and held.status is :agreed(_) {
+          promise.ship == held.ship
+            or any Schedule.check_release(schedule, _, released) returned _ {
+              schedule.ship == held.ship and released == name
+            }
+        }
+    }
+  }
+
+  // The request is judged by the cargo's file and the clock as they are once it has all its locks.
+  claim before Store.lock { Clock.now never called }
+  claim before Request.apply {
+    after Store.lock returned _ { find_cargo(_, name) returned _ }
+  }
+
+  // What's saved is what was asked for, and it keeps the terms and outcomes that were on file.
+  claim if succeeds {
+    last find_cargo returned found
+      and last Clock.now returned now
+      and request.is_met_by(standing_promise(found, now), result, now)
+      and last Store.save_cargo(_, saved) returned _
+      and saved.name == name
+      and offers.keeps_its_word(found.offers, saved.offers)
   }
 
   // What the trader is told is what was saved.
@@ -218,6 +263,14 @@ fn begin(store: Store) -> Moment {
 // an offer whose ship had been promised to someone else.
 fn settle(store: Store, edit cargo: Cargo, now: Moment) -> Bool {
   claim if succeeds and cargo != old cargo { has_saved_expiry(old cargo) }
+  claim cargo.name == old cargo.name and offers.keeps_its_word(old cargo.offers, cargo.offers)
+  claim cargo.promise() == standing_promise(old cargo, now)
+  claim before Store.save_cargo(_, saved) {
+    saved.name == old cargo.name
+      and saved.promise() is none
+      and standing_promise(old cargo, now) is none
+      and offers.keeps_its_word(old cargo.offers, saved.offers)
+  }
 
   has_expired = cargo.expire(now)
   if has_expired { store.save_cargo(cargo) }
@@ -231,6 +284,12 @@ spec fn has_saved_expiry(cargo: Cargo) -> Bool {
 }
 
 fn find_cargo(store: Store, name: Name) -> Cargo {
+  claim if succeeds {
+    result.name == name
+      and (Store.load_cargo(_, name) returned result
+        or (result.offers.is_empty() and Store.has_cargo(_, name) returned false))
+  }
+
   if store.has_cargo(name) { store.load_cargo(name) } else { Cargo(name) }
 }
 
@@ -244,7 +303,9 @@ fn cargoes_holding(store: Store, ship: Ship) -> List<Cargo> {
 
   claim if succeeds {
     every cargo in result {
-      cargo.promise()?.ship == ship.name and Store.load_cargo returned cargo
+      cargo.promise()?.ship == ship.name
+        and ship.cargoes.has(cargo.name)
+        and Store.load_cargo returned cargo
     }
   }
 
@@ -253,11 +314,16 @@ fn cargoes_holding(store: Store, ship: Ship) -> List<Cargo> {
     .filter(cargo => cargo.promise()?.ship == ship.name)
 }
 
-// The cargo's promise, if it's on this ship and hasn't run out.
-spec fn promise_on(cargo: Cargo, ship: Name, now: Moment) -> Offer? {
+// The cargo's promise, unless its deadline has come.
+spec fn standing_promise(cargo: Cargo, now: Moment) -> Offer? {
   latest = try cargo.offers.last()
   stands = latest.status is :agreed(_) or (latest.status is :open and now < latest.terms.deadline)
-  if stands and latest.ship == ship { latest } else { none }
+  if stands { latest } else { none }
+}
+
+spec fn promise_on(cargo: Cargo, ship: Name, now: Moment) -> Offer? {
+  promise = try standing_promise(cargo, now)
+  if promise.ship == ship { promise } else { none }
 }
 
 spec fn has_read_cargoes(ship: Ship) -> Bool {
@@ -276,7 +342,8 @@ fn promises_of(store: Store, ship: Ship, now: Moment) -> List<Offer> {
   // Nor is any made up, or kept after its deadline.
   claim if succeeds {
     every promise in result {
-      any Store.load_cargo returned cargo { promise_on(cargo, ship.name, now) == promise }
+      ship.cargoes.has(promise.id.cargo)
+        and any Store.load_cargo returned cargo { promise_on(cargo, ship.name, now) == promise }
     }
   }
 

@@ -29,6 +29,26 @@ claim before Store.save_ship(_, saved) {
       and was.position == saved.position)
 }
 
+// A ship's file is saved with every cargo that was just found to hold her.
+claim before Store.save_ship(_, saved) {
+  last desk.promises_of(_, ship, _) returned promises
+    and ship.name == saved.name
+    and every promise in promises { saved.cargoes.has(promise.id.cargo) }
+}
+
+// Those are sought among all the cargoes that her file lists, or if she has none, among the desk's.
+claim before desk.promises_of(_, ship, _) {
+  (last Store.load_ship returned filed
+      and filed.name == ship.name
+      and filed.cargoes == ship.cargoes)
+    or last desk.find_cargoes_of(_, ship.name) returned ship.cargoes
+}
+
+// A wait for a lock can't leave a command judging a ship by an earlier time.
+claim before desk.promises_of {
+  after Store.lock returned _ { Clock.now called }
+}
+
 // A check is given the ship's whole schedule as it stands today, and the desk's table.
 claim before Schedule.check_promise(schedule, sailing, promise) {
   schedule.ship == promise.ship
@@ -43,6 +63,19 @@ claim before Schedule.check_release(schedule, sailing, _) {
 claim before Schedule.with_position(schedule, sailing, _) {
   desk.is_whole_schedule(schedule) and desk.is_filed_table(sailing)
 }
+
+// There's no way to write that goes round these rules, or those on `trade` and `settle`.
+claim never uses Store.save_cargo except [desk.trade, desk.settle]
+
+claim never uses files except [
+  files.read,
+  Store.save_table,
+  Store.save_ship,
+  Store.save_cargo,
+  Store.sync,
+  Store.lock,
+  Store.lock_new_desk,
+]
 
 // Keeps a tanker desk from making firm offers that its ships can't all honor.
 data Options {
