@@ -115,6 +115,21 @@ test "a cargo's file that's lost or damaged doesn't free the ship" with scenario
   })
 }
 
+test "a damaged table, or a file that's under another's name, isn't relied on" with scenarios {
+  with_desk(() => {
+    given("offer crude aurora {crude}")
+    given("offer jet borea {crude}")
+    (file, source) = each(
+      ("sailing-days.csv", "ships/borea.json"),
+      ("ships/aurora.json", "ships/borea.json"),
+      ("cargoes/crude.json", "cargoes/jet.json"),
+    )
+    write_file("desk/{file}", read_file("desk/{source}") else panic("it was saved above"))
+    ran = run_command("offer diesel aurora {diesel}")
+    expect ran.exit_code == 4 and ran.stderr.starts_with("firm: {file} is damaged")
+  })
+}
+
 test "a ship that's added again after her file was lost keeps her promises" with scenarios {
   with_desk(() => {
     promise = output("offer crude aurora {crude}")
@@ -558,6 +573,41 @@ test "an offer takes turns with a new table or position" with scenarios {
     } else {
       check_concurrent(offer, change, reads: ["schedule"])
     }
+  })
+}
+
+test "a new table and a new position take turns, where either alone would fit" with scenarios {
+  with_desk(() => {
+    given("offer crude aurora {crude}")
+    write_file("slower.csv", "{sailing_days}b,a,3\n")
+    commands = ["sailing-days slower.csv", "position aurora b 2040-01-08"]
+    first = each(0, 1)
+    check_concurrent(commands[first], commands[1 - first], reads: ["schedule"])
+  })
+}
+
+test "a substitution takes turns with a new position for either ship" with scenarios {
+  with_offer_after_agreed_voyage((_, _) => {
+    given("position aurora c 2040-01-01")
+    commands = ["substitute crude/1 borea", "position {each("aurora", "borea")} a 2040-01-01"]
+    first = each(0, 1)
+    check_concurrent(commands[first], commands[1 - first], reads: ["schedule"])
+  })
+}
+
+test "a kill, a power cut or a bad disk leaves all of a new table, position or ship, or none"
+    with scenarios {
+  with_desk(() => {
+    given("offer crude aurora {crude}")
+    write_file("quicker.csv", "{sailing_days}b,a,1\n")
+    command = each(
+      "sailing-days quicker.csv",
+      "position aurora b 2040-01-08",
+      "add-ship ceres a 2040-01-01",
+    )
+
+    // No command prints the table, so the files themselves are compared.
+    check_all_or_nothing(command)
   })
 }
 
