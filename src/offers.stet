@@ -67,7 +67,9 @@ pub Cargo is Json { is_saved = true }
 
 pub spec fn keeps_its_word(before: [Offer], after: [Offer]) -> Bool {
   before.size <= after.size and every i, offer in before {
-    after[i].terms == offer.terms and (offer.status is :open or after[i].status == offer.status)
+    after[i].terms == offer.terms
+      and (offer.status is :open or after[i].status == offer.status)
+      and (offer.status is :open | :agreed(_) or after[i].ship == offer.ship)
   }
 }
 
