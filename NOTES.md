@@ -4,10 +4,15 @@
 - **Should a late ship's agreed voyage be movable even if that strands the open offer after it?** Today
   it's refused, to keep rule 1. But her late position is refused too while she holds that voyage. So if
   no other ship can take the offer, the trader has to wait until it's answered or expires.
+- **Should a new cargo be looked for in every ship's file?** Today it isn't. So if a cargo's file is
+  deleted, offering that cargo on another ship starts it afresh, and frees the first ship of the lost
+  promise. Refusing would make each new cargo read the whole fleet, and leave a desk that has no backup
+  with no way to trade that first ship again.
 
 ## Rules that must always hold
 1. Every ship could honor all her open offers and agreed voyages together, including travel between
-   them, whichever of the offers are accepted.
+   them, whichever of the offers are accepted. No command puts an offer out of reach of a ship that
+   sets out today, whether she gains a promise or gives one up.
 2. An acceptance and an expiry never both win, even if the clock is set back.
 3. Substituting a ship either moves the whole promise or leaves the original standing.
 4. A cargo is never promised twice, and nobody is held to terms other than those they accepted.
@@ -35,8 +40,8 @@
 - An acceptance in time is never refused for the schedule. Sailing in time is the desk's job.
 - The desk can't take a promise back. An offer ends only by an answer or its deadline, and an agreed
   voyage can move to another ship but can't be canceled.
-- An agreed voyage can't be moved off a ship if, setting out today, she'd then miss an open offer that
-  was in reach. The refusal names that offer. Report her position, or move the offer first.
+- A substitution that would strand an offer on the first ship names that offer. Report her position,
+  or move the offer first. An offer that was already out of reach doesn't hold it up.
 - The customer's consent to a substitution, and the new ship's size, are left to the trader.
 - Once a voyage's loading day has passed, its ship can't be substituted, and is next free where it ends.
 - A position is refused if it would strand a promise, or cut short a voyage that has begun. For a
@@ -52,7 +57,8 @@
 - `expire` lists only the offers that it ends itself.
 - Names ignore case and extra spaces, and are shown in lower case. As they name files, they have at
   most 200 bytes, with no slash, control character or leading dot.
-- A cargo's file that's lost or damaged stops trading on a ship that lists it, until it's restored. A
-  ship's file that's lost is rebuilt by `add-ship`, and a lost table by `init`. Both check the promises
-  that stand, as for any position or table. A ship whose file is lost isn't checked against a new table
-  until she's added again, and her offers can't be answered until then.
+- A cargo's file that's lost or damaged stops trading on a ship that lists it, until it's restored.
+  That includes moving an agreed voyage off her.
+- A ship's file that's lost is rebuilt by `add-ship`, and a lost table by `init`. Both check the
+  promises that stand, as for any position or table. A ship whose file is lost isn't checked against a
+  new table until she's added again, and her offers can't be answered until then.

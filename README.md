@@ -44,10 +44,12 @@ made completely or not at all, and `history` or `schedule` shows which for a tra
 An idle ship can set out today at the earliest, however long she has been free. A new table or position
 is refused unless each open offer that it concerns could be made anew today. That includes an offer
 that the passing days have already put out of reach: if she has sailed for it, report her position.
+No command puts an offer out of reach, but the passing days can, and it can still be accepted.
 
 There's one limit. A ship is taken to have left in time for an agreed voyage, and so for whatever
 follows it. Those are counted from the day that she was free, even if it's past, and `firm` can't tell
-whether she really left.
+whether she really left. So an agreed voyage can't be moved off her if, setting out today, she'd then
+miss an open offer that follows it and was in reach.
 
 ## The desk's folder
 It's `--desk DIR`, or `$FIRM_DESK`, or ./desk. Traders share it on one Linux machine, and each has to
@@ -61,35 +63,54 @@ be able to write everything in it.
   `flock desk tar cf desk.tar desk`.
 
 ## What's proved
-About a ship's schedule, given her promises and the table (src/schedules.stet):
-- If she could honor all her upcoming promises, she still can with one that passes the check.
-  Whichever of them are taken up, she reaches each in time from the one before.
-- A voyage fails the check only if it needs a passage that the table doesn't allow, and a promise that
-  is found in its way really clashes with it.
-- A new table or position passes its check exactly when she can still honor her upcoming promises,
-  setting out no earlier than today except for an agreed voyage and what follows it. A position also
-  mustn't cut short a voyage that has begun.
+Here a ship *can honor* her promises if she can sail them all, setting out no earlier than today
+except for an agreed voyage and what follows it.
 
-About a cargo's offers (src/offers.stet):
+About a ship's schedule, given her promises, the table and the day (src/schedules.stet):
+- If she can honor her upcoming promises, then whichever offers are taken up, she reaches each voyage
+  in time from the one before. If the first is an open offer, she can leave for it today.
+- If she could honor them, she still can with a new, countered or substituted one that passes the
+  check, and she still can when an open offer ends or moves away.
+- A voyage passes that check exactly when she can reach it and sail it, and it fits with each of her
+  promises for other cargoes. A promise that's found in its way really clashes with it.
+- The ship that an agreed voyage leaves passes her check exactly when no offer that was in reach goes
+  out of reach. So if she could honor her promises, she can honor the rest.
+- A new table or position passes its check exactly when she can honor her upcoming promises. A
+  position also mustn't cut short a voyage that has begun.
+- When a voyage begins, she can still sail the rest from where it ends, if she could before. This
+  counts from the day that she's free, since an idle ship's offer can slip out of reach.
+
+About a cargo's offers (src/offers.stet, src/requests.stet):
 - An offer's first outcome is final, so an acceptance and an expiry never both win. An open offer can
   be accepted exactly when its deadline hasn't come, and expired exactly when it has.
 - A substitution changes the promise's ship and nothing else about it, or fails and changes nothing.
+  An acceptance or a decline changes only the outcome, of the offer that it names.
+- A counteroffer has the terms that it gives, and keeps the ship, the customer and all the others.
 - A cargo has at most one promise, and an offer's terms never change.
 
-About a trade (src/desk.stet): a promise with a new ship or new terms is saved only after it has passed
-the check and been listed in that ship's file.
-
-About every command (src/main.stet): a table is saved only after each ship that was found has passed
-the check with it, and a new position only after it has passed its check. Finding the ships, and giving
-those checks the right day and a position's check the desk's table, are only tested.
+About what the commands check and save (src/desk.stet, src/main.stet):
+- A promise with a new ship or new terms is saved only after it has passed the check and been listed
+  in that ship's file. An agreed voyage moves only after the ship that it leaves has passed hers.
+- A table is saved only after each ship that was found has passed the check with it, and a new
+  position only after it has passed its check.
+- Each of those checks is given the day on the clock, read after the locks were taken, and every
+  standing promise of that ship in the cargoes that her file lists. (`add-ship` reads all the cargoes
+  that it finds.) It's given her saved position and the saved table, except for the one being replaced.
+- An offer that's left out of a check for its deadline has first been saved as expired, and a ship's
+  file is saved with every cargo that was found to hold her.
+- A trade that succeeds has saved what was asked for, and kept the terms and outcomes that it read.
+- Nothing writes a file except through the functions that these rules cover.
 
 ## What's only tested
-- That those rules carry over to files and processes: the locks, finding a ship's promises in the
-  files, and saving an expiry before relying on it. The tests race commands, set the clock back, and
-  try a kill, a power cut and a failing disk at each file operation. test/run.sh races real processes.
-- That schedules stay possible as the days pass, by comparing months of random trades with a model.
-  Other months mix in new tables and positions, and compare which are taken.
-- Reading names, the table and the command line, carrying terms over to a counteroffer, and the messages.
+The proofs stop at src/store.stet: they go by what it loads and what it's asked to save.
+- That a file reads back as it was saved, that every ship's and cargo's file is found, and that the
+  right locks are held for long enough. So it's only tested that the steps above add up to a desk
+  whose files always keep the rules. The tests race commands, set the clock back, and try a kill, a
+  power cut and a failing disk at each file operation. test/run.sh races real processes.
+- That a command is refused only with reason, from start to finish. Months of random trades, tables
+  and positions are compared with a model. That also sails each ship from today, for every way that
+  her offers could be answered, to see that no command makes her late.
+- Reading names, the table and the command line, and the messages.
 
 A cargo's file is checked against its rules each time that it's read. Sharing a desk between several
 Unix accounts hasn't been tried.
