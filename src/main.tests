@@ -524,6 +524,35 @@ test "a ship is taken to have left for an agreed voyage and what follows, but no
   })
 }
 
+// On day 11, aurora is at sea with crude, which she loaded at a and is to discharge at b on day 12.
+fn with_voyage_under_way(scene: fn(Str)) {
+  with_desk(() => {
+    given("offer crude aurora {crude}")
+    agreed = output("accept crude/1")
+    move_clock(24h * 10)
+    scene(agreed)
+  })
+}
+
+test "a table is refused if a voyage under way would end too late" with scenarios {
+  with_voyage_under_way(agreed => {
+    voyage = "--load b 2040-01-12 --discharge c 2040-01-15"
+    given("offer jet aurora --to Bolt {voyage} --reply-by 2040-01-12T12:00:00Z")
+    write_file("slower.csv", sailing_days.replace("a,b,2", "a,b,3"))
+    expect run_command("sailing-days slower.csv")
+      == stranded(agreed, "from a 2040-01-10 to b 2040-01-12 is 2 days, and sailing takes 3")
+  })
+}
+
+test "a table is refused if a ship at sea couldn't go on to her position" with scenarios {
+  with_voyage_under_way(agreed => {
+    given("position aurora c 2040-01-15")
+    write_file("slower.csv", sailing_days.replace("b,c,3", "b,c,4"))
+    expect run_command("sailing-days slower.csv")
+      == stranded(agreed, "from b 2040-01-12 to c 2040-01-15 is 3 days, and sailing takes 4")
+  })
+}
+
 test "years of lying idle don't count toward a passage" with scenarios {
   with_atlantic_desk(() => {
     write_file("too-slow.csv", atlantic_table(9000))
