@@ -865,6 +865,34 @@ test "a month of new tables and positions, among trades, matches the model" with
   })
 }
 
+// Random months seldom change one voyage's passage and its ship's position in turn.
+test "tables and positions for a ship at sea match the model, in any order" with scenarios {
+  with_desk(() => {
+    var rng = random.new(each(0..20)), expected = Model {}
+    trip = Trip { from: 0, load: 1, to: 1, discharge: 6 }
+    given("offer c0 aurora --to Acme {trip_options(trip, 1)}")
+    given("accept c0/1")
+    expect expected.offer(0, 0, trip, 1) and expected.accept(0)
+
+    for _ in 0..=trip.discharge {
+      for _ in 0..10 {
+        (command, exit_code) = if rng.below(3) == 0 {
+          (port, free) = (rng.below(3), trip.discharge - 1 + rng.below(12))
+          is_taken = expected.report_position(0, port, free)
+          ("position aurora {ports[port]} {day(free)}", exit_code_for(is_taken))
+        } else {
+          random_table(edit expected, edit rng)
+        }
+
+        expect run_command(command).exit_code == exit_code
+      }
+
+      move_clock(24h)
+      expected.pass_a_day()
+    }
+  })
+}
+
 test "an expiry that was interrupted is made durable before anyone is told of it" with scenarios {
   with_desk(() => {
     given("offer crude aurora {crude}")

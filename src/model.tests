@@ -52,9 +52,21 @@ fn Model.has_room(self, deal: Deal, has_left: Bool = false) -> Bool {
 
 // Each open offer could be made anew today, and the ship has left in time for each agreed voyage.
 fn Model.strands_nothing(self, ship: Int) -> Bool {
-  @deals
-    .filter(deal => deal.ship == ship and deal.is_live() and deal.trip.load >= @today)
-    .all(deal => @has_room(deal, has_left: deal.state is :agreed))
+  @deals.filter(deal => deal.ship == ship and deal.is_live()).all(deal => {
+    if deal.trip.load < @today { return @ends_in_time(deal) }
+    @has_room(deal, has_left: deal.state is :agreed)
+  })
+}
+
+// A voyage that has begun is over, or ends by its own day, or by what her later position allows.
+fn Model.ends_in_time(self, deal: Deal) -> Bool {
+  trip = deal.trip
+  if trip.discharge < @today { return true }
+
+  (port, free) = @positions[deal.ship]
+  ends = max(trip.discharge, trip.load + @days[trip.from][trip.to])
+  if free < trip.discharge { return ends == trip.discharge }
+  if port == trip.to { ends <= free } else { ends + @days[trip.to][port] <= free }
 }
 
 // Each of these returns whether the desk should agree to the request.

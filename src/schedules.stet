@@ -259,9 +259,23 @@ fn Schedule.obstacle_to_reaching(self, sailing: Table, promise: Offer) -> Obstac
   passage(sailing, :promise(promise), Call { port: @free_at().port, day: @today }, voyage.load)
 }
 
+// If she has a voyage under way, there's time to sail it, to discharge, and to go on to `free`.
+pub spec fn Schedule.can_be_free_at(self, sailing: Table, free: Call) -> Bool {
+  voyage = @last_begun?.terms.voyage else return true
+  if voyage.discharge.day < @today { return true }
+
+  port = voyage.discharge.port
+  laden = sailing.days(voyage.load.port, port) else return false
+  onward = (if free.port == port { 0 } else { sailing.days(port, free.port) }) else return false
+  voyage.load.day.day_number() + laden + onward <= free.day.day_number()
+    and voyage.discharge.day.day_number() + onward <= free.day.day_number()
+}
+
 // Fails with a promise that the ship couldn't keep, as after a change of table or position.
 pub fn Schedule.check_all(self, sailing: Table) {
-  claim succeeds == can_still_honor(sailing, @free_at(), @upcoming, @today)
+  claim succeeds
+    == (can_still_honor(sailing, @free_at(), @upcoming, @today)
+      and @can_be_free_at(sailing, @free_at()))
 
   for promise in @upcoming {
     if @obstacle_to_keeping(sailing, promise) is some(found) { fail @blocked_by(sailing, found) }
@@ -290,6 +304,7 @@ pub fn Schedule.with_position(self, sailing: Table, position: Call) -> Schedule 
   claim if succeeds { result.free_at() == position }
   claim succeeds
     == (can_still_honor(sailing, position, @upcoming, @today)
+      and @can_be_free_at(sailing, position)
       and not @cuts_voyage_short(sailing, position))
 
   if @last_begun is some(begun) {
