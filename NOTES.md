@@ -46,6 +46,8 @@
 - Once a voyage's loading day has passed, its ship can't be substituted, and is next free where it ends.
 - A position is refused if it would strand a promise, or cut short a voyage that has begun. For a
   ship that's running late, first move the promise that she'd miss.
+- A voyage is under way from the day after loading through its discharge day. A new table counts for
+  the whole of its passage, however much of that she has sailed.
 - A deadline has to be in the future, and no later than the end of the loading day. At the deadline
   itself, the offer has expired.
 - A counteroffer holds the ship, whichever side proposed it. It replaces the open offer with a new

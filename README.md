@@ -44,6 +44,7 @@ made completely or not at all, and `history` or `schedule` shows which for a tra
 An idle ship can set out today at the earliest, however long she has been free. A new table or position
 is refused unless each open offer that it concerns could be made anew today. That includes an offer
 that the passing days have already put out of reach: if she has sailed for it, report her position.
+It also has to leave time for a voyage that's under way: if that will end late, report her position.
 No command puts an offer out of reach, but the passing days can, and it can still be accepted.
 
 There's one limit. A ship is taken to have left in time for an agreed voyage, and so for whatever
@@ -75,8 +76,9 @@ About a ship's schedule, given her promises, the table and the day (src/schedule
   promises for other cargoes. A promise that's found in its way really clashes with it.
 - The ship that an agreed voyage leaves passes her check exactly when no offer that was in reach goes
   out of reach. So if she could honor her promises, she can honor the rest.
-- A new table or position passes its check exactly when she can honor her upcoming promises. A
-  position also mustn't cut short a voyage that has begun.
+- A new table or position passes its check exactly when she can honor her upcoming promises, and can
+  finish a voyage that's under way in time to be where she's next free. A position also mustn't cut
+  short a voyage that has begun.
 - When a voyage begins, she can still sail the rest from where it ends, if she could before. This
   counts from the day that she's free, since an idle ship's offer can slip out of reach.
 

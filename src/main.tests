@@ -553,6 +553,25 @@ test "a table is refused if a ship at sea couldn't go on to her position" with s
   })
 }
 
+test "a slower table is taken once the ship at sea is reported late, or her voyage is over"
+    with scenarios {
+  with_voyage_under_way(agreed => {
+    write_file("slower.csv", sailing_days.replace("a,b,2", "a,b,4"))
+    if each(true, false) {
+      given("position aurora b 2040-01-14")
+      given("sailing-days slower.csv")
+      expect run_command("position aurora c 2040-01-16")
+        == stranded(agreed, "from b 2040-01-14 to c 2040-01-16 is 2 days, and sailing takes 3")
+      given("position aurora c 2040-01-17")
+    } else {
+      move_clock(24h)
+      expect run_command("sailing-days slower.csv").exit_code == 1
+      move_clock(24h)
+      given("sailing-days slower.csv")
+    }
+  })
+}
+
 test "years of lying idle don't count toward a passage" with scenarios {
   with_atlantic_desk(() => {
     write_file("too-slow.csv", atlantic_table(9000))

@@ -46,6 +46,11 @@ pub fn Table.days(self, from: Name, to: Name) -> Size? { @routes.get((from, to))
 
 pub fn Table.has_port(self, port: Name) -> Bool { @days(port, port) is not none }
 
+// The soonest that a ship can be at a port, or none if she can't sail there.
+pub fn Table.arrival(self, from: Call, port: Name) -> Call? {
+  Call { port, day: try from.day.plus_days(try @days(from.port, port)) }
+}
+
 // A route that isn't in the table can't be sailed, since a promise mustn't rest on a guess.
 pub fn Table.allows(self, from: Call, to: Call) -> Bool {
   claim result == @arrives_in_time(from, to)

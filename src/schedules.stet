@@ -277,9 +277,27 @@ pub fn Schedule.check_all(self, sailing: Table) {
     == (can_still_honor(sailing, @free_at(), @upcoming, @today)
       and @can_be_free_at(sailing, @free_at()))
 
+  if @obstacle_to_finishing(sailing) is some(found) { fail @blocked_by(sailing, found) }
   for promise in @upcoming {
     if @obstacle_to_keeping(sailing, promise) is some(found) { fail @blocked_by(sailing, found) }
   }
+}
+
+// A voyage that's under way may end late only if her position already allows for that.
+fn Schedule.obstacle_to_finishing(self, sailing: Table) -> Obstacle? {
+  claim (result is none) == @can_be_free_at(sailing, @free_at())
+
+  begun = try @last_begun
+  (load, discharge) = (begun.terms.voyage.load, begun.terms.voyage.discharge)
+  if discharge.day < @today { return none }
+
+  free = @free_at()
+  if free.port == discharge.port { return passage(sailing, :promise(begun), load, free) }
+
+  arrival = sailing.arrival(load, discharge.port)
+    else return Obstacle { cause: :promise(begun), from: load, to: discharge }
+  end = if arrival.day > discharge.day { arrival } else { discharge }
+  passage(sailing, :promise(begun), end, free)
 }
 
 // An open offer is judged as a new one would be, but she's taken to have left in time for an agreed
