@@ -115,6 +115,23 @@ test "a cargo's file that's lost or damaged doesn't free the ship" with scenario
   })
 }
 
+test "a cargo whose file is lost can't be started afresh on another ship" with scenarios {
+  with_desk(() => {
+    given("offer crude aurora {crude}")
+    given("accept crude/1")
+    remove_file("desk/cargoes/crude.json")
+    expect run_command(each("offer crude borea {crude}", "history crude", "accept crude/1"))
+      == failure(4, "cargoes/crude.json is lost, and may hold a promise of aurora")
+    expect run_command("offer diesel aurora {diesel}").exit_code == 4
+    given("offer diesel borea {diesel}")
+
+    // A desk with no backup gives the promise up by rebuilding her file.
+    remove_file("desk/ships/aurora.json")
+    given("add-ship aurora a 2040-01-01")
+    given("offer crude aurora {crude}")
+  })
+}
+
 test "a damaged table, or a file that's under another's name, isn't relied on" with scenarios {
   with_desk(() => {
     given("offer crude aurora {crude}")
