@@ -287,10 +287,18 @@ fn find_cargo(store: Store, name: Name) -> Cargo {
   claim if succeeds {
     result.name == name
       and (Store.load_cargo(_, name) returned result
-        or (result.offers.is_empty() and Store.has_cargo(_, name) returned false))
+        or (result.offers.is_empty()
+          and Store.has_cargo(_, name) returned false
+          and is_listed_by_no_ship(name)))
   }
 
   if store.has_cargo(name) { store.load_cargo(name) } else { Cargo(name) }
+}
+
+spec fn is_listed_by_no_ship(cargo: Name) -> Bool {
+  last Store.ship_names returned names and every name in names {
+    any Store.load_ship(_, read) returned ship { read == name and not ship.cargoes.has(cargo) }
+  }
 }
 
 fn cargoes_holding(store: Store, ship: Ship) -> List<Cargo> {
