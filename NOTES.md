@@ -4,10 +4,6 @@
 - **Should a late ship's agreed voyage be movable even if that strands the open offer after it?** Today
   it's refused, to keep rule 1. But her late position is refused too while she holds that voyage. So if
   no other ship can take the offer, the trader has to wait until it's answered or expires.
-- **Should a new cargo be looked for in every ship's file?** Today it isn't. So if a cargo's file is
-  deleted, offering that cargo on another ship starts it afresh, and frees the first ship of the lost
-  promise. Refusing would make each new cargo read the whole fleet, and leave a desk that has no backup
-  with no way to trade that first ship again.
 
 ## Rules that must always hold
 1. Every ship could honor all her open offers and agreed voyages together, including travel between
@@ -59,8 +55,9 @@
 - `expire` lists only the offers that it ends itself.
 - Names ignore case and extra spaces, and are shown in lower case. As they name files, they have at
   most 200 bytes, with no slash, control character or leading dot.
-- A cargo's file that's lost or damaged stops trading on a ship that lists it, until it's restored.
-  That includes moving an agreed voyage off her.
+- A cargo's file that's lost or damaged stops trading in that cargo, and on a ship that lists it, until
+  it's restored. That includes moving an agreed voyage off her.
+- A ship's file that's damaged stops all new cargoes, since it may list one whose file is lost.
 - A ship's file that's lost is rebuilt by `add-ship`, and a lost table by `init`. Both check the
   promises that stand, as for any position or table. A ship whose file is lost isn't checked against a
   new table until she's added again, and her offers can't be answered until then.

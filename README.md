@@ -101,6 +101,7 @@ About what the commands check and save (src/desk.stet, src/main.stet):
 - An offer that's left out of a check for its deadline has first been saved as expired, and a ship's
   file is saved with every cargo that was found to hold her.
 - A trade that succeeds has saved what was asked for, and kept the terms and outcomes that it read.
+- A cargo with no file counts as new only if none of the ships that were found lists it.
 - Nothing writes a file except through the functions that these rules cover.
 
 ## What's only tested

@@ -292,7 +292,14 @@ fn find_cargo(store: Store, name: Name) -> Cargo {
           and is_listed_by_no_ship(name)))
   }
 
-  if store.has_cargo(name) { store.load_cargo(name) } else { Cargo(name) }
+  if store.has_cargo(name) { return store.load_cargo(name) }
+
+  // This needs no ship's lock, since a cargo is first listed only under its own.
+  for ship in store.ship_names() {
+    if store.load_ship(ship).cargoes.has(name) { fail Problem.lost_cargo(name, ship) }
+  }
+
+  Cargo(name)
 }
 
 spec fn is_listed_by_no_ship(cargo: Name) -> Bool {

@@ -20,6 +20,7 @@ pub type Problem =
   | ship_exists(Name)
   | busy(what: Text)
   | damaged(file: Text, reason: Text)
+  | lost_cargo(cargo: Name, listed_by: Name)
 
 // Makes a desk's folders and locks it. It counts as a desk once its table is saved.
 pub fn Store.lock_new_desk(self) -> io.Lock {

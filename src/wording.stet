@@ -80,5 +80,6 @@ pub fn problem(met: Problem) -> Text {
     :ship_exists(name) => "there's already a ship called {name}"
     :busy(what) => "{what} is locked by another command"
     :damaged(file, reason) => "{file} is damaged: {reason}"
+    :lost_cargo(cargo, ship) => "cargoes/{cargo}.json is lost, and may hold a promise of {ship}"
   }
 }
