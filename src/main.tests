@@ -156,6 +156,25 @@ test "a ship that's added again after her file was lost keeps her promises" with
   })
 }
 
+test "a ship's file that's lost or out of date doesn't hide her promises from a table or a listing"
+    with scenarios {
+  with_desk(() => {
+    file = "desk/ships/aurora.json"
+    backup = read_file(file) else panic("with_desk adds her")
+    promise = output("offer crude aurora {crude}")
+    if each(true, false) { remove_file(file) } else { write_file(file, backup) }
+
+    write_file("slower.csv", "from,to,days\na,b,3\n")
+    advice = "remove it if it's there, and add the ship again"
+    expect run_command(each("sailing-days slower.csv", "schedule"))
+      == failure(4, "ships/aurora.json is lost or out of date: {advice}\n  {promise}")
+
+    remove_file(file)
+    given("add-ship aurora a 2040-01-01")
+    expect output("schedule").contains(promise)
+  })
+}
+
 test "offers that race for a ship or a cargo take turns" with scenarios {
   rival = each("offer diesel aurora {diesel}", "offer crude borea {crude}", "schedule")
   with_desk(() => check_concurrent("offer crude aurora {crude}", rival, reads: ["schedule"]))
