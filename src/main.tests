@@ -428,6 +428,42 @@ test "a kill, a power cut or a bad disk leaves all of a trade or none" with scen
   with_two_offers(() => check_all_or_nothing(command, reads: ["schedule", "history crude"]))
 }
 
+test "whichever file is lost, a command answers as it would have, or stops" with scenarios {
+  files = [
+    "sailing-days.csv",
+    "ships/aurora.json",
+    "ships/borea.json",
+    "cargoes/crude.json",
+    "cargoes/jet.json",
+  ]
+  others: List<Text> = [
+    "offer crude borea {crude}",
+    "offer diesel aurora {diesel}",
+    "position aurora b 2040-01-09",
+    "sailing-days slower.csv",
+    "history crude",
+    "schedule aurora",
+    "schedule",
+  ]
+  command = each(Trade.all.map(trade => "{trade.arguments}") + others)
+  with_two_offers(() => {
+    write_file("slower.csv", sailing_days.replace("a,b,2", "a,b,3"))
+    given("--desk whole init days.csv")
+    for file in files {
+      write_file("whole/{file}", read_file("desk/{file}") else panic("it was saved above"))
+    }
+
+    lost = each(files)
+    remove_file("desk/{lost}")
+    ran = run_command(command)
+
+    // Without its file, a desk or a ship that's asked for by name isn't known.
+    is_unknown = ran.exit_code == 2 and not lost.starts_with("cargoes/")
+    has_stopped = (ran.exit_code == 4 or is_unknown) and ran.stdout.is_empty()
+    expect has_stopped or ran == run_command("--desk whole {command}")
+  })
+}
+
 test "a new position can't strand a promise, or cut a voyage short" with scenarios {
   with_desk(() => {
     given("offer crude aurora {crude}")
