@@ -59,5 +59,9 @@
   it's restored. That includes moving an agreed voyage off her.
 - A ship's file that's damaged stops all new cargoes, since it may list one whose file is lost.
 - A ship's file that's lost is rebuilt by `add-ship`, and a lost table by `init`. Both check the
-  promises that stand, as for any position or table. A ship whose file is lost isn't checked against a
-  new table until she's added again, and her offers can't be answered until then.
+  promises that stand, as for any position or table. Until she's added again, a cargo that was last
+  offered on her can't be traded or looked up.
+- `sailing-days` and the whole fleet's `schedule` stop at any damaged file, and at a promise that its
+  ship's file doesn't list. A ship's file may be removed once all her voyages are over.
+- `init` can't check a ship whose file is lost too. If `add-ship` then finds the table too slow for
+  her, remove the table and give `init` another.

@@ -63,6 +63,11 @@ be able to write everything in it.
   Replacing the table, or listing the whole fleet, locks the desk's own folder. So can a backup:
   `flock desk tar cf desk.tar desk`.
 
+Restore the whole folder from a backup, and never a ship's file alone: an old copy hides her newer
+promises from a trade. To mend a ship's file, remove it and run `add-ship`, which finds her promises.
+Do the same for its ship after you restore a cargo's file, or if there's no copy of one that's lost.
+`firm schedule` says if a ship's file is missing a promise.
+
 ## What's proved
 Here a ship *can honor* her promises if she can sail them all, setting out no earlier than today
 except for an agreed voyage and what follows it.

@@ -16,7 +16,8 @@ import ./store { Problem, Ship, Store }
 
 pub data UnknownPort { port: Name }
 
-// The folder may already have ships and promises, if it's a desk whose table was lost.
+// The folder may already have ships and promises, if it's a desk whose table was lost. A ship whose
+// file is lost too has to wait for `add_ship`, which needs the table.
 pub fn create(store: Store, table_text: Str) {
   sailing = Table.parse(table_text)
   _desk_lock = store.lock_new_desk()
@@ -27,6 +28,7 @@ pub fn create(store: Store, table_text: Str) {
 pub fn replace_table(store: Store, table_text: Str) {
   sailing = Table.parse(table_text)
   _desk_lock = store.lock_desk(shared: false)
+  check_promises_are_listed(store, begin(store))
   check_fleet(store, sailing)
   store.save_table(table_text)
 }
@@ -52,6 +54,21 @@ fn check_fleet(store: Store, sailing: Table) {
     }
 
     load_schedule(store, name, now).check_all(sailing)
+  }
+}
+
+// Fails if a ship's file is lost, or is an old copy, so that it would hide one of her promises.
+// Once all her voyages are over, she may be left without one. This needs the whole desk's lock.
+fn check_promises_are_listed(store: Store, now: Moment) {
+  ships = Map.of(store.ship_names(), name => (name, store.load_ship(name)))
+  for name in store.cargo_names() {
+    promise = store.load_cargo(name).promise() else continue
+    is_hidden = match ships.get(promise.ship) {
+      some(ship) => not ship.cargoes.has(name)
+      none => promise.terms.voyage.discharge.day >= time.date(now)
+    }
+
+    if is_hidden { fail Problem.unlisted(promise) }
   }
 }
 
@@ -231,6 +248,7 @@ pub fn ship_schedule(store: Store, name: Name) -> Schedule {
 pub fn fleet_schedules(store: Store) -> List<Schedule> {
   _desk_lock = store.lock_desk(shared: false)
   now = begin(store)
+  check_promises_are_listed(store, now)
   store.ship_names().map(name => load_schedule(store, name, now))
 }
 

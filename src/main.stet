@@ -190,8 +190,8 @@ fn read_table(file: cli.File) -> Text {
 
 table exit_for(problem: Problem) -> Exit {
   :no_desk or :desk_exists or :no_such_ship(_) or :ship_exists(_) => :mistaken
-  :busy(_)                            => :busy
-  :damaged(_, _) or :lost_cargo(_, _) => :file_trouble
+  :busy(_) => :busy
+  :damaged(_, _) or :lost_cargo(_, _) or :unlisted(_) => :file_trouble
 }
 
 fn report(exit: Exit, message: Str) -> u8 {

@@ -175,6 +175,29 @@ test "a ship's file that's lost or out of date doesn't hide her promises from a 
   })
 }
 
+test "a ship's file may be removed once her voyages are over" with scenarios {
+  with_voyage_under_way(_ => {
+    remove_file("desk/ships/aurora.json")
+    move_clock(24h)
+    expect run_command("schedule").exit_code == 4
+    move_clock(24h)
+    expect output("schedule") == "borea: free at a 2040-01-01"
+    given("sailing-days days.csv")
+  })
+}
+
+test "a desk that has lost both its table and a ship's file can be rebuilt" with scenarios {
+  with_desk(() => {
+    given("offer crude aurora {crude}")
+    fleet = output("schedule")
+    remove_file("desk/sailing-days.csv")
+    remove_file("desk/ships/aurora.json")
+    given("init days.csv")
+    given("add-ship aurora a 2040-01-01")
+    expect output("schedule") == fleet
+  })
+}
+
 test "offers that race for a ship or a cargo take turns" with scenarios {
   rival = each("offer diesel aurora {diesel}", "offer crude borea {crude}", "schedule")
   with_desk(() => check_concurrent("offer crude aurora {crude}", rival, reads: ["schedule"]))

@@ -2,7 +2,7 @@
 import io
 import json { Json }
 import ./names { Name }
-import ./offers { Cargo }
+import ./offers { Cargo, Offer }
 import ./sailing { Call, Table }
 
 // `wait` is how long to wait for each lock.
@@ -21,6 +21,7 @@ pub type Problem =
   | busy(what: Text)
   | damaged(file: Text, reason: Text)
   | lost_cargo(cargo: Name, listed_by: Name)
+  | unlisted(promise: Offer)
 
 // Makes a desk's folders and locks it. It counts as a desk once its table is saved.
 pub fn Store.lock_new_desk(self) -> io.Lock {
