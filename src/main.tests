@@ -87,6 +87,19 @@ test "an offer is recorded, or the promise in its way is named" with scenarios {
   })
 }
 
+test "an invisible character doesn't make another cargo or ship" with scenarios {
+  with_desk(() => {
+    given("offer crude aurora {crude}")
+    fleet = output("schedule")
+
+    // A zero-width space, a soft hyphen, a word joiner and a byte-order mark.
+    mark = each("\u{200b}", "\u{ad}", "\u{2060}", "\u{feff}")
+    ran = run_command(each("offer crude{mark} borea {crude}", "add-ship au{mark}rora a 2040-01-01"))
+    expect ran.exit_code == 2 and ran.stderr.contains("invisible character")
+    expect output("schedule") == fleet
+  })
+}
+
 test "an offer that could never be kept says why" with scenarios {
   with_desk(() => {
     offer = "offer crude aurora --to Acme {due}"
