@@ -54,7 +54,8 @@
 - Repeating an acceptance or a substitution succeeds and changes nothing.
 - `expire` lists only the offers that it ends itself.
 - Names ignore case and extra spaces, and are shown in lower case. As they name files, they have at
-  most 200 bytes, with no slash, control character or leading dot.
+  most 200 bytes, with no slash, control character or leading dot. A cargo can't be offered, or a
+  ship added, under a name with an invisible character, such as a zero-width space or joiner.
 - A cargo's file that's lost or damaged stops trading in that cargo, and on a ship that lists it, until
   it's restored. That includes moving an agreed voyage off her.
 - A ship's file that's damaged stops all new cargoes, since it may list one whose file is lost.

@@ -4,7 +4,7 @@ import io
 import settings
 import time
 import ./desk
-import ./names { Name }
+import ./names { Name, VisibleName }
 import ./offers { OfferId, Refusal, Terms }
 import ./requests { BadDates, Changes, Request }
 import ./sailing { BadTable, Call, Table }
@@ -87,9 +87,10 @@ data Options {
 type Command =
   | init(table: cli.File)  // make a desk, from a CSV table with the columns from, to and days
   | sailing_days(table: cli.File)  // replace the table, if every promise can still be kept
-  | add_ship(ship: Name, port: Name, day: time.Date)  // add a ship that's free at a port from a day
+  // add a ship that's free at a port from a day
+  | add_ship(ship: VisibleName, port: Name, day: time.Date)
   | position(ship: Name, port: Name, day: time.Date)  // report where and when a ship is next free
-  | offer(cargo: Name, ship: Name, NewTerms)  // make a firm offer
+  | offer(cargo: VisibleName, ship: Name, NewTerms)  // make a firm offer
   | counter(offer: OfferId, ChangedTerms)  // replace an open offer with one on other terms
   | substitute(offer: OfferId, ship: Name)  // move an offer or an agreed voyage to another ship
   | accept(offer: OfferId)  // record the customer's acceptance of an offer, such as crude/1

@@ -22,3 +22,8 @@ pub Name is FromText {
     Name { spelling }
   }
 }
+
+// The name of a cargo that's offered or a ship that's added. One that only looked like another's
+// would let it be promised twice. Any other command still takes whatever name is on file.
+pub type VisibleName = Name
+  where not it.text().chars.any(unicode.is_default_ignorable), "has an invisible character"
