@@ -1,9 +1,20 @@
 # Notes
 
 ## Open questions
-- **Should a late ship's agreed voyage be movable even if that strands the open offer after it?** Today
-  it's refused, to keep rule 1. But her late position is refused too while she holds that voyage. So if
-  no other ship can take the offer, the trader has to wait until it's answered or expires.
+- **Should a late position be recorded even if it breaks a promise?** Today it's refused. So a late
+  ship whose voyage no other ship can take is still offered as if she were on time. And if one can take
+  it, the move may be refused for the open offer after it. The only way round that is to report her on
+  time, move the voyage, and then report the truth.
+- **Should a deadline have to come before an idle ship must set out?** Today it needn't. So she may have
+  to sail before the customer answers. If she doesn't, the offer can still be accepted, and she's then
+  offered for later cargoes as if she had left in time.
+- **Should a ship need a new position once a voyage that she had to leave for is moved off her?** Today
+  she counts as back at her last port, and can be offered to load there at once.
+- **Should every trade read every cargo?** Today it goes by the ship's file. So if someone puts back an
+  old copy of that file, she can be promised twice, which `schedule` finds only afterward. Reading them
+  all would prevent that, but one damaged file would then stop the whole desk.
+- **Should a slower table wait for a ship at sea that has already passed the delay?** Today it's refused
+  until her voyage is over or she's reported late, since `firm` can't tell how far she has come.
 
 ## Rules that must always hold
 1. Every ship could honor all her open offers and agreed voyages together, including travel between

@@ -38,7 +38,8 @@ Aurora is now free for the diesel. `firm COMMAND --help` has each command's opti
 
 The exit code is 0 if it's done, 1 if it's refused, 2 for a mistake in the command, 3 if a lock stayed
 busy for all of `--wait` (30 s), and 4 for trouble with a file. After a 4 or a kill, the change was
-made completely or not at all, and `history` or `schedule` shows which for a trade.
+made completely or not at all, and `history` or `schedule` shows which for a trade. A 101 or a 141
+can mean that the change was made, but its answer couldn't be printed.
 
 ## When a ship can set out
 An idle ship can set out today at the earliest, however long she has been free. A new table or position
@@ -118,6 +119,7 @@ The proofs stop at src/store.stet: they go by what it loads and what it's asked 
 - That a command is refused only with reason, from start to finish. Months of random trades, tables
   and positions are compared with a model. That also sails each ship from today, for every way that
   her offers could be answered, to see that no command makes her late.
+- That a new table and the fleet's schedule notice a ship's file that's lost or out of date.
 - Reading names, the table and the command line, and the messages.
 
 A cargo's file is checked against its rules each time that it's read. Sharing a desk between several
