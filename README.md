@@ -45,7 +45,7 @@ can mean that the change was made, but its answer couldn't be printed.
 An idle ship can set out today at the earliest, however long she has been free. A new table or position
 is refused unless each open offer that it concerns could be made anew today. That includes an offer
 that the passing days have already put out of reach: if she has sailed for it, report her position.
-It also has to leave time for a voyage that's under way: if that will end late, report her position.
+A voyage that's under way has to fit the table too: if it will end late, report her position first.
 No command puts an offer out of reach, but the passing days can, and it can still be accepted.
 
 There's one limit. A ship is taken to have left in time for an agreed voyage, and so for whatever
@@ -65,9 +65,11 @@ be able to write everything in it.
   `flock desk tar cf desk.tar desk`.
 
 Restore the whole folder from a backup, and never a ship's file alone: an old copy hides her newer
-promises from a trade. To mend a ship's file, remove it and run `add-ship`, which finds her promises.
-Do the same for its ship after you restore a cargo's file, or if there's no copy of one that's lost.
-`firm schedule` says if a ship's file is missing a promise.
+promises from a trade. `firm schedule` says if a ship's file is missing a promise.
+
+To rebuild a ship's file, set it aside outside the desk and run `add-ship`, which finds her promises.
+If two of them clash, put the file back and move one to another ship first. Rebuild her file too after
+you restore one of her cargoes, or to give up a lost one that you have no copy of.
 
 ## What's proved
 Here a ship *can honor* her promises if she can sail them all, setting out no earlier than today

@@ -178,13 +178,33 @@ test "a ship's file that's lost or out of date doesn't hide her promises from a 
     if each(true, false) { remove_file(file) } else { write_file(file, backup) }
 
     write_file("slower.csv", "from,to,days\na,b,3\n")
-    advice = "remove it if it's there, and add the ship again"
+    advice = "set it aside if it's there, and add the ship again"
     expect run_command(each("sailing-days slower.csv", "schedule"))
       == failure(4, "ships/aurora.json is lost or out of date: {advice}\n  {promise}")
 
     remove_file(file)
     given("add-ship aurora a 2040-01-01")
     expect output("schedule").contains(promise)
+  })
+}
+
+test "a ship that was promised twice from an old copy of her file can be mended" with scenarios {
+  with_desk(() => {
+    file = "desk/ships/aurora.json"
+    backup = read_file(file) else panic("with_desk adds her")
+    promise = output("offer crude aurora {crude}")
+    given("offer jet borea {diesel}")
+
+    // The second promise is written by hand, as a trade that went by the old copy would leave it.
+    jet = read_file("desk/cargoes/jet.json") else panic("it was offered above")
+    write_file("desk/cargoes/jet.json", jet.replace("borea", "aurora"))
+    remove_file(file)
+    expect run_command("add-ship aurora a 2040-01-01").exit_code == 1
+
+    write_file(file, backup)
+    given("substitute jet/1 borea")
+    remove_file(file)
+    expect output("add-ship aurora a 2040-01-01") == "aurora: free at a 2040-01-01\n  {promise}"
   })
 }
 

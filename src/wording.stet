@@ -82,7 +82,7 @@ pub fn problem(met: Problem) -> Text {
     :damaged(file, reason) => "{file} is damaged: {reason}"
     :lost_cargo(cargo, ship) => "cargoes/{cargo}.json is lost, and may hold a promise of {ship}"
     :unlisted(promise) => {
-      advice = "remove it if it's there, and add the ship again"
+      advice = "set it aside if it's there, and add the ship again"
       "ships/{promise.ship}.json is lost or out of date: {advice}\n  {offer(promise)}"
     }
   }
