@@ -100,6 +100,29 @@ test "an invisible character doesn't make another cargo or ship" with scenarios 
   })
 }
 
+fn offer_to(customer: Str) -> CommandResult {
+  run_command("offer crude aurora {crude.replace("Acme", "\"{customer}\"")}")
+}
+
+test "an offer to nobody is a mistake" with scenarios {
+  with_desk(() => {
+    ran = offer_to(each("", " ", "   "))
+    expect (ran.exit_code, ran.stdout) == (2, "") and ran.stderr.contains("--to")
+    expect output("history crude") == "crude: no offers"
+  })
+}
+
+test "an offer to nobody that's already on file still works" with scenarios {
+  with_desk(() => {
+    given("offer crude aurora {crude}")
+    file = "desk/cargoes/crude.json"
+    write_file(file, (read_file(file) else panic("it was offered above")).replace("Acme", ""))
+    given("counter crude/1 --rate WS90")
+    given("substitute crude/2 borea")
+    expect output("accept crude/2").starts_with("crude/2: borea for  at WS90, a 2040-01-10")
+  })
+}
+
 test "an offer that could never be kept says why" with scenarios {
   with_desk(() => {
     offer = "offer crude aurora --to Acme {due}"
