@@ -112,6 +112,16 @@ test "an offer to nobody is a mistake" with scenarios {
   })
 }
 
+test "an offer is taken exactly when some of its customer's name can be seen" with scenarios {
+  // These end with a no-break space, an ideographic space and a zero-width space.
+  blanks: List<Text> = ["", " ", "\t", "\u{a0}", "\u{3000}", "\u{200b}"]
+  with_desk(() => {
+    seen = each("", "A", "海")
+    expect offer_to("{each(blanks)}{seen}{each(blanks)}").exit_code
+      == if seen.is_empty() { 2 } else { 0 }
+  })
+}
+
 test "an offer to nobody that's already on file still works" with scenarios {
   with_desk(() => {
     given("offer crude aurora {crude}")
