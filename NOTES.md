@@ -67,6 +67,8 @@
 - Names ignore case and extra spaces, and are shown in lower case. As they name files, they have at
   most 200 bytes, with no slash, control character or leading dot. A cargo can't be offered, or a
   ship added, under a name with an invisible character, such as a zero-width space or joiner.
+- A new offer's customer can't be empty, or only spaces and invisible characters (exit 2). An offer
+  that's already on file with such a customer can be answered, countered and moved.
 - A cargo's file that's lost or damaged stops trading in that cargo, and on a ship that lists it, until
   it's restored. That includes moving an agreed voyage off her.
 - A ship's file that's damaged stops all new cargoes, since it may list one whose file is lost.

@@ -4,7 +4,7 @@ import io
 import settings
 import time
 import ./desk
-import ./names { Name, VisibleName }
+import ./names { Customer, Name, VisibleName }
 import ./offers { OfferId, Refusal, Terms }
 import ./requests { BadDates, Changes, Request }
 import ./sailing { BadTable, Call, Table }
@@ -100,7 +100,7 @@ type Command =
   | schedule(ship: Name?)  // list a ship's promises, or every ship's
 
 data NewTerms {
-  customer: Text,                // who may accept the offer
+  customer: Customer,            // who may accept the offer
   load: (Name, time.Date),       // where and when loading begins
   discharge: (Name, time.Date),  // where and when discharge ends
   reply_by: Moment,              // the deadline, such as 2027-03-01T17:00:00+01:00

@@ -27,3 +27,7 @@ pub Name is FromText {
 // would let it be promised twice. Any other command still takes whatever name is on file.
 pub type VisibleName = Name
   where not it.text().chars.any(unicode.is_default_ignorable), "has an invisible character"
+
+// Who a new offer is made to, as typed. An offer that's already on file may have any customer.
+pub type Customer = Text
+  where it.chars.any(c => not (c.is_space() or unicode.is_default_ignorable(c))), "can't be blank"
