@@ -46,10 +46,14 @@ const crude_expired = "{crude_line}, expired at 2040-01-01T12:00:00Z"
 fn offer_on_file(cargo: Str, arguments: Str, deadline: Moment) -> Text {
   soon = Moment.from_ms(checkpoint().at) + 1h
   given("offer {cargo} {arguments} --reply-by {soon}")
-  file = "desk/cargoes/{cargo}.json"
-  saved = read_file(file) else panic("it was offered above")
-  write_file(file, saved.replace("{soon}", "{deadline}"))
+  change_deadline_on_file(cargo, soon, deadline)
   output("history {cargo}")
+}
+
+fn change_deadline_on_file(cargo: Str, from: Moment, to: Moment) {
+  file = "desk/cargoes/{cargo}.json"
+  saved = read_file(file) else panic("the cargo has been offered")
+  write_file(file, saved.replace("{from}", "{to}"))
 }
 
 test "a desk keeps its ships, and refuses mistakes" with scenarios {
@@ -1110,9 +1114,24 @@ fn expect_histories(expected: Model) {
   }
 }
 
+// Passes a day. In a month with `has_old_offers`, the latest offer is first kept open on file until
+// its loading day. In any other, no ship may ever be late, however her offers are answered.
+fn pass_a_day(edit expected: Model, has_old_offers: Bool) {
+  if has_old_offers and expected.deals.find_last_where(deal => deal.state is :open) is some(at) {
+    edit deal = expected.deals[at]
+    change_deadline_on_file("c{deal.cargo}", noon(deal.due), noon(deal.trip.load))
+    deal.due = deal.trip.load
+  }
+
+  move_clock(24h)
+  expected.pass_a_day()
+  if not has_old_offers { expect expected.missed_from_today().is_empty() }
+}
+
 test "a month of trading matches the model" with scenarios {
   with_desk(() => {
     var rng = random.new(each(0..20)), expected = Model {}
+    has_old_offers = each(false, true)
     for _ in 0..30 {
       for _ in 0..10 {
         missed = expected.missed_from_today()
@@ -1122,8 +1141,7 @@ test "a month of trading matches the model" with scenarios {
         expect expected.can_keep_every_promise(0) and expected.can_keep_every_promise(1)
       }
 
-      move_clock(24h)
-      expected.pass_a_day()
+      pass_a_day(edit expected, has_old_offers)
     }
 
     expect expected.deals.size >= 10
@@ -1140,8 +1158,10 @@ test "whichever of two promises is moved, and whenever, no ship is left late" wi
 
     for cargo, (port, load) in [(each(1, 2), 10), (each(1, 2), 14)] {
       trip = Trip { from: port, load, to: port, discharge: load + 1 }
-      given("offer c{cargo} aurora --to Acme {trip_options(trip, load)}")
-      expect expected.offer(cargo, 0, trip, load)
+      given("offer c{cargo} aurora --to Acme {trip_options(trip, 1)}")
+      expect expected.offer(cargo, 0, trip, 1)
+      change_deadline_on_file("c{cargo}", noon(1), noon(load))
+      expected.deals[cargo].due = load
       if each(true, false) {
         given("accept c{cargo}/1")
         expect expected.accept(cargo)
@@ -1184,6 +1204,7 @@ fn random_table(edit expected: Model, edit rng: random.Rng) -> (Text, Int) {
 test "a month of new tables and positions, among trades, matches the model" with scenarios {
   with_desk(() => {
     var rng = random.new(each(0..20)), expected = Model {}
+    has_old_offers = each(false, true)
     for _ in 0..30 {
       for _ in 0..7 {
         missed = expected.missed_from_today()
@@ -1200,8 +1221,7 @@ test "a month of new tables and positions, among trades, matches the model" with
         }
       }
 
-      move_clock(24h)
-      expected.pass_a_day()
+      pass_a_day(edit expected, has_old_offers)
     }
 
     expect_histories(expected)

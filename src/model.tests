@@ -82,7 +82,13 @@ pub fn Model.offer(
   earlier = @deals.filter(deal => deal.cargo == cargo)
   made = Deal { cargo, number: earlier.size + 1, ship, trip, due, customer, rate }
   if earlier.any(deal => deal.is_live()) or not @has_room(made) { return false }
-  @deals.push(made)
+  @take_trade(Model { ..self, deals: @deals + [made] })
+}
+
+// A trade isn't held up by a wait that was too long before it.
+fn Model.take_trade(edit self, changed: Model) -> Bool {
+  if not @late_waits().has_all(changed.late_waits()) { return false }
+  self = changed
   true
 }
 
@@ -90,9 +96,11 @@ pub fn Model.offer(
 pub fn Model.counter(edit self, at: Int, changed: Deal) -> Bool {
   made = Deal { ..changed, number: changed.number + 1 }
   if made.state is not :open or @has_bad_dates(made) or not @has_room(made) { return false }
-  @deals[at].state = :replaced
-  @deals.push(made)
-  true
+
+  var changed_desk = copy self
+  changed_desk.deals[at].state = :replaced
+  changed_desk.deals.push(made)
+  @take_trade(changed_desk)
 }
 
 pub fn Model.has_bad_dates(self, deal: Deal) -> Bool {
@@ -112,8 +120,7 @@ pub fn Model.substitute(edit self, at: Int, ship: Int) -> Bool {
     if is_left_open and @has_room(deal) and not changed.has_room(deal) { return false }
   }
 
-  self = changed
-  true
+  @take_trade(changed)
 }
 
 pub fn Model.accept(edit self, at: Int) -> Bool {
@@ -132,6 +139,7 @@ pub fn Model.change_passage(edit self, from: Int, to: Int, days: Int) -> Bool {
   var changed = copy self
   changed.days[from][to] = days
   if not (changed.strands_nothing(0) and changed.strands_nothing(1)) { return false }
+  if not changed.late_waits().is_empty() { return false }
   self = changed
   true
 }
@@ -147,6 +155,7 @@ pub fn Model.report_position(edit self, ship: Int, port: Int, day: Int) -> Bool 
   var changed = copy self
   changed.positions[ship] = (port, day)
   if not changed.strands_nothing(ship) { return false }
+  if changed.late_waits().any(wait => wait.deal.ship == ship) { return false }
   self = changed
   true
 }
@@ -178,22 +187,28 @@ fn Model.can_sail_on(self, port: Int, day: Int, promised: [Deal]) -> Bool {
 // agreed voyage to sail for.
 pub fn Model.missed_from_today(self) -> Set<Int> {
   var missed = Set<Int>()
-  for ship, position in @positions {
-    var (port, free) = position
-    var upcoming = List<Deal>()
-    for deal in @deals.sorted_by(each => each.trip.load) {
-      if deal.ship != ship or not deal.is_live() { continue }
-      if deal.trip.load >= @today {
-        upcoming.push(deal)
-      } else if deal.trip.discharge > free {
-        (port, free) = (deal.trip.to, deal.trip.discharge)
-      }
-    }
-
+  for ship in 0..2 {
+    (port, free, upcoming) = @outlook(ship)
     @find_missed(port, free, upcoming, edit missed)
   }
 
   missed
+}
+
+// The port and the day that the ship is next free, and the deals that are ahead of her, in order.
+fn Model.outlook(self, ship: Int) -> (Int, Int, List<Deal>) {
+  var (port, free) = @positions[ship]
+  var upcoming = List<Deal>()
+  for deal in @deals.sorted_by(each => each.trip.load) {
+    if deal.ship != ship or not deal.is_live() { continue }
+    if deal.trip.load >= @today {
+      upcoming.push(deal)
+    } else if deal.trip.discharge > free {
+      (port, free) = (deal.trip.to, deal.trip.discharge)
+    }
+  }
+
+  (port, free, upcoming)
 }
 
 fn Model.find_missed(self, port: Int, free: Int, upcoming: [Deal], edit missed: Set<Int>) {
@@ -206,4 +221,27 @@ fn Model.find_missed(self, port: Int, free: Int, upcoming: [Deal], edit missed: 
     and trip.load + @days[trip.from][trip.to] <= trip.discharge
   if not is_in_time { _ = missed.add(next.cargo) }
   @find_missed(trip.to, trip.discharge, upcoming[1..], edit missed)
+}
+
+data Wait { deal: Deal, port: Int }
+
+// Each open deal and port from which its ship would be late, setting out on the day that it's due.
+fn Model.late_waits(self) -> Set<Wait> {
+  var late = Set<Wait>()
+  for ship in 0..2 {
+    (start, _, upcoming) = @outlook(ship)
+    var ports: List<Int> = [start]
+    for deal in upcoming {
+      if deal.state is :agreed { ports.clear() }
+      for port in ports {
+        if deal.due + @days[port][deal.trip.from] > deal.trip.load {
+          _ = late.add(Wait { deal, port })
+        }
+      }
+
+      ports.push(deal.trip.to)
+    }
+  }
+
+  late
 }
