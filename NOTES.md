@@ -5,9 +5,6 @@
   ship whose voyage no other ship can take is still offered as if she were on time. And if one can take
   it, the move may be refused for the open offer after it. The only way round that is to report her on
   time, move the voyage, and then report the truth.
-- **Should a deadline have to come before an idle ship must set out?** Today it needn't. So she may have
-  to sail before the customer answers. If she doesn't, the offer can still be accepted, and she's then
-  offered for later cargoes as if she had left in time.
 - **Should a ship need a new position once a voyage that she had to leave for is moved off her?** Today
   she counts as back at her last port, and can be offered to load there at once.
 - **Should every trade read every cargo?** Today it goes by the ship's file. So if someone puts back an
@@ -29,6 +26,8 @@
    command.
 7. After a table or a position is taken, the ships it concerns can still honor all their open offers
    and agreed voyages. Each open offer is judged as a new one on its terms would be that day.
+8. For as long as an offer is open, the ship can wait for the answer and still load in time, however
+   the days pass. Only an offer that was on file before this was checked may break it.
 
 ## Other rules
 - Days are whole days in UTC. A ship may arrive on the day that she loads, and sail or load again on
@@ -57,6 +56,11 @@
   the whole of its passage, however much of that she has sailed.
 - A deadline has to be in the future, and no later than the end of the loading day. At the deadline
   itself, the offer has expired.
+- A deadline that's after she must leave is reported only if nothing else refuses the command, on any
+  ship. The day given is the earliest over all the offers and ships that the command concerns.
+- That refusal lists the offer and the promise that leaves her at the port, other than the one being
+  traded. A voyage counts until its discharge day is over.
+- An offer on file whose deadline is too late is judged in full when it's countered or moved itself.
 - A counteroffer holds the ship, whichever side proposed it. It replaces the open offer with a new
   firm one, and if it doesn't fit, the old one stands. If a customer counters and the desk won't hold
   the ship on those terms, record the offer as declined.

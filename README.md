@@ -43,10 +43,22 @@ can mean that the change was made, but its answer couldn't be printed.
 
 ## When a ship can set out
 An idle ship can set out today at the earliest, however long she has been free. A new table or position
-is refused unless each open offer that it concerns could be made anew today. That includes an offer
-that the passing days have already put out of reach: if she has sailed for it, report her position.
-A voyage that's under way has to fit the table too: if it will end late, report her position first.
-No command puts an offer out of reach, but the passing days can, and it can still be accepted.
+is refused unless each open offer that it concerns could be made anew today. A voyage that's under way
+has to fit the table too: if it will end late, report her position first.
+
+She also has to be able to wait for each answer. An offer's last day is the day, in UTC, of the last
+instant before its deadline, so midnight belongs to the day before. Setting out on that day, she has to
+load in time from every port where she may be waiting:
+- where her last upcoming agreed voyage before it ends, or if there's none, where she's next free;
+- where each open offer between there and this one ends.
+
+An offer, counteroffer, substitution, table or position that would break this is refused, as in "aurora
+must leave rotterdam by 2027-01-08 to load at bonny 2027-01-22, before the deadline". To send her ahead
+anyway, first report her position at the loading port.
+
+An offer that's already on file and breaks this stands, and can be accepted even once she can't reach
+it. It holds up a table or her position, but holds up another cargo's trade only over a waiting port
+that the trade adds.
 
 There's one limit. A ship is taken to have left in time for an agreed voyage, and so for whatever
 follows it. Those are counted from the day that she was free, even if it's past, and `firm` can't tell

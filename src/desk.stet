@@ -13,6 +13,7 @@ import ./requests { Request }
 import ./sailing { Call, Table }
 import ./schedules { Schedule }
 import ./store { Problem, Ship, Store }
+import ./waiting { LateWait }
 
 pub data UnknownPort { port: Name }
 
@@ -46,6 +47,7 @@ fn check_fleet(store: Store, sailing: Table) {
 
   now = begin(store)
   ships = store.ship_names()
+  var late = List<LateWait>()
   for at, name in ships {
     invariant every ship in ships[..at] {
       any Schedule.check_all(schedule, checked) returned _ {
@@ -53,8 +55,12 @@ fn check_fleet(store: Store, sailing: Table) {
       }
     }
 
-    load_schedule(store, name, now).check_all(sailing)
+    schedule = load_schedule(store, name, now)
+    schedule.check_all(sailing)
+    late.append(waiting.late_waits(sailing, schedule))
   }
+
+  waiting.refuse_any(late)
 }
 
 // Fails if a ship's file is lost, or is an old copy, so that it would hide one of her promises.
@@ -109,6 +115,7 @@ fn save_position(store: Store, ship: Ship, now: Moment) -> Schedule {
   check_ports(sailing, [ship.position])
   promises = promises_of(store, ship, now)
   moved = schedule_of(ship, promises, now).with_position(sailing, ship.position)
+  waiting.refuse_any(waiting.late_waits(sailing, moved))
   store.save_ship(ship)
   moved
 }
@@ -172,11 +179,14 @@ pub fn trade(store: Store, name: Name, request: Request) -> Offer {
     sailing = store.load_table()
 
     // Only an agreed voyage can be what keeps another promise in reach.
+    var left_behind = List<LateWait>()
     if was is some(moved) and moved.status is :agreed(_) {
-      load_schedule(store, moved.ship, now).check_release(sailing, name)
+      first = load_schedule(store, moved.ship, now)
+      first.check_release(sailing, name)
+      left_behind = waiting.added_by_release(sailing, first, name)
     }
 
-    reserve(store, sailing, promise, now)
+    reserve(store, sailing, promise, left_behind, now)
   }
 
   store.save_cargo(cargo)
@@ -189,8 +199,9 @@ fn holds_same_ship(was: Offer?, promise: Offer) -> Bool {
 
 // Checks that the ship has room, and lists the cargo in her file. That has to come before the
 // promise is saved, so that a crash can leave a spare entry but never a promise that she can't
-// find.
-fn reserve(store: Store, sailing: Table, promise: Offer, now: Moment) {
+// find. `left_behind` are the late waits that it would add on the ship that it leaves, which are
+// reported only if this ship has room.
+fn reserve(store: Store, sailing: Table, promise: Offer, left_behind: [LateWait], now: Moment) {
   claim if succeeds { Schedule.check_promise(promise: promise) returned _ }
   claim if succeeds {
     last Store.save_ship(_, saved) returned _
@@ -201,7 +212,9 @@ fn reserve(store: Store, sailing: Table, promise: Offer, now: Moment) {
   check_ports(sailing, [promise.terms.voyage.load, promise.terms.voyage.discharge])
   ship = store.load_ship(promise.ship)
   promises = promises_of(store, ship, now)
-  schedule_of(ship, promises, now).check_promise(sailing, promise)
+  schedule = schedule_of(ship, promises, now)
+  schedule.check_promise(sailing, promise)
+  waiting.refuse_any(waiting.added_by_promise(sailing, schedule, promise) + left_behind)
 
   // Every listed cargo has a file, so a file that's lost can't pass for a ship that's free.
   name = promise.id.cargo

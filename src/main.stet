@@ -10,6 +10,7 @@ import ./requests { BadDates, Changes, Request }
 import ./sailing { BadTable, Call, Table }
 import ./schedules { Blocked, Schedule }
 import ./store { Problem, Store }
+import ./waiting { LateWait }
 import ./wording
 
 // No command saves a table until every ship on the desk has passed the check with it.
@@ -205,6 +206,7 @@ fn main() -> u8 {
   run(options) catch failure {
     return match failure {
       Blocked(blocked) => report(:refused, wording.blocked(blocked))
+      LateWait(wait) => report(:refused, wording.late_wait(wait))
       Refusal(refusal) => report(:refused, wording.refusal(refusal))
       BadDates(bad) => report(:mistaken, bad.message)
       BadTable(bad) => report(:mistaken, "the table can't be used: {bad.reason}")

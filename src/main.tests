@@ -440,9 +440,9 @@ test "a substitution that's refused leaves the original standing" with scenarios
 // On day 8, aurora is 9 days from c, and reaches jet only if she has already left for crude.
 fn with_offer_after_agreed_voyage(scene: fn(Str, Str)) {
   with_desk(() => {
-    terms = "--to Acme --reply-by 2040-01-10T12:00:00Z"
-    given("offer crude aurora --load c 2040-01-10 --discharge c 2040-01-11 {terms}")
+    given("offer crude aurora --to Acme --load c 2040-01-10 --discharge c 2040-01-11 {due}")
     agreed = output("accept crude/1")
+    terms = "--to Acme --reply-by 2040-01-10T12:00:00Z"
     offer = output("offer jet aurora --load c 2040-01-11 --discharge b 2040-01-14 {terms}")
     given("position borea c 2040-01-01")
     move_clock(24h * 7)
@@ -473,7 +473,7 @@ test "the first ship may set out today, and reach her next offer on its loading 
     with scenarios {
   with_offer_after_agreed_voyage((_, _) => {
     load = each(16, 17)
-    given("counter jet/1 --load c {day(load)} --discharge b 2040-01-20")
+    given("counter jet/1 --load c {day(load)} --discharge b 2040-01-20 --reply-by {noon(8)}")
     expect run_command("substitute crude/1 borea").exit_code == if load == 17 { 0 } else { 1 }
   })
 }
@@ -481,7 +481,11 @@ test "the first ship may set out today, and reach her next offer on its loading 
 test "an offer that was already out of reach doesn't hold up a substitution" with scenarios {
   with_desk(() => {
     terms = "--to Acme --reply-by 2040-01-10T12:00:00Z"
-    given("offer jet aurora --load c 2040-01-10 --discharge b 2040-01-13 {terms}")
+    _ = offer_on_file(
+      "jet",
+      "aurora --to Acme --load c {day(10)} --discharge b {day(13)}",
+      noon(10),
+    )
     given("offer crude aurora --load a 2040-01-20 --discharge b 2040-01-22 {terms}")
     given("accept crude/1")
     move_clock(24h * 7)
@@ -616,7 +620,8 @@ fn with_atlantic_desk(scene: fn()) {
   })
 }
 
-const to_houston = "--to Acme --discharge Houston 2027-02-20 --reply-by 2027-01-15T12:00:00Z"
+const to_houston = "--to Acme --discharge Houston 2027-02-20"
+const due_today = "--reply-by 2027-01-08T12:00:00Z"
 
 fn stranded(promise: Str, shortfall: Str) -> CommandResult {
   failure(1, "{promise.cut(':').0} stands in the way: {shortfall}\n  {promise}")
@@ -625,7 +630,7 @@ fn stranded(promise: Str, shortfall: Str) -> CommandResult {
 test "a table is refused if an idle ship, setting out today, would miss an offer" with scenarios {
   with_atlantic_desk(() => {
     given("add-ship Aurora Rotterdam 2026-12-29")
-    offer = output("offer crude Aurora --load Bonny 2027-01-22 {to_houston}")
+    offer = output("offer crude Aurora --load Bonny 2027-01-22 {to_houston} {due_today}")
     days = each(15, 20, 25)
     write_file("slower.csv", atlantic_table(days))
     expect run_command("sailing-days slower.csv") == stranded(
@@ -642,7 +647,7 @@ test "a table is refused if an idle ship, setting out today, would miss an offer
 test "lying idle at a past position brings a ship no nearer to an offer" with scenarios {
   with_atlantic_desk(() => {
     given("add-ship Borea Bonny 2027-01-08")
-    offer = output("offer crude Borea --load Bonny 2027-01-23 {to_houston}")
+    offer = output("offer crude Borea --load Bonny 2027-01-23 {to_houston} {due_today}")
     command = each("position", "add-ship")
     file = "desk/ships/borea.json"
     if command == "add-ship" { remove_file(file) }
@@ -665,7 +670,8 @@ test "an offer that has slipped out of reach blocks any table until its ship is 
   with_atlantic_desk(() => {
     given("add-ship Aurora Rotterdam 2027-01-08")
     given("add-ship Borea Bonny 2027-01-08")
-    offer = output("offer crude Aurora --load Bonny 2027-01-22 {to_houston}")
+    next_week = time.Date { year: 2027, month: 1, day: 15 }.start_of_day() + 12h
+    offer = offer_on_file("crude", "Aurora --load Bonny 2027-01-22 {to_houston}", next_week)
     move_clock(24h)
     refusal = stranded(
       offer,
@@ -683,9 +689,9 @@ test "an offer that has slipped out of reach blocks any table until its ship is 
 test "a ship is taken to have left for an agreed voyage and what follows, but not what precedes"
     with scenarios {
   with_desk(() => {
-    terms = "--to Acme --reply-by 2040-01-10T12:00:00Z"
-    first = output("offer crude aurora --load c 2040-01-10 --discharge c 2040-01-11 {terms}")
-    given("offer jet aurora --load c 2040-01-11 --discharge b 2040-01-14 {terms}")
+    offer = "aurora --to Acme --load c"
+    first = offer_on_file("crude", "{offer} 2040-01-10 --discharge c 2040-01-11", noon(10))
+    _ = offer_on_file("jet", "{offer} 2040-01-11 --discharge b 2040-01-14", noon(10))
     move_clock(24h * 7)
     change = each("sailing-days days.csv", "position aurora a 2040-01-01")
     if each(true, false) {
@@ -772,7 +778,7 @@ test "years of lying idle don't count toward a passage" with scenarios {
 test "init checks the promises of a desk whose table was lost" with scenarios {
   with_atlantic_desk(() => {
     given("add-ship Aurora Rotterdam 2026-12-29")
-    offer = output("offer crude Aurora --load Bonny 2027-01-22 {to_houston}")
+    offer = output("offer crude Aurora --load Bonny 2027-01-22 {to_houston} {due_today}")
     remove_file("desk/sailing-days.csv")
     write_file("slower.csv", atlantic_table(20))
     expect run_command("init slower.csv") == stranded(
@@ -837,7 +843,7 @@ test "no counteroffer, substitution, table or position lets an offer outlast her
   with_desk(() => {
     given("position aurora b 2040-01-01")
     offer = output("offer jet aurora {jet_terms} --reply-by {noon(27)}")
-    write_file("slower.csv", sailing_days.replace("b,c,3", "b,c,4"))
+    write_file("slower.csv", sailing_days.replace("b,c,3", "b,c,4\nc,b,3"))
     fleet = output("schedule")
     (command, refusal) = each(
       ("counter jet/1 --reply-by {noon(28)}", must_leave("aurora", "b by {day(27)}", jet_loading)),
@@ -936,6 +942,21 @@ test "it holds up another cargo's trade only over a waiting port that the trade 
     given("accept diesel/2")
     given("substitute diesel/2 borea")
     given("substitute diesel/2 aurora")
+  })
+}
+
+test "a waiting port that a table edited by hand gives no way out of is refused" with scenarios {
+  with_desk(() => {
+    given("offer crude aurora --to Acme --load a {day(2)} --discharge d {day(3)} {due}")
+    agreed = output("accept crude/1")
+    given("offer fuel aurora --to Bolt --load a {day(4)} --discharge b {day(6)} {due}")
+    given("accept fuel/1")
+    offer = output("offer jet aurora --to Bolt --load a {day(20)} --discharge b {day(22)} {due}")
+    write_file("desk/sailing-days.csv", "from,to,days\na,b,2\n{each("", "a,d,9000000")}")
+    expect run_command("substitute fuel/1 borea") == failure(
+      1,
+      "the table gives aurora no way from d to load at a {day(20)}\n  {agreed}\n  {offer}",
+    )
   })
 }
 

@@ -26,6 +26,9 @@ pub OfferId is FromText {
 
 pub data Terms { customer: Text, voyage: Voyage, rate: Text?, deadline: Moment }
 
+// The last day on which the offer can be accepted. A deadline at midnight ends the day before.
+pub fn Terms.last_day(self) -> time.Date { time.date(@deadline - 1us) }
+
 pub type Status = open | agreed(at: Moment) | expired | declined | countered
 
 pub data Offer { id: OfferId, ship: Name, terms: Terms, status: Status }

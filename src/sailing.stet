@@ -51,6 +51,12 @@ pub fn Table.arrival(self, from: Call, port: Name) -> Call? {
   Call { port, day: try from.day.plus_days(try @days(from.port, port)) }
 }
 
+// The last day that a ship can leave a port and make a call, or none if no day would do.
+pub fn Table.last_departure(self, port: Name, to: Call) -> time.Date? {
+  days = try @days(port, to.port)
+  to.day.plus_days(-days)
+}
+
 // A route that isn't in the table can't be sailed, since a promise mustn't rest on a guess.
 pub fn Table.allows(self, from: Call, to: Call) -> Bool {
   claim result == @arrives_in_time(from, to)

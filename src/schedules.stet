@@ -343,7 +343,7 @@ pub spec fn Schedule.cuts_voyage_short(self, sailing: Table, position: Call) -> 
   if end.day < @today { position.day < end.day } else { not sailing.arrives_in_time(end, position) }
 }
 
-fn Schedule.without(self, cargo: Name) -> Schedule {
+pub fn Schedule.without(self, cargo: Name) -> Schedule {
   claim every promise in @upcoming { result.upcoming.has(promise) == (promise.id.cargo != cargo) }
   claim every promise in result.upcoming { @upcoming.has(promise) }
   claim result == Schedule { ..self, upcoming: result.upcoming }

@@ -5,6 +5,7 @@ import ./offers { Offer, Refusal }
 import ./schedules { Blocked, Schedule }
 import ./store { Problem }
 import ./names { Name }
+import ./waiting { LateWait }
 
 pub fn offer(shown: Offer) -> Text {
   terms = shown.terms
@@ -70,6 +71,17 @@ fn shortfall(met: Blocked) -> Text {
   days = met.sailing_days else return "the table has no sailing days from {from.port} to {to.port}"
   available = time.days_between(from.day, to.day)
   "from {from} to {to} is {available.with_noun("day", "days")}, and sailing takes {days}"
+}
+
+pub fn late_wait(met: LateWait) -> Text {
+  var text = match met.leave_by {
+    some(day) =>
+      "{met.ship} must leave {met.port} by {day} to load at {met.load}, before the deadline"
+    none => "the table gives {met.ship} no way from {met.port} to load at {met.load}"
+  }
+
+  for promise in met.promises { text.add("\n  {offer(promise)}") }
+  text
 }
 
 pub fn problem(met: Problem) -> Text {
