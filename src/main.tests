@@ -960,6 +960,112 @@ test "a waiting port that a table edited by hand gives no way out of is refused"
   })
 }
 
+const needs_position = "aurora needs a new position"
+
+test "a ship that has sailed for a voyage that's moved off her needs a new position"
+    with scenarios {
+  with_atlantic_desk(() => {
+    move_clock(-24h * 10)
+    given("add-ship Aurora Rotterdam 2026-12-29")
+    given("add-ship Borea Bonny 2026-12-29")
+    given("offer crude Aurora --load Bonny 2027-01-12 {to_houston} --reply-by 2026-12-29T12:00:00Z")
+    given("accept crude/1")
+    move_clock(24h * 10)
+    given("substitute crude/1 Borea")
+
+    offer = "offer diesel Aurora --load Rotterdam 2027-01-08 {to_houston} {due_today}"
+    expect run_command(offer) == failure(1, needs_position)
+    expect output("schedule")
+      .starts_with("aurora: needs a new position, last free at rotterdam 2026-12-29\nborea: free")
+
+    expect output("position Aurora Rotterdam 2026-12-29") == "aurora: free at rotterdam 2026-12-29"
+    given(offer)
+  })
+}
+
+test "a ship whose file is from an earlier release can come to need a position" with scenarios {
+  with_atlantic_desk(() => {
+    write_file(
+      "desk/ships/aurora.json",
+      `{"name": "aurora", "position": {"port": "faraway", "day": "2000-01-01"}, "cargoes": ["crude"]}`,
+    )
+    write_file(
+      "desk/ships/borea.json",
+      `{"name": "borea", "position": {"port": "bonny", "day": "2040-03-10"}, "cargoes": []}`,
+    )
+    write_file(
+      "desk/cargoes/crude.json",
+      `{"name": "crude", "offers": [{"id": "crude/1", "ship": "aurora", "terms": {"customer": "Acme", `
+        + `"voyage": {"load": {"port": "bonny", "day": "2040-03-15"}, `
+        + `"discharge": {"port": "houston", "day": "2040-04-08"}}, `
+        + `"deadline": "2000-01-01T17:00:00.000Z"}, "status": {"agreed": "2000-01-01T09:00:00.000Z"}}]}`,
+    )
+
+    voyage = "bonny 2040-03-15 to houston 2040-04-08"
+    expect output("substitute crude/1 Borea")
+      == "crude/1: borea for Acme, {voyage}, agreed at 2000-01-01T09:00:00Z"
+    terms = "--load Faraway 2040-01-10 --discharge Bonny 2070-01-01 --reply-by 2040-01-05T12:00:00Z"
+    expect run_command("offer diesel Aurora --to Bolt {terms}") == failure(1, needs_position)
+    expect output("schedule Aurora")
+      == "aurora: needs a new position, last free at faraway 2000-01-01"
+    expect output("position Aurora Bonny 2040-03-15") == "aurora: free at bonny 2040-03-15"
+  })
+}
+
+// It's day 2, and aurora had to leave a on day 1 to load crude at c. Borea is at c.
+fn with_ship_on_her_way(scene: fn()) {
+  with_desk(() => {
+    given("position borea c 2040-01-01")
+    given("offer crude aurora --to Acme --load c {day(10)} --discharge c {day(11)} {due}")
+    given("accept crude/1")
+    move_clock(24h)
+    scene()
+  })
+}
+
+const at_a =
+  "--to Bolt --load a 2040-01-02 --discharge a 2040-01-03 --reply-by 2040-01-02T12:00:00Z"
+
+test "until a position is taken she gains no promise, but those that she has stand" with scenarios {
+  with_ship_on_her_way(() => {
+    offer = output("offer jet aurora {jet_terms} --reply-by {noon(20)}")
+    given("substitute crude/1 borea")
+    expect output("schedule aurora")
+      == "aurora: needs a new position, last free at a 2040-01-01\n  {offer}"
+
+    // The last of these clashes with jet too.
+    for command in [
+      "counter jet/1 --rate WS90",
+      "substitute crude/1 aurora",
+      "offer fuel aurora {jet_terms} --reply-by {noon(20)}",
+    ] {
+      expect run_command(command) == failure(1, needs_position)
+    }
+
+    expect run_command("position aurora a {day(25)}").exit_code == 1
+    given("sailing-days days.csv")
+    given(
+      each("accept jet/1", "decline jet/1", "substitute jet/1 borea", "substitute jet/1 aurora")
+    )
+    move_clock(24h * 40)
+    expect output("schedule aurora").starts_with("aurora: needs a new position, last free at")
+  })
+}
+
+test "a move that's refused doesn't leave her needing a position" with scenarios {
+  with_ship_on_her_way(() => {
+    if each(true, false) {
+      given("position borea a 2040-01-01")
+    } else {
+      given("offer jet aurora {jet_terms} --reply-by {noon(22)}")
+    }
+
+    fleet = output("schedule")
+    expect run_command("substitute crude/1 borea").exit_code == 1
+    expect output("schedule") == fleet
+  })
+}
+
 test "an offer takes turns with a new table or position" with scenarios {
   with_desk(() => {
     write_file("slower.csv", "from,to,days\na,b,3\n")
