@@ -1066,6 +1066,39 @@ test "a move that's refused doesn't leave her needing a position" with scenarios
   })
 }
 
+test "whatever fails, a voyage that she has sailed for never moves with her free to be offered"
+    with scenarios {
+  with_ship_on_her_way(() => {
+    ran = simulate(() => run_command("substitute crude/1 borea"))
+    power_loss()
+
+    fleet = output("schedule")
+    expect fleet.count("crude/1") == 1
+    is_moved = fleet.contains("crude/1: borea")
+    if ran.exit_code == 0 { expect is_moved }
+    if is_moved {
+      expect run_command("offer diesel aurora {at_a}") == failure(1, needs_position)
+    }
+
+    given("substitute crude/1 borea")
+    expect run_command("offer diesel aurora {at_a}") == failure(1, needs_position)
+  })
+}
+
+test "moving a voyage that she has sailed for takes turns with her offer or position"
+    with scenarios {
+  with_ship_on_her_way(() => {
+    rival = each(
+      "offer diesel aurora {at_a}",
+      "offer jet aurora {jet_terms} --reply-by {noon(20)}",
+      "position aurora {each("a", "c")} 2040-01-01",
+    )
+    commands = ["substitute crude/1 borea", rival]
+    first = each(0, 1)
+    check_concurrent(commands[first], commands[1 - first], reads: ["schedule"])
+  })
+}
+
 test "an offer takes turns with a new table or position" with scenarios {
   with_desk(() => {
     write_file("slower.csv", "from,to,days\na,b,3\n")
@@ -1241,9 +1274,17 @@ fn expect_histories(expected: Model) {
   }
 }
 
+fn expect_positions_needed(expected: Model) {
+  for ship, name in ships {
+    expect output("schedule {name}").starts_with("{name}: needs a new position")
+      == expected.needs_position[ship]
+  }
+}
+
 // Passes a day. In a month with `has_old_offers`, the latest offer is first kept open on file until
 // its loading day. In any other, no ship may ever be late, however her offers are answered.
 fn pass_a_day(edit expected: Model, has_old_offers: Bool) {
+  expect_positions_needed(expected)
   if has_old_offers and expected.deals.find_last_where(deal => deal.state is :open) is some(at) {
     edit deal = expected.deals[at]
     change_deadline_on_file("c{deal.cargo}", noon(deal.due), noon(deal.trip.load))
@@ -1295,7 +1336,7 @@ test "whichever of two promises is moved, and whenever, no ship is left late" wi
       }
     }
 
-    for _ in 0..each(0, 4, 5, 9, 10) {
+    for _ in 0..each(0, 1, 4, 5, 7, 8, 9, 10) {
       move_clock(24h)
       expected.pass_a_day()
     }
@@ -1305,6 +1346,7 @@ test "whichever of two promises is moved, and whenever, no ship is left late" wi
     expect run_command("substitute c{moved}/1 borea").exit_code
       == exit_code_for(expected.substitute(moved, 1))
     expect missed.has_all(expected.missed_from_today())
+    expect_positions_needed(expected)
   })
 }
 
@@ -1352,6 +1394,42 @@ test "a month of new tables and positions, among trades, matches the model" with
     }
 
     expect_histories(expected)
+  })
+}
+
+// Like `random_trade`, for one of the deals that load soonest: accepts it, or moves it if it's
+// agreed.
+fn random_fixture(edit expected: Model, edit rng: random.Rng) -> (Text, Int) {
+  upcoming = expected.deals
+    .filter(deal => deal.is_live() and deal.trip.load >= expected.today)
+    .sorted_by(deal => deal.trip.load)
+  deal = rng.choice(upcoming.first_items(2)) else return random_trade(edit expected, edit rng)
+  at = expected.deals.find(deal) else panic("it was chosen from among them")
+  id = "c{deal.cargo}/{deal.number}"
+  if deal.state is :open { return ("accept {id}", exit_code_for(expected.accept(at))) }
+
+  other = 1 - deal.ship
+  ("substitute {id} {ships[other]}", exit_code_for(expected.substitute(at, other)))
+}
+
+// Other random months seldom move a voyage that its ship has left for.
+test "a month of moving agreed voyages, among trades and positions, matches the model"
+    with scenarios {
+  with_desk(() => {
+    var rng = random.new(each(0..20)), expected = Model {}
+    for _ in 0..30 {
+      for _ in 0..5 {
+        (command, exit_code) = match rng.below(5) {
+          0 => random_position(edit expected, edit rng)
+          1 | 2 => random_fixture(edit expected, edit rng)
+          else => random_trade(edit expected, edit rng)
+        }
+
+        expect run_command(command).exit_code == exit_code
+      }
+
+      pass_a_day(edit expected, has_old_offers: false)
+    }
   })
 }
 

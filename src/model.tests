@@ -22,6 +22,7 @@ pub data Model {
   deals: List<Deal> = [],
   positions: [(Int, Int); 2] = [(0, 1), (0, 1)],            // each ship's port and day
   days: [[Int; 3]; 3] = [[0, 2, 9], [2, 0, 3], [9, 3, 0]],  // ports a, b and c of samples.tests
+  needs_position: [Bool; 2] = [false, false],
 }
 
 fn Model.comes_before(self, first: Trip, second: Trip) -> Bool {
@@ -82,12 +83,12 @@ pub fn Model.offer(
   earlier = @deals.filter(deal => deal.cargo == cargo)
   made = Deal { cargo, number: earlier.size + 1, ship, trip, due, customer, rate }
   if earlier.any(deal => deal.is_live()) or not @has_room(made) { return false }
-  @take_trade(Model { ..self, deals: @deals + [made] })
+  @take_trade(Model { ..self, deals: @deals + [made] }, ship)
 }
 
-// A trade isn't held up by a wait that was too long before it.
-fn Model.take_trade(edit self, changed: Model) -> Bool {
-  if not @late_waits().has_all(changed.late_waits()) { return false }
+// The trade gives `ship` a promise. It isn't held up by a wait that was too long before it.
+fn Model.take_trade(edit self, changed: Model, ship: Int) -> Bool {
+  if @needs_position[ship] or not @late_waits().has_all(changed.late_waits()) { return false }
   self = changed
   true
 }
@@ -100,7 +101,7 @@ pub fn Model.counter(edit self, at: Int, changed: Deal) -> Bool {
   var changed_desk = copy self
   changed_desk.deals[at].state = :replaced
   changed_desk.deals.push(made)
-  @take_trade(changed_desk)
+  @take_trade(changed_desk, made.ship)
 }
 
 pub fn Model.has_bad_dates(self, deal: Deal) -> Bool {
@@ -120,7 +121,15 @@ pub fn Model.substitute(edit self, at: Int, ship: Int) -> Bool {
     if is_left_open and @has_room(deal) and not changed.has_room(deal) { return false }
   }
 
-  @take_trade(changed)
+  if @has_sailed_for(@deals[at]) { changed.needs_position[@deals[at].ship] = true }
+  @take_trade(changed, ship)
+}
+
+// A ship heads for her next agreed voyage, and leaves on the last day that gets her there.
+fn Model.has_sailed_for(self, deal: Deal) -> Bool {
+  (port, _, upcoming) = @outlook(deal.ship)
+  upcoming.first_where(next => next.state is :agreed) == deal
+    and deal.trip.load - @days[port][deal.trip.from] < @today
 }
 
 pub fn Model.accept(edit self, at: Int) -> Bool {
@@ -154,6 +163,7 @@ pub fn Model.report_position(edit self, ship: Int, port: Int, day: Int) -> Bool 
 
   var changed = copy self
   changed.positions[ship] = (port, day)
+  changed.needs_position[ship] = false
   if not changed.strands_nothing(ship) { return false }
   if changed.late_waits().any(wait => wait.deal.ship == ship) { return false }
   self = changed
