@@ -5,8 +5,6 @@
   ship whose voyage no other ship can take is still offered as if she were on time. And if one can take
   it, the move may be refused for the open offer after it. The only way round that is to report her on
   time, move the voyage, and then report the truth.
-- **Should a ship need a new position once a voyage that she had to leave for is moved off her?** Today
-  she counts as back at her last port, and can be offered to load there at once.
 - **Should every trade read every cargo?** Today it goes by the ship's file. So if someone puts back an
   old copy of that file, she can be promised twice, which `schedule` finds only afterward. Reading them
   all would prevent that, but one damaged file would then stop the whole desk.
@@ -28,6 +26,8 @@
    and agreed voyages. Each open offer is judged as a new one on its terms would be that day.
 8. For as long as an offer is open, the ship can wait for the answer and still load in time, however
    the days pass. Only an offer that was on file before this was checked may break it.
+9. A ship that may have sailed for a voyage she no longer has takes no new promise until her position
+   is reported.
 
 ## Other rules
 - Days are whole days in UTC. A ship may arrive on the day that she loads, and sail or load again on
@@ -48,6 +48,10 @@
   voyage can move to another ship but can't be canceled.
 - A substitution that would strand an offer on the first ship names that offer. Report her position,
   or move the offer first. An offer that was already out of reach doesn't hold it up.
+- A ship that needs a position goes on needing it if the voyage she left for could be reached again,
+  or another of hers begins or ends. Tables and moves off her are judged from where she was last free.
+- A mistake in the command, or a promise stranded on the ship that a voyage leaves, is reported before
+  the new ship's need of a position.
 - The customer's consent to a substitution, and the new ship's size, are left to the trader.
 - Once a voyage's loading day has passed, its ship can't be substituted, and is next free where it ends.
 - A position is refused if it would strand a promise, or cut short a voyage that has begun. For a

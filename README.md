@@ -38,8 +38,9 @@ Aurora is now free for the diesel. `firm COMMAND --help` has each command's opti
 
 The exit code is 0 if it's done, 1 if it's refused, 2 for a mistake in the command, 3 if a lock stayed
 busy for all of `--wait` (30 s), and 4 for trouble with a file. After a 4 or a kill, the change was
-made completely or not at all, and `history` or `schedule` shows which for a trade. A 101 or a 141
-can mean that the change was made, but its answer couldn't be printed.
+made completely or not at all, and `history` or `schedule` shows which for a trade. (A move that
+wasn't made can still leave a ship needing a position, as below.) A 101 or a 141 can mean that the
+change was made, but its answer couldn't be printed.
 
 ## When a ship can set out
 An idle ship can set out today at the earliest, however long she has been free. A new table or position
@@ -60,10 +61,16 @@ An offer that's already on file and breaks this stands, and can be accepted even
 it. It holds up a table or her position, but holds up another cargo's trade only over a waiting port
 that the trade adds.
 
-There's one limit. A ship is taken to have left in time for an agreed voyage, and so for whatever
+A ship is still taken to leave in time for an agreed voyage that she keeps, and so for whatever
 follows it. Those are counted from the day that she was free, even if it's past, and `firm` can't tell
 whether she really left. So an agreed voyage can't be moved off her if, setting out today, she'd then
 miss an open offer that follows it and was in reach.
+
+Once her first upcoming agreed voyage is moved off her, she needs a new position if she could no longer
+reach its loading by setting out today. Until one is taken, even the same one, her schedule says so,
+and an offer, counteroffer or substitution that would give her a promise is refused. Her other promises
+stand, and can be answered or moved. A move that's refused changes nothing. A kill may leave her needing
+a position with the voyage unmoved, but never moved with her free to be offered.
 
 ## The desk's folder
 It's `--desk DIR`, or `$FIRM_DESK`, or ./desk. Traders share it on one Linux machine, and each has to
@@ -71,7 +78,7 @@ be able to write everything in it.
 
 - `cargoes/NAME.json` has a cargo's offers. A promise is nowhere else, so even a substitution takes
   effect in one rename, and there's nothing to repair after a crash.
-- `ships/NAME.json` has a ship's position, and the cargoes that may hold her.
+- `ships/NAME.json` has a ship's position, whether she needs a new one, and the cargoes that may hold her.
 - `locks/` has a folder to flock for each ship and cargo, so trades on different ones run side by side.
   Replacing the table, or listing the whole fleet, locks the desk's own folder. So can a backup:
   `flock desk tar cf desk.tar desk`.

@@ -107,7 +107,7 @@ pub fn report_position(store: Store, name: Name, position: Call) -> Schedule {
   _desk_lock = store.lock_desk(shared: true)
   _ship_locks = lock_ships(store, [name])
   now = begin(store)
-  save_position(store, Ship { ..store.load_ship(name), position }, now)
+  save_position(store, Ship { ..store.load_ship(name), position, needs_position: false }, now)
 }
 
 fn save_position(store: Store, ship: Ship, now: Moment) -> Schedule {
@@ -179,14 +179,16 @@ pub fn trade(store: Store, name: Name, request: Request) -> Offer {
     sailing = store.load_table()
 
     // Only an agreed voyage can be what keeps another promise in reach.
-    var left_behind = List<LateWait>()
     if was is some(moved) and moved.status is :agreed(_) {
       first = load_schedule(store, moved.ship, now)
       first.check_release(sailing, name)
-      left_behind = waiting.added_by_release(sailing, first, name)
+      reserve(store, sailing, promise, waiting.added_by_release(sailing, first, name), now)
+      if first.may_have_sailed_for(sailing, moved.terms.voyage) {
+        require_position(store, moved.ship)
+      }
+    } else {
+      reserve(store, sailing, promise, [], now)
     }
-
-    reserve(store, sailing, promise, left_behind, now)
   }
 
   store.save_cargo(cargo)
@@ -223,6 +225,12 @@ fn reserve(store: Store, sailing: Table, promise: Offer, left_behind: [LateWait]
   var cargoes = promises.map(held => held.id.cargo)
   cargoes.push_unique(name)
   store.save_ship(Ship { ..ship, cargoes })
+}
+
+// This has to come after every check, so that a move that's refused changes nothing, and before the
+// move is saved, so that a crash can't leave it made with her free to be offered.
+fn require_position(store: Store, name: Name) {
+  store.save_ship(Ship { ..store.load_ship(name), needs_position: true })
 }
 
 pub fn history(store: Store, name: Name) -> List<Offer> {
@@ -423,7 +431,8 @@ pub spec fn is_whole_schedule(schedule: Schedule) -> Bool {
   last Clock.now returned now
     and last promises_of(_, ship, found_at) returned promises
     and found_at == now
-    and schedule == Schedule(ship.name, ship.position, promises, time.date(now))
+    and schedule
+      == Schedule(ship.name, ship.position, promises, time.date(now), ship.needs_position)
 }
 
 // Its ship's position and cargoes are also those in her file.
@@ -444,7 +453,7 @@ fn load_schedule(store: Store, name: Name, now: Moment) -> Schedule {
 }
 
 fn schedule_of(ship: Ship, promises: [Offer], now: Moment) -> Schedule {
-  Schedule(ship.name, ship.position, promises, time.date(now))
+  Schedule(ship.name, ship.position, promises, time.date(now), ship.needs_position)
 }
 
 fn check_ports(sailing: Table, calls: [Call]) {

@@ -8,7 +8,7 @@ import ./names { Customer, Name, VisibleName }
 import ./offers { OfferId, Refusal, Terms }
 import ./requests { BadDates, Changes, Request }
 import ./sailing { BadTable, Call, Table }
-import ./schedules { Blocked, Schedule }
+import ./schedules { Blocked, NeedsPosition, Schedule }
 import ./store { Problem, Store }
 import ./waiting { LateWait }
 import ./wording
@@ -30,11 +30,14 @@ claim before Store.save_ship(_, saved) {
       and was.position == saved.position)
 }
 
-// A ship's file is saved with every cargo that was just found to hold her.
+// A ship's file is saved with every cargo that was just found to hold her, or with all that it had.
 claim before Store.save_ship(_, saved) {
-  last desk.promises_of(_, ship, _) returned promises
-    and ship.name == saved.name
-    and every promise in promises { saved.cargoes.has(promise.id.cargo) }
+  (last desk.promises_of(_, ship, _) returned promises
+      and ship.name == saved.name
+      and every promise in promises { saved.cargoes.has(promise.id.cargo) })
+    or (last Store.load_ship returned was
+      and was.name == saved.name
+      and was.cargoes == saved.cargoes)
 }
 
 // Those are sought among all the cargoes that her file lists, or if she has none, among the desk's.
@@ -207,6 +210,7 @@ fn main() -> u8 {
     return match failure {
       Blocked(blocked) => report(:refused, wording.blocked(blocked))
       LateWait(wait) => report(:refused, wording.late_wait(wait))
+      NeedsPosition(needed) => report(:refused, "{needed.ship} needs a new position")
       Refusal(refusal) => report(:refused, wording.refusal(refusal))
       BadDates(bad) => report(:mistaken, bad.message)
       BadTable(bad) => report(:mistaken, "the table can't be used: {bad.reason}")

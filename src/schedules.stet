@@ -11,6 +11,7 @@ pub data Schedule {
   position: Call,
   last_begun: Offer?,
   upcoming: List<Offer>,
+  needs_position: Bool,
 }
 
 // A passage that a voyage would need and the table doesn't allow, and what makes it necessary.
@@ -20,13 +21,22 @@ pub type Cause = own_dates | position | promise(Offer)
 // `sailing_days` is what the table gives for the obstacle's passage, if it has that route.
 pub data Blocked { ship: Name, obstacle: Obstacle, sailing_days: Size? }
 
-pub fn Schedule.new(ship: Name, position: Call, promises: [Offer], today: time.Date) -> Schedule {
+pub data NeedsPosition { ship: Name }
+
+pub fn Schedule.new(
+  ship: Name,
+  position: Call,
+  promises: [Offer],
+  today: time.Date,
+  needs_position: Bool = false,
+) -> Schedule {
   // No promise is overlooked: each is upcoming, or is over by the time that the ship is free.
   claim every promise in promises {
     result.upcoming.has(promise) or promise.terms.voyage.discharge.day <= result.free_at().day
   }
 
   claim result.ship == ship and result.position == position and result.today == today
+  claim result.needs_position == needs_position
   claim every promise in result.upcoming {
     promises.has(promise) and promise.terms.voyage.load.day >= today
   }
@@ -47,7 +57,7 @@ pub fn Schedule.new(ship: Name, position: Call, promises: [Offer], today: time.D
   begun = promises.filter(promise => promise.terms.voyage.load.day < today)
   upcoming = promises.filter(promise => promise.terms.voyage.load.day >= today)
   last_begun = begun.max_by(promise => promise.terms.voyage.discharge.day)
-  Schedule { ship, today, position, last_begun, upcoming }
+  Schedule { ship, today, position, last_begun, upcoming, needs_position }
 }
 
 // Where and when the ship is free to sail for her upcoming voyages.
@@ -210,7 +220,7 @@ pub proof fn losing_open_offers_strands_nothing(
 // Fails unless the ship can keep this promise along with those that she has made for other cargoes.
 pub fn Schedule.check_promise(self, sailing: Table, promise: Offer) {
   spec others = @without(promise.id.cargo)
-  claim succeeds == others.has_room(sailing, promise.terms.voyage)
+  claim succeeds == (not @needs_position and others.has_room(sailing, promise.terms.voyage))
   claim if succeeds and can_honor(sailing, @free_at(), @upcoming) {
     can_honor(sailing, @free_at(), others.upcoming + [promise])
   }
@@ -222,6 +232,7 @@ pub fn Schedule.check_promise(self, sailing: Table, promise: Offer) {
     can_still_honor(sailing, @free_at(), others.upcoming + [promise], @today)
   }
 
+  if @needs_position { fail NeedsPosition { ship: @ship } }
   if @without(promise.id.cargo).obstacle(sailing, promise.terms.voyage) is some(obstacle) {
     fail @blocked_by(sailing, obstacle)
   }
@@ -245,6 +256,12 @@ pub fn Schedule.check_release(self, sailing: Table, cargo: Name) {
       fail @blocked_by(sailing, found)
     }
   }
+}
+
+// Whether this agreed voyage is her first, and she'd be late for it unless she has already left.
+pub fn Schedule.may_have_sailed_for(self, sailing: Table, voyage: Voyage) -> Bool {
+  now = Call { port: @free_at().port, day: @today }
+  not @is_on_her_way_before(voyage) and not sailing.allows(now, voyage.load)
 }
 
 fn Schedule.obstacle_to_reaching(self, sailing: Table, promise: Offer) -> Obstacle? {

@@ -33,7 +33,8 @@ pub fn history(cargo: Name, made: [Offer]) -> Text {
 }
 
 pub fn schedule(shown: Schedule) -> Text {
-  var text = "{shown.ship}: free at {shown.free_at()}"
+  state = if shown.needs_position { "needs a new position, last free" } else { "free" }
+  var text = "{shown.ship}: {state} at {shown.free_at()}"
   if shown.last_begun is some(begun) and begun.terms.voyage.discharge.day >= shown.today {
     text.add("\n  {offer(begun)}")
   }
