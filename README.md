@@ -99,15 +99,27 @@ About a ship's schedule, given her promises, the table and the day (src/schedule
   in time from the one before. If the first is an open offer, she can leave for it today.
 - If she could honor them, she still can with a new, countered or substituted one that passes the
   check, and she still can when an open offer ends or moves away.
-- A voyage passes that check exactly when she can reach it and sail it, and it fits with each of her
-  promises for other cargoes. A promise that's found in its way really clashes with it.
+- A voyage passes that check exactly when she doesn't need a position, she can reach it and sail it,
+  and it fits with each of her promises for other cargoes. A promise that's found in its way really
+  clashes with it.
 - The ship that an agreed voyage leaves passes her check exactly when no offer that was in reach goes
   out of reach. So if she could honor her promises, she can honor the rest.
+- She counts as having sailed for that voyage exactly when no upcoming agreed voyage comes before it,
+  and she couldn't reach its loading by setting out today.
 - A new table or position passes its check exactly when she can honor her upcoming promises, and can
   finish a voyage that's under way in time to be where she's next free. A position also mustn't cut
   short a voyage that has begun.
 - When a voyage begins, she can still sail the rest from where it ends, if she could before. This
-  counts from the day that she's free, since an idle ship's offer can slip out of reach.
+  counts from the day that she's free.
+
+About waiting for an answer, which is a second check after each of those (src/waiting.stet):
+- A table or a position passes it exactly when, setting out on each open offer's last day, she loads in
+  time from every port where she may be waiting. A trade passes exactly when it adds no port from which
+  she'd be late, and for the offer that it gives her, every port counts as added.
+- If she can wait in that sense, then at any instant before an offer's deadline, and whichever other
+  offers are taken up, she can set out that day from where they leave her and load in time.
+- That stays so when an offer is accepted, ends or moves away, and as the days pass for a ship that
+  can sail her promises.
 
 About a cargo's offers (src/offers.stet, src/requests.stet):
 - An offer's first outcome is final, so an acceptance and an expiry never both win. An open offer can
@@ -118,10 +130,12 @@ About a cargo's offers (src/offers.stet, src/requests.stet):
 - A cargo has at most one promise, and an offer's terms never change.
 
 About what the commands check and save (src/desk.stet, src/main.stet):
-- A promise with a new ship or new terms is saved only after it has passed the check and been listed
-  in that ship's file. An agreed voyage moves only after the ship that it leaves has passed hers.
-- A table is saved only after each ship that was found has passed the check with it, and a new
-  position only after it has passed its check.
+- A promise with a new ship or new terms is saved only after it has passed both checks and been
+  listed in that ship's file. An agreed voyage moves only after the ship that it leaves has passed hers.
+- If she counts as having sailed for it, her file is saved as needing a position before the move is,
+  and after the new ship has passed her checks. Only a position that passes its checks ends that need.
+- A table is saved only after each ship that was found has passed both checks with it, and a new
+  position only after it has passed both.
 - Each of those checks is given the day on the clock, read after the locks were taken, and every
   standing promise of that ship in the cargoes that her file lists. (`add-ship` reads all the cargoes
   that it finds.) It's given her saved position and the saved table, except for the one being replaced.
@@ -139,7 +153,8 @@ The proofs stop at src/store.stet: they go by what it loads and what it's asked 
   power cut and a failing disk at each file operation. test/run.sh races real processes.
 - That a command is refused only with reason, from start to finish. Months of random trades, tables
   and positions are compared with a model. That also sails each ship from today, for every way that
-  her offers could be answered, to see that no command makes her late.
+  her offers could be answered, to see that neither a command nor the passing days make her late.
+- Which refusal is given when several apply, and the day and the promises that a late deadline's names.
 - That a new table and the fleet's schedule notice a ship's file that's lost or out of date.
 - Reading names, the table and the command line, and the messages.
 

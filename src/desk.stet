@@ -43,7 +43,16 @@ fn check_fleet(store: Store, sailing: Table) {
     }
   }
 
+  claim if succeeds {
+    last Store.ship_names returned ships and every ship in ships {
+      any waiting.late_waits(checked, schedule) returned found {
+        schedule.ship == ship and identical(checked, sailing) and found.is_empty()
+      }
+    }
+  }
+
   claim before Schedule.check_all(schedule, _) { is_filed_schedule(schedule) }
+  claim before waiting.late_waits(_, schedule) { is_filed_schedule(schedule) }
 
   now = begin(store)
   ships = store.ship_names()
@@ -52,6 +61,12 @@ fn check_fleet(store: Store, sailing: Table) {
     invariant every ship in ships[..at] {
       any Schedule.check_all(schedule, checked) returned _ {
         schedule.ship == ship and identical(checked, sailing)
+      }
+    }
+
+    invariant not late.is_empty() or every ship in ships[..at] {
+      any waiting.late_waits(checked, schedule) returned found {
+        schedule.ship == ship and identical(checked, sailing) and found.is_empty()
       }
     }
 
@@ -134,18 +149,18 @@ pub fn trade(store: Store, name: Name, request: Request) -> Offer {
     }
   }
 
-  // Nor does an agreed voyage leave a ship until she has passed the check without it.
+  // Nor does an agreed voyage leave a ship until it's safe to release her.
   claim before Store.save_cargo(_, saved) {
     if saved.promise() is some(promise) {
       last find_cargo returned found
         and if found.promise() is some(held) and held.status is :agreed(_) {
-          promise.ship == held.ship
-            or any Schedule.check_release(schedule, _, released) returned _ {
-              schedule.ship == held.ship and released == name
-            }
+          promise.ship == held.ship or is_released_from(held, name)
         }
     }
   }
+
+  // A move that's refused leaves no ship needing a position.
+  claim before require_position { reserve returned _ }
 
   // The request is judged by the cargo's file and the clock as they are once it has all its locks.
   claim before Store.lock { Clock.now never called }
@@ -182,10 +197,9 @@ pub fn trade(store: Store, name: Name, request: Request) -> Offer {
     if was is some(moved) and moved.status is :agreed(_) {
       first = load_schedule(store, moved.ship, now)
       first.check_release(sailing, name)
+      has_sailed = first.may_have_sailed_for(sailing, moved.terms.voyage)
       reserve(store, sailing, promise, waiting.added_by_release(sailing, first, name), now)
-      if first.may_have_sailed_for(sailing, moved.terms.voyage) {
-        require_position(store, moved.ship)
-      }
+      if has_sailed { require_position(store, moved.ship) }
     } else {
       reserve(store, sailing, promise, [], now)
     }
@@ -193,6 +207,22 @@ pub fn trade(store: Store, name: Name, request: Request) -> Offer {
 
   store.save_cargo(cargo)
   cargo.offers.last() else panic("a request that succeeds has an offer")
+}
+
+// Its ship has passed the checks without this voyage, and needs a position if she may have left for
+// it.
+spec fn is_released_from(held: Offer, name: Name) -> Bool {
+  (any Schedule.check_release(schedule, _, cargo) returned _ {
+    schedule.ship == held.ship and cargo == name
+  })
+    and (any waiting.added_by_release(_, schedule, cargo) returned late {
+      schedule.ship == held.ship and cargo == name and late.is_empty()
+    })
+    and any Schedule.may_have_sailed_for(schedule, _, voyage) returned has_sailed {
+      schedule.ship == held.ship
+        and voyage == held.terms.voyage
+        and (not has_sailed or require_position(_, held.ship) returned _)
+    }
 }
 
 fn holds_same_ship(was: Offer?, promise: Offer) -> Bool {
@@ -205,6 +235,12 @@ fn holds_same_ship(was: Offer?, promise: Offer) -> Bool {
 // reported only if this ship has room.
 fn reserve(store: Store, sailing: Table, promise: Offer, left_behind: [LateWait], now: Moment) {
   claim if succeeds { Schedule.check_promise(promise: promise) returned _ }
+  claim if succeeds {
+    last waiting.added_by_promise(_, _, promise) returned late
+      and late.is_empty()
+      and left_behind.is_empty()
+  }
+
   claim if succeeds {
     last Store.save_ship(_, saved) returned _
       and saved.name == promise.ship
@@ -230,6 +266,10 @@ fn reserve(store: Store, sailing: Table, promise: Offer, left_behind: [LateWait]
 // This has to come after every check, so that a move that's refused changes nothing, and before the
 // move is saved, so that a crash can't leave it made with her free to be offered.
 fn require_position(store: Store, name: Name) {
+  claim if succeeds {
+    last Store.save_ship(_, saved) returned _ and saved.name == name and saved.needs_position
+  }
+
   store.save_ship(Ship { ..store.load_ship(name), needs_position: true })
 }
 

@@ -20,14 +20,20 @@ claim before Store.save_table(_, text) {
     and identical(checked, sailing)
 }
 
-// Nor does one save a position that hasn't passed its check, unless the ship already had it.
+// Nor does one save a position that hasn't passed its checks, unless the ship already had it. Only
+// a position that has passed them ends her need of one.
 claim before Store.save_ship(_, saved) {
   (last Schedule.with_position returned moved
       and moved.ship == saved.name
-      and moved.position == saved.position)
+      and moved.position == saved.position
+      and last waiting.late_waits(checked, judged) returned late
+      and judged == moved
+      and desk.is_filed_table(checked)
+      and late.is_empty())
     or (last Store.load_ship returned was
       and was.name == saved.name
-      and was.position == saved.position)
+      and was.position == saved.position
+      and (saved.needs_position or not was.needs_position))
 }
 
 // A ship's file is saved with every cargo that was just found to hold her, or with all that it had.
@@ -61,6 +67,20 @@ claim before Schedule.check_promise(schedule, sailing, promise) {
 }
 
 claim before Schedule.check_release(schedule, sailing, _) {
+  desk.is_filed_schedule(schedule) and desk.is_filed_table(sailing)
+}
+
+claim before Schedule.may_have_sailed_for(schedule, sailing, _) {
+  desk.is_filed_schedule(schedule) and desk.is_filed_table(sailing)
+}
+
+claim before waiting.added_by_promise(sailing, schedule, promise) {
+  schedule.ship == promise.ship
+    and desk.is_filed_schedule(schedule)
+    and desk.is_filed_table(sailing)
+}
+
+claim before waiting.added_by_release(sailing, schedule, _) {
   desk.is_filed_schedule(schedule) and desk.is_filed_table(sailing)
 }
 

@@ -27,7 +27,13 @@ pub OfferId is FromText {
 pub data Terms { customer: Text, voyage: Voyage, rate: Text?, deadline: Moment }
 
 // The last day on which the offer can be accepted. A deadline at midnight ends the day before.
-pub fn Terms.last_day(self) -> time.Date { time.date(@deadline - 1us) }
+pub fn Terms.last_day(self) -> time.Date {
+  claim if time.min_millis < @deadline.ms() <= time.max_millis {
+    result.start_of_day() < @deadline <= result.start_of_day() + 24h
+  }
+
+  time.date(@deadline - 1us)
+}
 
 pub type Status = open | agreed(at: Moment) | expired | declined | countered
 

@@ -260,6 +260,10 @@ pub fn Schedule.check_release(self, sailing: Table, cargo: Name) {
 
 // Whether this agreed voyage is her first, and she'd be late for it unless she has already left.
 pub fn Schedule.may_have_sailed_for(self, sailing: Table, voyage: Voyage) -> Bool {
+  claim result
+    == not (follows_agreed_voyage(voyage, @upcoming)
+      or sailing.arrives_in_time(Call { port: @free_at().port, day: @today }, voyage.load))
+
   now = Call { port: @free_at().port, day: @today }
   not @is_on_her_way_before(voyage) and not sailing.allows(now, voyage.load)
 }
@@ -337,6 +341,7 @@ fn Schedule.obstacle_to_keeping(self, sailing: Table, promise: Offer) -> Obstacl
 // A trader's report of where the ship is free is believed, unless it contradicts a promise.
 pub fn Schedule.with_position(self, sailing: Table, position: Call) -> Schedule {
   claim if succeeds { result.free_at() == position }
+  claim if succeeds { result == Schedule { ..self, position } }
   claim succeeds
     == (can_still_honor(sailing, position, @upcoming, @today)
       and @can_be_free_at(sailing, position)
