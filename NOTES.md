@@ -1,15 +1,11 @@
 # Notes
 
 ## Open questions
-- **Should a late position be recorded even if it breaks a promise?** Today it's refused. So a late
-  ship whose voyage no other ship can take is still offered as if she were on time. And if one can take
-  it, the move may be refused for the open offer after it. The only way round that is to report her on
-  time, move the voyage, and then report the truth.
-- **Should every trade read every cargo?** Today it goes by the ship's file. So if someone puts back an
-  old copy of that file, she can be promised twice, which `schedule` finds only afterward. Reading them
-  all would prevent that, but one damaged file would then stop the whole desk.
-- **Should a slower table wait for a ship at sea that has already passed the delay?** Today it's refused
-  until her voyage is over or she's reported late, since `firm` can't tell how far she has come.
+- **Should an offer be refused if waiting for it could cost her a later agreed voyage?** Today a
+  deadline is judged only against the offer's own loading. That's enough unless the table makes a detour
+  quicker than the direct passage. Say a to c takes 9 days, but 5 by way of b, and she has agreed to load
+  at c in 9. She can still be offered a cargo from a to b that's open for 3 more days. If she waits and
+  it's declined, only the detour gets her to c in time.
 
 ## Rules that must always hold
 1. Every ship could honor all her open offers and agreed voyages together, including travel between
@@ -55,7 +51,8 @@
 - The customer's consent to a substitution, and the new ship's size, are left to the trader.
 - Once a voyage's loading day has passed, its ship can't be substituted, and is next free where it ends.
 - A position is refused if it would strand a promise, or cut short a voyage that has begun. For a
-  ship that's running late, first move the promise that she'd miss.
+  ship that's running late, first move the promise that she'd miss. If no ship can take it, she's still
+  offered as if on time.
 - A voyage is under way from the day after loading through its discharge day. A new table counts for
   the whole of its passage, however much of that she has sailed.
 - A deadline has to be in the future, and no later than the end of the loading day. At the deadline
@@ -71,7 +68,7 @@
 - A counteroffer gets the next number, and keeps the ship, the customer and any terms that it doesn't
   give. A substitution keeps the number, so an acceptance that races with it still counts.
 - Repeating an acceptance or a substitution succeeds and changes nothing.
-- `expire` lists only the offers that it ends itself.
+- `expire` lists only the offers that it ends itself, and stops at the first damaged file.
 - Names ignore case and extra spaces, and are shown in lower case. As they name files, they have at
   most 200 bytes, with no slash, control character or leading dot. A cargo can't be offered, or a
   ship added, under a name with an invisible character, such as a zero-width space or joiner.

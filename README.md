@@ -78,13 +78,15 @@ be able to write everything in it.
 
 - `cargoes/NAME.json` has a cargo's offers. A promise is nowhere else, so even a substitution takes
   effect in one rename, and there's nothing to repair after a crash.
-- `ships/NAME.json` has a ship's position, whether she needs a new one, and the cargoes that may hold her.
+- `ships/NAME.json` has a ship's position, whether she needs a new one, and the cargoes that may hold
+  her. An earlier release ignores that need, and drops it when it saves her.
 - `locks/` has a folder to flock for each ship and cargo, so trades on different ones run side by side.
   Replacing the table, or listing the whole fleet, locks the desk's own folder. So can a backup:
   `flock desk tar cf desk.tar desk`.
 
-Restore the whole folder from a backup, and never a ship's file alone: an old copy hides her newer
-promises from a trade. `firm schedule` says if a ship's file is missing a promise.
+Restore the whole folder from a backup, and never a ship's file alone: a trade goes by that file, so
+an old copy hides her newer promises, or her need of a position. `firm schedule` says if a ship's file
+is missing a promise.
 
 To rebuild a ship's file, set it aside outside the desk and run `add-ship`, which finds her promises.
 If two of them clash, put the file back and move one to another ship first. Rebuild her file too after
@@ -154,7 +156,7 @@ The proofs stop at src/store.stet: they go by what it loads and what it's asked 
 - That a command is refused only with reason, from start to finish. Months of random trades, tables
   and positions are compared with a model. That also sails each ship from today, for every way that
   her offers could be answered, to see that neither a command nor the passing days make her late.
-- Which refusal is given when several apply, and the day and the promises that a late deadline's names.
+- Which refusal is given when several apply, and which day and promises it names for a late deadline.
 - That a new table and the fleet's schedule notice a ship's file that's lost or out of date.
 - Reading names, the table and the command line, and the messages.
 
