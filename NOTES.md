@@ -1,13 +1,15 @@
 # Notes
 
 ## Open questions
-- **Should an offer be refused if waiting for it could cost her a later agreed voyage?** Today a
-  deadline is judged only against the offer's own loading. That's enough unless the table makes a detour
-  quicker than the direct passage. Say a to c takes 9 days, but 5 by way of b, and she has agreed to load
-  at c in 9. She can still be offered a cargo from a to b that's open for 3 more days. If she waits and
-  it's declined, only the detour gets her to c in time.
+- **Should a voyage that was held back begin by itself once nothing before it is marked?** Today it
+  does, as the ticket holds it back only while there's a mark. Say a late ship has missed crude and
+  diesel, and both loading days have passed. If crude is canceled and she could have made diesel from her
+  reported position, diesel counts as begun, and can no longer be canceled or postponed. A quicker table
+  can do the same. To avoid it, report her delay afresh first, or deal with the last voyage first.
 
 ## Rules that must always hold
+What 1, 7 and 8 say of reaching a promise, or waiting for an answer, holds unless she's shown as late.
+
 1. Every ship could honor all her open offers and agreed voyages together, including travel between
    them, whichever of the offers are accepted. No command puts an offer out of reach of a ship that
    sets out today, whether she gains a promise or gives one up.
@@ -23,7 +25,12 @@
 8. For as long as an offer is open, the ship can wait for the answer and still load in time, however
    the days pass. Only an offer that was on file before this was checked may break it.
 9. A ship that may have sailed for a voyage she no longer has takes no new promise until her position
-   is reported.
+   is reported. Postponing a voyage that she has isn't a new promise.
+10. Only `delay` makes a ship late, and she then takes no new cargo until a position is taken.
+11. Late or not, no two of a ship's promises clash.
+12. While a voyage is marked, neither it nor any later one begins.
+13. A postponement or a cancellation happens whole or not at all, and the history still shows the
+    acceptance and its terms.
 
 ## Other rules
 - Days are whole days in UTC. A ship may arrive on the day that she loads, and sail or load again on
@@ -40,8 +47,14 @@
 - An acceptance counts when its command has the locks, by this machine's clock. It can't be backdated,
   so one that waits for a lock until the deadline has come is late.
 - An acceptance in time is never refused for the schedule. Sailing in time is the desk's job.
-- The desk can't take a promise back. An offer ends only by an answer or its deadline, and an agreed
-  voyage can move to another ship but can't be canceled.
+- The desk can't take a promise back. An offer ends only by an answer or its deadline. An agreed voyage
+  is canceled or postponed on the trader's word that the customer has agreed.
+- A voyage that was canceled or postponed can't be accepted again. Repeating a cancellation succeeds
+  even once the cargo has been offered again, but repeating a postponement is refused.
+- `postpone` refuses an offer that isn't a standing agreed voyage before it looks at the days, and
+  reports a mistake in them before it refuses a voyage that has begun.
+- A voyage can't be postponed past one of her later promises, even if there's room beyond it.
+- Only a late ship's promises are marked, so only her postponements are refused for a mark.
 - A substitution that would strand an offer on the first ship names that offer. Report her position,
   or move the offer first. An offer that was already out of reach doesn't hold it up.
 - A ship that needs a position goes on needing it if the voyage she left for could be reached again,
@@ -49,14 +62,20 @@
 - A mistake in the command, or a promise stranded on the ship that a voyage leaves, is reported before
   the new ship's need of a position.
 - The customer's consent to a substitution, and the new ship's size, are left to the trader.
-- Once a voyage's loading day has passed, its ship can't be substituted, and is next free where it ends.
-- A position is refused if it would strand a promise, or cut short a voyage that has begun. For a
-  ship that's running late, first move the promise that she'd miss. If no ship can take it, she's still
-  offered as if on time.
+- A voyage begins once its loading day has passed, unless a mark holds it back. Its ship is then next
+  free where it ends. No later delay or table takes that back.
+- After its loading day a voyage can't be moved to another ship, even if it hasn't begun.
+- A position is refused if it would strand a promise, or cut short a voyage that has begun.
+- `delay` also makes her late if she only couldn't wait for an answer, so there may be no mark. She
+  stays late when her last mark goes. A `delay` that would be taken as a position ends it.
+- For a late ship, a new table still has to fit a voyage that's under way, but needn't get her from
+  there to her upcoming promises, or let her wait for an answer.
 - A voyage is under way from the day after loading through its discharge day. A new table counts for
   the whole of its passage, however much of that she has sailed.
 - A deadline has to be in the future, and no later than the end of the loading day. At the deadline
   itself, the offer has expired.
+- A deadline is judged only against the offer's own loading, even if waiting for it leaves a detour as
+  her only way to a later agreed voyage.
 - A deadline that's after she must leave is reported only if nothing else refuses the command, on any
   ship. The day given is the earliest over all the offers and ships that the command concerns.
 - That refusal lists the offer and the promise that leaves her at the port, other than the one being
@@ -82,5 +101,7 @@
   offered on her can't be traded or looked up.
 - `sailing-days` and the whole fleet's `schedule` stop at any damaged file, and at a promise that its
   ship's file doesn't list. A ship's file may be removed once all her voyages are over.
+- A late ship's schedule needs the table. If that's lost or damaged, the next one decides which of her
+  voyages have begun since her last delay or table.
 - `init` can't check a ship whose file is lost too. If `add-ship` then finds the table too slow for
   her, remove the table and give `init` another.
