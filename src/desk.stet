@@ -189,24 +189,32 @@ pub fn trade(store: Store, name: Name, request: Request) -> Offer {
   _ = settle(store, edit cargo, now)
 
   was = cargo.promise()
-  request.apply(edit cargo, now)
-  if cargo.promise() is some(promise) and not holds_same_ship(was, promise) {
-    sailing = store.load_table()
-
-    // Only an agreed voyage can be what keeps another promise in reach.
-    if was is some(moved) and moved.status is :agreed(_) {
-      first = load_schedule(store, moved.ship, now)
-      first.check_release(sailing, name)
-      has_sailed = first.may_have_sailed_for(sailing, moved.terms.voyage)
-      reserve(store, sailing, promise, waiting.added_by_release(sailing, first, name), now)
-      if has_sailed { require_position(store, moved.ship) }
-    } else {
-      reserve(store, sailing, promise, [], now)
-    }
+  answer = request.apply(edit cargo, now)
+  if was is some(held) and held.status is :agreed(_) and cargo.promise() != held {
+    release(store, held, cargo.promise(), now)
+  } else if cargo.promise() is some(promise) and not holds_same_ship(was, promise) {
+    reserve(store, store.load_table(), promise, [], now)
   }
 
   store.save_cargo(cargo)
-  cargo.offers.last() else panic("a request that succeeds has an offer")
+  answer
+}
+
+// Checks that a ship can give up an agreed voyage, and that whatever takes its place can be kept.
+// An open offer needs no such check, since it's never what keeps another promise in reach.
+fn release(store: Store, held: Offer, successor: Offer?, now: Moment) {
+  sailing = store.load_table()
+  schedule = load_schedule(store, held.ship, now)
+  schedule.check_not_begun(held)
+  has_sailed = schedule.may_have_sailed_for(sailing, held.terms.voyage)
+  schedule.check_release(sailing, held.id.cargo)
+  left_behind = waiting.added_by_release(sailing, schedule, held.id.cargo)
+  match successor {
+    some(moved) => reserve(store, sailing, moved, left_behind, now)
+    none => waiting.refuse_any(left_behind)
+  }
+
+  if has_sailed { require_position(store, held.ship) }
 }
 
 // Its ship has passed the checks without this voyage, and needs a position if she may have left for
@@ -263,8 +271,8 @@ fn reserve(store: Store, sailing: Table, promise: Offer, left_behind: [LateWait]
   store.save_ship(Ship { ..ship, cargoes })
 }
 
-// This has to come after every check, so that a move that's refused changes nothing, and before the
-// move is saved, so that a crash can't leave it made with her free to be offered.
+// This has to come after every check, so that a trade that's refused changes nothing, and before
+// the trade is saved, so that a crash can't leave it made with her free to be offered.
 fn require_position(store: Store, name: Name) {
   claim if succeeds {
     last Store.save_ship(_, saved) returned _ and saved.name == name and saved.needs_position

@@ -119,6 +119,7 @@ type Command =
   | substitute(offer: OfferId, ship: Name)  // move an offer or an agreed voyage to another ship
   | accept(offer: OfferId)  // record the customer's acceptance of an offer, such as crude/1
   | decline(offer: OfferId)  // record that the customer has turned an offer down
+  | cancel(offer: OfferId)  // record that the customer has released us from an agreed voyage
   | expire  // end and list the offers whose deadlines have come
   | history(cargo: Name)  // list a cargo's offers, and how each ended
   | schedule(ship: Name?)  // list a ship's promises, or every ship's
@@ -194,6 +195,7 @@ fn run(options: Options) {
     :substitute(id, ship) => trade(store, id.cargo, :substitute(id.number, ship))
     :accept(id) => trade(store, id.cargo, :accept(id.number))
     :decline(id) => trade(store, id.cargo, :decline(id.number))
+    :cancel(id) => trade(store, id.cargo, :cancel(id.number))
     :expire => for ship in desk.ship_names(store) {
       for offer in desk.expire(store, ship) { Console.print(wording.offer(offer)) }
     }

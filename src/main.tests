@@ -1168,6 +1168,100 @@ test "whatever fails among three traders, a ship is promised once, and no succes
   })
 }
 
+fn desk_files() -> List<Text?> {
+  ["ships/aurora", "ships/borea", "cargoes/crude", "cargoes/jet"].map(
+    name => read_file("desk/{name}.json")
+  )
+}
+
+// Runs a command that has to leave the files as they were.
+fn changing_nothing(command: Str) -> CommandResult {
+  saved = desk_files()
+  ran = run_command(command)
+  expect desk_files() == saved
+  ran
+}
+
+test "a canceled voyage frees the ship and the cargo, and stays in the history" with scenarios {
+  with_desk(() => {
+    given("offer crude aurora {crude}")
+    canceled = "{output("accept crude/1")}, canceled"
+    move_clock(1h)
+    expect output("cancel crude/1") == canceled
+    expect output("schedule aurora") == "aurora: free at a 2040-01-01"
+    for command in ["accept crude/1", "decline crude/1", "substitute crude/1 borea"] {
+      expect run_command(command) == failure(1, "the offer is no longer open\n  {canceled}")
+    }
+
+    repeated = CommandResult { stdout: "{canceled}\n" }
+    expect changing_nothing("cancel crude/1") == repeated
+    given("offer diesel aurora {diesel}")
+    given("offer crude borea {crude}")
+    second = output("accept crude/2")
+    expect changing_nothing("cancel crude/1") == repeated
+    expect output("history crude") == "{canceled}\n{second}"
+  })
+}
+
+fn not_agreed(offer: Str) -> CommandResult {
+  failure(1, "the offer isn't an agreed voyage that still stands\n  {offer}")
+}
+
+test "only an agreed voyage can be canceled" with scenarios {
+  with_desk(() => {
+    command = "cancel crude/1"
+    expect changing_nothing(command) == failure(1, "there's no offer crude/1")
+    given("offer crude aurora {crude}")
+    given(each("history crude", "decline crude/1", "counter crude/1 --rate WS90"))
+    move_clock(each(0h, 2h))
+    offer = output("history crude")
+    expect changing_nothing(command) == not_agreed(offer.lines()[0])
+  })
+}
+
+test "a voyage can be canceled until its loading day is over" with scenarios {
+  with_desk(() => {
+    command = "cancel crude/1"
+    given("offer crude aurora {crude}")
+    agreed = output("accept crude/1")
+    move_clock(24h * 9)
+    if each(true, false) {
+      given(command)
+      expect output("schedule aurora").starts_with("aurora: free at a 2040-01-01")
+    } else {
+      move_clock(14h)
+      expect changing_nothing(command) == failure(1, "the loading day has passed\n  {agreed}")
+    }
+  })
+}
+
+test "a cancellation can't leave her with an offer that she can't reach" with scenarios {
+  with_offer_after_agreed_voyage((_, offer) => {
+    expect changing_nothing("cancel crude/1")
+      == stranded(offer, "from a 2040-01-08 to c 2040-01-11 is 3 days, and sailing takes 9")
+  })
+}
+
+test "a cancellation can't leave her with an offer that she can't wait for" with scenarios {
+  with_ship_on_her_way(() => {
+    offer = output("offer jet aurora {jet_terms} --reply-by {noon(22)}")
+    expect changing_nothing("cancel crude/1")
+      == must_leave("aurora", "a by {day(21)}", jet_loading, [offer])
+  })
+}
+
+test "she needs a position once a voyage that she left for is canceled, and can still lose another"
+    with scenarios {
+  with_ship_on_her_way(() => {
+    given("offer jet aurora {jet_terms} --reply-by {noon(20)}")
+    given("accept jet/1")
+    given("cancel crude/1")
+    expect run_command("offer diesel aurora {at_a}") == failure(1, needs_position)
+    given("cancel jet/1")
+    expect output("schedule aurora") == "aurora: needs a new position, last free at a 2040-01-01"
+  })
+}
+
 const ships: List<Text> = ["aurora", "borea"]
 const ports: List<Text> = ["a", "b", "c"]
 

@@ -35,7 +35,8 @@ pub fn Terms.last_day(self) -> time.Date {
   time.date(@deadline - 1us)
 }
 
-pub type Status = open | agreed(at: Moment) | expired | declined | countered
+// `at` is always when the customer accepted.
+pub type Status = open | agreed(at: Moment) | expired | declined | countered | canceled(at: Moment)
 
 pub data Offer { id: OfferId, ship: Name, terms: Terms, status: Status }
 
@@ -45,7 +46,7 @@ pub fn Offer.is_promise(self) -> Bool {
 
   match @status {
     :open | :agreed(_) => true
-    :expired | :declined | :countered => false
+    :expired | :declined | :countered | :canceled(_) => false
   }
 }
 
@@ -54,6 +55,7 @@ pub type Refusal =
   | no_such_offer(OfferId)
   | has_ended(Offer)
   | has_loaded(Offer)
+  | is_not_agreed(Offer)
 
 pub type Cargo { pub readonly name: Name, pub readonly offers: List<Offer> }
   claim every i, offer in @offers { offer.id.cargo == @name and offer.id.number == i + 1 }
@@ -65,11 +67,11 @@ pub type Cargo { pub readonly name: Name, pub readonly offers: List<Offer> }
 
   // Nothing is agreed at or after its deadline.
   claim every offer in @offers {
-    if offer.status is :agreed(at) { at < offer.terms.deadline }
+    if offer.status is :agreed(at) | :canceled(at) { at < offer.terms.deadline }
   }
 
-  // No offer is lost or has its terms changed, and the first outcome is final. So an acceptance and
-  // an expiry never both win, whatever times they're given.
+  // No offer is lost or has its terms changed, and the first outcome stays on record. So an
+  // acceptance and an expiry never both win, whatever times they're given.
   claim every method { keeps_its_word(old @offers, @offers) }
 
 pub Cargo is Json { is_saved = true }
@@ -77,9 +79,13 @@ pub Cargo is Json { is_saved = true }
 pub spec fn keeps_its_word(before: [Offer], after: [Offer]) -> Bool {
   before.size <= after.size and every i, offer in before {
     after[i].terms == offer.terms
-      and (offer.status is :open or after[i].status == offer.status)
+      and may_become(offer.status, after[i].status)
       and (offer.status is :open | :agreed(_) or after[i].ship == offer.ship)
   }
+}
+
+pub spec fn may_become(before: Status, after: Status) -> Bool {
+  before is :open or after == before or (before is :agreed(at) and after == :canceled(at))
 }
 
 pub fn Cargo.new(name: Name) -> Cargo { Cargo { name, offers: [] } }
@@ -175,12 +181,26 @@ pub fn Cargo.substitute(edit self, number: Int, ship: Name, today: time.Date) {
   @offers[number - 1].ship = ship
 }
 
+// Canceling again changes nothing, even if the cargo has been offered since.
+pub fn Cargo.cancel(edit self, number: Int) {
+  claim if fails { self == old self }
+
+  offer = @offer_numbered(number)
+  if offer.status is :canceled(_) { return }
+  :agreed(at) = offer.status else fail Refusal.is_not_agreed(offer)
+  @offers[number - 1].status = :canceled(at)
+}
+
 pub fn Cargo.promise_numbered(self, number: Int) -> Offer {
+  offer = @offer_numbered(number)
+  if not offer.is_promise() { fail Refusal.has_ended(offer) }
+  offer
+}
+
+pub fn Cargo.offer_numbered(self, number: Int) -> Offer {
   if not (1 <= number <= @offers.size) {
     fail Refusal.no_such_offer(OfferId { cargo: @name, number })
   }
 
-  offer = @offers[number - 1]
-  if not offer.is_promise() { fail Refusal.has_ended(offer) }
-  offer
+  @offers[number - 1]
 }

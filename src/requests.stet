@@ -10,6 +10,7 @@ pub type Request =
   | decline(number: Int)
   | counter(number: Int, changes: Changes)
   | substitute(number: Int, ship: Name)
+  | cancel(number: Int)
 
 // What a counteroffer leaves out stays as it was.
 pub data Changes { load: Call?, discharge: Call?, rate: Text?, deadline: Moment? }
@@ -24,15 +25,21 @@ pub table BadDates       | message: Str {
 pub fn Request.ship(self) -> Name? {
   match self {
     :offer(ship, _) | :substitute(_, ship) => ship
-    :accept(_) | :decline(_) | :counter(_, _) => none
+    :accept(_) | :decline(_) | :counter(_, _) | :cancel(_) => none
   }
 }
 
-pub fn Request.apply(self, edit cargo: Cargo, now: Moment) {
+// Returns the offer that it made or changed.
+pub fn Request.apply(self, edit cargo: Cargo, now: Moment) -> Offer {
   claim if fails { cargo == old cargo }
   claim cargo.name == old cargo.name and offers.keeps_its_word(old cargo.offers, cargo.offers)
+  claim if succeeds { @is_met_by((old cargo).promise(), result, now) }
   claim if succeeds {
-    cargo.offers.last() is some(made) and @is_met_by((old cargo).promise(), made, now)
+    if result.status is :canceled(_) and (old cargo).offers.has(result) {
+      cargo == old cargo
+    } else {
+      cargo.offers.last() == result
+    }
   }
 
   // An open offer can be accepted or countered exactly when the dates allow it.
@@ -58,7 +65,13 @@ pub fn Request.apply(self, edit cargo: Cargo, now: Moment) {
       cargo.counter(number, terms)
     }
     :substitute(number, ship) => cargo.substitute(number, ship, time.date(now))
+    :cancel(number) => {
+      cargo.cancel(number)
+      return cargo.offer_numbered(number)
+    }
   }
+
+  cargo.offers.last() else panic("a request that succeeds has an offer")
 }
 
 // `made` is what the request asks for, given that `before` was the cargo's promise.
@@ -86,6 +99,11 @@ pub spec fn Request.is_met_by(self, before: Offer?, made: Offer, now: Moment) ->
     :substitute(number, ship) => before is some(was)
       and was.id.number == number
       and made == Offer { ..was, ship }
+    :cancel(number) => made.id.number == number
+      and made.status is :canceled(at)
+      and if before is some(was) and was.id.number == number {
+        was == Offer { ..made, status: :agreed(at) }
+      }
   }
 }
 

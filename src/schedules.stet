@@ -1,7 +1,7 @@
 // What a ship has promised, and whether she can promise one more voyage.
 import time
 import ./names { Name }
-import ./offers { Offer, Voyage }
+import ./offers { Offer, Refusal, Voyage }
 import ./sailing { Call, Table }
 
 // A ship's schedule as it stands on one day. A voyage is upcoming until its loading day has passed.
@@ -235,6 +235,15 @@ pub fn Schedule.check_promise(self, sailing: Table, promise: Offer) {
   if @needs_position { fail NeedsPosition { ship: @ship } }
   if @without(promise.id.cargo).obstacle(sailing, promise.terms.voyage) is some(obstacle) {
     fail @blocked_by(sailing, obstacle)
+  }
+}
+
+// An old copy of her file may leave the promise out of her schedule, and then its day decides.
+pub fn Schedule.check_not_begun(self, promise: Offer) {
+  claim succeeds == (@upcoming.has(promise) or promise.terms.voyage.load.day >= @today)
+
+  if promise.terms.voyage.load.day < @today and not @upcoming.has(promise) {
+    fail Refusal.has_loaded(promise)
   }
 }
 

@@ -23,6 +23,7 @@ fn status(of: Offer) -> Text {
     :expired => "expired at {moment(of.terms.deadline)}"
     :declined => "declined"
     :countered => "replaced by {of.id.cargo}/{of.id.number + 1}"
+    :canceled(at) => "agreed at {moment(at)}, canceled"
   }
 }
 
@@ -52,6 +53,7 @@ pub fn refusal(met: Refusal) -> Text {
     :no_such_offer(id) => "there's no offer {id}"
     :has_loaded(promise) => "the loading day has passed\n  {offer(promise)}"
     :has_ended(ended) => "the offer is no longer open\n  {offer(ended)}"
+    :is_not_agreed(other) => "the offer isn't an agreed voyage that still stands\n  {offer(other)}"
   }
 }
 
