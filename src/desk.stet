@@ -207,11 +207,16 @@ fn release(store: Store, held: Offer, successor: Offer?, now: Moment) {
   schedule = load_schedule(store, held.ship, now)
   schedule.check_not_begun(held)
   has_sailed = schedule.may_have_sailed_for(sailing, held.terms.voyage)
-  schedule.check_release(sailing, held.id.cargo)
-  left_behind = waiting.added_by_release(sailing, schedule, held.id.cargo)
-  match successor {
-    some(moved) => reserve(store, sailing, moved, left_behind, now)
-    none => waiting.refuse_any(left_behind)
+  if successor is some(later) and later.ship == held.ship {
+    if not schedule.upcoming.has(held) { fail Problem.unlisted(held) }
+    schedule.check_postponement(sailing, held, later)
+  } else {
+    schedule.check_release(sailing, held.id.cargo)
+    left_behind = waiting.added_by_release(sailing, schedule, held.id.cargo)
+    match successor {
+      some(moved) => reserve(store, sailing, moved, left_behind, now)
+      none => waiting.refuse_any(left_behind)
+    }
   }
 
   if has_sailed { require_position(store, held.ship) }

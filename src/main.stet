@@ -120,8 +120,10 @@ type Command =
   | accept(offer: OfferId)  // record the customer's acceptance of an offer, such as crude/1
   | decline(offer: OfferId)  // record that the customer has turned an offer down
   | cancel(offer: OfferId)  // record that the customer has released us from an agreed voyage
-  | expire  // end and list the offers whose deadlines have come
-  | history(cargo: Name)  // list a cargo's offers, and how each ended
+  // record later days that the customer has agreed for an agreed voyage
+  | postpone(offer: OfferId, loading: time.Date, discharge: time.Date)
+  | expire                 // end and list the offers whose deadlines have come
+  | history(cargo: Name)   // list a cargo's offers, and how each ended
   | schedule(ship: Name?)  // list a ship's promises, or every ship's
 
 data NewTerms {
@@ -196,6 +198,8 @@ fn run(options: Options) {
     :accept(id) => trade(store, id.cargo, :accept(id.number))
     :decline(id) => trade(store, id.cargo, :decline(id.number))
     :cancel(id) => trade(store, id.cargo, :cancel(id.number))
+    :postpone(id, loading, discharge) =>
+      trade(store, id.cargo, :postpone(id.number, loading, discharge))
     :expire => for ship in desk.ship_names(store) {
       for offer in desk.expire(store, ship) { Console.print(wording.offer(offer)) }
     }

@@ -1207,9 +1207,11 @@ fn not_agreed(offer: Str) -> CommandResult {
   failure(1, "the offer isn't an agreed voyage that still stands\n  {offer}")
 }
 
-test "only an agreed voyage can be canceled" with scenarios {
+const postpone_crude = "postpone crude/1 2040-01-11 2040-01-13"
+
+test "only an agreed voyage can be canceled or postponed" with scenarios {
   with_desk(() => {
-    command = "cancel crude/1"
+    command = each("cancel crude/1", postpone_crude)
     expect changing_nothing(command) == failure(1, "there's no offer crude/1")
     given("offer crude aurora {crude}")
     given(each("history crude", "decline crude/1", "counter crude/1 --rate WS90"))
@@ -1219,9 +1221,9 @@ test "only an agreed voyage can be canceled" with scenarios {
   })
 }
 
-test "a voyage can be canceled until its loading day is over" with scenarios {
+test "a voyage can be canceled or postponed until its loading day is over" with scenarios {
   with_desk(() => {
-    command = "cancel crude/1"
+    command = each("cancel crude/1", postpone_crude)
     given("offer crude aurora {crude}")
     agreed = output("accept crude/1")
     move_clock(24h * 9)
@@ -1259,6 +1261,90 @@ test "she needs a position once a voyage that she left for is canceled, and can 
     expect run_command("offer diesel aurora {at_a}") == failure(1, needs_position)
     given("cancel jet/1")
     expect output("schedule aurora") == "aurora: needs a new position, last free at a 2040-01-01"
+  })
+}
+
+test "a postponed voyage gets the next number, and the history keeps its acceptance"
+    with scenarios {
+  with_desk(() => {
+    given("offer crude aurora {crude} --rate WS90")
+    first = "{output("accept crude/1")}, replaced by crude/2"
+    move_clock(24h)
+    terms = "aurora for Acme at WS90, a"
+    second = "crude/2: {terms} 2040-01-11 to b 2040-01-13, agreed in place of crude/1"
+    expect output(postpone_crude) == second
+    expect output("accept crude/2") == second
+    expect output("schedule aurora") == "aurora: free at a 2040-01-01\n  {second}"
+    expect changing_nothing(each(postpone_crude, "cancel crude/1")) == not_agreed(first)
+
+    third = "crude/3: {terms} 2040-01-20 to b 2040-01-25, agreed in place of crude/2"
+    expect output("postpone crude/2 2040-01-20 2040-01-25") == third
+    moved = third.replace("aurora", "borea")
+    expect output("substitute crude/3 borea") == moved
+    given("cancel crude/3")
+    expect changing_nothing("postpone crude/3 {day(21)} {day(25)}")
+      == not_agreed("{moved}, canceled")
+    expect output("history crude") == "{first}\n{second}, replaced by crude/3\n{moved}, canceled"
+  })
+}
+
+// Has aurora agree to a voyage, and returns its line.
+fn agree(cargo: Str, from: Str, load: Int, to: Str, discharge: Int) -> Text {
+  voyage = "--load {from} {day(load)} --discharge {to} {day(discharge)}"
+  given("offer {cargo} aurora --to Acme {voyage} {due}")
+  output("accept {cargo}/1")
+}
+
+test "a postponement needs later days, with time to sail between them" with scenarios {
+  with_desk(() => {
+    _ = agree("crude", "a", 10, "b", 20)
+    expect changing_nothing("postpone crude/1 {day(each(9, 10))} {day(21)}")
+      == failure(2, "loading has to be on a later day than before")
+    expect changing_nothing("postpone crude/1 {day(21)} {day(21)}")
+      == failure(2, "discharge has to be on a later day than loading")
+    shortfall = "from a 2040-01-11 to b 2040-01-12 is 1 day, and sailing takes 2"
+    expect changing_nothing("postpone crude/1 {day(11)} {day(12)}")
+      == failure(1, "the voyage can't be sailed: {shortfall}")
+
+    // It may end sooner than it would have.
+    given(postpone_crude)
+  })
+}
+
+test "a tight run of voyages is postponed last first, and keeps its order" with scenarios {
+  with_desk(() => {
+    _ = agree("crude", "a", 10, "b", 12)
+    jet = agree("jet", "a", 14, "b", 16)
+    expect changing_nothing(postpone_crude)
+      == stranded(jet, "from b 2040-01-13 to a 2040-01-14 is 1 day, and sailing takes 2")
+    expect changing_nothing("postpone crude/1 {day(25)} {day(27)}")
+      == stranded(jet, "aurora would be due at a 2040-01-14, but not free until b 2040-01-27")
+    given("postpone jet/1 {day(15)} {day(17)}")
+    given(postpone_crude)
+  })
+}
+
+test "she needs a position once a voyage that she left for is postponed, and it can be again"
+    with scenarios {
+  with_ship_on_her_way(() => {
+    given("postpone crude/1 {day(20)} {day(21)}")
+    expect run_command("offer diesel aurora {at_a}") == failure(1, needs_position)
+    later = output("postpone crude/2 {day(22)} {day(23)}")
+    expect output("schedule aurora")
+      == "aurora: needs a new position, last free at a 2040-01-01\n  {later}"
+  })
+}
+
+test "a voyage that an old copy of her file hides can be canceled, but not postponed"
+    with scenarios {
+  with_desk(() => {
+    file = "desk/ships/aurora.json"
+    backup = read_file(file) else panic("with_desk adds her")
+    _ = agree("crude", "a", 10, "b", 12)
+    write_file(file, backup)
+    ran = changing_nothing(postpone_crude)
+    expect ran.exit_code == 4 and ran.stderr.contains("ships/aurora.json is lost or out of date")
+    given("cancel crude/1")
   })
 }
 

@@ -36,9 +36,23 @@ pub fn Terms.last_day(self) -> time.Date {
 }
 
 // `at` is always when the customer accepted.
-pub type Status = open | agreed(at: Moment) | expired | declined | countered | canceled(at: Moment)
+pub type Status =
+  | open
+  | agreed(at: Moment)
+  | expired
+  | declined
+  | countered
+  | canceled(at: Moment)
+  | postponed(at: Moment)
 
-pub data Offer { id: OfferId, ship: Name, terms: Terms, status: Status }
+// A voyage that's agreed in place of a postponed one keeps that one's deadline and acceptance.
+pub data Offer {
+  id: OfferId,
+  ship: Name,
+  terms: Terms,
+  status: Status,
+  in_place_of: OfferId? = none,
+}
 
 // A promise is an offer that holds its ship.
 pub fn Offer.is_promise(self) -> Bool {
@@ -46,8 +60,21 @@ pub fn Offer.is_promise(self) -> Bool {
 
   match @status {
     :open | :agreed(_) => true
-    :expired | :declined | :countered | :canceled(_) => false
+    :expired | :declined | :countered | :canceled(_) | :postponed(_) => false
   }
+}
+
+// It's agreed in the other's place, under the next number. It loads later, and only its days
+// differ.
+pub spec fn Offer.postpones(self, was: Offer) -> Bool {
+  (voyage, earlier) = (@terms.voyage, was.terms.voyage)
+  was.status is :agreed(_)
+    and self == Offer { ..was, id: @id, terms: Terms { ..was.terms, voyage }, in_place_of: was.id }
+    and @id.cargo == was.id.cargo
+    and @id.number == was.id.number + 1
+    and voyage.load.port == earlier.load.port
+    and voyage.discharge.port == earlier.discharge.port
+    and voyage.load.day > earlier.load.day
 }
 
 pub type Refusal =
@@ -67,7 +94,7 @@ pub type Cargo { pub readonly name: Name, pub readonly offers: List<Offer> }
 
   // Nothing is agreed at or after its deadline.
   claim every offer in @offers {
-    if offer.status is :agreed(at) | :canceled(at) { at < offer.terms.deadline }
+    if offer.status is :agreed(at) | :canceled(at) | :postponed(at) { at < offer.terms.deadline }
   }
 
   // No offer is lost or has its terms changed, and the first outcome stays on record. So an
@@ -79,13 +106,16 @@ pub Cargo is Json { is_saved = true }
 pub spec fn keeps_its_word(before: [Offer], after: [Offer]) -> Bool {
   before.size <= after.size and every i, offer in before {
     after[i].terms == offer.terms
+      and after[i].in_place_of == offer.in_place_of
       and may_become(offer.status, after[i].status)
       and (offer.status is :open | :agreed(_) or after[i].ship == offer.ship)
   }
 }
 
 pub spec fn may_become(before: Status, after: Status) -> Bool {
-  before is :open or after == before or (before is :agreed(at) and after == :canceled(at))
+  before is :open
+    or after == before
+    or (before is :agreed(at) and (after == :canceled(at) or after == :postponed(at)))
 }
 
 pub fn Cargo.new(name: Name) -> Cargo { Cargo { name, offers: [] } }
@@ -189,6 +219,23 @@ pub fn Cargo.cancel(edit self, number: Int) {
   if offer.status is :canceled(_) { return }
   :agreed(at) = offer.status else fail Refusal.is_not_agreed(offer)
   @offers[number - 1].status = :canceled(at)
+}
+
+// Replaces an agreed voyage with another that's agreed on the same ship and terms.
+pub fn Cargo.postpone(edit self, number: Int, voyage: Voyage) {
+  claim if fails { self == old self }
+  claim if succeeds {
+    (old self).promise() is some(was)
+      and was.status is :agreed(at)
+      and @offers[number - 1] == Offer { ..was, status: :postponed(at) }
+      and @promise()?.in_place_of == was.id
+  }
+
+  offer = @offer_numbered(number)
+  :agreed(at) = offer.status else fail Refusal.is_not_agreed(offer)
+  @offers[number - 1].status = :postponed(at)
+  id = OfferId { cargo: @name, number: number + 1 }
+  @offers.push(Offer { ..offer, id, terms: Terms { ..offer.terms, voyage }, in_place_of: offer.id })
 }
 
 pub fn Cargo.promise_numbered(self, number: Int) -> Offer {

@@ -1,7 +1,7 @@
 // What a trader can ask for a cargo. Whether the ship has room is for her schedule to say.
 import time
 import ./names { Name }
-import ./offers { Cargo, Offer, Terms, Voyage }
+import ./offers { Cargo, Offer, Refusal, Terms, Voyage }
 import ./sailing { Call }
 
 pub type Request =
@@ -11,6 +11,7 @@ pub type Request =
   | counter(number: Int, changes: Changes)
   | substitute(number: Int, ship: Name)
   | cancel(number: Int)
+  | postpone(number: Int, loading: time.Date, discharge: time.Date)
 
 // What a counteroffer leaves out stays as it was.
 pub data Changes { load: Call?, discharge: Call?, rate: Text?, deadline: Moment? }
@@ -19,13 +20,14 @@ pub table BadDates       | message: Str {
   deadline_passed        | "the deadline has already passed"
   deadline_after_loading | "the deadline is after the loading day"
   discharge_too_early    | "discharge has to be on a later day than loading"
+  loading_not_later      | "loading has to be on a later day than before"
 }
 
 // The ship that a request brings in, beside the one that the cargo was last offered on.
 pub fn Request.ship(self) -> Name? {
   match self {
     :offer(ship, _) | :substitute(_, ship) => ship
-    :accept(_) | :decline(_) | :counter(_, _) | :cancel(_) => none
+    :accept(_) | :decline(_) | :counter(_, _) | :cancel(_) | :postpone(_, _, _) => none
   }
 }
 
@@ -69,6 +71,11 @@ pub fn Request.apply(self, edit cargo: Cargo, now: Moment) -> Offer {
       cargo.cancel(number)
       return cargo.offer_numbered(number)
     }
+    :postpone(number, loading, discharge) => {
+      offer = cargo.offer_numbered(number)
+      if offer.status is not :agreed(_) { fail Refusal.is_not_agreed(offer) }
+      cargo.postpone(number, on_later_days(offer.terms.voyage, loading, discharge))
+    }
   }
 
   cargo.offers.last() else panic("a request that succeeds has an offer")
@@ -104,6 +111,11 @@ pub spec fn Request.is_met_by(self, before: Offer?, made: Offer, now: Moment) ->
       and if before is some(was) and was.id.number == number {
         was == Offer { ..made, status: :agreed(at) }
       }
+    :postpone(number, loading, discharge) => before is some(was)
+      and was.id.number == number
+      and made.postpones(was)
+      and made.terms.voyage.load.day == loading
+      and made.terms.voyage.discharge.day == discharge
   }
 }
 
@@ -133,6 +145,11 @@ fn Changes.applied_to(self, terms: Terms) -> Terms {
     rate: @rate else terms.rate,
     deadline: @deadline else terms.deadline,
   }
+}
+
+fn on_later_days(voyage: Voyage, loading: time.Date, discharge: time.Date) -> Voyage {
+  if loading <= voyage.load.day { fail BadDates.loading_not_later }
+  voyage_between(Call { ..voyage.load, day: loading }, Call { ..voyage.discharge, day: discharge })
 }
 
 pub fn voyage_between(load: Call, discharge: Call) -> Voyage {

@@ -267,6 +267,31 @@ pub fn Schedule.check_release(self, sailing: Table, cargo: Name) {
   }
 }
 
+// Fails unless the later voyage can be sailed, and she can go on from it to each promise that came
+// after the one that it replaces.
+pub fn Schedule.check_postponement(self, sailing: Table, held: Offer, later: Offer) {
+  spec others = @without(held.id.cargo).upcoming
+  spec end = later.terms.voyage.discharge
+  claim succeeds
+    == (sailing.arrives_in_time(later.terms.voyage.load, end) and every promise in others {
+      promise.terms.voyage.load.day < held.terms.voyage.load.day
+        or sailing.arrives_in_time(end, promise.terms.voyage.load)
+    })
+
+  voyage = later.terms.voyage
+  @check_passage(sailing, :own_dates, voyage.load, voyage.discharge)
+  for promise in @without(held.id.cargo).upcoming {
+    load = promise.terms.voyage.load
+    if load.day >= held.terms.voyage.load.day {
+      @check_passage(sailing, :promise(promise), voyage.discharge, load)
+    }
+  }
+}
+
+fn Schedule.check_passage(self, sailing: Table, cause: Cause, from: Call, to: Call) {
+  if passage(sailing, cause, from, to) is some(found) { fail @blocked_by(sailing, found) }
+}
+
 // Whether this agreed voyage is her first, and she'd be late for it unless she has already left.
 pub fn Schedule.may_have_sailed_for(self, sailing: Table, voyage: Voyage) -> Bool {
   claim result

@@ -19,13 +19,23 @@ pub fn offer(shown: Offer) -> Text {
 fn status(of: Offer) -> Text {
   match of.status {
     :open => "open until {moment(of.terms.deadline)}"
-    :agreed(at) => "agreed at {moment(at)}"
+    :agreed(at) => agreement(of, at)
     :expired => "expired at {moment(of.terms.deadline)}"
     :declined => "declined"
-    :countered => "replaced by {of.id.cargo}/{of.id.number + 1}"
-    :canceled(at) => "agreed at {moment(at)}, canceled"
+    :countered => replacement(of)
+    :canceled(at) => "{agreement(of, at)}, canceled"
+    :postponed(at) => "{agreement(of, at)}, {replacement(of)}"
   }
 }
+
+fn agreement(of: Offer, at: Moment) -> Text {
+  match of.in_place_of {
+    some(postponed) => "agreed in place of {postponed}"
+    none => "agreed at {moment(at)}"
+  }
+}
+
+fn replacement(of: Offer) -> Text { "replaced by {of.id.cargo}/{of.id.number + 1}" }
 
 fn moment(at: Moment) -> Text { "{time.format(at).cut('.').0}Z" }
 
