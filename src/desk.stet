@@ -11,7 +11,7 @@ import ./names { Name }
 import ./offers { Cargo, Offer }
 import ./requests { Request }
 import ./sailing { Call, Table }
-import ./schedules { Schedule }
+import ./schedules { Blocked, Schedule }
 import ./store { Problem, Ship, Store }
 import ./waiting { LateWait }
 
@@ -100,7 +100,12 @@ pub fn add_ship(store: Store, name: Name, position: Call) -> Schedule {
   if store.has_ship(name) { fail Problem.ship_exists(name) }
 
   // A ship that's added again, after her file was lost, still has her promises.
-  save_position(store, Ship { name, position, cargoes: find_cargoes_of(store, name) }, now)
+  save_position(
+    store,
+    Ship { name, position, cargoes: find_cargoes_of(store, name) },
+    position,
+    now,
+  )
 }
 
 fn find_cargoes_of(store: Store, ship: Name) -> List<Name> {
@@ -122,17 +127,37 @@ pub fn report_position(store: Store, name: Name, position: Call) -> Schedule {
   _desk_lock = store.lock_desk(shared: true)
   _ship_locks = lock_ships(store, [name])
   now = begin(store)
-  save_position(store, Ship { ..store.load_ship(name), position, needs_position: false }, now)
+  save_position(store, store.load_ship(name), position, now)
 }
 
-fn save_position(store: Store, ship: Ship, now: Moment) -> Schedule {
+// Like `report_position`, but if her upcoming promises stand in the way, she's recorded as late.
+pub fn report_delay(store: Store, name: Name, position: Call) -> Schedule {
+  _desk_lock = store.lock_desk(shared: true)
+  _ship_locks = lock_ships(store, [name])
+  now = begin(store)
+  ship = store.load_ship(name)
+  save_position(store, ship, position, now) catch Blocked(_) | LateWait(_) {
+    save_delay(store, ship, position, now)
+  }
+}
+
+fn save_position(store: Store, ship: Ship, position: Call, now: Moment) -> Schedule {
   sailing = store.load_table()
-  check_ports(sailing, [ship.position])
+  check_ports(sailing, [position])
   promises = promises_of(store, ship, now)
-  moved = schedule_of(ship, promises, now).with_position(sailing, ship.position)
+  moved = schedule_of(ship, promises, now).with_position(sailing, position)
   waiting.refuse_any(waiting.late_waits(sailing, moved))
-  store.save_ship(ship)
+  store.save_ship(Ship { ..ship, position, needs_position: false, is_late: false })
   moved
+}
+
+fn save_delay(store: Store, ship: Ship, position: Call, now: Moment) -> Schedule {
+  sailing = store.load_table()
+  promises = promises_of(store, ship, now)
+  schedule_of(ship, promises, now).check_begun_voyage(sailing, position)
+  delayed = Ship { ..ship, position, is_late: true }
+  store.save_ship(delayed)
+  schedule_of(delayed, promises, now)
 }
 
 // Carries out a request, and returns the offer that it made or changed.
@@ -484,8 +509,10 @@ pub spec fn is_whole_schedule(schedule: Schedule) -> Bool {
   last Clock.now returned now
     and last promises_of(_, ship, found_at) returned promises
     and found_at == now
-    and schedule
-      == Schedule(ship.name, ship.position, promises, time.date(now), ship.needs_position)
+    and schedule == Schedule {
+      ..Schedule(ship.name, ship.position, promises, time.date(now), ship.needs_position),
+      is_late: ship.is_late,
+    }
 }
 
 // Its ship's position and cargoes are also those in her file.
@@ -506,7 +533,8 @@ fn load_schedule(store: Store, name: Name, now: Moment) -> Schedule {
 }
 
 fn schedule_of(ship: Ship, promises: [Offer], now: Moment) -> Schedule {
-  Schedule(ship.name, ship.position, promises, time.date(now), ship.needs_position)
+  schedule = Schedule(ship.name, ship.position, promises, time.date(now), ship.needs_position)
+  Schedule { ..schedule, is_late: ship.is_late }
 }
 
 fn check_ports(sailing: Table, calls: [Call]) {

@@ -8,7 +8,7 @@ import ./names { Customer, Name, VisibleName }
 import ./offers { OfferId, Refusal, Terms }
 import ./requests { BadDates, Changes, Request }
 import ./sailing { BadTable, Call, Table }
-import ./schedules { Blocked, NeedsPosition, Schedule }
+import ./schedules { Blocked, NeedsPosition, RunningLate, Schedule }
 import ./store { Problem, Store }
 import ./waiting { LateWait }
 import ./wording
@@ -114,6 +114,8 @@ type Command =
   // add a ship that's free at a port from a day
   | add_ship(ship: VisibleName, port: Name, day: time.Date)
   | position(ship: Name, port: Name, day: time.Date)  // report where and when a ship is next free
+  // report a ship's position even if she'd miss a promise, and so is running late
+  | delay(ship: Name, port: Name, day: time.Date)
   | offer(cargo: VisibleName, ship: Name, NewTerms)  // make a firm offer
   | counter(offer: OfferId, ChangedTerms)  // replace an open offer with one on other terms
   | substitute(offer: OfferId, ship: Name)  // move an offer or an agreed voyage to another ship
@@ -192,6 +194,9 @@ fn run(options: Options) {
     :position(ship, port, day) => {
       Console.print(wording.schedule(desk.report_position(store, ship, Call { port, day })))
     }
+    :delay(ship, port, day) => {
+      Console.print(wording.schedule(desk.report_delay(store, ship, Call { port, day })))
+    }
     :offer(cargo, ship, given) => trade(store, cargo, :offer(ship, given.terms()))
     :counter(id, given) => trade(store, id.cargo, :counter(id.number, given.changes()))
     :substitute(id, ship) => trade(store, id.cargo, :substitute(id.number, ship))
@@ -237,6 +242,7 @@ fn main() -> u8 {
       Blocked(blocked) => report(:refused, wording.blocked(blocked))
       LateWait(wait) => report(:refused, wording.late_wait(wait))
       NeedsPosition(needed) => report(:refused, "{needed.ship} needs a new position")
+      RunningLate(late) => report(:refused, "{late.ship} is running late")
       Refusal(refusal) => report(:refused, wording.refusal(refusal))
       BadDates(bad) => report(:mistaken, bad.message)
       BadTable(bad) => report(:mistaken, "the table can't be used: {bad.reason}")

@@ -1348,6 +1348,83 @@ test "a voyage that an old copy of her file hides can be canceled, but not postp
   })
 }
 
+const running_late = "aurora is running late"
+
+test "a delay is just a position where that's taken, mistaken or ruled out by a voyage under way"
+    with scenarios {
+  with_voyage_under_way(_ => {
+    given("offer jet aurora {jet_terms} --reply-by {noon(27)}")
+    (arguments, exit_code) = each(
+      ("aurora b 2040-01-14", 0),
+      ("aurora x 2040-01-14", 2),
+      ("ceres b 2040-01-14", 2),
+      ("aurora b 2040-01-11", 1),
+      ("aurora a 2040-01-13", 1),
+    )
+    ran = run_command("delay {arguments}")
+    expect ran.exit_code == exit_code and changing_nothing("position {arguments}") == ran
+  })
+}
+
+test "a late ship gains no promise until a position is taken, but those that she has stand"
+    with scenarios {
+  with_ship_on_her_way(() => {
+    given("offer jet aurora {jet_terms} --reply-by {noon(20)}")
+    given("substitute crude/1 borea")
+    heading = "aurora: running late, free at a 2040-01-25"
+    expect output("delay aurora a {day(25)}").starts_with("{heading}\n  jet/1")
+    for command in [
+      "counter jet/1 --rate WS90",
+      "substitute crude/1 aurora",
+      "offer fuel aurora --to Bolt --load b {day(50)} --discharge a {day(52)} --reply-by {noon(3)}",
+    ] {
+      expect changing_nothing(command) == failure(1, running_late)
+    }
+
+    expect changing_nothing("position aurora a {day(25)}").exit_code == 1
+    given("sailing-days days.csv")
+    given(
+      each("accept jet/1", "decline jet/1", "substitute jet/1 borea", "substitute jet/1 aurora")
+    )
+    expect output("schedule").starts_with(heading)
+    expect output("{each("position", "delay")} aurora a {day(2)}").starts_with("aurora: free at a")
+    given("offer diesel aurora {at_a}")
+  })
+}
+
+test "a delay that only keeps her from waiting for an answer makes her late too" with scenarios {
+  with_desk(() => {
+    given("position aurora b 2040-01-01")
+    given("offer jet aurora {jet_terms} --reply-by {noon(27)}")
+    expect output("delay aurora a 2040-01-01").starts_with("aurora: running late, free at a")
+  })
+}
+
+test "what's left on a late ship never holds up moving or canceling a voyage" with scenarios {
+  with_offer_after_agreed_voyage((_, _) => {
+    given("delay aurora a {day(2)}")
+    given(each("substitute crude/1 borea", "cancel crude/1"))
+    expect output("schedule").starts_with("aurora: running late, free at a 2040-01-02\n  jet/1")
+  })
+}
+
+test "a table needn't get a late ship to her promises, but they have to be sailable and fit"
+    with scenarios {
+  with_desk(() => {
+    first = agree("crude", "a", 10, "b", 12)
+    second = agree("jet", "c", 15, "c", 16)
+    given("delay aurora c {day(5)}")
+    write_file("new.csv", "from,to,days\na,b,3\nb,c,3\n")
+    expect changing_nothing("sailing-days new.csv")
+      == stranded(first, "from a 2040-01-10 to b 2040-01-12 is 2 days, and sailing takes 3")
+    write_file("new.csv", "from,to,days\na,b,2\nb,c,4\n")
+    expect changing_nothing("sailing-days new.csv")
+      == stranded(second, "from b 2040-01-12 to c 2040-01-15 is 3 days, and sailing takes 4")
+    write_file("new.csv", "from,to,days\na,b,2\nb,c,3\n")
+    given("sailing-days new.csv")
+  })
+}
+
 const ships: List<Text> = ["aurora", "borea"]
 const ports: List<Text> = ["a", "b", "c"]
 

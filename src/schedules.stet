@@ -12,6 +12,7 @@ pub data Schedule {
   last_begun: Offer?,
   upcoming: List<Offer>,
   needs_position: Bool,
+  is_late: Bool = false,
 }
 
 // A passage that a voyage would need and the table doesn't allow, and what makes it necessary.
@@ -22,6 +23,7 @@ pub type Cause = own_dates | position | promise(Offer)
 pub data Blocked { ship: Name, obstacle: Obstacle, sailing_days: Size? }
 
 pub data NeedsPosition { ship: Name }
+pub data RunningLate { ship: Name }
 
 pub fn Schedule.new(
   ship: Name,
@@ -36,7 +38,7 @@ pub fn Schedule.new(
   }
 
   claim result.ship == ship and result.position == position and result.today == today
-  claim result.needs_position == needs_position
+  claim result.needs_position == needs_position and not result.is_late
   claim every promise in result.upcoming {
     promises.has(promise) and promise.terms.voyage.load.day >= today
   }
@@ -84,6 +86,16 @@ pub spec fn can_honor(sailing: Table, start: Call, promises: [Offer]) -> Bool {
         first == second or can_sail_both(sailing, first.terms.voyage, second.terms.voyage)
       }
     }
+}
+
+// What's left of `can_honor` for a ship that's late, wherever she is.
+pub spec fn fit_together(sailing: Table, promises: [Offer]) -> Bool {
+  every first in promises {
+    sailing.arrives_in_time(first.terms.voyage.load, first.terms.voyage.discharge)
+      and every second in promises {
+        first == second or can_sail_both(sailing, first.terms.voyage, second.terms.voyage)
+      }
+  }
 }
 
 pub spec fn can_sail(sailing: Table, start: Call, voyage: Voyage) -> Bool {
@@ -220,7 +232,8 @@ pub proof fn losing_open_offers_strands_nothing(
 // Fails unless the ship can keep this promise along with those that she has made for other cargoes.
 pub fn Schedule.check_promise(self, sailing: Table, promise: Offer) {
   spec others = @without(promise.id.cargo)
-  claim succeeds == (not @needs_position and others.has_room(sailing, promise.terms.voyage))
+  claim succeeds
+    == (not @is_late and not @needs_position and others.has_room(sailing, promise.terms.voyage))
   claim if succeeds and can_honor(sailing, @free_at(), @upcoming) {
     can_honor(sailing, @free_at(), others.upcoming + [promise])
   }
@@ -232,6 +245,7 @@ pub fn Schedule.check_promise(self, sailing: Table, promise: Offer) {
     can_still_honor(sailing, @free_at(), others.upcoming + [promise], @today)
   }
 
+  if @is_late { fail RunningLate { ship: @ship } }
   if @needs_position { fail NeedsPosition { ship: @ship } }
   if @without(promise.id.cargo).obstacle(sailing, promise.terms.voyage) is some(obstacle) {
     fail @blocked_by(sailing, obstacle)
@@ -249,14 +263,16 @@ pub fn Schedule.check_not_begun(self, promise: Offer) {
 
 // Fails with an open offer that the ship would no longer reach if she gave up this cargo, since she
 // could then no longer be taken to have left for it. One that's already out of reach doesn't count,
-// as keeping the cargo wouldn't help it.
+// as keeping the cargo wouldn't help it. Nothing holds a late ship to a cargo.
 pub fn Schedule.check_release(self, sailing: Table, cargo: Name) {
   spec left = @without(cargo).upcoming
   spec now = Call { port: @free_at().port, day: @today }
-  claim succeeds == strands_nothing(sailing, now, @upcoming, left)
-  claim if succeeds and can_still_honor(sailing, @free_at(), @upcoming, @today) {
+  claim succeeds == (@is_late or strands_nothing(sailing, now, @upcoming, left))
+  claim if succeeds and not @is_late and can_still_honor(sailing, @free_at(), @upcoming, @today) {
     can_still_honor(sailing, @free_at(), left, @today)
   }
+
+  if @is_late { return }
 
   rest = @without(cargo)
   for promise in rest.upcoming {
@@ -329,12 +345,19 @@ pub spec fn Schedule.can_be_free_at(self, sailing: Table, free: Call) -> Bool {
 // Fails with a promise that the ship couldn't keep, as after a change of table or position.
 pub fn Schedule.check_all(self, sailing: Table) {
   claim succeeds
-    == (can_still_honor(sailing, @free_at(), @upcoming, @today)
+    == ((@is_late or can_still_honor(sailing, @free_at(), @upcoming, @today))
+      and fit_together(sailing, @upcoming)
       and @can_be_free_at(sailing, @free_at()))
 
   if @obstacle_to_finishing(sailing) is some(found) { fail @blocked_by(sailing, found) }
   for promise in @upcoming {
-    if @obstacle_to_keeping(sailing, promise) is some(found) { fail @blocked_by(sailing, found) }
+    obstacle = if @is_late {
+      @misfit(sailing, promise)
+    } else {
+      @obstacle_to_keeping(sailing, promise)
+    }
+
+    if obstacle is some(found) { fail @blocked_by(sailing, found) }
   }
 }
 
@@ -367,19 +390,38 @@ fn Schedule.obstacle_to_keeping(self, sailing: Table, promise: Offer) -> Obstacl
 
   voyage = promise.terms.voyage
   start = if promise.status is :agreed(_) { @free_at() } else { @departure(voyage) }
-  passage(sailing, :promise(promise), start, voyage.load)
-    else passage(sailing, :promise(promise), voyage.load, voyage.discharge)
+  passage(sailing, :promise(promise), start, voyage.load) else @misfit(sailing, promise)
+}
+
+// What keeps a promise from being sailed, or from fitting with her others.
+fn Schedule.misfit(self, sailing: Table, promise: Offer) -> Obstacle? {
+  voyage = promise.terms.voyage
+  passage(sailing, :promise(promise), voyage.load, voyage.discharge)
     else first_clash(sailing, @upcoming.filter(other => other != promise), voyage)
 }
 
 // A trader's report of where the ship is free is believed, unless it contradicts a promise.
 pub fn Schedule.with_position(self, sailing: Table, position: Call) -> Schedule {
   claim if succeeds { result.free_at() == position }
-  claim if succeeds { result == Schedule { ..self, position } }
+  claim if succeeds {
+    result == Schedule { ..self, position, needs_position: false, is_late: false }
+  }
+
   claim succeeds
     == (can_still_honor(sailing, position, @upcoming, @today)
       and @can_be_free_at(sailing, position)
       and not @cuts_voyage_short(sailing, position))
+
+  @check_begun_voyage(sailing, position)
+  moved = Schedule { ..self, position, needs_position: false, is_late: false }
+  moved.check_all(sailing)
+  moved
+}
+
+// Fails if a voyage that has begun rules the position out, which not even a delay can get past.
+pub fn Schedule.check_begun_voyage(self, sailing: Table, position: Call) {
+  claim succeeds
+    == (@can_be_free_at(sailing, position) and not @cuts_voyage_short(sailing, position))
 
   if @last_begun is some(begun) {
     end = begun.terms.voyage.discharge
@@ -389,8 +431,7 @@ pub fn Schedule.with_position(self, sailing: Table, position: Call) -> Schedule 
   }
 
   moved = Schedule { ..self, position }
-  moved.check_all(sailing)
-  moved
+  if moved.obstacle_to_finishing(sailing) is some(found) { fail @blocked_by(sailing, found) }
 }
 
 // The position is before the end of a voyage that has begun, or too far from one that's under way.

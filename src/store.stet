@@ -10,8 +10,16 @@ pub data Store { folder: Path, wait: Duration }
 
 // `cargoes` has every cargo that holds the ship, and may have others. Only a cargo's own file says
 // what has been promised for it. She needs a position if she may have sailed for a voyage that was
-// then moved off her, canceled or postponed.
-pub data Ship { name: Name, position: Call, cargoes: List<Name>, needs_position: Bool = false }
+// then moved off her, canceled or postponed. She's late if her position was recorded by `delay`
+// in spite of her promises.
+pub data Ship {
+  name: Name,
+  position: Call,
+  cargoes: List<Name>,
+  needs_position: Bool = false,
+  is_late: Bool = false,
+}
+
 Ship is Json { is_saved = true }
 
 pub type Problem =

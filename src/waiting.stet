@@ -1,4 +1,5 @@
 // Where a ship may be waiting while an offer is open, and whether she could still load in time.
+// None of that is asked of a ship that's running late.
 import time
 import ./names { Name }
 import ./offers { Offer, Voyage }
@@ -167,8 +168,10 @@ fn soonest_first(day: time.Date?) -> Int { day?.day_number() else Int.min_value(
 
 // Every open offer is judged from every port, as for a new table or position.
 pub fn late_waits(sailing: Table, schedule: Schedule) -> List<LateWait> {
-  claim result.is_empty() == can_wait(sailing, schedule.free_at().port, schedule.upcoming)
+  claim result.is_empty()
+    == (schedule.is_late or can_wait(sailing, schedule.free_at().port, schedule.upcoming))
 
+  if schedule.is_late { return [] }
   schedule.upcoming.filter_map(offer => late_wait(sailing, schedule, offer, none))
 }
 
@@ -186,7 +189,10 @@ pub fn added_by_promise(sailing: Table, schedule: Schedule, promise: Offer) -> L
 pub fn added_by_release(sailing: Table, schedule: Schedule, cargo: Name) -> List<LateWait> {
   spec left = schedule.without(cargo).upcoming
   claim result.is_empty()
-    == adds_no_late_wait(sailing, schedule.free_at().port, schedule.upcoming, left)
+    == (schedule.is_late
+      or adds_no_late_wait(sailing, schedule.free_at().port, schedule.upcoming, left))
+
+  if schedule.is_late { return [] }
 
   after = schedule.without(cargo)
   after.upcoming.filter_map(offer => late_wait(sailing, after, offer, schedule))

@@ -44,7 +44,14 @@ pub fn history(cargo: Name, made: [Offer]) -> Text {
 }
 
 pub fn schedule(shown: Schedule) -> Text {
-  state = if shown.needs_position { "needs a new position, last free" } else { "free" }
+  state = if shown.is_late {
+    "running late, free"
+  } else if shown.needs_position {
+    "needs a new position, last free"
+  } else {
+    "free"
+  }
+
   var text = "{shown.ship}: {state} at {shown.free_at()}"
   if shown.last_begun is some(begun) and begun.terms.voyage.discharge.day >= shown.today {
     text.add("\n  {offer(begun)}")
