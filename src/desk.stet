@@ -70,7 +70,7 @@ fn check_fleet(store: Store, sailing: Table) {
       }
     }
 
-    schedule = load_schedule(store, name, now)
+    schedule = load_schedule(store, sailing, name, now)
     schedule.check_all(sailing)
     late.append(waiting.late_waits(sailing, schedule))
   }
@@ -145,7 +145,7 @@ fn save_position(store: Store, ship: Ship, position: Call, now: Moment) -> Sched
   sailing = store.load_table()
   check_ports(sailing, [position])
   promises = promises_of(store, ship, now)
-  moved = schedule_of(ship, promises, now).with_position(sailing, position)
+  moved = schedule_of(sailing, ship, promises, now).with_position(sailing, position)
   waiting.refuse_any(waiting.late_waits(sailing, moved))
   store.save_ship(Ship { ..ship, position, needs_position: false, is_late: false })
   moved
@@ -154,10 +154,10 @@ fn save_position(store: Store, ship: Ship, position: Call, now: Moment) -> Sched
 fn save_delay(store: Store, ship: Ship, position: Call, now: Moment) -> Schedule {
   sailing = store.load_table()
   promises = promises_of(store, ship, now)
-  schedule_of(ship, promises, now).check_begun_voyage(sailing, position)
+  schedule_of(sailing, ship, promises, now).check_begun_voyage(sailing, position)
   delayed = Ship { ..ship, position, is_late: true }
   store.save_ship(delayed)
-  schedule_of(delayed, promises, now)
+  schedule_of(sailing, delayed, promises, now)
 }
 
 // Carries out a request, and returns the offer that it made or changed.
@@ -229,7 +229,7 @@ pub fn trade(store: Store, name: Name, request: Request) -> Offer {
 // An open offer needs no such check, since it's never what keeps another promise in reach.
 fn release(store: Store, held: Offer, successor: Offer?, now: Moment) {
   sailing = store.load_table()
-  schedule = load_schedule(store, held.ship, now)
+  schedule = load_schedule(store, sailing, held.ship, now)
   schedule.check_not_begun(held)
   has_sailed = schedule.may_have_sailed_for(sailing, held.terms.voyage)
   if successor is some(later) and later.ship == held.ship {
@@ -288,7 +288,7 @@ fn reserve(store: Store, sailing: Table, promise: Offer, left_behind: [LateWait]
   check_ports(sailing, [promise.terms.voyage.load, promise.terms.voyage.discharge])
   ship = store.load_ship(promise.ship)
   promises = promises_of(store, ship, now)
-  schedule = schedule_of(ship, promises, now)
+  schedule = schedule_of(sailing, ship, promises, now)
   schedule.check_promise(sailing, promise)
   waiting.refuse_any(waiting.added_by_promise(sailing, schedule, promise) + left_behind)
 
@@ -340,7 +340,8 @@ pub fn expire(store: Store, name: Name) -> List<Offer> {
 pub fn ship_schedule(store: Store, name: Name) -> Schedule {
   _desk_lock = store.lock_desk(shared: true)
   _ship_locks = lock_ships(store, [name])
-  load_schedule(store, name, begin(store))
+  now = begin(store)
+  load_schedule(store, table_for_marks(store, [name]), name, now)
 }
 
 // Locks the whole desk, so that the schedules are all from one moment.
@@ -348,7 +349,14 @@ pub fn fleet_schedules(store: Store) -> List<Schedule> {
   _desk_lock = store.lock_desk(shared: false)
   now = begin(store)
   check_promises_are_listed(store, now)
-  store.ship_names().map(name => load_schedule(store, name, now))
+  ships = store.ship_names()
+  sailing = table_for_marks(store, ships)
+  ships.map(name => load_schedule(store, sailing, name, now))
+}
+
+// Only a late ship's schedule depends on the table, so others don't wait for it to be read.
+fn table_for_marks(store: Store, ships: [Name]) -> Table {
+  if ships.any(name => store.load_ship(name).is_late) { store.load_table() } else { Table.empty() }
 }
 
 // Read the cargo again after this, since its offer may be expired during the wait for its ship.
@@ -509,9 +517,16 @@ pub spec fn is_whole_schedule(schedule: Schedule) -> Bool {
   last Clock.now returned now
     and last promises_of(_, ship, found_at) returned promises
     and found_at == now
-    and schedule == Schedule {
-      ..Schedule(ship.name, ship.position, promises, time.date(now), ship.needs_position),
-      is_late: ship.is_late,
+    and if ship.is_late {
+      last Schedule.running_late(
+        _,
+        ship.name,
+        ship.position,
+        promises,
+        time.date(now),
+      ) returned schedule
+    } else {
+      schedule == Schedule(ship.name, ship.position, promises, time.date(now), ship.needs_position)
     }
 }
 
@@ -527,14 +542,17 @@ pub spec fn is_filed_table(sailing: Table) -> Bool {
   last Store.load_table returned filed and identical(filed, sailing)
 }
 
-fn load_schedule(store: Store, name: Name, now: Moment) -> Schedule {
+fn load_schedule(store: Store, sailing: Table, name: Name, now: Moment) -> Schedule {
   ship = store.load_ship(name)
-  schedule_of(ship, promises_of(store, ship, now), now)
+  schedule_of(sailing, ship, promises_of(store, ship, now), now)
 }
 
-fn schedule_of(ship: Ship, promises: [Offer], now: Moment) -> Schedule {
-  schedule = Schedule(ship.name, ship.position, promises, time.date(now), ship.needs_position)
-  Schedule { ..schedule, is_late: ship.is_late }
+fn schedule_of(sailing: Table, ship: Ship, promises: [Offer], now: Moment) -> Schedule {
+  if ship.is_late {
+    Schedule.running_late(sailing, ship.name, ship.position, promises, time.date(now))
+  } else {
+    Schedule(ship.name, ship.position, promises, time.date(now), ship.needs_position)
+  }
 }
 
 fn check_ports(sailing: Table, calls: [Call]) {

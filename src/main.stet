@@ -3,6 +3,7 @@ import cli
 import io
 import settings
 import time
+import ./delays { Miss }
 import ./desk
 import ./names { Customer, Name, VisibleName }
 import ./offers { OfferId, Refusal, Terms }
@@ -243,6 +244,7 @@ fn main() -> u8 {
       LateWait(wait) => report(:refused, wording.late_wait(wait))
       NeedsPosition(needed) => report(:refused, "{needed.ship} needs a new position")
       RunningLate(late) => report(:refused, "{late.ship} is running late")
+      Miss(miss) => report(:refused, "{miss.promise.ship} would be {wording.mark(miss.mark)}")
       Refusal(refusal) => report(:refused, wording.refusal(refusal))
       BadDates(bad) => report(:mistaken, bad.message)
       BadTable(bad) => report(:mistaken, "the table can't be used: {bad.reason}")

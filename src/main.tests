@@ -1395,8 +1395,11 @@ test "a late ship gains no promise until a position is taken, but those that she
 test "a delay that only keeps her from waiting for an answer makes her late too" with scenarios {
   with_desk(() => {
     given("position aurora b 2040-01-01")
-    given("offer jet aurora {jet_terms} --reply-by {noon(27)}")
-    expect output("delay aurora a 2040-01-01").starts_with("aurora: running late, free at a")
+    offer = output("offer jet aurora {jet_terms} --reply-by {noon(27)}")
+    heading = "aurora: running late, free at a 2040-01-01"
+    expect output("delay aurora a 2040-01-01") == "{heading}\n  {offer}, 6 days late"
+    agreed = output("accept jet/1")
+    expect output("schedule aurora") == "{heading}\n  {agreed}"
   })
 }
 
@@ -1422,6 +1425,112 @@ test "a table needn't get a late ship to her promises, but they have to be saila
       == stranded(second, "from b 2040-01-12 to c 2040-01-15 is 3 days, and sailing takes 4")
     write_file("new.csv", "from,to,days\na,b,2\nb,c,3\n")
     given("sailing-days new.csv")
+  })
+}
+
+test "a postponement is refused if the voyage would still be out of reach" with scenarios {
+  with_desk(() => {
+    agreed = agree("crude", "b", 10, "a", 12)
+    expect output("delay aurora d {day(1)}").ends_with("{agreed}, out of reach")
+    expect changing_nothing(postpone_crude) == failure(1, "aurora would be out of reach")
+  })
+}
+
+test "only a late ship's schedule needs the table" with scenarios {
+  with_ship_on_her_way(() => {
+    given("delay aurora a {day(2)}")
+    write_file("desk/sailing-days.csv", "from,to,days\na,b,soon\n")
+    expect run_command(each("schedule", "schedule aurora")).exit_code == 4
+    given("schedule borea")
+  })
+}
+
+// Writes a cargo's file, with one offer of aurora, as an earlier release did.
+fn write_old_cargo(cargo: Str, parties: Str, load: (Str, Str), discharge: (Str, Str), status: Str) {
+  calls = [load, discharge].map(((port, date)) => "\{\"port\": \"{port}\", \"day\": \"{date}\"}")
+  write_file(
+    "desk/cargoes/{cargo}.json",
+    """
+      \{"name": "{cargo}", "offers": [\{"id": "{cargo}/1", "ship": "aurora", "terms": \{{parties},
+      "voyage": \{"load": {calls[0]}, "discharge": {calls[1]}},
+      "deadline": "2040-02-20T17:00:00.000Z"}, "status": {status}}]}
+      """,
+  )
+}
+
+fn with_three_atlantic_promises(scene: fn()) {
+  with_atlantic_desk(() => {
+    write_file(
+      "desk/sailing-days.csv",
+      """
+        from,to,days
+        Rotterdam,Houston,16
+        Rotterdam,Bonny,14
+        Rotterdam,Ras Tanura,21
+        Houston,Bonny,20
+        Houston,Ras Tanura,31
+        Bonny,Ras Tanura,24
+        """,
+    )
+    write_file(
+      "desk/ships/aurora.json",
+      `{"name": "aurora", "position": {"port": "rotterdam", "day": "2040-03-01"}, `
+        + `"cargoes": ["crude", "diesel", "fuel"]}`,
+    )
+
+    agreed = `{"agreed": "2040-02-19T09:00:00.000Z"}`
+    write_old_cargo(
+      "crude",
+      `"customer": "Acme", "rate": "WS 85"`,
+      ("bonny", "2040-03-15"),
+      ("houston", "2040-04-08"),
+      agreed,
+    )
+    write_old_cargo(
+      "diesel",
+      `"customer": "Bolt"`,
+      ("houston", "2040-04-10"),
+      ("rotterdam", "2040-04-28"),
+      agreed,
+    )
+    write_old_cargo(
+      "fuel",
+      `"customer": "Cole"`,
+      ("bonny", "2040-05-13"),
+      ("houston", "2040-06-04"),
+      `"open"`,
+    )
+    scene()
+  })
+}
+
+test "a ship that's held three days has a voyage postponed and then canceled" with scenarios {
+  with_three_atlantic_promises(() => {
+    agreed = "agreed at 2040-02-19T09:00:00Z"
+    first = "crude/1: aurora for Acme at WS 85, bonny 2040-03-15 to houston 2040-04-08, {agreed}"
+    next = "diesel/1: aurora for Bolt, houston 2040-04-10 to rotterdam 2040-04-28, {agreed}"
+    deadline = "2040-02-20T17:00:00Z"
+    fuel = "fuel/1: aurora for Cole, bonny 2040-05-13 to houston 2040-06-04, open until {deadline}"
+    free = "free at rotterdam 2040-03-04"
+    expect output("delay Aurora Rotterdam 2040-03-04")
+      == "aurora: running late, {free}\n  {first}, 3 days late\n  {next}, 1 day late\n  {fuel}"
+
+    voyage = "--load Houston 2040-08-01 --discharge Rotterdam 2040-08-19"
+    expect run_command("offer naphtha Aurora --to Dale {voyage} --reply-by {deadline}")
+      == failure(1, running_late)
+    expect changing_nothing("postpone crude/1 2040-03-18 2040-04-11") == stranded(
+      next,
+      "aurora would be due at houston 2040-04-10, but not free until houston 2040-04-11",
+    )
+    expect changing_nothing("postpone crude/1 2040-03-17 2040-04-10")
+      == failure(1, "aurora would be 1 day late")
+
+    later = "bonny 2040-03-18 to houston 2040-04-10"
+    second = "crude/2: aurora for Acme at WS 85, {later}, agreed in place of crude/1"
+    expect output("postpone crude/1 2040-03-18 2040-04-10") == second
+    expect output("cancel crude/2") == "{second}, canceled"
+    expect output("history crude") == "{first}, replaced by crude/2\n{second}, canceled"
+    expect output("position Aurora Rotterdam 2040-03-04") == "aurora: {free}\n  {next}\n  {fuel}"
   })
 }
 

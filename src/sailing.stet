@@ -42,6 +42,8 @@ pub fn Table.parse(text: Str) -> Table {
   Table { routes }
 }
 
+pub fn Table.empty() -> Table { Table { routes: Map() } }
+
 pub fn Table.days(self, from: Name, to: Name) -> Size? { @routes.get((from, to)) }
 
 pub fn Table.has_port(self, port: Name) -> Bool { @days(port, port) is not none }

@@ -1,5 +1,6 @@
 // What a ship has promised, and whether she can promise one more voyage.
 import time
+import ./delays { Miss }
 import ./names { Name }
 import ./offers { Offer, Refusal, Voyage }
 import ./sailing { Call, Table }
@@ -13,6 +14,7 @@ pub data Schedule {
   upcoming: List<Offer>,
   needs_position: Bool,
   is_late: Bool = false,
+  missed: List<Miss> = [],  // Only a late ship's promises are marked.
 }
 
 // A passage that a voyage would need and the table doesn't allow, and what makes it necessary.
@@ -60,6 +62,18 @@ pub fn Schedule.new(
   upcoming = promises.filter(promise => promise.terms.voyage.load.day >= today)
   last_begun = begun.max_by(promise => promise.terms.voyage.discharge.day)
   Schedule { ship, today, position, last_begun, upcoming, needs_position }
+}
+
+pub fn Schedule.running_late(
+  sailing: Table,
+  ship: Name,
+  position: Call,
+  promises: [Offer],
+  today: time.Date,
+) -> Schedule {
+  schedule = Schedule(ship, position, promises, today)
+  missed = delays.misses(sailing, schedule.free_at(), schedule.upcoming)
+  Schedule { ..schedule, is_late: true, missed }
 }
 
 // Where and when the ship is free to sail for her upcoming voyages.
@@ -284,23 +298,33 @@ pub fn Schedule.check_release(self, sailing: Table, cargo: Name) {
 }
 
 // Fails unless the later voyage can be sailed, and she can go on from it to each promise that came
-// after the one that it replaces.
+// after the one that it replaces. It then fails with its mark, if it would have one.
 pub fn Schedule.check_postponement(self, sailing: Table, held: Offer, later: Offer) {
   spec others = @without(held.id.cargo).upcoming
   spec end = later.terms.voyage.discharge
   claim succeeds
-    == (sailing.arrives_in_time(later.terms.voyage.load, end) and every promise in others {
-      promise.terms.voyage.load.day < held.terms.voyage.load.day
-        or sailing.arrives_in_time(end, promise.terms.voyage.load)
-    })
+    == (sailing.arrives_in_time(later.terms.voyage.load, end)
+      and every promise in others {
+        promise.terms.voyage.load.day < held.terms.voyage.load.day
+          or sailing.arrives_in_time(end, promise.terms.voyage.load)
+      }
+      and (not @is_late or every miss in delays.misses(sailing, @free_at(), others + [later]) {
+        miss.promise != later
+      }))
 
   voyage = later.terms.voyage
   @check_passage(sailing, :own_dates, voyage.load, voyage.discharge)
-  for promise in @without(held.id.cargo).upcoming {
+  rest = @without(held.id.cargo).upcoming
+  for promise in rest {
     load = promise.terms.voyage.load
     if load.day >= held.terms.voyage.load.day {
       @check_passage(sailing, :promise(promise), voyage.discharge, load)
     }
+  }
+
+  if not @is_late { return }
+  for miss in delays.misses(sailing, @free_at(), rest + [later]) {
+    if miss.promise == later { fail miss }
   }
 }
 

@@ -1,6 +1,7 @@
 // What the program says to a trader.
 import printf
 import time
+import ./delays { Mark }
 import ./offers { Offer, Refusal }
 import ./schedules { Blocked, Schedule }
 import ./store { Problem }
@@ -57,11 +58,20 @@ pub fn schedule(shown: Schedule) -> Text {
     text.add("\n  {offer(begun)}")
   }
 
+  marks = Map.of(shown.missed, miss => (miss.promise.id.cargo, miss.mark))
   for promise in shown.upcoming.sorted_by(held => held.terms.voyage.load.day) {
     text.add("\n  {offer(promise)}")
+    if marks.get(promise.id.cargo) is some(found) { text.add(", {mark(found)}") }
   }
 
   text
+}
+
+pub fn mark(shown: Mark) -> Text {
+  match shown {
+    :days_late(days) => if days == 1 { "1 day late" } else { "{days} days late" }
+    :out_of_reach => "out of reach"
+  }
 }
 
 pub fn refusal(met: Refusal) -> Text {
