@@ -147,15 +147,19 @@ fn save_position(store: Store, ship: Ship, position: Call, now: Moment) -> Sched
   promises = promises_of(store, ship, now)
   moved = schedule_of(sailing, ship, promises, now).with_position(sailing, position)
   waiting.refuse_any(waiting.late_waits(sailing, moved))
-  store.save_ship(Ship { ..ship, position, needs_position: false, is_late: false })
-  moved
+  reported = Ship { ..ship, position, needs_position: false, is_late: false, last_loading: none }
+  store.save_ship(reported)
+
+  // This differs from `moved` if a voyage that was held back has now begun.
+  schedule_of(sailing, reported, promises, now)
 }
 
 fn save_delay(store: Store, ship: Ship, position: Call, now: Moment) -> Schedule {
   sailing = store.load_table()
   promises = promises_of(store, ship, now)
-  schedule_of(sailing, ship, promises, now).check_begun_voyage(sailing, position)
-  delayed = Ship { ..ship, position, is_late: true }
+  schedule = schedule_of(sailing, ship, promises, now)
+  schedule.check_begun_voyage(sailing, position)
+  delayed = Ship { ..ship, position, is_late: true, last_loading: schedule.last_loading() }
   store.save_ship(delayed)
   schedule_of(sailing, delayed, promises, now)
 }
@@ -524,6 +528,7 @@ pub spec fn is_whole_schedule(schedule: Schedule) -> Bool {
         ship.position,
         promises,
         time.date(now),
+        ship.last_loading,
       ) returned schedule
     } else {
       schedule == Schedule(ship.name, ship.position, promises, time.date(now), ship.needs_position)
@@ -548,10 +553,11 @@ fn load_schedule(store: Store, sailing: Table, name: Name, now: Moment) -> Sched
 }
 
 fn schedule_of(sailing: Table, ship: Ship, promises: [Offer], now: Moment) -> Schedule {
+  today = time.date(now)
   if ship.is_late {
-    Schedule.running_late(sailing, ship.name, ship.position, promises, time.date(now))
+    Schedule.running_late(sailing, ship.name, ship.position, promises, today, ship.last_loading)
   } else {
-    Schedule(ship.name, ship.position, promises, time.date(now), ship.needs_position)
+    Schedule(ship.name, ship.position, promises, today, ship.needs_position)
   }
 }
 

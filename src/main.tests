@@ -1445,6 +1445,72 @@ test "only a late ship's schedule needs the table" with scenarios {
   })
 }
 
+// It's day 31. Aurora was reported a day too late for crude, though not for jet, which followed it.
+fn with_voyages_held_back(scene: fn(Str, Str)) {
+  with_desk(() => {
+    first = agree("crude", "a", 10, "b", 12)
+    second = agree("jet", "b", 30, "c", 35)
+    given("delay aurora a {day(11)}")
+    move_clock(24h * 30)
+    scene(first, second)
+  })
+}
+
+test "neither a marked voyage nor a later one begins, whatever is reported next" with scenarios {
+  with_voyages_held_back((first, second) => {
+    expect output("schedule aurora")
+      == "aurora: running late, free at a {day(11)}\n  {first}, 1 day late\n  {second}"
+    expect changing_nothing("position aurora c {day(40)}")
+      == stranded(first, "aurora would be due at a {day(10)}, but not free until c {day(40)}")
+    expect changing_nothing("substitute crude/1 borea")
+      == failure(1, "the loading day has passed\n  {first}")
+
+    delayed = output("delay aurora a {day(40)}")
+    expect delayed.ends_with("a {day(40)}\n  {first}, 30 days late\n  {second}, 12 days late")
+    move_clock(24h * 30)
+    expect output("schedule aurora") == delayed
+    expect output("cancel jet/1") == "{second}, canceled"
+  })
+}
+
+test "voyages that were held back begin once there's no mark" with scenarios {
+  with_voyages_held_back((_, second) => {
+    under_way = "free at c {day(35)}\n  {second}"
+    if each(true, false) {
+      expect output("{each("position", "delay")} aurora a {day(10)}") == "aurora: {under_way}"
+    } else {
+      given(each("cancel crude/1", postpone_crude))
+      expect output("schedule aurora") == "aurora: running late, {under_way}"
+    }
+
+    expect changing_nothing("cancel jet/1") == failure(1, "the loading day has passed\n  {second}")
+  })
+}
+
+// It's day 11. Aurora is late, but only for jet, and has loaded crude since she was reported.
+fn with_late_ship_under_way(scene: fn(Str, Str)) {
+  with_desk(() => {
+    agreed = agree("crude", "b", 10, "a", 12)
+    offer = offer_on_file("jet", "aurora {jet_terms}", noon(22))
+    given("delay aurora a {day(8)}")
+    move_clock(24h * 10)
+    scene(agreed, offer)
+  })
+}
+
+test "a voyage before the first mark begins, and no later delay takes that back" with scenarios {
+  with_late_ship_under_way((agreed, offer) => {
+    expect output("schedule aurora")
+      == "aurora: running late, free at a {day(12)}\n  {agreed}\n  {offer}, 1 day late"
+    expect changing_nothing("delay aurora a {day(11)}")
+      == stranded(agreed, "aurora would be due at a {day(11)}, but not free until a {day(12)}")
+    expect output("delay aurora a {day(25)}")
+      == "aurora: running late, free at a {day(25)}\n  {agreed}\n  {offer}, 4 days late"
+    expect changing_nothing(each("cancel crude/1", postpone_crude))
+      == failure(1, "the loading day has passed\n  {agreed}")
+  })
+}
+
 // Writes a cargo's file, with one offer of aurora, as an earlier release did.
 fn write_old_cargo(cargo: Str, parties: Str, load: (Str, Str), discharge: (Str, Str), status: Str) {
   calls = [load, discharge].map(((port, date)) => "\{\"port\": \"{port}\", \"day\": \"{date}\"}")

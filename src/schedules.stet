@@ -5,7 +5,8 @@ import ./names { Name }
 import ./offers { Offer, Refusal, Voyage }
 import ./sailing { Call, Table }
 
-// A ship's schedule as it stands on one day. A voyage is upcoming until its loading day has passed.
+// A ship's schedule as it stands on one day. A voyage is upcoming until its loading day has passed,
+// and for as long after that as it or an earlier one is marked.
 pub data Schedule {
   ship: Name,
   today: time.Date,
@@ -64,17 +65,38 @@ pub fn Schedule.new(
   Schedule { ship, today, position, last_begun, upcoming, needs_position }
 }
 
+// The voyages that load by `last_loading` have begun. Of the rest, none begins from the first
+// that's marked on.
 pub fn Schedule.running_late(
   sailing: Table,
   ship: Name,
   position: Call,
   promises: [Offer],
   today: time.Date,
+  last_loading: time.Date?,
 ) -> Schedule {
-  schedule = Schedule(ship, position, promises, today)
-  missed = delays.misses(sailing, schedule.free_at(), schedule.upcoming)
-  Schedule { ..schedule, is_late: true, missed }
+  pending = promises.filter(promise => loads_after(promise, last_loading))
+  reported = Schedule(ship, position, promises, first_loading(pending, today))
+  missed = delays.misses(sailing, reported.free_at(), reported.upcoming)
+  held_since = first_loading(missed.map(miss => miss.promise), today)
+  Schedule { ..Schedule(ship, position, promises, held_since), today, is_late: true, missed }
 }
+
+fn loads_after(promise: Offer, day: time.Date?) -> Bool {
+  promise.terms.voyage.load.day > (day else return true)
+}
+
+// The first day on which one of these promises loads, or `latest` if that's sooner.
+fn first_loading(promises: [Offer], latest: time.Date) -> time.Date {
+  var first = latest
+  for promise in promises {
+    if promise.terms.voyage.load.day < first { first = promise.terms.voyage.load.day }
+  }
+
+  first
+}
+
+pub fn Schedule.last_loading(self) -> time.Date? { @last_begun?.terms.voyage.load.day }
 
 // Where and when the ship is free to sail for her upcoming voyages.
 pub fn Schedule.free_at(self) -> Call {

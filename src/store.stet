@@ -1,6 +1,7 @@
 // The files in a desk's folder, and their locks. Each save replaces one whole file, durably.
 import io
 import json { Json }
+import time
 import ./names { Name }
 import ./offers { Cargo, Offer }
 import ./sailing { Call, Table }
@@ -11,13 +12,14 @@ pub data Store { folder: Path, wait: Duration }
 // `cargoes` has every cargo that holds the ship, and may have others. Only a cargo's own file says
 // what has been promised for it. She needs a position if she may have sailed for a voyage that was
 // then moved off her, canceled or postponed. She's late if her position was recorded by `delay`
-// in spite of her promises.
+// in spite of her promises. Her voyages that load by `last_loading` are then known to have begun.
 pub data Ship {
   name: Name,
   position: Call,
   cargoes: List<Name>,
   needs_position: Bool = false,
   is_late: Bool = false,
+  last_loading: time.Date? = none,
 }
 
 Ship is Json { is_saved = true }
