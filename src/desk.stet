@@ -22,7 +22,7 @@ pub data UnknownPort { port: Name }
 pub fn create(store: Store, table_text: Str) {
   sailing = Table.parse(table_text)
   _desk_lock = store.lock_new_desk()
-  check_fleet(store, sailing)
+  _ = check_fleet(store, sailing, sailing)
   store.save_table(table_text)
 }
 
@@ -30,11 +30,23 @@ pub fn replace_table(store: Store, table_text: Str) {
   sailing = Table.parse(table_text)
   _desk_lock = store.lock_desk(shared: false)
   check_promises_are_listed(store, begin(store))
-  check_fleet(store, sailing)
+
+  // A table that's damaged can still be replaced.
+  current = table_for_marks(store, store.ship_names()) catch Problem(_) { copy sailing }
+  for schedule in check_fleet(store, sailing, current) { record_last_loading(store, schedule) }
   store.save_table(table_text)
 }
 
-fn check_fleet(store: Store, sailing: Table) {
+// This has to come before a new table is saved, or a slower one could mark a voyage that has begun.
+fn record_last_loading(store: Store, schedule: Schedule) {
+  ship = store.load_ship(schedule.ship)
+  last_loading = schedule.last_loading()
+  if last_loading != ship.last_loading { store.save_ship(Ship { ..ship, last_loading }) }
+}
+
+// Checks every ship with `sailing`, and returns the schedules of those that are late. `current` is
+// the table that says which of their voyages have begun.
+fn check_fleet(store: Store, sailing: Table, current: Table) -> List<Schedule> {
   claim if succeeds {
     last Store.ship_names returned ships and every ship in ships {
       any Schedule.check_all(schedule, checked) returned _ {
@@ -56,7 +68,7 @@ fn check_fleet(store: Store, sailing: Table) {
 
   now = begin(store)
   ships = store.ship_names()
-  var late = List<LateWait>()
+  var late = List<LateWait>(), running_late = List<Schedule>()
   for at, name in ships {
     invariant every ship in ships[..at] {
       any Schedule.check_all(schedule, checked) returned _ {
@@ -70,12 +82,14 @@ fn check_fleet(store: Store, sailing: Table) {
       }
     }
 
-    schedule = load_schedule(store, sailing, name, now)
+    schedule = load_schedule(store, current, name, now)
     schedule.check_all(sailing)
     late.append(waiting.late_waits(sailing, schedule))
+    if schedule.is_late { running_late.push(schedule) }
   }
 
   waiting.refuse_any(late)
+  running_late
 }
 
 // Fails if a ship's file is lost, or is an old copy, so that it would hide one of her promises.

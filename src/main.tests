@@ -1511,6 +1511,33 @@ test "a voyage before the first mark begins, and no later delay takes that back"
   })
 }
 
+// With this, she couldn't have reached b in time to load crude there.
+const slower_to_b = "from,to,days\na,b,3\nb,a,2\nb,c,3\na,c,9\n"
+
+test "whatever fails, a slower table doesn't take back a voyage that a late ship has begun"
+    with scenarios {
+  with_late_ship_under_way((_, _) => {
+    schedule = output("schedule aurora")
+    write_file("slower.csv", slower_to_b)
+    _ = simulate(() => run_command("sailing-days slower.csv"))
+    power_loss()
+    expect output("schedule aurora") == schedule
+    given("sailing-days slower.csv")
+    expect output("schedule aurora") == schedule
+  })
+}
+
+test "a table has to fit a late ship's voyage under way, and can replace a damaged one"
+    with scenarios {
+  with_late_ship_under_way((agreed, _) => {
+    write_file("slower.csv", slower_to_b.replace("b,a,2", "b,a,3"))
+    expect changing_nothing("sailing-days slower.csv")
+      == stranded(agreed, "from b 2040-01-10 to a 2040-01-12 is 2 days, and sailing takes 3")
+    write_file("desk/sailing-days.csv", "from,to,days\na,b,soon\n")
+    given("sailing-days days.csv")
+  })
+}
+
 // Writes a cargo's file, with one offer of aurora, as an earlier release did.
 fn write_old_cargo(cargo: Str, parties: Str, load: (Str, Str), discharge: (Str, Str), status: Str) {
   calls = [load, discharge].map(((port, date)) => "\{\"port\": \"{port}\", \"day\": \"{date}\"}")
