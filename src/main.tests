@@ -1707,17 +1707,26 @@ fn random_partial_counter(edit expected: Model, at: Int, edit rng: random.Rng) -
   (command, if is_mistaken { 2 } else { exit_code_for(is_taken) })
 }
 
-// How `history` lists a deal. An agreed one goes on with the time of its acceptance.
+// How `history` lists a deal, apart from the time of its acceptance.
 fn history_line(deal: Deal) -> Text {
   trip = deal.trip
   voyage = "{ports[trip.from]} {day(trip.load)} to {ports[trip.to]} {day(trip.discharge)}"
   rate = if deal.rate is some(given) { " at {given}" } else { "" }
+  agreed = if deal.is_in_place_of_last {
+    "agreed in place of c{deal.cargo}/{deal.number - 1}"
+  } else {
+    "agreed"
+  }
+
+  replaced = "replaced by c{deal.cargo}/{deal.number + 1}"
   outcome = match deal.state {
     :open => "open until {day(deal.due)}T12:00:00Z"
-    :agreed => "agreed at"
+    :agreed => agreed
     :expired => "expired at {day(deal.due)}T12:00:00Z"
     :declined => "declined"
-    :replaced => "replaced by c{deal.cargo}/{deal.number + 1}"
+    :replaced => replaced
+    :canceled => "{agreed}, canceled"
+    :postponed => "{agreed}, {replaced}"
   }
 
   "c{deal.cargo}/{deal.number}: {ships[deal.ship]} for {deal.customer}{rate}, {voyage}, {outcome}"
@@ -1726,11 +1735,14 @@ fn history_line(deal: Deal) -> Text {
 // Every offer is on file with the model's ship, terms and outcome, and no other is.
 fn expect_histories(expected: Model) {
   for cargo, deals in expected.deals.group_by(deal => deal.cargo) {
-    history = output("history c{cargo}")
-    lines = history.lines()
-    expect lines.size == deals.size
-    for at, deal in deals { expect lines[at].starts_with(history_line(deal)) }
+    expect untimed(output("history c{cargo}")) == deals.map(history_line).join("\n")
   }
+}
+
+// Leaves out the time of each acceptance.
+fn untimed(listing: Str) -> Text {
+  (before, some(rest)) = listing.cut_text("agreed at ") else return listing
+  "{before}agreed{untimed(rest["2040-01-01T10:00:00Z".size..])}"
 }
 
 fn expect_positions_needed(expected: Model) {
@@ -1890,6 +1902,91 @@ test "a month of moving agreed voyages, among trades and positions, matches the 
       pass_a_day(edit expected, has_old_offers: false)
     }
   })
+}
+
+// Like `random_trade`, for a delay that may be from a past day.
+fn random_delay(edit expected: Model, edit rng: random.Rng) -> (Text, Int) {
+  (ship, port, free) = (rng.below(2), rng.below(3), expected.today - 8 + rng.below(25))
+  is_taken = expected.report_delay(ship, port, free)
+  ("delay {ships[ship]} {ports[port]} {day(free)}", exit_code_for(is_taken))
+}
+
+// Like `random_trade`, for a postponement or a cancellation, mostly of an agreed voyage.
+fn random_release(edit expected: Model, edit rng: random.Rng) -> (Text, Int) {
+  takes_any = rng.below(5) == 0
+  choices = expected.deals.filter(deal => takes_any or deal.state is :agreed)
+  deal = rng.choice(choices) else return random_fixture(edit expected, edit rng)
+  at = expected.deals.find(deal) else panic("it was chosen from among them")
+  id = "c{deal.cargo}/{deal.number}"
+  if rng.below(6) == 0 { return ("cancel {id}", exit_code_for(expected.cancel(at))) }
+
+  days = rng.below(6)
+  (load, discharge) = (deal.trip.load + days, deal.trip.discharge + days - rng.below(2))
+  command = "postpone {id} {day(load)} {day(discharge)}"
+  if deal.state is :agreed and not (deal.trip.load < load < discharge) { return (command, 2) }
+  (command, exit_code_for(expected.postpone(at, Trip { ..deal.trip, load, discharge })))
+}
+
+// How `schedule` lists a ship, apart from the times of acceptances.
+fn schedule_text(expected: Model, ship: Int) -> Text {
+  (port, free, upcoming) = expected.outlook(ship)
+  var state = if expected.needs_position[ship] { "needs a new position, last free" } else { "free" }
+  if expected.is_late[ship] { state = "running late, free" }
+
+  var lines: List<Text> = ["{ships[ship]}: {state} at {ports[port]} {day(free)}"]
+  for deal in expected.deals {
+    is_under_way = deal.has_begun and deal.trip.discharge >= expected.today
+    if deal.ship == ship and is_under_way { lines.push(history_line(deal)) }
+  }
+
+  for place, days in expected.marks(ship) {
+    mark = if days > 0 { ", {days.with_noun("day", "days")} late" } else { "" }
+    lines.push("{history_line(upcoming[place])}{mark}")
+  }
+
+  lines.join("\n  ")
+}
+
+test "a month of delays, postponements and cancellations matches the model" with scenarios {
+  with_desk(() => {
+    var rng = random.new(each(0..30)), expected = Model {}
+    for _ in 0..30 {
+      // The first day's trades give the ships something to be late for.
+      is_first_day = expected.today == 1
+      for _ in 0..if is_first_day { 60 } else { 6 } {
+        (command, exit_code) = match rng.below(if is_first_day { 4 } else { 12 }) {
+          0..=2 => random_trade(edit expected, edit rng)
+          3 => random_acceptance(edit expected, edit rng)
+          4 => random_fixture(edit expected, edit rng)
+          5 => random_position(edit expected, edit rng)
+          6 => random_table(edit expected, edit rng)
+          7 | 8 => random_delay(edit expected, edit rng)
+          else => random_release(edit expected, edit rng)
+        }
+
+        expect run_command(command).exit_code == exit_code
+        expect untimed(output("schedule"))
+          == "{schedule_text(expected, 0)}\n{schedule_text(expected, 1)}"
+        expect expected.missed_from_today().is_empty()
+        expect expected.deals.all(
+          deal => not deal.is_live() or deal.has_begun or expected.fits(deal)
+        )
+      }
+
+      move_clock(24h)
+      expected.pass_a_day()
+    }
+
+    expect_histories(expected)
+  })
+}
+
+// Like `random_trade`, for an acceptance of the latest open offer.
+fn random_acceptance(edit expected: Model, edit rng: random.Rng) -> (Text, Int) {
+  at = expected.deals.find_last_where(deal => deal.state is :open)
+    else return random_trade(edit expected, edit rng)
+  deal = expected.deals[at]
+  ("accept c{deal.cargo}/{deal.number}", exit_code_for(expected.accept(at)))
 }
 
 // Random months seldom change one voyage's passage and its ship's position in turn.

@@ -13,9 +13,11 @@ pub data Deal {
   customer: Text = "Acme",
   rate: Text? = none,
   state: State = :open,
+  has_begun: Bool = false,
+  is_in_place_of_last: Bool = false,
 }
 
-pub type State = open | agreed | expired | declined | replaced
+pub type State = open | agreed | expired | declined | replaced | canceled | postponed
 
 pub data Model {
   today: Int = 1,
@@ -23,6 +25,7 @@ pub data Model {
   positions: [(Int, Int); 2] = [(0, 1), (0, 1)],            // each ship's port and day
   days: [[Int; 3]; 3] = [[0, 2, 9], [2, 0, 3], [9, 3, 0]],  // ports a, b and c of samples.tests
   needs_position: [Bool; 2] = [false, false],
+  is_late: [Bool; 2] = [false, false],
 }
 
 fn Model.comes_before(self, first: Trip, second: Trip) -> Bool {
@@ -37,7 +40,7 @@ fn Model.has_room(self, deal: Deal, has_left: Bool = false) -> Bool {
   var is_idle = not has_left
   for other in @deals.sorted_by(each => each.trip.load) {
     if not other.is_live() or other.ship != deal.ship or other.cargo == deal.cargo { continue }
-    if other.trip.load < @today {
+    if other.has_begun {
       if other.trip.discharge > free { (port, free) = (other.trip.to, other.trip.discharge) }
     } else if @comes_before(other.trip, trip) {
       if other.state is :agreed { is_idle = false }
@@ -54,8 +57,17 @@ fn Model.has_room(self, deal: Deal, has_left: Bool = false) -> Bool {
 // Each open offer could be made anew today, and the ship has left in time for each agreed voyage.
 fn Model.strands_nothing(self, ship: Int) -> Bool {
   @deals.filter(deal => deal.ship == ship and deal.is_live()).all(deal => {
-    if deal.trip.load < @today { return @ends_in_time(deal) }
+    if deal.has_begun { return @ends_in_time(deal) }
+    if @is_late[ship] { return @fits(deal) }
     @has_room(deal, has_left: deal.state is :agreed)
+  })
+}
+
+// It can be sailed, and leaves time for each other deal that's ahead of its ship.
+pub fn Model.fits(self, deal: Deal) -> Bool {
+  trip = deal.trip
+  trip.load + @days[trip.from][trip.to] <= trip.discharge and @outlook(deal.ship).2.all(other => {
+    other == deal or @comes_before(other.trip, trip) or @comes_before(trip, other.trip)
   })
 }
 
@@ -88,6 +100,7 @@ pub fn Model.offer(
 
 // The trade gives `ship` a promise. It isn't held up by a wait that was too long before it.
 fn Model.take_trade(edit self, changed: Model, ship: Int) -> Bool {
+  if @is_late[ship] { return false }
   if @needs_position[ship] or not @late_waits().has_all(changed.late_waits()) { return false }
   self = changed
   true
@@ -116,13 +129,52 @@ pub fn Model.substitute(edit self, at: Int, ship: Int) -> Bool {
 
   var changed = copy self
   changed.deals[at] = moved
+  @release(at, edit changed) and @take_trade(changed, ship)
+}
+
+// Whether the deal's ship can do without it, as in `changed`, where she may then need a position.
+fn Model.release(self, at: Int, edit changed: Model) -> Bool {
+  if @is_late[@deals[at].ship] { return true }
   for deal in @deals {
     is_left_open = deal.ship == @deals[at].ship and deal.state is :open and deal != @deals[at]
     if is_left_open and @has_room(deal) and not changed.has_room(deal) { return false }
   }
 
   if @has_sailed_for(@deals[at]) { changed.needs_position[@deals[at].ship] = true }
-  @take_trade(changed, ship)
+  true
+}
+
+pub fn Model.cancel(edit self, at: Int) -> Bool {
+  if @deals[at].state is :canceled { return true }
+  if @deals[at].state is not :agreed or @deals[at].has_begun { return false }
+
+  var changed = copy self
+  changed.deals[at].state = :canceled
+  if not @release(at, edit changed) { return false }
+  if not @late_waits().has_all(changed.late_waits()) { return false }
+  self = changed
+  @begin_voyages()
+  true
+}
+
+// `trip` has the same ports, and later days.
+pub fn Model.postpone(edit self, at: Int, trip: Trip) -> Bool {
+  was = @deals[at]
+  if was.state is not :agreed or was.has_begun { return false }
+  if trip.load + @days[trip.from][trip.to] > trip.discharge { return false }
+
+  upcoming = @outlook(was.ship).2
+  place = upcoming.find(was) else panic("it hasn't begun")
+  if not upcoming[place + 1..].all(next => @comes_before(trip, next.trip)) { return false }
+
+  var changed = copy self
+  changed.deals[at].state = :postponed
+  changed.deals.push(Deal { ..was, number: was.number + 1, trip, is_in_place_of_last: true })
+  if changed.marks(was.ship)[place] > 0 { return false }
+  if @has_sailed_for(was) { changed.needs_position[was.ship] = true }
+  self = changed
+  @begin_voyages()
+  true
 }
 
 // A ship heads for her next agreed voyage, and leaves on the last day that gets her there.
@@ -150,24 +202,66 @@ pub fn Model.change_passage(edit self, from: Int, to: Int, days: Int) -> Bool {
   if not (changed.strands_nothing(0) and changed.strands_nothing(1)) { return false }
   if not changed.late_waits().is_empty() { return false }
   self = changed
+  @begin_voyages()
   true
 }
 
-pub fn Model.report_position(edit self, ship: Int, port: Int, day: Int) -> Bool {
-  for deal in @deals {
-    trip = deal.trip
-    if deal.ship != ship or not deal.is_live() or trip.load >= @today { continue }
-    onward = if trip.discharge >= @today { @days[trip.to][port] } else { 0 }
-    if day < trip.discharge + onward { return false }
-  }
-
+// The desk with this position, or none if a voyage that has begun rules it out.
+fn Model.with_position(self, ship: Int, port: Int, day: Int) -> Model? {
   var changed = copy self
   changed.positions[ship] = (port, day)
+  for deal in @deals {
+    trip = deal.trip
+    if deal.ship != ship or not deal.is_live() or not deal.has_begun { continue }
+    onward = if trip.discharge >= @today { @days[trip.to][port] } else { 0 }
+    if day < trip.discharge + onward or not changed.ends_in_time(deal) { return none }
+  }
+
+  changed
+}
+
+pub fn Model.report_position(edit self, ship: Int, port: Int, day: Int) -> Bool {
+  var changed = @with_position(ship, port, day) else return false
+  changed.is_late[ship] = false
   changed.needs_position[ship] = false
   if not changed.strands_nothing(ship) { return false }
   if changed.late_waits().any(wait => wait.deal.ship == ship) { return false }
   self = changed
+  @begin_voyages()
   true
+}
+
+pub fn Model.report_delay(edit self, ship: Int, port: Int, day: Int) -> Bool {
+  if @report_position(ship, port, day) { return true }
+  self = @with_position(ship, port, day) else return false
+  @is_late[ship] = true
+  @begin_voyages()
+  true
+}
+
+// The days by which she's marked late for each deal that's ahead of her, in order.
+pub fn Model.marks(self, ship: Int) -> List<Int> {
+  (start, free, upcoming) = @outlook(ship)
+  var port = start, day = free, marks = List<Int>()
+  for deal in upcoming {
+    if deal.state is :open and day < deal.due { day = deal.due }
+    loads = max(day + @days[port][deal.trip.from], deal.trip.load)
+    marks.push(if @is_late[ship] { loads - deal.trip.load } else { 0 })
+    (port, day) = (deal.trip.to, loads + deal.trip.discharge - deal.trip.load)
+  }
+
+  marks
+}
+
+// Unlike the program, the model remembers each voyage that begins, so none can be taken back.
+fn Model.begin_voyages(edit self) {
+  for ship in 0..2 {
+    marks = @marks(ship)
+    for place, deal in @outlook(ship).2 {
+      if marks[place] > 0 or deal.trip.load >= @today { break }
+      @deals[@deals.find(deal) else panic("it's one of them")].has_begun = true
+    }
+  }
 }
 
 pub fn Model.pass_a_day(edit self) {
@@ -175,6 +269,8 @@ pub fn Model.pass_a_day(edit self) {
   for edit deal in @deals {
     if deal.state is :open and deal.due < @today { deal.state = :expired }
   }
+
+  @begin_voyages()
 }
 
 // Sails the ship from day 1, once for each way that her customers could answer their open offers.
@@ -194,10 +290,11 @@ fn Model.can_sail_on(self, port: Int, day: Int, promised: [Deal]) -> Bool {
 
 // The cargoes that some ship would be late for, for some way that the open offers could be
 // answered. Unlike `can_keep_every_promise`, this lets her leave before today only once she has an
-// agreed voyage to sail for.
+// agreed voyage to sail for. It leaves out a ship that's shown as late.
 pub fn Model.missed_from_today(self) -> Set<Int> {
   var missed = Set<Int>()
   for ship in 0..2 {
+    if @is_late[ship] { continue }
     (port, free, upcoming) = @outlook(ship)
     @find_missed(port, free, upcoming, edit missed)
   }
@@ -206,12 +303,12 @@ pub fn Model.missed_from_today(self) -> Set<Int> {
 }
 
 // The port and the day that the ship is next free, and the deals that are ahead of her, in order.
-fn Model.outlook(self, ship: Int) -> (Int, Int, List<Deal>) {
+pub fn Model.outlook(self, ship: Int) -> (Int, Int, List<Deal>) {
   var (port, free) = @positions[ship]
   var upcoming = List<Deal>()
   for deal in @deals.sorted_by(each => each.trip.load) {
     if deal.ship != ship or not deal.is_live() { continue }
-    if deal.trip.load >= @today {
+    if not deal.has_begun {
       upcoming.push(deal)
     } else if deal.trip.discharge > free {
       (port, free) = (deal.trip.to, deal.trip.discharge)
@@ -239,6 +336,7 @@ data Wait { deal: Deal, port: Int }
 fn Model.late_waits(self) -> Set<Wait> {
   var late = Set<Wait>()
   for ship in 0..2 {
+    if @is_late[ship] { continue }
     (start, _, upcoming) = @outlook(ship)
     var ports: List<Int> = [start]
     for deal in upcoming {
