@@ -1538,6 +1538,57 @@ test "a table has to fit a late ship's voyage under way, and can replace a damag
   })
 }
 
+const setbacks: List<Text> = ["delay aurora a 2040-01-12", "cancel crude/1", postpone_crude]
+
+test "a delay, a cancellation or a postponement takes turns with another command" with scenarios {
+  rivals: List<Text> = [
+    "offer jet aurora --to Bolt --load b {day(12)} --discharge c {day(15)} {due}",
+    "substitute crude/1 borea",
+  ]
+  (command, rival) = (each(setbacks), each(setbacks + rivals))
+  with_desk(() => {
+    _ = agree("crude", "a", 10, "b", 12)
+    check_concurrent(command, rival, reads: ["schedule"])
+  })
+}
+
+test "a new table takes turns with a late ship's next delay" with scenarios {
+  with_late_ship_under_way((_, _) => {
+    write_file("slower.csv", slower_to_b)
+    commands = ["sailing-days slower.csv", "delay aurora a 2040-01-25"]
+    first = each(0, 1)
+    check_concurrent(commands[first], commands[1 - first], reads: ["schedule"])
+  })
+}
+
+test "a kill, a power cut or a bad disk leaves all of a delay, cancellation or postponement, or none"
+    with scenarios {
+  with_desk(() => {
+    _ = agree("crude", "a", 10, "b", 12)
+    check_all_or_nothing(each(setbacks), reads: ["schedule", "history crude"])
+  })
+}
+
+test "whatever fails, she's never free to be offered once a voyage that she sailed for is put off"
+    with scenarios {
+  with_ship_on_her_way(() => {
+    agreed = output("history crude")
+    later = "crude/2: aurora for Acme, c {day(20)} to c {day(21)}, agreed in place of crude/1"
+    (command, changed) = each(
+      ("cancel crude/1", "{agreed}, canceled"),
+      ("postpone crude/1 2040-01-20 2040-01-21", "{agreed}, replaced by crude/2\n{later}"),
+    )
+    ran = simulate(() => run_command(command))
+    power_loss()
+
+    history = output("history crude")
+    if ran.exit_code == 0 or history != agreed {
+      expect history == changed
+      expect run_command("offer diesel aurora {at_a}") == failure(1, needs_position)
+    }
+  })
+}
+
 // Writes a cargo's file, with one offer of aurora, as an earlier release did.
 fn write_old_cargo(cargo: Str, parties: Str, load: (Str, Str), discharge: (Str, Str), status: Str) {
   calls = [load, discharge].map(((port, date)) => "\{\"port\": \"{port}\", \"day\": \"{date}\"}")

@@ -70,3 +70,17 @@ run("init days.csv")
 assert run("expire") == ""
 assert run("history c0-0").count("\n") == 2
 assert run("schedule").count("for Acme") == total + 1
+
+# Then the whole fleet runs late.
+run("accept c0-1000/1")
+assert run(f"delay s0 p0 {day(100)}").count(" days late") == VOYAGES_OF_BUSIEST - 1
+for s in range(1, SHIPS):
+    save(f"ships/s{s}", {**load(f"ships/s{s}"), "is_late": True})
+
+assert "s0 would be 99 days late" in run(f"postpone extra/1 {day(1)} {day(3)}", exit_code=1)
+run("sailing-days days.csv")
+assert run("schedule").count("running late") == SHIPS
+run("cancel c0-1000/1")
+run(f"position s0 p0 {day(-1)}")
+run(f"postpone extra/1 {day(1)} {day(3)}")
+run("cancel extra/2")
