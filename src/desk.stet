@@ -181,29 +181,27 @@ fn save_delay(store: Store, ship: Ship, position: Call, now: Moment) -> Schedule
 // Carries out a request, and returns the offer that it made or changed.
 pub fn trade(store: Store, name: Name, request: Request) -> Offer {
   // No promise is saved until its ship is reserved, unless it already had that ship and those
-  // terms.
+  // terms, or it's a postponement that has passed its own check.
   claim before Store.save_cargo(_, saved) {
     if saved.promise() is some(promise) {
       reserve(promise: promise) returned _
         or (last find_cargo returned found
           and found.promise() is some(held)
           and held.ship == promise.ship
-          and held.terms == promise.terms)
+          and (held.terms == promise.terms
+            or (promise.postpones(held) and is_postponed(held, promise))))
     }
   }
 
-  // Nor does an agreed voyage leave a ship until it's safe to release her.
+  // Nor is an agreed voyage moved, canceled or postponed until it's safe to release its ship.
   claim before Store.save_cargo(_, saved) {
-    if saved.promise() is some(promise) {
+    if saved.offers.last() is some(latest) and latest.status is not :expired {
       last find_cargo returned found
-        and if found.promise() is some(held) and held.status is :agreed(_) {
-          promise.ship == held.ship or is_released_from(held, name)
+        and if found.promise() is some(held) and held.status is :agreed(_) and latest != held {
+          may_give_up(held, saved.promise()) and needs_position_if_sailed(held)
         }
     }
   }
-
-  // A move that's refused leaves no ship needing a position.
-  claim before require_position { reserve returned _ }
 
   // The request is judged by the cargo's file and the clock as they are once it has all its locks.
   claim before Store.lock { Clock.now never called }
@@ -221,9 +219,11 @@ pub fn trade(store: Store, name: Name, request: Request) -> Offer {
       and offers.keeps_its_word(found.offers, saved.offers)
   }
 
-  // What the trader is told is what was saved.
+  // What the trader is told is what was saved. A repeated cancellation may be of an earlier offer.
   claim if succeeds {
-    last Store.save_cargo(_, saved) returned _ and saved.offers.last() == result
+    last Store.save_cargo(_, saved) returned _
+      and (saved.offers.last() == result
+        or (result.status is :canceled(_) and saved.offers.has(result)))
   }
 
   _locks = lock_cargo_and_ships(store, name, request.ship())
@@ -246,6 +246,13 @@ pub fn trade(store: Store, name: Name, request: Request) -> Offer {
 // Checks that a ship can give up an agreed voyage, and that whatever takes its place can be kept.
 // An open offer needs no such check, since it's never what keeps another promise in reach.
 fn release(store: Store, held: Offer, successor: Offer?, now: Moment) {
+  claim if succeeds {
+    may_give_up(held, successor) and needs_position_if_sailed(held)
+  }
+
+  // A trade that's refused leaves no ship needing a position.
+  claim before require_position { may_give_up(held, successor) }
+
   sailing = store.load_table()
   schedule = load_schedule(store, sailing, held.ship, now)
   schedule.check_not_begun(held)
@@ -265,20 +272,37 @@ fn release(store: Store, held: Offer, successor: Offer?, now: Moment) {
   if has_sailed { require_position(store, held.ship) }
 }
 
-// Its ship has passed the checks without this voyage, and needs a position if she may have left for
-// it.
-spec fn is_released_from(held: Offer, name: Name) -> Bool {
+// The voyage hasn't begun, and each ship that's concerned has passed her checks.
+spec fn may_give_up(held: Offer, successor: Offer?) -> Bool {
+  Schedule.check_not_begun(_, held) returned _ and match successor {
+    some(later) if later.ship == held.ship => is_postponed(held, later)
+    some(moved) => is_released_from(held) and reserve(promise: moved) returned _
+    none => is_released_from(held)
+  }
+}
+
+spec fn is_postponed(held: Offer, later: Offer) -> Bool {
+  any Schedule.check_postponement(schedule, _, from, to) returned _ {
+    from == held and to == later and schedule.upcoming.has(held)
+  }
+}
+
+// Its ship has passed the checks without this voyage.
+spec fn is_released_from(held: Offer) -> Bool {
   (any Schedule.check_release(schedule, _, cargo) returned _ {
-    schedule.ship == held.ship and cargo == name
+    schedule.ship == held.ship and cargo == held.id.cargo
   })
-    and (any waiting.added_by_release(_, schedule, cargo) returned late {
-      schedule.ship == held.ship and cargo == name and late.is_empty()
-    })
-    and any Schedule.may_have_sailed_for(schedule, _, voyage) returned has_sailed {
-      schedule.ship == held.ship
-        and voyage == held.terms.voyage
-        and (not has_sailed or require_position(_, held.ship) returned _)
+    and any waiting.added_by_release(_, schedule, cargo) returned late {
+      schedule.ship == held.ship and cargo == held.id.cargo and late.is_empty()
     }
+}
+
+spec fn needs_position_if_sailed(held: Offer) -> Bool {
+  any Schedule.may_have_sailed_for(schedule, _, voyage) returned has_sailed {
+    schedule.ship == held.ship
+      and voyage == held.terms.voyage
+      and (not has_sailed or require_position(_, held.ship) returned _)
+  }
 }
 
 fn holds_same_ship(was: Offer?, promise: Offer) -> Bool {
@@ -567,6 +591,8 @@ fn load_schedule(store: Store, sailing: Table, name: Name, now: Moment) -> Sched
 }
 
 fn schedule_of(sailing: Table, ship: Ship, promises: [Offer], now: Moment) -> Schedule {
+  claim result.ship == ship.name and result.is_late == ship.is_late
+
   today = time.date(now)
   if ship.is_late {
     Schedule.running_late(sailing, ship.name, ship.position, promises, today, ship.last_loading)

@@ -22,30 +22,45 @@ claim before Store.save_table(_, text) {
 }
 
 // Nor does one save a position that hasn't passed its checks, unless the ship already had it. Only
-// a position that has passed them ends her need of one.
-claim before Store.save_ship(_, saved) {
-  (last Schedule.with_position returned moved
-      and moved.ship == saved.name
-      and moved.position == saved.position
-      and last waiting.late_waits(checked, judged) returned late
-      and judged == moved
-      and desk.is_filed_table(checked)
-      and late.is_empty())
-    or (last Store.load_ship returned was
-      and was.name == saved.name
-      and was.position == saved.position
-      and (saved.needs_position or not was.needs_position))
-}
+// a position that has passed them ends her need of one, or her being late. A position that makes
+// her late only has to agree with a voyage that has begun.
+claim before Store.save_ship(_, saved) inside desk.save_position,
+  desk.save_delay,
+  desk.reserve,
+  desk.require_position,
+  desk.record_last_loading {
+    (last Schedule.with_position returned moved
+        and moved.ship == saved.name
+        and moved.position == saved.position
+        and last waiting.late_waits(checked, judged) returned late
+        and judged == moved
+        and desk.is_filed_table(checked)
+        and late.is_empty()
+        and not saved.is_late)
+      or (last Schedule.check_begun_voyage(schedule, _, position) returned _
+        and schedule.ship == saved.name
+        and position == saved.position
+        and saved.is_late)
+      or (last Store.load_ship returned was
+        and was.name == saved.name
+        and was.position == saved.position
+        and was.is_late == saved.is_late
+        and (saved.needs_position or not was.needs_position))
+  }
 
 // A ship's file is saved with every cargo that was just found to hold her, or with all that it had.
-claim before Store.save_ship(_, saved) {
-  (last desk.promises_of(_, ship, _) returned promises
-      and ship.name == saved.name
-      and every promise in promises { saved.cargoes.has(promise.id.cargo) })
-    or (last Store.load_ship returned was
-      and was.name == saved.name
-      and was.cargoes == saved.cargoes)
-}
+claim before Store.save_ship(_, saved) inside desk.save_position,
+  desk.save_delay,
+  desk.reserve,
+  desk.require_position,
+  desk.record_last_loading {
+    (last desk.promises_of(_, ship, _) returned promises
+        and ship.name == saved.name
+        and every promise in promises { saved.cargoes.has(promise.id.cargo) })
+      or (last Store.load_ship returned was
+        and was.name == saved.name
+        and was.cargoes == saved.cargoes)
+  }
 
 // Those are sought among all the cargoes that her file lists, or if she has none, among the desk's.
 claim before desk.promises_of(_, ship, _) {
@@ -71,6 +86,14 @@ claim before Schedule.check_release(schedule, sailing, _) {
   desk.is_filed_schedule(schedule) and desk.is_filed_table(sailing)
 }
 
+claim before Schedule.check_postponement(schedule, sailing, held, _) {
+  schedule.ship == held.ship and desk.is_filed_schedule(schedule) and desk.is_filed_table(sailing)
+}
+
+claim before Schedule.check_not_begun(schedule, held) {
+  schedule.ship == held.ship and desk.is_filed_schedule(schedule)
+}
+
 claim before Schedule.may_have_sailed_for(schedule, sailing, _) {
   desk.is_filed_schedule(schedule) and desk.is_filed_table(sailing)
 }
@@ -86,6 +109,10 @@ claim before waiting.added_by_release(sailing, schedule, _) {
 }
 
 claim before Schedule.with_position(schedule, sailing, _) {
+  desk.is_whole_schedule(schedule) and desk.is_filed_table(sailing)
+}
+
+claim before Schedule.check_begun_voyage(schedule, sailing, _) {
   desk.is_whole_schedule(schedule) and desk.is_filed_table(sailing)
 }
 
@@ -178,6 +205,13 @@ table Exit     | code: u8 {
 }
 
 fn run(options: Options) {
+  // Only `delay` makes a ship late.
+  claim before Store.save_ship(_, saved) {
+    not saved.is_late
+      or options.command is :delay(_, _, _)
+      or (last Store.load_ship returned was and was.name == saved.name and was.is_late)
+  }
+
   folder = options.desk?.path() else settings.path("FIRM_DESK") else "desk"
   store = Store { folder, wait: options.wait }
   match options.command {

@@ -213,7 +213,10 @@ pub fn Cargo.substitute(edit self, number: Int, ship: Name, today: time.Date) {
 
 // Canceling again changes nothing, even if the cargo has been offered since.
 pub fn Cargo.cancel(edit self, number: Int) {
-  claim if fails { self == old self }
+  claim if fails { self == old self } else { @offers[number - 1].status is :canceled(_) }
+  claim succeeds
+    == (1 <= number <= old @offers.size
+      and (old @offers)[number - 1].status is :agreed(_) | :canceled(_))
 
   offer = @offer_numbered(number)
   if offer.status is :canceled(_) { return }

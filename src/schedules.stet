@@ -75,6 +75,26 @@ pub fn Schedule.running_late(
   today: time.Date,
   last_loading: time.Date?,
 ) -> Schedule {
+  claim result.ship == ship and result.position == position and result.today == today
+  claim result.is_late
+  claim every promise in result.upcoming { promises.has(promise) }
+  claim every promise in promises {
+    result.upcoming.has(promise) or promise.terms.voyage.discharge.day <= result.free_at().day
+  }
+
+  // After its loading day, a voyage is upcoming exactly when it or an earlier one is marked.
+  claim every promise in promises {
+    result.upcoming.has(promise)
+      == (promise.terms.voyage.load.day >= today or any miss in result.missed {
+        miss.promise.terms.voyage.load.day <= promise.terms.voyage.load.day
+      })
+  }
+
+  // Whatever the position and the table, one that's known to have begun stays begun.
+  claim if last_loading is some(day) and day < today {
+    every promise in result.upcoming { promise.terms.voyage.load.day > day }
+  }
+
   pending = promises.filter(promise => loads_after(promise, last_loading))
   reported = Schedule(ship, position, promises, first_loading(pending, today))
   missed = delays.misses(sailing, reported.free_at(), reported.upcoming)
@@ -88,6 +108,9 @@ fn loads_after(promise: Offer, day: time.Date?) -> Bool {
 
 // The first day on which one of these promises loads, or `latest` if that's sooner.
 fn first_loading(promises: [Offer], latest: time.Date) -> time.Date {
+  claim result <= latest and every promise in promises { result <= promise.terms.voyage.load.day }
+  claim result == latest or any promise in promises { result == promise.terms.voyage.load.day }
+
   var first = latest
   for promise in promises {
     if promise.terms.voyage.load.day < first { first = promise.terms.voyage.load.day }
@@ -126,11 +149,13 @@ pub spec fn can_honor(sailing: Table, start: Call, promises: [Offer]) -> Bool {
 
 // What's left of `can_honor` for a ship that's late, wherever she is.
 pub spec fn fit_together(sailing: Table, promises: [Offer]) -> Bool {
-  every first in promises {
-    sailing.arrives_in_time(first.terms.voyage.load, first.terms.voyage.discharge)
-      and every second in promises {
-        first == second or can_sail_both(sailing, first.terms.voyage, second.terms.voyage)
-      }
+  every promise in promises { fits_among(sailing, promise, promises) }
+}
+
+pub spec fn fits_among(sailing: Table, promise: Offer, promises: [Offer]) -> Bool {
+  voyage = promise.terms.voyage
+  sailing.arrives_in_time(voyage.load, voyage.discharge) and every other in promises {
+    other == promise or can_sail_both(sailing, other.terms.voyage, voyage)
   }
 }
 
@@ -323,34 +348,62 @@ pub fn Schedule.check_release(self, sailing: Table, cargo: Name) {
 // after the one that it replaces. It then fails with its mark, if it would have one.
 pub fn Schedule.check_postponement(self, sailing: Table, held: Offer, later: Offer) {
   spec others = @without(held.id.cargo).upcoming
-  spec end = later.terms.voyage.discharge
   claim succeeds
-    == (sailing.arrives_in_time(later.terms.voyage.load, end)
-      and every promise in others {
-        promise.terms.voyage.load.day < held.terms.voyage.load.day
-          or sailing.arrives_in_time(end, promise.terms.voyage.load)
-      }
+    == (can_go_on(sailing, held, later, others)
       and (not @is_late or every miss in delays.misses(sailing, @free_at(), others + [later]) {
         miss.promise != later
       }))
 
+  rest = @without(held.id.cargo)
+  rest.check_going_on(sailing, held, later)
+  if not @is_late { return }
+
+  missed = delays.misses(sailing, @free_at(), rest.upcoming + [later])
+  if missed.first_where(miss => miss.promise == later) is some(found) { fail found }
+}
+
+fn Schedule.check_going_on(self, sailing: Table, held: Offer, later: Offer) {
+  claim succeeds == can_go_on(sailing, held, later, @upcoming)
+
   voyage = later.terms.voyage
   @check_passage(sailing, :own_dates, voyage.load, voyage.discharge)
-  rest = @without(held.id.cargo).upcoming
-  for promise in rest {
+  for promise in @upcoming {
     load = promise.terms.voyage.load
     if load.day >= held.terms.voyage.load.day {
       @check_passage(sailing, :promise(promise), voyage.discharge, load)
     }
   }
+}
 
-  if not @is_late { return }
-  for miss in delays.misses(sailing, @free_at(), rest + [later]) {
-    if miss.promise == later { fail miss }
+pub spec fn can_go_on(sailing: Table, held: Offer, later: Offer, others: [Offer]) -> Bool {
+  voyage = later.terms.voyage
+  sailing.arrives_in_time(voyage.load, voyage.discharge) and every promise in others {
+    promise.terms.voyage.load.day < held.terms.voyage.load.day
+      or sailing.arrives_in_time(voyage.discharge, promise.terms.voyage.load)
+  }
+}
+
+// What `can_go_on` means for her other customers: a postponement makes no two promises clash, and a
+// ship that could honor them all still can.
+pub proof fn postponing_strands_nothing(
+  sailing: Table,
+  start: Call,
+  today: time.Date,
+  held: Offer,
+  later: Offer,
+  others: [Offer],
+) {
+  require later.postpones(held), can_go_on(sailing, held, later, others)
+
+  claim if fit_together(sailing, others + [held]) { fit_together(sailing, others + [later]) }
+  claim if can_still_honor(sailing, start, others + [held], today) {
+    can_still_honor(sailing, start, others + [later], today)
   }
 }
 
 fn Schedule.check_passage(self, sailing: Table, cause: Cause, from: Call, to: Call) {
+  claim succeeds == sailing.arrives_in_time(from, to)
+
   if passage(sailing, cause, from, to) is some(found) { fail @blocked_by(sailing, found) }
 }
 
@@ -441,6 +494,8 @@ fn Schedule.obstacle_to_keeping(self, sailing: Table, promise: Offer) -> Obstacl
 
 // What keeps a promise from being sailed, or from fitting with her others.
 fn Schedule.misfit(self, sailing: Table, promise: Offer) -> Obstacle? {
+  claim (result is none) == fits_among(sailing, promise, @upcoming)
+
   voyage = promise.terms.voyage
   passage(sailing, :promise(promise), voyage.load, voyage.discharge)
     else first_clash(sailing, @upcoming.filter(other => other != promise), voyage)

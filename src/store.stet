@@ -60,6 +60,8 @@ fn names_in(folder: Path) -> List<Name> {
 pub fn Store.has_ship(self, name: Name) -> Bool { io.exists(@ship_path(name)) }
 
 pub fn Store.load_ship(self, name: Name) -> Ship {
+  claim if succeeds { result.name == name }
+
   file = "ships/{name}.json"
   saved = io.read(@ship_path(name))
   ship = json.decode_saved<Ship>(saved) catch e { fail Problem.damaged(file, "{e}") }

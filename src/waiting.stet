@@ -4,7 +4,7 @@ import time
 import ./names { Name }
 import ./offers { Offer, Voyage }
 import ./sailing { Call, Table }
-import ./schedules { Schedule, can_honor, follows_agreed_voyage }
+import ./schedules { Schedule, can_go_on, can_honor, follows_agreed_voyage }
 
 // A port that the ship may have to leave while an offer to load at `load` is still open. `leave_by`
 // is none if no day would do, and `promises` are the standing ones that are part of the clash.
@@ -155,6 +155,19 @@ pub proof fn passing_days_add_no_late_wait(
       }
     }
   }
+}
+
+// Nor does a postponement, since her voyages keep their order and their ports.
+pub proof fn postponing_adds_no_late_wait(
+  sailing: Table,
+  start: Name,
+  held: Offer,
+  later: Offer,
+  others: [Offer],
+) {
+  require later.postpones(held), can_go_on(sailing, held, later, others)
+
+  claim adds_no_late_wait(sailing, start, others + [held], others + [later])
 }
 
 // Fails with the wait that has to end soonest, if there are any.
