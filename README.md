@@ -34,11 +34,14 @@ Aurora is now free for the diesel. `firm COMMAND --help` has each command's opti
 | `firm history crude` | Lists a cargo's offers, and how each ended. |
 | `firm expire` | Ends and lists overdue offers. Other commands end those they meet, so this is optional. |
 | `firm position Aurora Houston 2040-03-20` | Reports where and when a ship is next free. |
+| `firm delay Aurora Rotterdam 2040-03-04` | Reports that even if she'd miss a promise. |
+| `firm postpone crude/2 2040-03-18 2040-04-10` | Records later days that the customer has agreed. |
+| `firm cancel crude/2` | Records that the customer has released us from a voyage. |
 | `firm sailing-days examples/sailing-days.csv` | Replaces the table. |
 
 The exit code is 0 if it's done, 1 if it's refused, 2 for a mistake in the command, 3 if a lock stayed
 busy for all of `--wait` (30 s), and 4 for trouble with a file. After a 4 or a kill, the change was
-made completely or not at all, and `history` or `schedule` shows which for a trade. (A move that
+made completely or not at all, and `history` or `schedule` shows which for a trade. (A trade that
 wasn't made can still leave a ship needing a position, as below.) A 101 or a 141 can mean that the
 change was made, but its answer couldn't be printed.
 
@@ -72,25 +75,53 @@ and an offer, counteroffer or substitution that would give her a promise is refu
 stand, and can be answered or moved. A move that's refused changes nothing. A kill may leave her needing
 a position with the voyage unmoved, but never moved with her free to be offered.
 
+## When a ship runs late
+`delay` is the same as `position`, except that her upcoming promises can't refuse it. If they would have,
+she's *late* until a position is taken. Her schedule then begins "aurora: running late", and the section
+above gives way to these rules:
+- Each promise that she'd miss is marked, as in ", 3 days late". She sails them in order from where she's
+  next free, setting out as soon as she's free, but for an open offer no earlier than its last day. A
+  voyage that loads late ends as many days late. From a missing route on, the mark is ", out of reach".
+- While a voyage is marked, neither it nor any later one begins. They stay upcoming after their loading
+  days, so they can still be postponed or canceled, and still hold up a position.
+- She can't be given a promise. Those that she has can be answered, and none holds up moving or canceling
+  another.
+- A new table needn't get her to her upcoming promises, but each has to be sailable and fit with the others.
+
+## Postponing and canceling
+Both are for an upcoming agreed voyage, whether or not its ship is late or needs a position. Either leaves
+her needing one if a move would have, with the same caveat about a kill. The history keeps the acceptance
+and its terms.
+
+`cancel` frees the cargo, and is refused if the ship would refuse to have the voyage moved off her. It can
+safely be repeated.
+
+`postpone` gives the voyage the next number and a later loading day, which may be past. It's refused unless
+the voyage can be sailed, she can go on from it to each promise that came after it, and it wouldn't be
+marked. So postpone a tight run of voyages last first.
+
 ## The desk's folder
 It's `--desk DIR`, or `$FIRM_DESK`, or ./desk. Traders share it on one Linux machine, and each has to
 be able to write everything in it.
 
 - `cargoes/NAME.json` has a cargo's offers. A promise is nowhere else, so even a substitution takes
-  effect in one rename, and there's nothing to repair after a crash.
-- `ships/NAME.json` has a ship's position, whether she needs a new one, and the cargoes that may hold
-  her. An earlier release ignores that need, and drops it when it saves her.
+  effect in one rename, and there's nothing to repair after a crash. An earlier release can't read one
+  that has a canceled or postponed voyage.
+- `ships/NAME.json` has a ship's position, whether she needs a new one or is late, and the cargoes that
+  may hold her. An earlier release may ignore that she needs one or is late, and drop it when it saves her.
 - `locks/` has a folder to flock for each ship and cargo, so trades on different ones run side by side.
   Replacing the table, or listing the whole fleet, locks the desk's own folder. So can a backup:
   `flock desk tar cf desk.tar desk`.
 
 Restore the whole folder from a backup, and never a ship's file alone: a trade goes by that file, so
-an old copy hides her newer promises, or her need of a position. `firm schedule` says if a ship's file
-is missing a promise.
+an old copy hides her newer promises, her need of a position, or her being late. `firm schedule` says if a
+ship's file is missing a promise.
 
 To rebuild a ship's file, set it aside outside the desk and run `add-ship`, which finds her promises.
 If two of them clash, put the file back and move one to another ship first. Rebuild her file too after
-you restore one of her cargoes, or to give up a lost one that you have no copy of.
+you restore one of her cargoes, or to give up a lost one that you have no copy of. `add-ship` never makes
+a ship late, and takes each voyage whose loading day has passed to have begun. So add a late ship with a
+position that fits, and then report her delay again.
 
 ## What's proved
 Here a ship *can honor* her promises if she can sail them all, setting out no earlier than today
@@ -101,31 +132,45 @@ About a ship's schedule, given her promises, the table and the day (src/schedule
   in time from the one before. If the first is an open offer, she can leave for it today.
 - If she could honor them, she still can with a new, countered or substituted one that passes the
   check, and she still can when an open offer ends or moves away.
-- A voyage passes that check exactly when she doesn't need a position, she can reach it and sail it,
-  and it fits with each of her promises for other cargoes. A promise that's found in its way really
-  clashes with it.
-- The ship that an agreed voyage leaves passes her check exactly when no offer that was in reach goes
-  out of reach. So if she could honor her promises, she can honor the rest.
+- A voyage passes that check exactly when she isn't late and doesn't need a position, she can reach it
+  and sail it, and it fits with each of her promises for other cargoes. A promise that's found in its way
+  really clashes with it.
+- The ship that an agreed voyage leaves passes her check exactly when she's late, or no offer that was in
+  reach goes out of reach. So if she isn't late and could honor her promises, she can honor the rest.
+- A postponement passes its check exactly when it can be sailed, she can go on from it to each promise
+  that came after it, and it wouldn't be marked. It then makes no two upcoming promises clash, and if she
+  could honor them, she still can.
 - She counts as having sailed for that voyage exactly when no upcoming agreed voyage comes before it,
   and she couldn't reach its loading by setting out today.
 - A new table or position passes its check exactly when she can honor her upcoming promises, and can
   finish a voyage that's under way in time to be where she's next free. A position also mustn't cut
-  short a voyage that has begun.
+  short a voyage that has begun. For a late ship, a table has to leave her upcoming promises sailable
+  and free of clashes, in place of her honoring them.
 - When a voyage begins, she can still sail the rest from where it ends, if she could before. This
   counts from the day that she's free.
 
-About waiting for an answer, which is a second check after each of those (src/waiting.stet):
+About a late ship (src/delays.stet, src/schedules.stet):
+- Given where she starts and the promises ahead of her, the marks are just those of the count above. She
+  reaches one with no mark in time from the one before, even setting out on an open offer's last day.
+- After its loading day, a voyage is upcoming exactly when it or an earlier one is marked. One that's
+  recorded as begun stays begun, whatever the position and the table, unless the clock is set back.
+
+About waiting for an answer, which is a second check on a table, a position or a trade. A late ship is
+let off it, except for a position (src/waiting.stet):
 - A table or a position passes it exactly when, setting out on each open offer's last day, she loads in
   time from every port where she may be waiting. A trade passes exactly when it adds no port from which
   she'd be late, and for the offer that it gives her, every port counts as added.
 - If she can wait in that sense, then at any instant before an offer's deadline, and whichever other
   offers are taken up, she can set out that day from where they leave her and load in time.
-- That stays so when an offer is accepted, ends or moves away, and as the days pass for a ship that
-  can sail her promises.
+- That stays so when an offer is accepted, ends or moves away, when a voyage is postponed, and as the
+  days pass for a ship that can sail her promises.
 
 About a cargo's offers (src/offers.stet, src/requests.stet):
-- An offer's first outcome is final, so an acceptance and an expiry never both win. An open offer can
+- An offer's first outcome is final, except that an agreed voyage may be canceled or postponed, which
+  keeps the time of its acceptance. So an acceptance and an expiry never both win. An open offer can
   be accepted exactly when its deadline hasn't come, and expired exactly when it has.
+- Only an agreed voyage is canceled or postponed, and an attempt that fails changes no offer. The voyage
+  in a postponed one's place has the next number, loads later, and keeps all its terms but the days.
 - A substitution changes the promise's ship and nothing else about it, or fails and changes nothing.
   An acceptance or a decline changes only the outcome, of the offer that it names.
 - A counteroffer has the terms that it gives, and keeps the ship, the customer and all the others.
@@ -133,11 +178,14 @@ About a cargo's offers (src/offers.stet, src/requests.stet):
 
 About what the commands check and save (src/desk.stet, src/main.stet):
 - A promise with a new ship or new terms is saved only after it has passed both checks and been
-  listed in that ship's file. An agreed voyage moves only after the ship that it leaves has passed hers.
-- If she counts as having sailed for it, her file is saved as needing a position before the move is,
-  and after the new ship has passed her checks. Only a position that passes its checks ends that need.
+  listed in that ship's file. A postponement has to pass its own check instead, and be on her schedule.
+- An agreed voyage is moved, canceled or postponed only if it hasn't begun, and its ship has passed her
+  checks. If she counts as having sailed for it, her file is saved as needing a position after all the
+  checks, and before the trade is.
+- Only `delay` makes a ship late. Only a position that passes its checks ends that, or her need of one.
 - A table is saved only after each ship that was found has passed both checks with it, and a new
-  position only after it has passed both.
+  position only after it has passed both. One that leaves her late only has to agree with a voyage that
+  has begun.
 - Each of those checks is given the day on the clock, read after the locks were taken, and every
   standing promise of that ship in the cargoes that her file lists. (`add-ship` reads all the cargoes
   that it finds.) It's given her saved position and the saved table, except for the one being replaced.
@@ -153,9 +201,12 @@ The proofs stop at src/store.stet: they go by what it loads and what it's asked 
   right locks are held for long enough. So it's only tested that the steps above add up to a desk
   whose files always keep the rules. The tests race commands, set the clock back, and try a kill, a
   power cut and a failing disk at each file operation. test/run.sh races real processes.
-- That a command is refused only with reason, from start to finish. Months of random trades, tables
-  and positions are compared with a model. That also sails each ship from today, for every way that
-  her offers could be answered, to see that neither a command nor the passing days make her late.
+- That a command is refused only with reason, from start to finish. Months of random trades, tables,
+  positions and delays are compared with a model. That also sails each ship from today, for every way that
+  her offers could be answered, to see that she misses nothing unless she's shown as late.
+- That a late ship's marks are counted from where she's next free and by the desk's table, and that the
+  voyages she has begun are recorded at each delay and before each new table.
+- That a refused command changes no file, beyond ending the overdue offers that it meets.
 - Which refusal is given when several apply, and which day and promises it names for a late deadline.
 - That a new table and the fleet's schedule notice a ship's file that's lost or out of date.
 - Reading names, the table and the command line, and the messages.
