@@ -182,7 +182,8 @@ About what the commands check and save (src/desk.stet, src/main.stet):
 - An agreed voyage is moved, canceled or postponed only if it hasn't begun, and its ship has passed her
   checks. If she counts as having sailed for it, her file is saved as needing a position after all the
   checks, and before the trade is.
-- Only `delay` makes a ship late. Only a position that passes its checks ends that, or her need of one.
+- Only `delay` makes a ship late. Only a position that passes its checks ends that, or ends her
+  need of one without leaving her late.
 - A table is saved only after each ship that was found has passed both checks with it, and a new
   position only after it has passed both. One that leaves her late only has to agree with a voyage that
   has begun.

@@ -40,8 +40,13 @@ pub fn replace_table(store: Store, table_text: Str) {
 // This has to come before a new table is saved, or a slower one could mark a voyage that has begun.
 fn record_last_loading(store: Store, schedule: Schedule) {
   ship = store.load_ship(schedule.ship)
-  last_loading = schedule.last_loading()
+  last_loading = last_loading_of(ship, schedule)
   if last_loading != ship.last_loading { store.save_ship(Ship { ..ship, last_loading }) }
+}
+
+// This is never earlier than the day on file, even if the clock has been set back.
+fn last_loading_of(ship: Ship, schedule: Schedule) -> time.Date? {
+  [ship.last_loading, schedule.last_begun?.terms.voyage.load.day].filter_map(day => day).max()
 }
 
 // Checks every ship with `sailing`, and returns the schedules of those that are late. `current` is
@@ -173,7 +178,7 @@ fn save_delay(store: Store, ship: Ship, position: Call, now: Moment) -> Schedule
   promises = promises_of(store, ship, now)
   schedule = schedule_of(sailing, ship, promises, now)
   schedule.check_begun_voyage(sailing, position)
-  delayed = Ship { ..ship, position, is_late: true, last_loading: schedule.last_loading() }
+  delayed = Ship { ..ship, position, is_late: true, last_loading: last_loading_of(ship, schedule) }
   store.save_ship(delayed)
   schedule_of(sailing, delayed, promises, now)
 }

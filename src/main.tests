@@ -1511,6 +1511,17 @@ test "a voyage before the first mark begins, and no later delay takes that back"
   })
 }
 
+test "nor does a delay or a table while the clock is set back" with scenarios {
+  with_late_ship_under_way((_, _) => {
+    delay = "delay aurora a 2040-01-25"
+    schedule = output(delay)
+    move_clock(-24h)
+    given(each(delay, "sailing-days days.csv"))
+    move_clock(24h)
+    expect output("schedule aurora") == schedule
+  })
+}
+
 // With this, she couldn't have reached b in time to load crude there.
 const slower_to_b = "from,to,days\na,b,3\nb,a,2\nb,c,3\na,c,9\n"
 

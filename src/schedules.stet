@@ -119,8 +119,6 @@ fn first_loading(promises: [Offer], latest: time.Date) -> time.Date {
   first
 }
 
-pub fn Schedule.last_loading(self) -> time.Date? { @last_begun?.terms.voyage.load.day }
-
 // Where and when the ship is free to sail for her upcoming voyages.
 pub fn Schedule.free_at(self) -> Call {
   claim result.day >= @position.day
