@@ -1,11 +1,11 @@
 # Notes
 
 ## Open questions
-- **Should a voyage that was held back begin by itself once nothing before it is marked?** Today it
-  does, as the ticket holds it back only while there's a mark. Say a late ship has missed crude and
-  diesel, and both loading days have passed. If crude is canceled and she could have made diesel from her
-  reported position, diesel counts as begun, and can no longer be canceled or postponed. A quicker table
-  can do the same. To avoid it, report her delay afresh first, or deal with the last voyage first.
+- **Should `cancel --not-loaded` be taken even if it strands another of her promises?** Today it's
+  refused, as rules 1 and 8 outrank the ticket. Without the voyage she's counted from where she was free
+  before it, though she may really be at its loading port. To get past the refusal, deal with the promise
+  that it names first. Or report her free where and when the voyage was to end, cancel it, and then give
+  her true position by `delay`. Letting `cancel` take a position would make that one step.
 
 ## Rules that must always hold
 What 1, 7 and 8 say of reaching a promise, or waiting for an answer, holds unless she's shown as late.
@@ -31,6 +31,7 @@ What 1, 7 and 8 say of reaching a promise, or waiting for an answer, holds unles
 12. While a voyage is marked, neither it nor any later one begins.
 13. A postponement or a cancellation happens whole or not at all, and the history still shows the
     acceptance and its terms.
+14. A voyage that has begun is canceled only with `--not-loaded`, and never once it's over.
 
 ## Other rules
 - Days are whole days in UTC. A ship may arrive on the day that she loads, and sail or load again on
@@ -64,6 +65,14 @@ What 1, 7 and 8 say of reaching a promise, or waiting for an answer, holds unles
 - The customer's consent to a substitution, and the new ship's size, are left to the trader.
 - A voyage begins once its loading day has passed, unless a mark holds it back. Its ship is then next
   free where it ends. No later delay or table takes that back.
+- A voyage that was held back begins once nothing holds it back. If its discharge day has passed too,
+  it's over at once, so cancel it before the one that holds it back.
+- Once a voyage that has begun is canceled, she's next free at her reported position, or where her
+  voyage before it ended if that's later. She always needs a new position, even if one was reported
+  since it began.
+- Unless she's late, that cancellation is refused if from there she'd no longer reach one of her offers
+  or agreed voyages, or couldn't wait for an answer.
+- Without `--not-loaded`, a voyage that's over is refused with "the loading day has passed".
 - After its loading day a voyage can't be moved to another ship, even if it hasn't begun.
 - A position is refused if it would strand a promise, or cut short a voyage that has begun.
 - `delay` also makes her late if she only couldn't wait for an answer, so there may be no mark. She
