@@ -258,16 +258,23 @@ fn release(store: Store, held: Offer, successor: Offer?, now: Moment) {
   // A trade that's refused leaves no ship needing a position.
   claim before require_position { may_give_up(held, successor) }
 
+  // Both checks compare her schedule with the one that she'll have without this voyage.
+  claim before Schedule.check_release(_, _, rest) { is_schedule_without(held, rest) }
+  claim before waiting.added_by_release(_, _, rest) { is_schedule_without(held, rest) }
+
   sailing = store.load_table()
-  schedule = load_schedule(store, sailing, held.ship, now)
+  ship = store.load_ship(held.ship)
+  promises = promises_of(store, ship, now)
+  schedule = schedule_of(sailing, ship, promises, now)
   schedule.check_not_begun(held)
   has_sailed = schedule.may_have_sailed_for(sailing, held.terms.voyage)
   if successor is some(later) and later.ship == held.ship {
     if not schedule.upcoming.has(held) { fail Problem.unlisted(held) }
     schedule.check_postponement(sailing, held, later)
   } else {
-    schedule.check_release(sailing, held.id.cargo)
-    left_behind = waiting.added_by_release(sailing, schedule, held.id.cargo)
+    rest = schedule_of(sailing, ship, schedules.all_but(held.id.cargo, promises), now)
+    schedule.check_release(sailing, rest)
+    left_behind = waiting.added_by_release(sailing, schedule, rest)
     match successor {
       some(moved) => reserve(store, sailing, moved, left_behind, now)
       none => waiting.refuse_any(left_behind)
@@ -294,12 +301,24 @@ spec fn is_postponed(held: Offer, later: Offer) -> Bool {
 
 // Its ship has passed the checks without this voyage.
 spec fn is_released_from(held: Offer) -> Bool {
-  (any Schedule.check_release(schedule, _, cargo) returned _ {
-    schedule.ship == held.ship and cargo == held.id.cargo
-  })
-    and any waiting.added_by_release(_, schedule, cargo) returned late {
-      schedule.ship == held.ship and cargo == held.id.cargo and late.is_empty()
+  (any Schedule.check_release(schedule, _, _) returned _ { schedule.ship == held.ship })
+    and any waiting.added_by_release(_, schedule, _) returned late {
+      schedule.ship == held.ship and late.is_empty()
     }
+}
+
+// A late ship passes both checks whatever she's left with.
+spec fn is_schedule_without(held: Offer, rest: Schedule) -> Bool {
+  last promises_of(_, ship, now) returned promises
+    and ship.name == held.ship
+    and (ship.is_late
+      or rest == Schedule(
+        ship.name,
+        ship.position,
+        schedules.all_but(held.id.cargo, promises),
+        time.date(now),
+        ship.needs_position,
+      ))
 }
 
 spec fn needs_position_if_sailed(held: Offer) -> Bool {

@@ -264,10 +264,22 @@ pub proof fn no_offer_needs_days_gone_by(
     or sailing.arrives_in_time(Call { port: start.port, day: today }, first.terms.voyage.load)
 }
 
-// Of the promises that are left, none was in reach before and is out of reach now.
-pub spec fn strands_nothing(sailing: Table, now: Call, before: [Offer], left: [Offer]) -> Bool {
+// Of the promises that are left, none was in reach from `was_free` and is out of reach from `free`,
+// whether she sets out on that day or today.
+pub spec fn strands_nothing(
+  sailing: Table,
+  was_free: Call,
+  before: [Offer],
+  free: Call,
+  left: [Offer],
+  today: time.Date,
+) -> Bool {
   every promise in left {
-    if is_in_reach(sailing, now, promise, before) { is_in_reach(sailing, now, promise, left) }
+    load = promise.terms.voyage.load
+    (not sailing.arrives_in_time(was_free, load) or sailing.arrives_in_time(free, load))
+      and if is_in_reach(sailing, Call { port: was_free.port, day: today }, promise, before) {
+        is_in_reach(sailing, Call { port: free.port, day: today }, promise, left)
+      }
   }
 }
 
@@ -282,7 +294,7 @@ pub proof fn losing_open_offers_strands_nothing(
   require every promise in left { before.has(promise) }
   require every promise in before { promise.status is :open or left.has(promise) }
 
-  claim strands_nothing(sailing, Call { port: start.port, day: today }, before, left)
+  claim strands_nothing(sailing, start, before, start, left, today)
   claim if can_still_honor(sailing, start, before, today) {
     can_still_honor(sailing, start, left, today)
   }
@@ -320,25 +332,54 @@ pub fn Schedule.check_not_begun(self, promise: Offer) {
   }
 }
 
-// Fails with an open offer that the ship would no longer reach if she gave up this cargo, since she
-// could then no longer be taken to have left for it. One that's already out of reach doesn't count,
-// as keeping the cargo wouldn't help it. Nothing holds a late ship to a cargo.
-pub fn Schedule.check_release(self, sailing: Table, cargo: Name) {
-  spec left = @without(cargo).upcoming
-  spec now = Call { port: @free_at().port, day: @today }
-  claim succeeds == (@is_late or strands_nothing(sailing, now, @upcoming, left))
-  claim if succeeds and not @is_late and can_still_honor(sailing, @free_at(), @upcoming, @today) {
-    can_still_honor(sailing, @free_at(), left, @today)
-  }
+// Fails with a promise that the ship would no longer reach if she gave up a voyage, which would
+// leave her with the schedule `rest`. She could then no longer be taken to have left for that
+// voyage, or to be where it ends. A promise that's already out of reach doesn't count, as keeping
+// the voyage wouldn't help it. Nothing holds a late ship to a cargo.
+pub fn Schedule.check_release(self, sailing: Table, rest: Schedule) {
+  require rest.today == @today
+
+  claim succeeds
+    == (@is_late
+      or strands_nothing(sailing, @free_at(), @upcoming, rest.free_at(), rest.upcoming, @today))
 
   if @is_late { return }
 
-  rest = @without(cargo)
   for promise in rest.upcoming {
     if rest.obstacle_to_reaching(sailing, promise) is some(found)
         and @obstacle_to_reaching(sailing, promise) is none {
       fail @blocked_by(sailing, found)
     }
+
+    load = promise.terms.voyage.load
+    if sailing.allows(@free_at(), load) {
+      @check_passage(sailing, :promise(promise), rest.free_at(), load)
+    }
+  }
+}
+
+// What passing that check means for her other customers: a ship that could honor all her promises
+// can honor the rest, from wherever she's next free without this cargo.
+pub proof fn releasing_strands_nothing(
+  sailing: Table,
+  ship: Name,
+  position: Call,
+  promises: [Offer],
+  today: time.Date,
+  cargo: Name,
+) {
+  spec before = Schedule(ship, position, promises, today)
+  spec rest = Schedule(ship, position, all_but(cargo, promises), today)
+  claim if can_still_honor(sailing, before.free_at(), before.upcoming, today)
+      and strands_nothing(
+        sailing,
+        before.free_at(),
+        before.upcoming,
+        rest.free_at(),
+        rest.upcoming,
+        today,
+      ) {
+    can_still_honor(sailing, rest.free_at(), rest.upcoming, today)
   }
 }
 
@@ -544,7 +585,14 @@ pub fn Schedule.without(self, cargo: Name) -> Schedule {
   claim every promise in result.upcoming { @upcoming.has(promise) }
   claim result == Schedule { ..self, upcoming: result.upcoming }
 
-  Schedule { ..self, upcoming: @upcoming.filter(promise => promise.id.cargo != cargo) }
+  Schedule { ..self, upcoming: all_but(cargo, @upcoming) }
+}
+
+pub fn all_but(cargo: Name, promises: [Offer]) -> List<Offer> {
+  claim every promise in promises { result.has(promise) == (promise.id.cargo != cargo) }
+  claim every promise in result { promises.has(promise) }
+
+  promises.filter(promise => promise.id.cargo != cargo)
 }
 
 fn Schedule.blocked_by(self, sailing: Table, obstacle: Obstacle) -> Blocked {

@@ -49,16 +49,18 @@ pub spec fn can_wait(sailing: Table, start: Name, promises: [Offer]) -> Bool {
   }
 }
 
+// She was next free at `old_start` with the promises `before`.
 pub spec fn adds_no_late_wait(
   sailing: Table,
-  start: Name,
+  old_start: Name,
   before: [Offer],
+  start: Name,
   after: [Offer],
 ) -> Bool {
   every offer in after {
     every port: Name {
       if is_late_wait(sailing, start, after, port, offer) {
-        before.has(offer) and is_late_wait(sailing, start, before, port, offer)
+        before.has(offer) and is_late_wait(sailing, old_start, before, port, offer)
       }
     }
   }
@@ -106,7 +108,7 @@ pub proof fn answers_add_no_late_wait(
       or (promise.status is :agreed(_) and before.has(Offer { ..promise, status: :open }))
   }
 
-  claim adds_no_late_wait(sailing, start, before, after)
+  claim adds_no_late_wait(sailing, start, before, start, after)
 }
 
 // Nor do the passing days, though they change where she's next free.
@@ -167,7 +169,7 @@ pub proof fn postponing_adds_no_late_wait(
 ) {
   require later.postpones(held), can_go_on(sailing, held, later, others)
 
-  claim adds_no_late_wait(sailing, start, others + [held], others + [later])
+  claim adds_no_late_wait(sailing, start, others + [held], start, others + [later])
 }
 
 // Fails with the wait that has to end soonest, if there are any.
@@ -191,24 +193,25 @@ pub fn late_waits(sailing: Table, schedule: Schedule) -> List<LateWait> {
 // The promise is judged from every port, and her other offers from any port that it adds.
 pub fn added_by_promise(sailing: Table, schedule: Schedule, promise: Offer) -> List<LateWait> {
   spec left = schedule.without(promise.id.cargo).upcoming
+  spec start = schedule.free_at().port
   claim result.is_empty()
-    == adds_no_late_wait(sailing, schedule.free_at().port, schedule.upcoming, left + [promise])
+    == adds_no_late_wait(sailing, start, schedule.upcoming, start, left + [promise])
 
   after = Schedule { ..schedule, upcoming: schedule.without(promise.id.cargo).upcoming + [promise] }
   after.upcoming.filter_map(offer => late_wait(sailing, after, offer, schedule))
 }
 
-// Her other offers are judged from the ports that she's back at without this cargo.
-pub fn added_by_release(sailing: Table, schedule: Schedule, cargo: Name) -> List<LateWait> {
-  spec left = schedule.without(cargo).upcoming
+// Her other offers are judged from the ports that she's back at in `rest`, which is her schedule
+// without the voyage that she gives up.
+pub fn added_by_release(sailing: Table, schedule: Schedule, rest: Schedule) -> List<LateWait> {
+  spec old_start = schedule.free_at().port
+  spec start = rest.free_at().port
   claim result.is_empty()
     == (schedule.is_late
-      or adds_no_late_wait(sailing, schedule.free_at().port, schedule.upcoming, left))
+      or adds_no_late_wait(sailing, old_start, schedule.upcoming, start, rest.upcoming))
 
   if schedule.is_late { return [] }
-
-  after = schedule.without(cargo)
-  after.upcoming.filter_map(offer => late_wait(sailing, after, offer, schedule))
+  rest.upcoming.filter_map(offer => late_wait(sailing, rest, offer, schedule))
 }
 
 // Returns the port that she'd have to leave soonest, of those that she can't wait at for this
