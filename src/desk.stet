@@ -203,7 +203,7 @@ pub fn trade(store: Store, name: Name, request: Request) -> Offer {
     if saved.offers.last() is some(latest) and latest.status is not :expired {
       last find_cargo returned found
         and if found.promise() is some(held) and held.status is :agreed(_) and latest != held {
-          may_give_up(held, saved.promise()) and needs_position_if_sailed(held)
+          may_give_up(request, held, saved.promise()) and needs_position_if_sailed(held)
         }
     }
   }
@@ -239,7 +239,7 @@ pub fn trade(store: Store, name: Name, request: Request) -> Offer {
   was = cargo.promise()
   answer = request.apply(edit cargo, now)
   if was is some(held) and held.status is :agreed(_) and cargo.promise() != held {
-    release(store, held, cargo.promise(), now)
+    release(store, request, held, cargo.promise(), now)
   } else if cargo.promise() is some(promise) and not holds_same_ship(was, promise) {
     reserve(store, store.load_table(), promise, [], now)
   }
@@ -250,13 +250,13 @@ pub fn trade(store: Store, name: Name, request: Request) -> Offer {
 
 // Checks that a ship can give up an agreed voyage, and that whatever takes its place can be kept.
 // An open offer needs no such check, since it's never what keeps another promise in reach.
-fn release(store: Store, held: Offer, successor: Offer?, now: Moment) {
+fn release(store: Store, request: Request, held: Offer, successor: Offer?, now: Moment) {
   claim if succeeds {
-    may_give_up(held, successor) and needs_position_if_sailed(held)
+    may_give_up(request, held, successor) and needs_position_if_sailed(held)
   }
 
   // A trade that's refused leaves no ship needing a position.
-  claim before require_position { may_give_up(held, successor) }
+  claim before require_position { may_give_up(request, held, successor) }
 
   // Both checks compare her schedule with the one that she'll have without this voyage.
   claim before Schedule.check_release(_, _, rest) { is_schedule_without(held, rest) }
@@ -266,7 +266,12 @@ fn release(store: Store, held: Offer, successor: Offer?, now: Moment) {
   ship = store.load_ship(held.ship)
   promises = promises_of(store, ship, now)
   schedule = schedule_of(sailing, ship, promises, now)
-  schedule.check_not_begun(held)
+  if request is :cancel(_, true) {
+    schedule.check_not_over(held)
+  } else {
+    schedule.check_not_begun(held)
+  }
+
   has_sailed = schedule.may_have_sailed_for(sailing, held.terms.voyage)
   if successor is some(later) and later.ship == held.ship {
     if not schedule.upcoming.has(held) { fail Problem.unlisted(held) }
@@ -284,9 +289,12 @@ fn release(store: Store, held: Offer, successor: Offer?, now: Moment) {
   if has_sailed { require_position(store, held.ship) }
 }
 
-// The voyage hasn't begun, and each ship that's concerned has passed her checks.
-spec fn may_give_up(held: Offer, successor: Offer?) -> Bool {
-  Schedule.check_not_begun(_, held) returned _ and match successor {
+// The voyage hasn't begun, or it's canceled as not loaded and isn't over. And each ship that's
+// concerned has passed her checks.
+spec fn may_give_up(request: Request, held: Offer, successor: Offer?) -> Bool {
+  is_in_time = Schedule.check_not_begun(_, held) returned _
+    or (request is :cancel(_, true) and Schedule.check_not_over(_, held) returned _)
+  is_in_time and match successor {
     some(later) if later.ship == held.ship => is_postponed(held, later)
     some(moved) => is_released_from(held) and reserve(promise: moved) returned _
     none => is_released_from(held)

@@ -94,6 +94,10 @@ claim before Schedule.check_not_begun(schedule, held) {
   schedule.ship == held.ship and desk.is_filed_schedule(schedule)
 }
 
+claim before Schedule.check_not_over(schedule, held) {
+  schedule.ship == held.ship and desk.is_filed_schedule(schedule)
+}
+
 claim before Schedule.may_have_sailed_for(schedule, sailing, _) {
   desk.is_filed_schedule(schedule) and desk.is_filed_table(sailing)
 }
@@ -149,7 +153,8 @@ type Command =
   | substitute(offer: OfferId, ship: Name)  // move an offer or an agreed voyage to another ship
   | accept(offer: OfferId)  // record the customer's acceptance of an offer, such as crude/1
   | decline(offer: OfferId)  // record that the customer has turned an offer down
-  | cancel(offer: OfferId)  // record that the customer has released us from an agreed voyage
+  // record that the customer has released us from an agreed voyage
+  | cancel(offer: OfferId, Cancellation)
   // record later days that the customer has agreed for an agreed voyage
   | postpone(offer: OfferId, loading: time.Date, discharge: time.Date)
   | expire                 // end and list the offers whose deadlines have come
@@ -169,6 +174,10 @@ data ChangedTerms {
   discharge: (Name, time.Date)?,  // where and when discharge ends
   reply_by: Moment?,              // the new deadline
   rate: Text?,                    // the new freight
+}
+
+data Cancellation {
+  not_loaded: Bool,  // nothing was loaded, so cancel it even if it has begun
 }
 
 Options is cli.Cli { desk as "--desk DIR", command as "COMMAND" }
@@ -212,6 +221,11 @@ fn run(options: Options) {
       or (last Store.load_ship returned was and was.name == saved.name and was.is_late)
   }
 
+  // Only `--not-loaded` gives the trader's word that nothing was loaded.
+  claim before desk.trade(_, _, request) {
+    (request is :cancel(_, true)) == (options.command is :cancel(_, given) and given.not_loaded)
+  }
+
   folder = options.desk?.path() else settings.path("FIRM_DESK") else "desk"
   store = Store { folder, wait: options.wait }
   match options.command {
@@ -237,7 +251,7 @@ fn run(options: Options) {
     :substitute(id, ship) => trade(store, id.cargo, :substitute(id.number, ship))
     :accept(id) => trade(store, id.cargo, :accept(id.number))
     :decline(id) => trade(store, id.cargo, :decline(id.number))
-    :cancel(id) => trade(store, id.cargo, :cancel(id.number))
+    :cancel(id, given) => trade(store, id.cargo, :cancel(id.number, given.not_loaded))
     :postpone(id, loading, discharge) =>
       trade(store, id.cargo, :postpone(id.number, loading, discharge))
     :expire => for ship in desk.ship_names(store) {

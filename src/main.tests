@@ -1208,10 +1208,11 @@ fn not_agreed(offer: Str) -> CommandResult {
 }
 
 const postpone_crude = "postpone crude/1 2040-01-11 2040-01-13"
+const cancel_unloaded = "cancel crude/1 --not-loaded"
 
 test "only an agreed voyage can be canceled or postponed" with scenarios {
   with_desk(() => {
-    command = each("cancel crude/1", postpone_crude)
+    command = each("cancel crude/1", cancel_unloaded, postpone_crude)
     expect changing_nothing(command) == failure(1, "there's no offer crude/1")
     given("offer crude aurora {crude}")
     given(each("history crude", "decline crude/1", "counter crude/1 --rate WS90"))
@@ -1239,7 +1240,7 @@ test "a voyage can be canceled or postponed until its loading day is over" with 
 
 test "a cancellation can't leave her with an offer that she can't reach" with scenarios {
   with_offer_after_agreed_voyage((_, offer) => {
-    expect changing_nothing("cancel crude/1")
+    expect changing_nothing(each("cancel crude/1", cancel_unloaded))
       == stranded(offer, "from a 2040-01-08 to c 2040-01-11 is 3 days, and sailing takes 9")
   })
 }
@@ -1247,7 +1248,7 @@ test "a cancellation can't leave her with an offer that she can't reach" with sc
 test "a cancellation can't leave her with an offer that she can't wait for" with scenarios {
   with_ship_on_her_way(() => {
     offer = output("offer jet aurora {jet_terms} --reply-by {noon(22)}")
-    expect changing_nothing("cancel crude/1")
+    expect changing_nothing(each("cancel crude/1", cancel_unloaded))
       == must_leave("aurora", "a by {day(21)}", jet_loading, [offer])
   })
 }
@@ -1275,7 +1276,8 @@ test "a postponed voyage gets the next number, and the history keeps its accepta
     expect output(postpone_crude) == second
     expect output("accept crude/2") == second
     expect output("schedule aurora") == "aurora: free at a 2040-01-01\n  {second}"
-    expect changing_nothing(each(postpone_crude, "cancel crude/1")) == not_agreed(first)
+    expect changing_nothing(each(postpone_crude, "cancel crude/1", cancel_unloaded))
+      == not_agreed(first)
 
     third = "crude/3: {terms} 2040-01-20 to b 2040-01-25, agreed in place of crude/2"
     expect output("postpone crude/2 2040-01-20 2040-01-25") == third
@@ -1686,6 +1688,186 @@ test "a ship that's held three days has a voyage postponed and then canceled" wi
     expect output("cancel crude/2") == "{second}, canceled"
     expect output("history crude") == "{first}, replaced by crude/2\n{second}, canceled"
     expect output("position Aurora Rotterdam 2040-03-04") == "aurora: {free}\n  {next}\n  {fuel}"
+  })
+}
+
+// The desk's files are as an earlier release wrote them.
+fn with_cargo_that_never_turned_up(scene: fn()) {
+  with_atlantic_desk(() => {
+    write_file(
+      "desk/ships/aurora.json",
+      `{"name": "aurora", "position": {"port": "rotterdam", "day": "2026-12-16"}, `
+        + `"cargoes": ["crude"]}`,
+    )
+    write_file(
+      "desk/ships/borea.json",
+      `{"name": "borea", "position": {"port": "houston", "day": "2026-11-01"}, `
+        + `"cargoes": ["fuel", "diesel"]}`,
+    )
+    write_file(
+      "desk/cargoes/crude.json",
+      `{"name": "crude", "offers": [{"id": "crude/1", "ship": "aurora", "terms": {"customer": "Acme", `
+        + `"voyage": {"load": {"port": "bonny", "day": "2026-12-30"}, `
+        + `"discharge": {"port": "houston", "day": "2040-01-20"}}, "rate": "WS 85", `
+        + `"deadline": "2026-12-10T17:00:00.000Z"}, "status": {"agreed": "2026-12-09T09:00:00.000Z"}}]}`,
+    )
+    write_file(
+      "desk/cargoes/fuel.json",
+      `{"name": "fuel", "offers": [{"id": "fuel/1", "ship": "borea", "terms": {"customer": "Cole", `
+        + `"voyage": {"load": {"port": "houston", "day": "2026-11-02"}, `
+        + `"discharge": {"port": "rotterdam", "day": "2026-11-20"}}, `
+        + `"deadline": "2026-10-21T17:00:00.000Z"}, "status": {"agreed": "2026-10-20T09:00:00.000Z"}}]}`,
+    )
+    write_file(
+      "desk/cargoes/diesel.json",
+      `{"name": "diesel", "offers": [{"id": "diesel/1", "ship": "borea", "terms": {"customer": "Bolt", `
+        + `"voyage": {"load": {"port": "rotterdam", "day": "2040-04-20"}, `
+        + `"discharge": {"port": "bonny", "day": "2040-05-08"}}, `
+        + `"deadline": "2026-12-10T17:00:00.000Z"}, "status": {"agreed": "2026-12-09T09:00:00.000Z"}}]}`,
+    )
+    scene()
+  })
+}
+
+test "a voyage whose cargo never turned up is canceled, and the cargo is offered again"
+    with scenarios {
+  with_cargo_that_never_turned_up(() => {
+    agreed = "agreed at 2026-12-09T09:00:00Z"
+    first = "crude/1: aurora for Acme at WS 85, bonny 2026-12-30 to houston 2040-01-20, {agreed}"
+    expect changing_nothing("cancel crude/1") == failure(1, "the loading day has passed\n  {first}")
+    expect output("cancel crude/1 --not-loaded") == "{first}, canceled"
+    expect output("cancel crude/1") == "{first}, canceled"
+    expect output("position Aurora Bonny 2039-12-01") == "aurora: free at bonny 2039-12-01"
+
+    deadline = "2039-11-20T17:00:00Z"
+    voyage = "--load Bonny 2039-12-05 --discharge Houston 2039-12-27"
+    second =
+      "crude/2: aurora for Dale, bonny 2039-12-05 to houston 2039-12-27, open until {deadline}"
+    expect output("offer crude Aurora --to Dale {voyage} --reply-by {deadline}") == second
+    expect output("history crude") == "{first}, canceled\n{second}"
+
+    fuel = "fuel/1: borea for Cole, houston 2026-11-02 to rotterdam 2026-11-20"
+    expect run_command("cancel fuel/1 --not-loaded")
+      == failure(1, "the voyage is over\n  {fuel}, agreed at 2026-10-20T09:00:00Z")
+    expect output("cancel diesel/1 --not-loaded")
+      == "diesel/1: borea for Bolt, rotterdam 2040-04-20 to bonny 2040-05-08, {agreed}, canceled"
+  })
+}
+
+test "a voyage that has begun is canceled only as not loaded, and until its discharge day is over"
+    with scenarios {
+  with_voyage_under_way(agreed => {
+    // The discharge day ends 38 hours from now.
+    wait = each(0h, 38h - 1m, 38h)
+    move_clock(wait)
+    for command in ["cancel crude/1", postpone_crude, "substitute crude/1 borea"] {
+      expect changing_nothing(command) == failure(1, "the loading day has passed\n  {agreed}")
+    }
+
+    if wait == 38h {
+      expect changing_nothing(cancel_unloaded) == failure(1, "the voyage is over\n  {agreed}")
+    } else {
+      expect output(cancel_unloaded) == "{agreed}, canceled"
+      move_clock(each(0h, 48h))
+      expect changing_nothing(each("cancel crude/1", cancel_unloaded))
+        == CommandResult { stdout: "{agreed}, canceled\n" }
+    }
+  })
+}
+
+test "a voyage that wasn't loaded no longer holds up a position, a delay or a table"
+    with scenarios {
+  with_voyage_under_way(_ => {
+    write_file("slower.csv", sailing_days.replace("a,b,2", "a,b,3"))
+    command =
+      each("position aurora a {day(11)}", "delay aurora a {day(11)}", "sailing-days slower.csv")
+    expect changing_nothing(command).exit_code == 1
+    given(cancel_unloaded)
+    given(command)
+  })
+}
+
+test "she then needs a position, and was last free at her own or where the voyage before ended"
+    with scenarios {
+  with_desk(() => {
+    _ = agree("crude", "b", 10, "c", 13)
+    last_free = each("a {day(1)}", "b {day(6)}", "c {day(15)}")
+    if last_free != "a {day(1)}" { _ = agree("jet", "a", 3, "b", 6) }
+    move_clock(24h * 10)
+    if last_free == "c {day(15)}" { given("position aurora {last_free}") }
+
+    given(cancel_unloaded)
+    expect output("schedule aurora") == "aurora: needs a new position, last free at {last_free}"
+    offer = "offer crude aurora {jet_terms} --reply-by {noon(11)}"
+    expect changing_nothing(offer) == failure(1, needs_position)
+    given("position aurora b {day(11)}")
+    given(offer)
+  })
+}
+
+test "a voyage that wasn't loaded can't be canceled from under another promise" with scenarios {
+  with_voyage_under_way(_ => {
+    // From b, where crude ends, c is 3 days away. From a, where she was free on day 1, it's 9.
+    (load, is_agreed) = each((19, false), (30, false), (15, true))
+    voyage = "--load c {day(load)} --discharge b {day(load + 3)}"
+    var promise = output("offer jet aurora --to Bolt {voyage} --reply-by {noon(load - 3)}")
+    if is_agreed {
+      promise = output("accept jet/1")
+      write_file("slower.csv", sailing_days.replace("a,c,9", "a,c,15"))
+      given("sailing-days slower.csv")
+    }
+
+    expect changing_nothing(cancel_unloaded) == match load {
+      19 => stranded(promise, "from a {day(11)} to c {day(19)} is 8 days, and sailing takes 9")
+      15 => stranded(promise, "from a {day(1)} to c {day(15)} is 14 days, and sailing takes 15")
+      else => must_leave("aurora", "a by {day(21)}", jet_loading, [promise])
+    }
+
+    // This is the way past the refusal that leaves the promise standing.
+    given("position aurora b {day(12)}")
+    given(cancel_unloaded)
+    expect output("delay aurora a {day(11)}")
+      .starts_with("aurora: running late, free at a {day(11)}")
+  })
+}
+
+test "promises that she can still keep don't hold that cancellation up" with scenarios {
+  with_voyage_under_way(_ => {
+    voyage = "--load c {day(20)} --discharge b {day(23)}"
+    var promise = output("offer jet aurora --to Bolt {voyage} --reply-by {noon(11)}")
+    if each(true, false) { promise = output("accept jet/1") }
+    given(cancel_unloaded)
+    expect output("schedule aurora")
+      == "aurora: needs a new position, last free at a {day(1)}\n  {promise}"
+  })
+}
+
+test "a late ship's voyage that wasn't loaded is canceled, whatever is left on her" with scenarios {
+  with_late_ship_under_way((_, offer) => {
+    // A new table records in her file that crude has begun.
+    if each(true, false) { given("sailing-days days.csv") }
+    given(cancel_unloaded)
+    expect output("schedule aurora")
+      == "aurora: running late, free at a {day(8)}\n  {offer}, 1 day late"
+    expect output("delay aurora d {day(11)}")
+      == "aurora: running late, free at d {day(11)}\n  {offer}, out of reach"
+  })
+}
+
+test "a voyage that's held back is never over, and one that then begins can be canceled as not loaded"
+    with scenarios {
+  with_voyages_held_back((first, second) => {
+    is_over = each(false, true)
+    if is_over { move_clock(24h * 5) }
+    expect output(cancel_unloaded) == "{first}, canceled"
+
+    command = "cancel jet/1 --not-loaded"
+    if is_over {
+      expect changing_nothing(command) == failure(1, "the voyage is over\n  {second}")
+    } else {
+      expect output(command) == "{second}, canceled"
+      expect output("schedule aurora") == "aurora: running late, free at a {day(11)}"
+    }
   })
 }
 

@@ -82,6 +82,7 @@ pub type Refusal =
   | no_such_offer(OfferId)
   | has_ended(Offer)
   | has_loaded(Offer)
+  | is_over(Offer)
   | is_not_agreed(Offer)
 
 pub type Cargo { pub readonly name: Name, pub readonly offers: List<Offer> }

@@ -10,7 +10,7 @@ pub type Request =
   | decline(number: Int)
   | counter(number: Int, changes: Changes)
   | substitute(number: Int, ship: Name)
-  | cancel(number: Int)
+  | cancel(number: Int, not_loaded: Bool)
   | postpone(number: Int, loading: time.Date, discharge: time.Date)
 
 // What a counteroffer leaves out stays as it was.
@@ -27,7 +27,7 @@ pub table BadDates       | message: Str {
 pub fn Request.ship(self) -> Name? {
   match self {
     :offer(ship, _) | :substitute(_, ship) => ship
-    :accept(_) | :decline(_) | :counter(_, _) | :cancel(_) | :postpone(_, _, _) => none
+    :accept(_) | :decline(_) | :counter(_, _) | :cancel(_, _) | :postpone(_, _, _) => none
   }
 }
 
@@ -67,7 +67,7 @@ pub fn Request.apply(self, edit cargo: Cargo, now: Moment) -> Offer {
       cargo.counter(number, terms)
     }
     :substitute(number, ship) => cargo.substitute(number, ship, time.date(now))
-    :cancel(number) => {
+    :cancel(number, _) => {
       cargo.cancel(number)
       return cargo.offer_numbered(number)
     }
@@ -106,7 +106,7 @@ pub spec fn Request.is_met_by(self, before: Offer?, made: Offer, now: Moment) ->
     :substitute(number, ship) => before is some(was)
       and was.id.number == number
       and made == Offer { ..was, ship }
-    :cancel(number) => made.id.number == number
+    :cancel(number, _) => made.id.number == number
       and made.status is :canceled(at)
       and if before is some(was) and was.id.number == number {
         was == Offer { ..made, status: :agreed(at) }

@@ -332,6 +332,15 @@ pub fn Schedule.check_not_begun(self, promise: Offer) {
   }
 }
 
+// A voyage that's held back hasn't begun, so it isn't over even after its discharge day.
+pub fn Schedule.check_not_over(self, promise: Offer) {
+  claim succeeds == (@upcoming.has(promise) or promise.terms.voyage.discharge.day >= @today)
+
+  if promise.terms.voyage.discharge.day < @today and not @upcoming.has(promise) {
+    fail Refusal.is_over(promise)
+  }
+}
+
 // Fails with a promise that the ship would no longer reach if she gave up a voyage, which would
 // leave her with the schedule `rest`. She could then no longer be taken to have left for that
 // voyage, or to be where it ends. A promise that's already out of reach doesn't count, as keeping

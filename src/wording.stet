@@ -79,6 +79,7 @@ pub fn refusal(met: Refusal) -> Text {
     :cargo_is_promised(promise) => "the cargo is already promised\n  {offer(promise)}"
     :no_such_offer(id) => "there's no offer {id}"
     :has_loaded(promise) => "the loading day has passed\n  {offer(promise)}"
+    :is_over(voyage) => "the voyage is over\n  {offer(voyage)}"
     :has_ended(ended) => "the offer is no longer open\n  {offer(ended)}"
     :is_not_agreed(other) => "the offer isn't an agreed voyage that still stands\n  {offer(other)}"
   }
