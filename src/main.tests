@@ -2171,6 +2171,29 @@ fn random_release(edit expected: Model, edit rng: random.Rng) -> (Text, Int) {
   (command, exit_code_for(expected.postpone(at, Trip { ..deal.trip, load, discharge })))
 }
 
+// Like `random_trade`, for a cancellation as not loaded, mostly of a voyage that's under way.
+fn random_no_show(edit expected: Model, edit rng: random.Rng) -> (Text, Int) {
+  takes_any = rng.below(4) == 0
+  choices = expected.deals.filter(deal => takes_any or expected.is_under_way(deal))
+  deal = rng.choice(choices) else return random_acceptance(edit expected, edit rng)
+  at = expected.deals.find(deal) else panic("it was chosen from among them")
+  is_taken = expected.cancel(at, not_loaded: true)
+  ("cancel c{deal.cargo}/{deal.number} --not-loaded", exit_code_for(is_taken))
+}
+
+// Like `random_trade`, for an offer that loads where its ship is next free, and soon after.
+fn random_follow_on(edit expected: Model, edit rng: random.Rng) -> (Text, Int) {
+  (cargo, ship) = (rng.below(20), rng.below(2))
+  (port, free, _) = expected.outlook(ship)
+  load = max(free, expected.today) + rng.below(4)
+  trip = Trip { from: port, load, to: port, discharge: load + 1 }
+  last_day = max(expected.today, load - rng.below(10))
+  (
+    "offer c{cargo} {ships[ship]} --to Acme {trip_options(trip, last_day)}",
+    exit_code_for(expected.offer(cargo, ship, trip, last_day)),
+  )
+}
+
 // How `schedule` lists a ship, apart from the times of acceptances.
 fn schedule_text(expected: Model, ship: Int) -> Text {
   (port, free, upcoming) = expected.outlook(ship)
@@ -2179,8 +2202,7 @@ fn schedule_text(expected: Model, ship: Int) -> Text {
 
   var lines: List<Text> = ["{ships[ship]}: {state} at {ports[port]} {day(free)}"]
   for deal in expected.deals {
-    is_under_way = deal.has_begun and deal.trip.discharge >= expected.today
-    if deal.ship == ship and is_under_way { lines.push(history_line(deal)) }
+    if deal.ship == ship and expected.is_under_way(deal) { lines.push(history_line(deal)) }
   }
 
   for place, days in expected.marks(ship) {
@@ -2189,6 +2211,13 @@ fn schedule_text(expected: Model, ship: Int) -> Text {
   }
 
   lines.join("\n  ")
+}
+
+// The schedules are the model's, no two promises clash, and only a late ship would miss one.
+fn expect_schedules(expected: Model) {
+  expect untimed(output("schedule")) == "{schedule_text(expected, 0)}\n{schedule_text(expected, 1)}"
+  expect expected.missed_from_today().is_empty()
+  expect expected.deals.all(deal => not deal.is_live() or deal.has_begun or expected.fits(deal))
 }
 
 test "a month of delays, postponements and cancellations matches the model" with scenarios {
@@ -2209,12 +2238,47 @@ test "a month of delays, postponements and cancellations matches the model" with
         }
 
         expect run_command(command).exit_code == exit_code
-        expect untimed(output("schedule"))
-          == "{schedule_text(expected, 0)}\n{schedule_text(expected, 1)}"
-        expect expected.missed_from_today().is_empty()
-        expect expected.deals.all(
-          deal => not deal.is_live() or deal.has_begun or expected.fits(deal)
-        )
+        expect_schedules(expected)
+      }
+
+      move_clock(24h)
+      expected.pass_a_day()
+    }
+
+    expect_histories(expected)
+  })
+}
+
+// Random months seldom cancel a voyage that other promises rest on, so each of these starts at sea.
+test "cancellations of a voyage that wasn't loaded match the model, whatever came since"
+    with scenarios {
+  with_desk(() => {
+    var rng = random.new(each(0..60)), expected = Model {}
+    trip = Trip { from: 0, load: 1, to: 1 + rng.below(2), discharge: 10 }
+    for ship, name in ships {
+      given("offer c{ship} {name} --to Acme {trip_options(trip, 1)}")
+      given("accept c{ship}/1")
+      expect expected.offer(ship, ship, trip, 1) and expected.accept(ship)
+    }
+
+    first_cancellation = 2 + rng.below(10)
+    for _ in 0..15 {
+      for _ in 0..8 {
+        (command, exit_code) = match rng.below(
+          if expected.today < first_cancellation { 14 } else { 18 }
+        ) {
+          0..=4 => random_trade(edit expected, edit rng)
+          5..=7 => random_follow_on(edit expected, edit rng)
+          8 => random_acceptance(edit expected, edit rng)
+          9 => random_position(edit expected, edit rng)
+          10 | 11 => random_table(edit expected, edit rng)
+          12 => random_delay(edit expected, edit rng)
+          13 => random_release(edit expected, edit rng)
+          else => random_no_show(edit expected, edit rng)
+        }
+
+        expect run_command(command).exit_code == exit_code
+        expect_schedules(expected)
       }
 
       move_clock(24h)

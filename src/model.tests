@@ -34,6 +34,10 @@ fn Model.comes_before(self, first: Trip, second: Trip) -> Bool {
 
 pub fn Deal.is_live(self) -> Bool { @state is :open | :agreed }
 
+pub fn Model.is_under_way(self, deal: Deal) -> Bool {
+  deal.is_live() and deal.has_begun and deal.trip.discharge >= @today
+}
+
 fn Model.has_room(self, deal: Deal, has_left: Bool = false) -> Bool {
   trip = deal.trip
   var (port, free) = @positions[deal.ship]
@@ -136,17 +140,20 @@ pub fn Model.substitute(edit self, at: Int, ship: Int) -> Bool {
 fn Model.release(self, at: Int, edit changed: Model) -> Bool {
   if @is_late[@deals[at].ship] { return true }
   for deal in @deals {
-    is_left_open = deal.ship == @deals[at].ship and deal.state is :open and deal != @deals[at]
-    if is_left_open and @has_room(deal) and not changed.has_room(deal) { return false }
+    if deal.ship != @deals[at].ship or deal == @deals[at] { continue }
+    if not deal.is_live() or deal.has_begun { continue }
+    has_left = deal.state is :agreed
+    if @has_room(deal, has_left) and not changed.has_room(deal, has_left) { return false }
   }
 
   if @has_sailed_for(@deals[at]) { changed.needs_position[@deals[at].ship] = true }
   true
 }
 
-pub fn Model.cancel(edit self, at: Int) -> Bool {
+pub fn Model.cancel(edit self, at: Int, not_loaded: Bool = false) -> Bool {
   if @deals[at].state is :canceled { return true }
-  if @deals[at].state is not :agreed or @deals[at].has_begun { return false }
+  if @deals[at].state is not :agreed { return false }
+  if @deals[at].has_begun and not (not_loaded and @is_under_way(@deals[at])) { return false }
 
   var changed = copy self
   changed.deals[at].state = :canceled
@@ -179,6 +186,8 @@ pub fn Model.postpone(edit self, at: Int, trip: Trip) -> Bool {
 
 // A ship heads for her next agreed voyage, and leaves on the last day that gets her there.
 fn Model.has_sailed_for(self, deal: Deal) -> Bool {
+  if deal.has_begun { return true }
+
   (port, _, upcoming) = @outlook(deal.ship)
   upcoming.first_where(next => next.state is :agreed) == deal
     and deal.trip.load - @days[port][deal.trip.from] < @today
