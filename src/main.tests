@@ -1871,6 +1871,40 @@ test "a voyage that's held back is never over, and one that then begins can be c
   })
 }
 
+test "canceling a voyage that wasn't loaded takes turns with a command that rests on it"
+    with scenarios {
+  with_voyage_under_way(_ => {
+    write_file("slower.csv", sailing_days.replace("a,b,2", "a,b,3"))
+    rival = each(
+      "offer jet aurora {jet_terms} --reply-by {noon(27)}",
+      "offer crude borea {jet_terms} --reply-by {noon(21)}",
+      "position aurora b {day(12)}",
+      "sailing-days slower.csv",
+    )
+    commands = ["{cancel_unloaded}", rival]
+    first = each(0, 1)
+    check_concurrent(commands[first], commands[1 - first], reads: ["schedule"])
+  })
+}
+
+test "whatever fails, a voyage that wasn't loaded stands, or is canceled and she needs a position"
+    with scenarios {
+  with_voyage_under_way(agreed => {
+    ran = simulate(() => run_command(cancel_unloaded))
+    power_loss()
+
+    history = output("history crude")
+    if ran.exit_code != 0 and history == agreed {
+      expect output("schedule aurora").ends_with("free at b {day(12)}\n  {agreed}")
+      expect output(cancel_unloaded) == "{agreed}, canceled"
+    } else {
+      expect history == "{agreed}, canceled"
+    }
+
+    expect output("schedule aurora") == "aurora: needs a new position, last free at a {day(1)}"
+  })
+}
+
 const ships: List<Text> = ["aurora", "borea"]
 const ports: List<Text> = ["a", "b", "c"]
 

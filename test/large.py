@@ -84,3 +84,15 @@ run("cancel c0-1000/1")
 run(f"position s0 p0 {day(-1)}")
 run(f"postpone extra/1 {day(1)} {day(3)}")
 run("cancel extra/2")
+
+# Then the cargo of a voyage that has begun doesn't turn up, with all her others still ahead.
+cargo = load("cargoes/extra")
+cargo["offers"] = cargo["offers"][:1]
+[offer] = cargo["offers"]
+offer["status"] = {"agreed": f"{day(-9)}T00:00:00Z"}
+offer["terms"]["voyage"]["load"]["day"] = day(-4)
+save("cargoes/extra", cargo)
+save("ships/s0", {**load("ships/s0"), "position": {"port": "p0", "day": day(-4)}})
+assert "the loading day has passed" in run("cancel extra/1", exit_code=1)
+assert run("cancel extra/1 --not-loaded").endswith(", canceled\n")
+assert run("schedule s0").startswith("s0: needs a new position")
