@@ -392,6 +392,27 @@ pub proof fn releasing_strands_nothing(
   }
 }
 
+// A voyage that wasn't loaded neither holds her nor says where she's free once it's canceled, and
+// she always counts as having sailed for it.
+pub proof fn unloaded_voyage_leaves_her_unplaced(
+  sailing: Table,
+  ship: Name,
+  position: Call,
+  promises: [Offer],
+  today: time.Date,
+  held: Offer,
+) {
+  require held.terms.voyage.load.day < today
+
+  spec rest = Schedule(ship, position, all_but(held.id.cargo, promises), today)
+  claim rest.last_begun != held and not rest.upcoming.has(held)
+  claim rest.free_at() == position or any other in promises {
+    other.id.cargo != held.id.cargo and rest.free_at() == other.terms.voyage.discharge
+  }
+
+  claim Schedule(ship, position, promises, today).may_have_sailed_for(sailing, held.terms.voyage)
+}
+
 // Fails unless the later voyage can be sailed, and she can go on from it to each promise that came
 // after the one that it replaces. It then fails with its mark, if it would have one.
 pub fn Schedule.check_postponement(self, sailing: Table, held: Offer, later: Offer) {
