@@ -37,6 +37,7 @@ Aurora is now free for the diesel. `firm COMMAND --help` has each command's opti
 | `firm delay Aurora Rotterdam 2040-03-04` | Reports that even if she'd miss a promise. |
 | `firm postpone crude/2 2040-03-18 2040-04-10` | Records later days that the customer has agreed. |
 | `firm cancel crude/2` | Records that the customer has released us from a voyage. |
+| `firm cancel crude/2 --not-loaded` | The same, for a voyage that has begun but wasn't loaded. |
 | `firm sailing-days examples/sailing-days.csv` | Replaces the table. |
 
 The exit code is 0 if it's done, 1 if it's refused, 2 for a mistake in the command, 3 if a lock stayed
@@ -96,6 +97,13 @@ and its terms.
 `cancel` frees the cargo, and is refused if the ship would refuse to have the voyage moved off her. It can
 safely be repeated.
 
+`cancel --not-loaded` is the trader's word that nothing was loaded. It also takes a voyage that has begun,
+through its discharge day, and after that says "the voyage is over". The voyage no longer counts toward
+where or when she's next free, and she needs a new position. Unless she's late, it's refused if, from where
+she's then free, she'd miss another promise or couldn't wait for an answer. To get past that, deal with the
+promise first. Or report her free where and when the voyage was to end, cancel it, and then give her true
+position by `delay`.
+
 `postpone` gives the voyage the next number and a later loading day, which may be past. It's refused unless
 the voyage can be sailed, she can go on from it to each promise that came after it, and it wouldn't be
 marked. So postpone a tight run of voyages last first.
@@ -135,12 +143,15 @@ About a ship's schedule, given her promises, the table and the day (src/schedule
 - A voyage passes that check exactly when she isn't late and doesn't need a position, she can reach it
   and sail it, and it fits with each of her promises for other cargoes. A promise that's found in its way
   really clashes with it.
-- The ship that an agreed voyage leaves passes her check exactly when she's late, or no offer that was in
-  reach goes out of reach. So if she isn't late and could honor her promises, she can honor the rest.
+- The ship that an agreed voyage leaves passes her check exactly when she's late, or no promise that was in
+  reach goes out of reach. So if she isn't late and could honor her promises, she can honor the rest, from
+  where she's next free without it.
+- If she isn't late, a canceled voyage that had begun no longer holds her or says where she's free, and she
+  always counts as having sailed for it.
 - A postponement passes its check exactly when it can be sailed, she can go on from it to each promise
   that came after it, and it wouldn't be marked. It then makes no two upcoming promises clash, and if she
   could honor them, she still can.
-- She counts as having sailed for that voyage exactly when no upcoming agreed voyage comes before it,
+- She counts as having sailed for a voyage exactly when no upcoming agreed voyage comes before it,
   and she couldn't reach its loading by setting out today.
 - A new table or position passes its check exactly when she can honor her upcoming promises, and can
   finish a voyage that's under way in time to be where she's next free. A position also mustn't cut
@@ -179,9 +190,10 @@ About a cargo's offers (src/offers.stet, src/requests.stet):
 About what the commands check and save (src/desk.stet, src/main.stet):
 - A promise with a new ship or new terms is saved only after it has passed both checks and been
   listed in that ship's file. A postponement has to pass its own check instead, and be on her schedule.
-- An agreed voyage is moved, canceled or postponed only if it hasn't begun, and its ship has passed her
-  checks. If she counts as having sailed for it, her file is saved as needing a position after all the
-  checks, and before the trade is.
+- An agreed voyage is moved, canceled or postponed only if it hasn't begun, or it's canceled with
+  `--not-loaded` and its discharge day isn't over. Its ship also has to have passed her checks. If she
+  counts as having sailed for it, her file is saved as needing a position after all the checks, and before
+  the trade is.
 - Only `delay` makes a ship late. Only a position that passes its checks ends that, or ends her
   need of one without leaving her late.
 - A table is saved only after each ship that was found has passed both checks with it, and a new
@@ -207,6 +219,7 @@ The proofs stop at src/store.stet: they go by what it loads and what it's asked 
   her offers could be answered, to see that she misses nothing unless she's shown as late.
 - That a late ship's marks are counted from where she's next free and by the desk's table, and that the
   voyages she has begun are recorded at each delay and before each new table.
+- Where a late ship is next free once a voyage that wasn't loaded is canceled.
 - That a refused command changes no file, beyond ending the overdue offers that it meets.
 - Which refusal is given when several apply, and which day and promises it names for a late deadline.
 - That a new table and the fleet's schedule notice a ship's file that's lost or out of date.
