@@ -132,78 +132,83 @@ a ship late, and takes each voyage whose loading day has passed to have begun. S
 position that fits, and then report her delay again.
 
 ## What's proved
-Here a ship *can honor* her promises if she can sail them all, setting out no earlier than today
-except for an agreed voyage and what follows it.
+The proofs go by the desk's files and this machine's clock, and not by where a ship really is. So one
+that needs a position is counted from where she was last free. And if the clock is set back, a voyage
+that has begun can count as upcoming again.
 
-About a ship's schedule, given her promises, the table and the day (src/schedules.stet):
-- If she can honor her upcoming promises, then whichever offers are taken up, she reaches each voyage
-  in time from the one before. If the first is an open offer, she can leave for it today.
-- If she could honor them, she still can with a new, countered or substituted one that passes the
-  check, and she still can when an open offer ends or moves away.
-- A voyage passes that check exactly when she isn't late and doesn't need a position, she can reach it
-  and sail it, and it fits with each of her promises for other cargoes. A promise that's found in its way
-  really clashes with it.
-- The ship that an agreed voyage leaves passes her check exactly when she's late, or no promise that was in
-  reach goes out of reach. So if she isn't late and could honor her promises, she can honor the rest, from
-  where she's next free without it.
-- If she isn't late, a canceled voyage that had begun no longer holds her or says where she's free, and she
-  always counts as having sailed for it.
-- A postponement passes its check exactly when it can be sailed, she can go on from it to each promise
-  that came after it, and it wouldn't be marked. It then makes no two upcoming promises clash, and if she
-  could honor them, she still can.
+A ship *can honor* her promises if she can sail them all in time. She sets out today at the earliest,
+except that she's taken to have left in time for an agreed voyage and what follows it.
+
+About a ship's schedule (src/schedules.stet):
+- If she can honor her promises, then whichever offers are accepted, she reaches each voyage in time
+  from the one before. If the first is an open offer, she can leave for it today.
+- A new, countered or substituted promise passes her schedule's check exactly when she can reach it and
+  sail it, it fits with her other promises, and she neither is late nor needs a position. A promise
+  that's found in its way really clashes with it.
+- Moving or canceling an agreed voyage passes her check exactly when she's late, or every other promise
+  that was in reach still is.
+- A postponement passes exactly when it can be sailed, she can go on from it to each promise that came
+  after it, and it wouldn't be marked. It makes no two upcoming promises clash.
+- If she isn't late and could honor her promises, she still can after any trade that passes one of those
+  three checks, and after an open offer ends or moves away.
+- When a voyage begins, she can still sail the rest if she could before, setting out when and where it ends.
 - She counts as having sailed for a voyage exactly when no upcoming agreed voyage comes before it,
   and she couldn't reach its loading by setting out today.
-- A new table or position passes its check exactly when she can honor her upcoming promises, and can
-  finish a voyage that's under way in time to be where she's next free. A position also mustn't cut
-  short a voyage that has begun. For a late ship, a table has to leave her upcoming promises sailable
-  and free of clashes, in place of her honoring them.
-- When a voyage begins, she can still sail the rest from where it ends, if she could before. This
-  counts from the day that she's free.
+- If she isn't late, a voyage that's canceled after it began no longer holds her or says where she's
+  free. She always counts as having sailed for it.
+- A new table or position passes exactly when she can honor her upcoming promises, and can finish a
+  voyage that's under way in time to be where she's next free. A position also mustn't cut short a voyage
+  that has begun. A table needn't get a late ship to her upcoming promises, but each has to be sailable
+  and fit with the others.
 
 About a late ship (src/delays.stet, src/schedules.stet):
-- Given where she starts and the promises ahead of her, the marks are just those of the count above. She
-  reaches one with no mark in time from the one before, even setting out on an open offer's last day.
-- After its loading day, a voyage is upcoming exactly when it or an earlier one is marked. One that's
-  recorded as begun stays begun, whatever the position and the table, unless the clock is set back.
+- From a given start, the count under "When a ship runs late" is done correctly. She reaches a promise with
+  no mark in time from the one before, even setting out on an open offer's last day. That her schedule
+  carries those marks is only tested. So the rules below go by the marks that it does carry.
+- After its loading day, a voyage is upcoming exactly when her schedule marks it or an earlier one. One
+  that's recorded as begun stays begun, whatever the position and the table.
 
-About waiting for an answer, which is a second check on a table, a position or a trade. A late ship is
-let off it, except for a position (src/waiting.stet):
-- A table or a position passes it exactly when, setting out on each open offer's last day, she loads in
-  time from every port where she may be waiting. A trade passes exactly when it adds no port from which
-  she'd be late, and for the offer that it gives her, every port counts as added.
-- If she can wait in that sense, then at any instant before an offer's deadline, and whichever other
-  offers are taken up, she can set out that day from where they leave her and load in time.
+About waiting for an answer (src/waiting.stet). This is a second check, on a table, a position, or any trade
+that gives a ship a promise or takes an agreed voyage from her. A late ship has to pass it only for a position:
+- A table or a position passes exactly when, setting out on each open offer's last day, she loads in time
+  from every port where she may be waiting.
+- A trade passes exactly when that's true of the offer that it gives her, and of any waiting port that it
+  adds for her other offers.
+- If she can wait in that sense, then whenever a customer accepts in time, and whichever other offers are
+  accepted, she can set out that day and load in time.
 - That stays so when an offer is accepted, ends or moves away, when a voyage is postponed, and as the
   days pass for a ship that can sail her promises.
 
 About a cargo's offers (src/offers.stet, src/requests.stet):
-- An offer's first outcome is final, except that an agreed voyage may be canceled or postponed, which
-  keeps the time of its acceptance. So an acceptance and an expiry never both win. An open offer can
-  be accepted exactly when its deadline hasn't come, and expired exactly when it has.
+- A cargo has at most one promise, and an offer's terms never change.
+- An open offer can be accepted exactly when its deadline hasn't come, and expired exactly when it has.
+- An offer's first outcome is final, so an acceptance and an expiry never both win. The one exception is
+  that an agreed voyage may be canceled or postponed, and it then keeps the time of its acceptance.
 - Only an agreed voyage is canceled or postponed, and an attempt that fails changes no offer. The voyage
   in a postponed one's place has the next number, loads later, and keeps all its terms but the days.
-- A substitution changes the promise's ship and nothing else about it, or fails and changes nothing.
-  An acceptance or a decline changes only the outcome, of the offer that it names.
-- A counteroffer has the terms that it gives, and keeps the ship, the customer and all the others.
-- A cargo has at most one promise, and an offer's terms never change.
+- A substitution changes the promise's ship and nothing else about it, or fails and changes no offer.
+- An acceptance or a decline changes only the outcome of the offer that it names.
+- A counteroffer has the terms that it gives, and keeps the ship, the customer and all the other terms.
 
-About what the commands check and save (src/desk.stet, src/main.stet):
+About what the commands check and save (src/desk.stet, src/main.stet). "Both checks" are the one on her
+schedule and the one on waiting:
 - A promise with a new ship or new terms is saved only after it has passed both checks and been
   listed in that ship's file. A postponement has to pass its own check instead, and be on her schedule.
-- An agreed voyage is moved, canceled or postponed only if it hasn't begun, or it's canceled with
-  `--not-loaded` and its discharge day isn't over. Its ship also has to have passed her checks. If she
-  counts as having sailed for it, her file is saved as needing a position after all the checks, and before
-  the trade is.
-- Only `delay` makes a ship late. Only a position that passes its checks ends that, or ends her
-  need of one without leaving her late.
+- A voyage that has begun is never moved or postponed. It's canceled only with `--not-loaded`, and never
+  once its discharge day is over.
+- An agreed voyage is moved or canceled only after the ship that it leaves has passed both checks.
+- If she counts as having sailed for a voyage that's moved, canceled or postponed, she's saved as needing
+  a position. That comes after all the checks, and before the trade is saved.
 - A table is saved only after each ship that was found has passed both checks with it, and a new
-  position only after it has passed both. One that leaves her late only has to agree with a voyage that
-  has begun.
-- Each of those checks is given the day on the clock, read after the locks were taken, and every
-  standing promise of that ship in the cargoes that her file lists. (`add-ship` reads all the cargoes
-  that it finds.) It's given her saved position and the saved table, except for the one being replaced.
-- An offer that's left out of a check for its deadline has first been saved as expired, and a ship's
-  file is saved with every cargo that was found to hold her.
+  position only after it has passed both. A `delay` that leaves her late only has to agree with a voyage
+  that has begun.
+- Only `delay` makes a ship late. One that's late or needs a position can't be offered again until a
+  position has passed both checks.
+- Each check uses the day on the clock, read after the locks were taken, and every standing promise of
+  that ship in the cargoes that her file lists. (`add-ship` reads all the cargoes that it finds.) It uses
+  her saved position and the saved table, unless it's checking a new one.
+- An offer that's left out of a check for its deadline has first been saved as expired.
+- A ship's file is saved with every cargo that was found to hold her.
 - A trade that succeeds has saved what was asked for, and kept the terms and outcomes that it read.
 - A cargo with no file counts as new only if none of the ships that were found lists it.
 - Nothing writes a file except through the functions that these rules cover.
@@ -217,8 +222,9 @@ The proofs stop at src/store.stet: they go by what it loads and what it's asked 
 - That a command is refused only with reason, from start to finish. Months of random trades, tables,
   positions and delays are compared with a model. That also sails each ship from today, for every way that
   her offers could be answered, to see that she misses nothing unless she's shown as late.
-- That a late ship's marks are counted from where she's next free and by the desk's table, and that the
-  voyages she has begun are recorded at each delay and before each new table.
+- That a late ship's schedule has the marks of the count, from where she's next free and by the desk's
+  table, and that the voyages she has begun are recorded at each delay and before each new table.
+- That a table, a position or a delay that succeeds has saved what was given.
 - Where a late ship is next free once a voyage that wasn't loaded is canceled.
 - That a refused command changes no file, beyond ending the overdue offers that it meets.
 - Which refusal is given when several apply, and which day and promises it names for a late deadline.
