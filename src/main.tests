@@ -1905,6 +1905,127 @@ test "whatever fails, a voyage that wasn't loaded stands, or is canceled and she
   })
 }
 
+const aurora_file = "desk/ships/aurora.json"
+
+fn copy_of_aurora() -> Text { read_file(aurora_file) else panic("she has been added") }
+
+fn out_of_date(promise: Str) -> CommandResult {
+  advice = "set it aside if it's there, and add the ship again"
+  failure(4, "ships/aurora.json is lost or out of date: {advice}\n  {promise}")
+}
+
+test "a backup that's unpacked over the desk doesn't let a ship be promised twice" with scenarios {
+  with_atlantic_desk(() => {
+    given("add-ship Aurora Rotterdam 2040-03-01")
+    backup = copy_of_aurora()
+    terms = "--load Bonny 2040-03-15 --discharge Houston 2040-04-08 --reply-by 2040-02-20T17:00:00Z"
+    promise = output("offer crude Aurora --to Acme {terms}")
+    write_file(aurora_file, backup)
+    expect changing_nothing("offer diesel Aurora --to Bolt {terms}") == out_of_date(promise)
+    expect output("history diesel") == "diesel: no offers"
+  })
+}
+
+// Aurora's file lists her agreed jet and her offer of fuel, but not her offer of crude. Borea has
+// naphtha.
+fn with_old_copy(scene: fn(Str)) {
+  with_desk(() => {
+    _ = agree("jet", "b", 20, "b", 21)
+    given("offer fuel aurora --to Bolt --load b {day(30)} --discharge b {day(31)} {due}")
+    given("offer naphtha borea --to Bolt --load b {day(40)} --discharge b {day(41)} {due}")
+    backup = copy_of_aurora()
+    promise = output("offer crude aurora {crude}")
+    write_file(aurora_file, backup)
+    scene(promise)
+  })
+}
+
+test "an old copy of her file stops her schedule, her position and whatever gives her a voyage"
+    with scenarios {
+  with_old_copy(promise => {
+    if each(false, true) { given("accept naphtha/1") }
+    for command in [
+      "schedule aurora",
+      "position aurora a {day(1)}",
+      "delay aurora a {day(25)}",
+      "offer diesel aurora --to Bolt --load b {day(50)} --discharge b {day(51)} {due}",
+      "counter fuel/1 --rate WS90",
+      "counter crude/1 --rate WS90",
+      "substitute naphtha/1 aurora",
+      "postpone jet/1 {day(21)} {day(22)}",
+    ] {
+      expect changing_nothing(command) == out_of_date(promise)
+    }
+  })
+}
+
+test "an old copy of her file doesn't stop answers, cancellations, moves off her or other ships"
+    with scenarios {
+  with_old_copy(_ => {
+    given(
+      each(
+        "accept crude/1",
+        "decline fuel/1",
+        "cancel jet/1",
+        "substitute jet/1 borea",
+        "substitute crude/1 borea",
+        "substitute crude/1 aurora",
+        "counter naphtha/1 --rate WS90",
+        "schedule borea",
+      )
+    )
+  })
+}
+
+test "an offer that her file lacks stops nothing once it has lapsed, and stays lapsed"
+    with scenarios {
+  with_old_copy(_ => {
+    move_clock(2h)
+    given("offer diesel aurora {crude.replace("T12", "T18")}")
+    move_clock(-1h)
+    expect run_command("accept crude/1")
+      == failure(1, "the offer is no longer open\n  {crude_expired}")
+  })
+}
+
+test "a voyage that her file lacks stops her until it's over, and then counts for a new promise"
+    with scenarios {
+  with_desk(() => {
+    backup = copy_of_aurora()
+    agreed = agree("crude", "a", 10, "b", 12)
+    write_file(aurora_file, backup)
+    move_clock(24h * 11)
+    expect run_command("schedule aurora") == out_of_date(agreed)
+
+    move_clock(24h)
+    expect output("schedule aurora") == "aurora: free at a {day(1)}"
+    offer = "offer jet aurora --to Bolt --discharge d {day(20)} --reply-by {noon(13)} --load a"
+    shortfall = "from b {day(13)} to a {day(13)} is 0 days, and sailing takes 2"
+    expect changing_nothing("{offer} {day(13)}")
+      == failure(1, "aurora can't get there from her position: {shortfall}")
+    given("{offer} {day(15)}")
+    expect run_command("schedule") == out_of_date(agreed)
+  })
+}
+
+test "a held-back voyage that her file lacks isn't over after its discharge day" with scenarios {
+  with_voyages_held_back((first, _) => {
+    write_file(aurora_file, copy_of_aurora().replace(`"crude",`, ""))
+    command = each("schedule aurora", "position aurora c {day(40)}", postpone_crude)
+    expect changing_nothing(command) == out_of_date(first)
+  })
+}
+
+test "a damaged cargo that her file doesn't list stops her only if it names her" with scenarios {
+  with_old_copy(_ => {
+    file = "desk/cargoes/crude.json"
+    write_file(file, (read_file(file) else panic("it was offered")).replace("open", "opne"))
+    ran = run_command("offer diesel aurora {diesel}")
+    expect ran.exit_code == 4 and ran.stderr.contains("cargoes/crude.json is damaged")
+    given("offer diesel borea {diesel}")
+  })
+}
+
 const ships: List<Text> = ["aurora", "borea"]
 const ports: List<Text> = ["a", "b", "c"]
 
