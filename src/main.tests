@@ -2267,6 +2267,66 @@ test "a month of new tables and positions, among trades, matches the model" with
   })
 }
 
+// A copy of a ship's file, and the model as it was then.
+data Backup { ship: Int, file: Text, desk: Model }
+
+// Tries an offer with the backup in place of her file, and then undoes both. It has to name a
+// promise that the backup hides, or else be judged by all her promises, from the backup's position.
+fn try_offer_from(backup: Backup, expected: Model, edit rng: random.Rng) {
+  ship = backup.ship
+  path = "desk/ships/{ships[ship]}.json"
+  current = read_file(path) else panic("with_desk adds her")
+  write_file(path, backup.file)
+
+  var restored = Model { ..expected, needs_position: backup.desk.needs_position }
+  restored.positions[ship] = backup.desk.positions[ship]
+  (port, load) = (rng.below(3), expected.today + rng.below(12))
+  trip = Trip { from: port, load, to: port, discharge: load + 1 }
+  ran = run_command("offer trial {ships[ship]} --to Acme {trip_options(trip, expected.today)}")
+  hidden = expected.deals.filter(deal => {
+    deal.ship == ship
+      and deal.is_live()
+      and deal.trip.discharge >= expected.today
+      and not backup.file.contains("\"c{deal.cargo}\"")
+  })
+
+  if hidden.is_empty() {
+    expect ran.exit_code == exit_code_for(restored.offer(-1, ship, trip, expected.today))
+  } else {
+    expect ran.exit_code == 4
+    expect hidden.any(deal => untimed(ran.stderr).contains(history_line(deal)))
+  }
+
+  if ran.exit_code == 0 { given("decline {ran.stdout.cut(':').0}") }
+  write_file(path, current)
+}
+
+test "whichever old copy of her file is put back, an offer is judged by all her promises or stops"
+    with scenarios {
+  with_desk(() => {
+    var rng = random.new(each(0..20)), expected = Model {}, backups = List<Backup>()
+    for _ in 0..30 {
+      for _ in 0..3 {
+        ship = rng.below(2)
+        file = read_file("desk/ships/{ships[ship]}.json") else panic("with_desk adds her")
+        backups.push(Backup { ship, file, desk: expected })
+        (command, exit_code) = match rng.below(6) {
+          0 => random_position(edit expected, edit rng)
+          1 => random_follow_on(edit expected, edit rng)
+          2 | 3 => random_acceptance(edit expected, edit rng)
+          else => random_trade(edit expected, edit rng)
+        }
+
+        expect run_command(command).exit_code == exit_code
+        try_offer_from(backups[rng.below(backups.size)], expected, edit rng)
+      }
+
+      move_clock(24h)
+      expected.pass_a_day()
+    }
+  })
+}
+
 // Like `random_trade`, for one of the deals that load soonest: accepts it, or moves it if it's
 // agreed.
 fn random_fixture(edit expected: Model, edit rng: random.Rng) -> (Text, Int) {
