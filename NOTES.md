@@ -6,6 +6,9 @@
   before it, though she may really be at its loading port. To get past the refusal, deal with the promise
   that it names first. Or report her free where and when the voyage was to end, cancel it, and then give
   her true position by `delay`. Letting `cancel` take a position would make that one step.
+- **Should any damaged cargo's file stop every ship?** An old copy of a ship's file could be hiding a promise
+  in it. Today it stops only a ship that lists it or that it still names, so that one bad file doesn't halt
+  the desk. If the damage took her name too, it's like a lost file: rebuild her file once it's restored.
 
 ## Rules that must always hold
 What 1, 7 and 8 say of reaching a promise, or waiting for an answer, holds unless she's shown as late.
@@ -32,6 +35,7 @@ What 1, 7 and 8 say of reaching a promise, or waiting for an answer, holds unles
 13. A postponement or a cancellation happens whole or not at all, and the history still shows the
     acceptance and its terms.
 14. A voyage that has begun is canceled only with `--not-loaded`, and never once it's over.
+15. An old copy of a ship's file never lets her be given a promise that clashes with one on file.
 
 ## Other rules
 - Days are whole days in UTC. A ship may arrive on the day that she loads, and sail or load again on
@@ -103,7 +107,11 @@ What 1, 7 and 8 say of reaching a promise, or waiting for an answer, holds unles
 - A new offer's customer can't be empty, or only spaces and invisible characters (exit 2). An offer
   that's already on file with such a customer can be answered, countered and moved.
 - A cargo's file that's lost or damaged stops trading in that cargo, and on a ship that lists it, until
-  it's restored. That includes moving an agreed voyage off her.
+  it's restored. That includes moving an agreed voyage off her. If it's damaged and names a ship that
+  doesn't list it, it stops her as a promise that her file lacks would.
+- A voyage that her file lacks, and that's over, counts when she's given a voyage, but not for her schedule
+  or her position. Whether it was held back, and so isn't over, goes by whether that file has her late.
+- An offer that her file lacks stops none of her own commands once its deadline has come. They end it.
 - A ship's file that's damaged stops all new cargoes, since it may list one whose file is lost.
 - A ship's file that's lost is rebuilt by `add-ship`, and a lost table by `init`. Both check the
   promises that stand, as for any position or table. Until she's added again, a cargo that was last

@@ -121,9 +121,21 @@ be able to write everything in it.
   Replacing the table, or listing the whole fleet, locks the desk's own folder. So can a backup:
   `flock desk tar cf desk.tar desk`.
 
-Restore the whole folder from a backup, and never a ship's file alone: a trade goes by that file, so
-an old copy hides her newer promises, her need of a position, or her being late. `firm schedule` says if a
-ship's file is missing a promise.
+To restore a backup, have every trader stop, and move the desk aside before you unpack it:
+
+```sh
+mv desk desk.old && tar xf desk.tar && firm schedule
+```
+
+Before trading again, enter whatever was promised or reported since the backup, which
+`firm --desk desk.old schedule` shows if those files can still be read.
+
+Never unpack a backup over the desk, or restore a ship's file alone. An old copy of her file hides her newer
+position, her need of one, or her being late, and `firm` can't tell. It does notice a promise that the file
+lacks. Until that voyage is over, her schedule, her position or delay, and any offer, counteroffer,
+substitution or postponement that gives her a voyage stop with exit code 4 and name it. Answers,
+cancellations and moves off her still work. `sailing-days` and the whole fleet's `schedule` stop for it
+until her file is rebuilt.
 
 To rebuild a ship's file, set it aside outside the desk and run `add-ship`, which finds her promises.
 If two of them clash, put the file back and move one to another ship first. Rebuild her file too after

@@ -112,6 +112,40 @@ fn check_promises_are_listed(store: Store, now: Moment) {
   }
 }
 
+// Seeks her promises in the cargoes that her file doesn't list, as it may be an old copy. Fails
+// with one whose voyage isn't over, and returns the rest. Her own lock is enough for this, since no
+// other command can then give her a promise or take one away.
+fn unlisted_voyages(store: Store, sailing: Table, ship: Ship, now: Moment) -> List<Offer> {
+  listed = Set.of(ship.cargoes)
+  var unlisted = List<Offer>()
+  for name in store.cargo_names() {
+    if listed.has(name) { continue }
+    var cargo = store.load_cargo(name) catch Problem(damage) {
+      if store.cargo_mentions(name, ship.name) { fail damage }
+      continue
+    }
+
+    if cargo.promise()?.ship != ship.name { continue }
+    _ = settle(store, edit cargo, now)
+    if cargo.promise() is some(promise) { unlisted.push(promise) }
+  }
+
+  if unlisted.is_empty() { return [] }
+  schedule = schedule_of(sailing, ship, promises_of(store, ship, now) + unlisted, now)
+  for promise in unlisted {
+    if not schedule.is_over(promise) { fail Problem.unlisted(promise) }
+  }
+
+  unlisted
+}
+
+// Fails if her file lacks a promise whose voyage isn't over.
+fn load_current_ship(store: Store, sailing: Table, name: Name, now: Moment) -> Ship {
+  ship = store.load_ship(name)
+  _ = unlisted_voyages(store, sailing, ship, now)
+  ship
+}
+
 pub fn add_ship(store: Store, name: Name, position: Call) -> Schedule {
   _desk_lock = store.lock_desk(shared: true)
   _ship_lock = store.lock_ship(name)
@@ -146,7 +180,8 @@ pub fn report_position(store: Store, name: Name, position: Call) -> Schedule {
   _desk_lock = store.lock_desk(shared: true)
   _ship_locks = lock_ships(store, [name])
   now = begin(store)
-  save_position(store, store.load_ship(name), position, now)
+  ship = load_current_ship(store, table_for_marks(store, [name]), name, now)
+  save_position(store, ship, position, now)
 }
 
 // Like `report_position`, but if her upcoming promises stand in the way, she's recorded as late.
@@ -154,7 +189,7 @@ pub fn report_delay(store: Store, name: Name, position: Call) -> Schedule {
   _desk_lock = store.lock_desk(shared: true)
   _ship_locks = lock_ships(store, [name])
   now = begin(store)
-  ship = store.load_ship(name)
+  ship = load_current_ship(store, table_for_marks(store, [name]), name, now)
   save_position(store, ship, position, now) catch Blocked(_) | LateWait(_) {
     save_delay(store, ship, position, now)
   }
@@ -264,8 +299,12 @@ fn release(store: Store, request: Request, held: Offer, successor: Offer?, now: 
 
   sailing = store.load_table()
   ship = store.load_ship(held.ship)
+
+  // An old copy of her file doesn't keep a voyage from leaving her.
+  stays = successor?.ship == held.ship
+  unlisted = if stays { unlisted_voyages(store, sailing, ship, now) } else { List<Offer>() }
   promises = promises_of(store, ship, now)
-  schedule = schedule_of(sailing, ship, promises, now)
+  schedule = schedule_of(sailing, ship, promises + unlisted, now)
   if request is :cancel(_, true) {
     schedule.check_not_over(held)
   } else {
@@ -273,7 +312,7 @@ fn release(store: Store, request: Request, held: Offer, successor: Offer?, now: 
   }
 
   has_sailed = schedule.may_have_sailed_for(sailing, held.terms.voyage)
-  if successor is some(later) and later.ship == held.ship {
+  if stays and successor is some(later) {
     if not schedule.upcoming.has(held) { fail Problem.unlisted(held) }
     schedule.check_postponement(sailing, held, later)
   } else {
@@ -361,8 +400,9 @@ fn reserve(store: Store, sailing: Table, promise: Offer, left_behind: [LateWait]
 
   check_ports(sailing, [promise.terms.voyage.load, promise.terms.voyage.discharge])
   ship = store.load_ship(promise.ship)
+  unlisted = unlisted_voyages(store, sailing, ship, now)
   promises = promises_of(store, ship, now)
-  schedule = schedule_of(sailing, ship, promises, now)
+  schedule = schedule_of(sailing, ship, promises + unlisted, now)
   schedule.check_promise(sailing, promise)
   waiting.refuse_any(waiting.added_by_promise(sailing, schedule, promise) + left_behind)
 
@@ -415,7 +455,9 @@ pub fn ship_schedule(store: Store, name: Name) -> Schedule {
   _desk_lock = store.lock_desk(shared: true)
   _ship_locks = lock_ships(store, [name])
   now = begin(store)
-  load_schedule(store, table_for_marks(store, [name]), name, now)
+  sailing = table_for_marks(store, [name])
+  ship = load_current_ship(store, sailing, name, now)
+  schedule_of(sailing, ship, promises_of(store, ship, now), now)
 }
 
 // Locks the whole desk, so that the schedules are all from one moment.

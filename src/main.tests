@@ -2020,9 +2020,9 @@ test "a damaged cargo that her file doesn't list stops her only if it names her"
   with_old_copy(_ => {
     file = "desk/cargoes/crude.json"
     write_file(file, (read_file(file) else panic("it was offered")).replace("open", "opne"))
-    ran = run_command("offer diesel aurora {diesel}")
+    ran = run_command("offer diesel aurora {crude}")
     expect ran.exit_code == 4 and ran.stderr.contains("cargoes/crude.json is damaged")
-    given("offer diesel borea {diesel}")
+    given("offer diesel borea {crude}")
   })
 }
 

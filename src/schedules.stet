@@ -333,12 +333,14 @@ pub fn Schedule.check_not_begun(self, promise: Offer) {
 }
 
 // A voyage that's held back hasn't begun, so it isn't over even after its discharge day.
+pub fn Schedule.is_over(self, promise: Offer) -> Bool {
+  promise.terms.voyage.discharge.day < @today and not @upcoming.has(promise)
+}
+
 pub fn Schedule.check_not_over(self, promise: Offer) {
   claim succeeds == (@upcoming.has(promise) or promise.terms.voyage.discharge.day >= @today)
 
-  if promise.terms.voyage.discharge.day < @today and not @upcoming.has(promise) {
-    fail Refusal.is_over(promise)
-  }
+  if @is_over(promise) { fail Refusal.is_over(promise) }
 }
 
 // Fails with a promise that the ship would no longer reach if she gave up a voyage, which would

@@ -83,6 +83,11 @@ pub fn Store.load_cargo(self, name: Name) -> Cargo {
   cargo
 }
 
+// Whether the ship's name is anywhere in the cargo's file, which may be too damaged to load.
+pub fn Store.cargo_mentions(self, name: Name, ship: Name) -> Bool {
+  io.read(@cargo_path(name)).contains(json.encode(ship.text()))
+}
+
 pub fn Store.save_cargo(self, cargo: Cargo) {
   io.save(@cargo_path(cargo.name), "{json.pretty(json.encode(cargo))}\n")
 }
