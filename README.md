@@ -219,6 +219,9 @@ schedule and the one on waiting:
 - Each check uses the day on the clock, read after the locks were taken, and every standing promise of
   that ship in the cargoes that her file lists. (`add-ship` reads all the cargoes that it finds.) It uses
   her saved position and the saved table, unless it's checking a new one.
+- A check on a voyage that she's given also uses her promises in every other cargo that's found, apart from
+  a damaged one that doesn't name her. Neither that trade nor a `position` or `delay` is saved if one of
+  those promises has a discharge day that isn't over.
 - An offer that's left out of a check for its deadline has first been saved as expired.
 - A ship's file is saved with every cargo that was found to hold her.
 - A trade that succeeds has saved what was asked for, and kept the terms and outcomes that it read.
@@ -240,7 +243,8 @@ The proofs stop at src/store.stet: they go by what it loads and what it's asked 
 - Where a late ship is next free once a voyage that wasn't loaded is canceled.
 - That a refused command changes no file, beyond ending the overdue offers that it meets.
 - Which refusal is given when several apply, and which day and promises it names for a late deadline.
-- That a new table and the fleet's schedule notice a ship's file that's lost or out of date.
+- That a new table and the schedules notice a ship's file that's lost or out of date, and that a voyage
+  that it lacks still stops her while it's held back.
 - Reading names, the table and the command line, and the messages.
 
 A cargo's file is checked against its rules each time that it's read. Sharing a desk between several

@@ -116,9 +116,36 @@ fn check_promises_are_listed(store: Store, now: Moment) {
 // with one whose voyage isn't over, and returns the rest. Her own lock is enough for this, since no
 // other command can then give her a promise or take one away.
 fn unlisted_voyages(store: Store, sailing: Table, ship: Ship, now: Moment) -> List<Offer> {
+  // No cargo is passed over, unless its file is damaged and doesn't name her.
+  claim if succeeds {
+    last Store.cargo_names returned names and every name in names { is_sought(ship, name) }
+  }
+
+  // Each promise of hers is listed or returned, and each that's returned is past its discharge day.
+  claim if succeeds {
+    every Store.load_cargo returned cargo {
+      if promise_on(cargo, ship.name, now) is some(promise) {
+        ship.cargoes.has(cargo.name) or result.has(promise)
+      }
+    }
+  }
+
+  claim if succeeds {
+    every promise in result {
+      promise.terms.voyage.discharge.day < time.date(now)
+        and any Store.load_cargo returned cargo { promise_on(cargo, ship.name, now) == promise }
+    }
+  }
+
+  claim if succeeds { has_saved_expiries(ship.name, now) }
+
   listed = Set.of(ship.cargoes)
   var unlisted = List<Offer>()
   for name in store.cargo_names() {
+    invariant every promise in unlisted {
+      any Store.load_cargo returned cargo { promise_on(cargo, ship.name, now) == promise }
+    }
+
     if listed.has(name) { continue }
     var cargo = store.load_cargo(name) catch Problem(damage) {
       if store.cargo_mentions(name, ship.name) { fail damage }
@@ -137,6 +164,18 @@ fn unlisted_voyages(store: Store, sailing: Table, ship: Ship, now: Moment) -> Li
   }
 
   unlisted
+}
+
+spec fn is_sought(ship: Ship, cargo: Name) -> Bool {
+  ship.cargoes.has(cargo)
+    or Store.load_cargo(_, cargo) returned _
+    or Store.cargo_mentions(_, cargo, ship.name) returned false
+}
+
+spec fn hides_no_promise(ship: Ship) -> Bool {
+  last unlisted_voyages(_, _, searched, _) returned _
+    and searched.name == ship.name
+    and searched.cargoes == ship.cargoes
 }
 
 // Fails if her file lacks a promise whose voyage isn't over.
@@ -177,6 +216,8 @@ fn find_cargoes_of(store: Store, ship: Name) -> List<Name> {
 }
 
 pub fn report_position(store: Store, name: Name, position: Call) -> Schedule {
+  claim before Store.save_ship(_, saved) { hides_no_promise(saved) }
+
   _desk_lock = store.lock_desk(shared: true)
   _ship_locks = lock_ships(store, [name])
   now = begin(store)
@@ -186,6 +227,8 @@ pub fn report_position(store: Store, name: Name, position: Call) -> Schedule {
 
 // Like `report_position`, but if her upcoming promises stand in the way, she's recorded as late.
 pub fn report_delay(store: Store, name: Name, position: Call) -> Schedule {
+  claim before Store.save_ship(_, saved) { hides_no_promise(saved) }
+
   _desk_lock = store.lock_desk(shared: true)
   _ship_locks = lock_ships(store, [name])
   now = begin(store)
@@ -524,6 +567,15 @@ spec fn has_saved_expiry(cargo: Cargo) -> Bool {
   }
 }
 
+// Each offer of hers that's left out for its deadline has been saved as expired.
+spec fn has_saved_expiries(ship: Name, now: Moment) -> Bool {
+  after Store.load_cargo returned cargo {
+    cargo.promise()?.ship != ship
+      or promise_on(cargo, ship, now) is not none
+      or has_saved_expiry(cargo)
+  }
+}
+
 fn find_cargo(store: Store, name: Name) -> Cargo {
   claim if succeeds {
     result.name == name
@@ -603,14 +655,7 @@ fn promises_of(store: Store, ship: Ship, now: Moment) -> List<Offer> {
     }
   }
 
-  // An offer that's left out for its deadline has been saved as expired.
-  claim if succeeds {
-    after Store.load_cargo returned cargo {
-      cargo.promise()?.ship != ship.name
-        or promise_on(cargo, ship.name, now) is not none
-        or has_saved_expiry(cargo)
-    }
-  }
+  claim if succeeds { has_saved_expiries(ship.name, now) }
 
   var cargoes = cargoes_holding(store, ship)
   spec found = cargoes
@@ -628,23 +673,27 @@ fn promises_of(store: Store, ship: Ship, now: Moment) -> List<Offer> {
   cargoes.filter_map(cargo => cargo.promise())
 }
 
+spec fn is_schedule_of(schedule: Schedule, ship: Ship, promises: [Offer], now: Moment) -> Bool {
+  if ship.is_late {
+    last Schedule.running_late(
+      _,
+      ship.name,
+      ship.position,
+      promises,
+      time.date(now),
+      ship.last_loading,
+    ) returned schedule
+  } else {
+    schedule == Schedule(ship.name, ship.position, promises, time.date(now), ship.needs_position)
+  }
+}
+
 // The schedule has all the promises that were just found for its ship, and is for the clock's day.
 pub spec fn is_whole_schedule(schedule: Schedule) -> Bool {
   last Clock.now returned now
     and last promises_of(_, ship, found_at) returned promises
     and found_at == now
-    and if ship.is_late {
-      last Schedule.running_late(
-        _,
-        ship.name,
-        ship.position,
-        promises,
-        time.date(now),
-        ship.last_loading,
-      ) returned schedule
-    } else {
-      schedule == Schedule(ship.name, ship.position, promises, time.date(now), ship.needs_position)
-    }
+    and is_schedule_of(schedule, ship, promises, now)
 }
 
 // Its ship's position and cargoes are also those in her file.
@@ -653,6 +702,15 @@ pub spec fn is_filed_schedule(schedule: Schedule) -> Bool {
     and last Store.load_ship returned filed
     and last promises_of(_, ship, _) returned _
     and ship == filed
+}
+
+// Like `is_filed_schedule`, but it also has those that were found in the cargoes her file lacks.
+pub spec fn is_complete_schedule(schedule: Schedule) -> Bool {
+  last Clock.now returned now
+    and last Store.load_ship returned ship
+    and last promises_of(_, ship, now) returned promises
+    and last unlisted_voyages(_, _, ship, now) returned unlisted
+    and is_schedule_of(schedule, ship, promises + unlisted, now)
 }
 
 pub spec fn is_filed_table(sailing: Table) -> Bool {

@@ -75,10 +75,11 @@ claim before desk.promises_of {
   after Store.lock returned _ { Clock.now called }
 }
 
-// A check is given the ship's whole schedule as it stands today, and the desk's table.
+// A check is given the ship's whole schedule as it stands today, and the desk's table. One on a
+// voyage that she's given doesn't rely on her file to list her promises.
 claim before Schedule.check_promise(schedule, sailing, promise) {
   schedule.ship == promise.ship
-    and desk.is_filed_schedule(schedule)
+    and desk.is_complete_schedule(schedule)
     and desk.is_filed_table(sailing)
 }
 
@@ -87,11 +88,14 @@ claim before Schedule.check_release(schedule, sailing, _) {
 }
 
 claim before Schedule.check_postponement(schedule, sailing, held, _) {
-  schedule.ship == held.ship and desk.is_filed_schedule(schedule) and desk.is_filed_table(sailing)
+  schedule.ship == held.ship
+    and desk.is_complete_schedule(schedule)
+    and desk.is_filed_table(sailing)
 }
 
 claim before Schedule.check_not_begun(schedule, held) {
-  schedule.ship == held.ship and desk.is_filed_schedule(schedule)
+  schedule.ship == held.ship
+    and (desk.is_filed_schedule(schedule) or desk.is_complete_schedule(schedule))
 }
 
 claim before Schedule.check_not_over(schedule, held) {
@@ -99,12 +103,13 @@ claim before Schedule.check_not_over(schedule, held) {
 }
 
 claim before Schedule.may_have_sailed_for(schedule, sailing, _) {
-  desk.is_filed_schedule(schedule) and desk.is_filed_table(sailing)
+  (desk.is_filed_schedule(schedule) or desk.is_complete_schedule(schedule))
+    and desk.is_filed_table(sailing)
 }
 
 claim before waiting.added_by_promise(sailing, schedule, promise) {
   schedule.ship == promise.ship
-    and desk.is_filed_schedule(schedule)
+    and desk.is_complete_schedule(schedule)
     and desk.is_filed_table(sailing)
 }
 
