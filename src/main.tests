@@ -2008,6 +2008,26 @@ test "a voyage that her file lacks stops her until it's over, and then counts fo
   })
 }
 
+test "an old copy's position doesn't free her from a voyage that's under way" with scenarios {
+  with_desk(() => {
+    // The copy lists the cargo, from an offer that was declined.
+    given("offer crude aurora {crude}")
+    given("decline crude/1")
+    given("position aurora a {day(13)}")
+    backup = copy_of_aurora()
+    given("position aurora a {day(1)}")
+    given("offer crude aurora {crude}")
+    agreed = output("accept crude/2")
+    move_clock(24h * 10)
+    write_file(aurora_file, backup)
+
+    offer = "offer jet aurora --to Bolt --discharge d {day(20)} --reply-by {noon(11)} --load a"
+    expect changing_nothing("{offer} {day(13)}")
+      == stranded(agreed, "from b {day(12)} to a {day(13)} is 1 day, and sailing takes 2")
+    given("{offer} {day(14)}")
+  })
+}
+
 test "a held-back voyage that her file lacks isn't over after its discharge day" with scenarios {
   with_voyages_held_back((first, _) => {
     write_file(aurora_file, copy_of_aurora().replace(`"crude",`, ""))
