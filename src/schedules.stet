@@ -316,11 +316,21 @@ pub fn Schedule.check_promise(self, sailing: Table, promise: Offer) {
     can_still_honor(sailing, @free_at(), others.upcoming + [promise], @today)
   }
 
+  // Whatever her position says, she can load it after a voyage that's under way.
+  claim if succeeds { @can_finish_before(sailing, promise.terms.voyage) }
+
   if @is_late { fail RunningLate { ship: @ship } }
   if @needs_position { fail NeedsPosition { ship: @ship } }
   if @without(promise.id.cargo).obstacle(sailing, promise.terms.voyage) is some(obstacle) {
     fail @blocked_by(sailing, obstacle)
   }
+}
+
+// She can go on from a voyage under way by way of where she's next free, or else straight to this
+// one.
+pub spec fn Schedule.can_finish_before(self, sailing: Table, voyage: Voyage) -> Bool {
+  end = @last_begun?.terms.voyage.discharge else return true
+  @can_be_free_at(sailing, @free_at()) or sailing.arrives_in_time(end, voyage.load)
 }
 
 // An old copy of her file may leave the promise out of her schedule, and then its day decides.
