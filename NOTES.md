@@ -111,6 +111,7 @@ What 1, 7 and 8 say of reaching a promise, or waiting for an answer, holds unles
   doesn't list it, it stops her as a promise that her file lacks would.
 - A voyage that her file lacks, and that's over, counts when she's given a voyage, but not for her schedule
   or her position. Whether it was held back, and so isn't over, goes by whether that file has her late.
+- An old copy's position is believed like any other, except against a voyage that's under way.
 - An offer that her file lacks stops none of her own commands once its deadline has come. They end it.
 - A ship's file that's damaged stops all new cargoes, since it may list one whose file is lost.
 - A ship's file that's lost is rebuilt by `add-ship`, and a lost table by `init`. Both check the

@@ -155,7 +155,8 @@ About a ship's schedule (src/schedules.stet):
 - If she can honor her promises, then whichever offers are accepted, she reaches each voyage in time
   from the one before. If the first is an open offer, she can leave for it today.
 - A new, countered or substituted promise passes her schedule's check exactly when she can reach it and
-  sail it, it fits with her other promises, and she neither is late nor needs a position. A promise
+  sail it, it fits with her other promises, and she neither is late nor needs a position. If her position
+  can't be reached from a voyage under way, the new one has to be in reach from both. A promise
   that's found in its way really clashes with it.
 - Moving or canceling an agreed voyage passes her check exactly when she's late, or every other promise
   that was in reach still is.

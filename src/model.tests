@@ -45,6 +45,7 @@ fn Model.has_room(self, deal: Deal, has_left: Bool = false) -> Bool {
   for other in @deals.sorted_by(each => each.trip.load) {
     if not other.is_live() or other.ship != deal.ship or other.cargo == deal.cargo { continue }
     if other.has_begun {
+      if not @ends_in_time(other) and not @comes_before(other.trip, trip) { return false }
       if other.trip.discharge > free { (port, free) = (other.trip.to, other.trip.discharge) }
     } else if @comes_before(other.trip, trip) {
       if other.state is :agreed { is_idle = false }

@@ -304,7 +304,10 @@ pub proof fn losing_open_offers_strands_nothing(
 pub fn Schedule.check_promise(self, sailing: Table, promise: Offer) {
   spec others = @without(promise.id.cargo)
   claim succeeds
-    == (not @is_late and not @needs_position and others.has_room(sailing, promise.terms.voyage))
+    == (not @is_late
+      and not @needs_position
+      and others.has_room(sailing, promise.terms.voyage)
+      and @can_finish_before(sailing, promise.terms.voyage))
   claim if succeeds and can_honor(sailing, @free_at(), @upcoming) {
     can_honor(sailing, @free_at(), others.upcoming + [promise])
   }
@@ -316,13 +319,20 @@ pub fn Schedule.check_promise(self, sailing: Table, promise: Offer) {
     can_still_honor(sailing, @free_at(), others.upcoming + [promise], @today)
   }
 
-  // Whatever her position says, she can load it after a voyage that's under way.
-  claim if succeeds { @can_finish_before(sailing, promise.terms.voyage) }
-
   if @is_late { fail RunningLate { ship: @ship } }
   if @needs_position { fail NeedsPosition { ship: @ship } }
   if @without(promise.id.cargo).obstacle(sailing, promise.terms.voyage) is some(obstacle) {
     fail @blocked_by(sailing, obstacle)
+  }
+
+  // An old copy of her file may have a position that she can't reach from a voyage under way.
+  if @last_begun is some(begun) and @obstacle_to_finishing(sailing) is not none {
+    @check_passage(
+      sailing,
+      :promise(begun),
+      begun.terms.voyage.discharge,
+      promise.terms.voyage.load,
+    )
   }
 }
 
