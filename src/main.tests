@@ -2046,6 +2046,37 @@ test "a damaged cargo that her file doesn't list stops her only if it names her"
   })
 }
 
+test "accepting an offer doesn't wipe out the mark for having waited" with scenarios {
+  with_atlantic_desk(() => {
+    given("add-ship Aurora Rotterdam 2040-03-01")
+    voyage = "--load Bonny 2040-03-21 --discharge Houston 2040-04-10"
+    deadline = time.Date { year: 2040, month: 3, day: 11 }.start_of_day() + 17h
+    given("position Aurora Bonny 2040-03-01")
+    offer = output("offer crude Aurora --to Acme {voyage} --reply-by {deadline}")
+    heading = "aurora: running late, free at rotterdam 2040-03-04"
+    expect output("delay Aurora Rotterdam 2040-03-04") == "{heading}\n  {offer}, 4 days late"
+
+    move_clock(deadline - 8h - Moment.from_ms(checkpoint().at))
+    given("accept crude/1")
+    terms = "bonny 2040-03-21 to houston 2040-04-10, agreed at 2040-03-11T09:00:00Z"
+    marked = "{heading}\n  crude/1: aurora for Acme, {terms}, 4 days late"
+    expect output("schedule Aurora") == marked
+    expect changing_nothing("postpone crude/1 2040-03-22 2040-04-11")
+      == failure(1, "aurora would be 3 days late")
+
+    // The voyage is held back, and one in its place is counted from the same acceptance.
+    move_clock(24h * 11)
+    expect output("schedule Aurora") == marked
+    later = output("postpone crude/1 2040-03-25 2040-04-14")
+    write_file("slower.csv", atlantic_table(15))
+    given("sailing-days slower.csv")
+    expect output("schedule Aurora") == "{heading}\n  {later}, 1 day late"
+
+    // A position still counts from the day that she's free.
+    expect output("position Aurora Rotterdam 2040-03-04").starts_with("aurora: free at rotterdam")
+  })
+}
+
 const ships: List<Text> = ["aurora", "borea"]
 const ports: List<Text> = ["a", "b", "c"]
 
