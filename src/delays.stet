@@ -1,4 +1,5 @@
 // Which promises a ship that's running late would miss, and by how much.
+import time
 import ./offers { Offer }
 import ./sailing { Call, Table }
 
@@ -13,8 +14,12 @@ pub spec fn lateness(sailing: Table, start: Call, ordered: [Offer], at: Int) -> 
   from = if at == 0 { start } else { ordered[at - 1].terms.voyage.discharge }
   behind = if at == 0 { 0 } else { try lateness(sailing, start, ordered, at - 1) }
   free = from.day.day_number() + behind
-  answered = promise.terms.last_day().day_number()
-  sets_out = if promise.status is :open and answered > free { answered } else { free }
+  sets_out = match promise.status {
+    :open => max(free, promise.terms.last_day().day_number())
+    :agreed(accepted) => max(free, time.date(accepted).day_number())
+    else => free
+  }
+
   arrives = sets_out + try sailing.days(from.port, promise.terms.voyage.load.port)
   due = promise.terms.voyage.load.day.day_number()
   if arrives > due { arrives - due } else { 0 }
@@ -30,6 +35,25 @@ pub proof fn no_mark_means_in_time(sailing: Table, start: Call, ordered: [Offer]
   claim sailing.arrives_in_time(from, terms.voyage.load)
   claim if ordered[at].status is :open {
     sailing.arrives_in_time(Call { ..from, day: terms.last_day() }, terms.voyage.load)
+  }
+}
+
+// With a mark or without, she can make the day that's shown though she doesn't leave for an agreed
+// voyage until it has been accepted.
+pub proof fn no_mark_counts_on_leaving_early(
+  sailing: Table,
+  start: Call,
+  ordered: [Offer],
+  at: Int,
+) {
+  require 0 <= at < ordered.size
+
+  spec port = if at == 0 { start.port } else { ordered[at - 1].terms.voyage.discharge.port }
+  spec load = ordered[at].terms.voyage.load
+  claim if ordered[at].status is :agreed(accepted)
+      and lateness(sailing, start, ordered, at) is some(days) {
+    sailing.days(port, load.port) is some(passage)
+      and time.date(accepted).day_number() + passage <= load.day.day_number() + days
   }
 }
 

@@ -13,6 +13,7 @@ pub data Deal {
   customer: Text = "Acme",
   rate: Text? = none,
   state: State = :open,
+  accepted_on: Int = 0,
   has_begun: Bool = false,
   is_in_place_of_last: Bool = false,
 }
@@ -196,6 +197,7 @@ fn Model.has_sailed_for(self, deal: Deal) -> Bool {
 
 pub fn Model.accept(edit self, at: Int) -> Bool {
   if not @deals[at].is_live() { return false }
+  if @deals[at].state is :open { @deals[at].accepted_on = @today }
   @deals[at].state = :agreed
   true
 }
@@ -254,7 +256,7 @@ pub fn Model.marks(self, ship: Int) -> List<Int> {
   (start, free, upcoming) = @outlook(ship)
   var port = start, day = free, marks = List<Int>()
   for deal in upcoming {
-    if deal.state is :open and day < deal.due { day = deal.due }
+    day = max(day, if deal.state is :open { deal.due } else { deal.accepted_on })
     loads = max(day + @days[port][deal.trip.from], deal.trip.load)
     marks.push(if @is_late[ship] { loads - deal.trip.load } else { 0 })
     (port, day) = (deal.trip.to, loads + deal.trip.discharge - deal.trip.load)
