@@ -36,6 +36,7 @@ What 1, 7 and 8 say of reaching a promise, or waiting for an answer, holds unles
     acceptance and its terms.
 14. A voyage that has begun is canceled only with `--not-loaded`, and never once it's over.
 15. An old copy of a ship's file never lets her be given a promise that clashes with one on file.
+16. A late ship's marks never count on her leaving for a voyage before it was accepted.
 
 ## Other rules
 - Days are whole days in UTC. A ship may arrive on the day that she loads, and sail or load again on
@@ -81,6 +82,8 @@ What 1, 7 and 8 say of reaching a promise, or waiting for an answer, holds unles
 - A position is refused if it would strand a promise, or cut short a voyage that has begun.
 - `delay` also makes her late if she only couldn't wait for an answer, so there may be no mark. She
   stays late when her last mark goes. A `delay` that would be taken as a position ends it.
+- A position counts an agreed voyage from the day that she's free, even if that's before its acceptance. So
+  if she waited for the answer, report the day that she really leaves, or her marks go with her lateness.
 - For a late ship, a new table still has to fit a voyage that's under way, but needn't get her from
   there to her upcoming promises, or let her wait for an answer.
 - A voyage is under way from the day after loading through its discharge day. A new table counts for

@@ -81,8 +81,9 @@ a position with the voyage unmoved, but never moved with her free to be offered.
 she's *late* until a position is taken. Her schedule then begins "aurora: running late", and the section
 above gives way to these rules:
 - Each promise that she'd miss is marked, as in ", 3 days late". She sails them in order from where she's
-  next free, setting out as soon as she's free, but for an open offer no earlier than its last day. A
-  voyage that loads late ends as many days late. From a missing route on, the mark is ", out of reach".
+  next free, setting out as soon as she's free, but for an open offer no earlier than its last day, and for an
+  agreed voyage no earlier than the day (UTC) of its acceptance, which a postponed one keeps. A voyage that
+  loads late ends as many days late. From a missing route on, the mark is ", out of reach".
 - While a voyage is marked, neither it nor any later one begins. They stay upcoming after their loading
   days, so they can still be postponed or canceled, and still hold up a position.
 - She can't be given a promise. Those that she has can be answered, and none holds up moving or canceling
@@ -176,7 +177,8 @@ About a ship's schedule (src/schedules.stet):
 
 About a late ship (src/delays.stet, src/schedules.stet):
 - From a given start, the count under "When a ship runs late" is done correctly. She reaches a promise with
-  no mark in time from the one before, even setting out on an open offer's last day. That her schedule
+  no mark in time from the one before, even setting out on an open offer's last day. No mark, or lack of
+  one, counts on her leaving for an agreed voyage before the day of its acceptance. That her schedule
   carries those marks is only tested. So the rules below go by the marks that it does carry.
 - After its loading day, a voyage is upcoming exactly when her schedule marks it or an earlier one. One
   that's recorded as begun stays begun, whatever the position and the table.

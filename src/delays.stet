@@ -121,6 +121,8 @@ fn days_late_for(sailing: Table, from: Call, behind: Int, promise: Offer) -> Int
   var sets_out: Int = from.day.day_number() + behind
   if promise.status is :open {
     sets_out = max(sets_out, promise.terms.last_day().day_number())
+  } else if promise.status is :agreed(accepted) {
+    sets_out = max(sets_out, time.date(accepted).day_number())
   }
 
   load = promise.terms.voyage.load

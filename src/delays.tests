@@ -30,6 +30,13 @@ test "she sets out for an open offer on its last day, or once she's free" {
     == [late(offer, days), late(next, days)]
 }
 
+test "she sets out for an agreed voyage on the day in UTC of its acceptance, or once she's free" {
+  midnight = day(10).start_of_day()
+  (accepted, free, days) = each((midnight - 1us, 1, 1), (midnight, 1, 2), (midnight, 11, 3))
+  promise = Offer { ..agreed(voyage("b", 10, "c", 13)), status: :agreed(accepted) }
+  expect misses(sailing_table(), call("a", free), [promise]) == [late(promise, days)]
+}
+
 test "from a missing route on, every promise is out of reach" {
   promises = [agreed(voyage("b", 10, "a", 12)), agreed(voyage("a", 100, "d", 101))]
   expect misses(sailing_table(), call("d", 1), promises)
