@@ -2077,6 +2077,40 @@ test "accepting an offer doesn't wipe out the mark for having waited" with scena
   })
 }
 
+// Aurora is shown a day late for crude, and the desk's files are as an earlier release wrote them.
+fn with_crude_held_back(load: Str, discharge: (Str, Str), free: Str, scene: fn(Str)) {
+  with_atlantic_desk(() => {
+    write_file(
+      aurora_file,
+      `{"name": "aurora", "position": {"port": "rotterdam", "day": "`
+        + free
+        + `"}, "cargoes": ["crude"], "is_late": true}`,
+    )
+    agreed = "2026-12-09T09:00:00"
+    status = "\{\"agreed\": \"{agreed}.000Z\"}"
+    write_old_cargo("crude", `"customer": "Acme"`, ("bonny", load), discharge, status)
+    voyage = "bonny {load} to {discharge.0} {discharge.1}"
+    line = "crude/1: aurora for Acme, {voyage}, agreed at {agreed}Z"
+    expect output("schedule Aurora").ends_with("{line}, 1 day late")
+    scene(line)
+  })
+}
+
+test "after its loading day, a held-back voyage is canceled only as not loaded" with scenarios {
+  with_crude_held_back("2026-12-30", ("houston", "2027-01-19"), "2026-12-17", agreed => {
+    // The second of these is after its discharge day.
+    move_clock(24h * each(0, 12))
+    expect changing_nothing("cancel crude/1")
+      == failure(1, "the loading day has passed\n  {agreed}")
+    if each(true, false) {
+      expect output(cancel_unloaded) == "{agreed}, canceled"
+      expect output("cancel crude/1") == "{agreed}, canceled"
+    } else {
+      given("postpone crude/1 2026-12-31 2027-01-20")
+    }
+  })
+}
+
 const ships: List<Text> = ["aurora", "borea"]
 const ports: List<Text> = ["a", "b", "c"]
 
