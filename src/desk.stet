@@ -286,6 +286,15 @@ pub fn trade(store: Store, name: Name, request: Request) -> Offer {
     }
   }
 
+  // After its loading day, no voyage is canceled without the trader's word that it wasn't loaded.
+  claim before Store.save_cargo(_, saved) {
+    if saved.offers.last() is some(latest) and latest.status is :canceled(_) {
+      request is :cancel(_, true)
+        or (last Clock.now returned now and time.date(now) <= latest.terms.voyage.load.day)
+        or (last find_cargo returned found and found.offers.has(latest))
+    }
+  }
+
   // The request is judged by the cargo's file and the clock as they are once it has all its locks.
   claim before Store.lock { Clock.now never called }
   claim before Request.apply {

@@ -155,7 +155,8 @@ fn Model.release(self, at: Int, edit changed: Model) -> Bool {
 pub fn Model.cancel(edit self, at: Int, not_loaded: Bool = false) -> Bool {
   if @deals[at].state is :canceled { return true }
   if @deals[at].state is not :agreed { return false }
-  if @deals[at].has_begun and not (not_loaded and @is_under_way(@deals[at])) { return false }
+  if @deals[at].trip.load < @today and not not_loaded { return false }
+  if @deals[at].has_begun and not @is_under_way(@deals[at]) { return false }
 
   var changed = copy self
   changed.deals[at].state = :canceled
