@@ -34,7 +34,7 @@ What 1, 7 and 8 say of reaching a promise, or waiting for an answer, holds unles
 12. While a voyage is marked, neither it nor any later one begins.
 13. A postponement or a cancellation happens whole or not at all, and the history still shows the
     acceptance and its terms.
-14. A voyage that has begun is canceled only with `--not-loaded`, and never once it's over.
+14. After its loading day, no voyage is canceled without `--not-loaded`. None is canceled once it's over.
 15. An old copy of a ship's file never lets her be given a promise that clashes with one on file.
 16. A late ship's marks never count on her leaving for a voyage before it was accepted.
 

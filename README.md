@@ -37,7 +37,7 @@ Aurora is now free for the diesel. `firm COMMAND --help` has each command's opti
 | `firm delay Aurora Rotterdam 2040-03-04` | Reports that even if she'd miss a promise. |
 | `firm postpone crude/2 2040-03-18 2040-04-10` | Records later days that the customer has agreed. |
 | `firm cancel crude/2` | Records that the customer has released us from a voyage. |
-| `firm cancel crude/2 --not-loaded` | The same, for a voyage that has begun but wasn't loaded. |
+| `firm cancel crude/2 --not-loaded` | The same, after the loading day of a voyage that wasn't loaded. |
 | `firm sailing-days examples/sailing-days.csv` | Replaces the table. |
 
 The exit code is 0 if it's done, 1 if it's refused, 2 for a mistake in the command, 3 if a lock stayed
@@ -85,7 +85,7 @@ above gives way to these rules:
   agreed voyage no earlier than the day (UTC) of its acceptance, which a postponed one keeps. A voyage that
   loads late ends as many days late. From a missing route on, the mark is ", out of reach".
 - While a voyage is marked, neither it nor any later one begins. They stay upcoming after their loading
-  days, so they can still be postponed or canceled, and still hold up a position.
+  days, so they can still be postponed, or canceled with `--not-loaded`, and still hold up a position.
 - She can't be given a promise. Those that she has can be answered, and none holds up moving or canceling
   another.
 - A new table needn't get her to her upcoming promises, but each has to be sailable and fit with the others.
@@ -96,9 +96,11 @@ her needing one if a move would have, with the same caveat about a kill. The his
 and its terms.
 
 `cancel` frees the cargo, and is refused if the ship would refuse to have the voyage moved off her. It can
-safely be repeated.
+safely be repeated. Once the loading day is over it says "the loading day has passed", even of a voyage that's
+held back, since she may have loaded late.
 
-`cancel --not-loaded` is the trader's word that nothing was loaded. It also takes a voyage that has begun,
+`cancel --not-loaded` is the trader's word that nothing was loaded. It takes a held-back voyage at any time,
+even after its discharge day. It also takes a voyage that has begun,
 through its discharge day, and after that says "the voyage is over". The voyage no longer counts toward
 where or when she's next free, and she needs a new position. Unless she's late, it's refused if, from where
 she's then free, she'd miss another promise or couldn't wait for an answer. To get past that, deal with the
@@ -209,8 +211,8 @@ About what the commands check and save (src/desk.stet, src/main.stet). "Both che
 schedule and the one on waiting:
 - A promise with a new ship or new terms is saved only after it has passed both checks and been
   listed in that ship's file. A postponement has to pass its own check instead, and be on her schedule.
-- A voyage that has begun is never moved or postponed. It's canceled only with `--not-loaded`, and never
-  once its discharge day is over.
+- After its loading day, no voyage is canceled without `--not-loaded`.
+- A voyage that has begun is never moved or postponed, and never canceled once its discharge day is over.
 - An agreed voyage is moved or canceled only after the ship that it leaves has passed both checks.
 - If she counts as having sailed for a voyage that's moved, canceled or postponed, she's saved as needing
   a position. That comes after all the checks, and before the trade is saved.

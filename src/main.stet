@@ -182,7 +182,7 @@ data ChangedTerms {
 }
 
 data Cancellation {
-  not_loaded: Bool,  // nothing was loaded, so cancel it even if it has begun
+  not_loaded: Bool,  // nothing was loaded, so cancel it even after its loading day
 }
 
 Options is cli.Cli { desk as "--desk DIR", command as "COMMAND" }

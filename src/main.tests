@@ -1471,7 +1471,7 @@ test "neither a marked voyage nor a later one begins, whatever is reported next"
     expect delayed.ends_with("a {day(40)}\n  {first}, 30 days late\n  {second}, 12 days late")
     move_clock(24h * 30)
     expect output("schedule aurora") == delayed
-    expect output("cancel jet/1") == "{second}, canceled"
+    expect output("cancel jet/1 --not-loaded") == "{second}, canceled"
   })
 }
 
@@ -1481,7 +1481,7 @@ test "voyages that were held back begin once there's no mark" with scenarios {
     if each(true, false) {
       expect output("{each("position", "delay")} aurora a {day(10)}") == "aurora: {under_way}"
     } else {
-      given(each("cancel crude/1", postpone_crude))
+      given(each(cancel_unloaded, postpone_crude))
       expect output("schedule aurora") == "aurora: running late, {under_way}"
     }
 

@@ -67,7 +67,11 @@ pub fn Request.apply(self, edit cargo: Cargo, now: Moment) -> Offer {
       cargo.counter(number, terms)
     }
     :substitute(number, ship) => cargo.substitute(number, ship, time.date(now))
-    :cancel(number, _) => {
+    :cancel(number, not_loaded) => {
+      // A late ship may have loaded even a voyage that her schedule holds back.
+      offer = cargo.offer_numbered(number)
+      may_be_laden = offer.status is :agreed(_) and offer.terms.voyage.load.day < time.date(now)
+      if may_be_laden and not not_loaded { fail Refusal.has_loaded(offer) }
       cargo.cancel(number)
       return cargo.offer_numbered(number)
     }
