@@ -2111,6 +2111,17 @@ test "after its loading day, a held-back voyage is canceled only as not loaded" 
   })
 }
 
+test "a held-back voyage doesn't vanish with its ship's file" with scenarios {
+  with_crude_held_back("2026-12-23", ("rotterdam", "2027-01-06"), "2026-12-10", agreed => {
+    given("add-ship Borea Bonny 2040-03-10")
+    write_file("slower.csv", atlantic_table(30))
+    expect run_command("sailing-days slower.csv").exit_code == 1
+    remove_file(aurora_file)
+    expect run_command(each("schedule", "sailing-days slower.csv")) == out_of_date(agreed)
+    expect read_file("desk/sailing-days.csv") == atlantic_table(14)
+  })
+}
+
 const ships: List<Text> = ["aurora", "borea"]
 const ports: List<Text> = ["a", "b", "c"]
 
