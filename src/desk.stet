@@ -100,8 +100,34 @@ fn check_fleet(store: Store, sailing: Table, current: Table) -> List<Schedule> {
 // Fails if a ship's file is lost, or is an old copy, so that it would hide one of her promises.
 // Once all her voyages are over, she may be left without one. This needs the whole desk's lock.
 fn check_promises_are_listed(store: Store, now: Moment) {
-  ships = Map.of(store.ship_names(), name => (name, store.load_ship(name)))
+  // The ship of each agreed voyage has a file, however old the voyage is.
+  claim if succeeds {
+    last Store.cargo_names returned names
+      and every name in names { Store.load_cargo(_, name) returned _ }
+  }
+
+  claim if succeeds {
+    last Store.ship_names returned filed
+      and every Store.load_cargo returned cargo {
+        if cargo.promise() is some(promise) and promise.status is :agreed(_) {
+          filed.has(promise.ship)
+        }
+      }
+  }
+
+  found = store.ship_names()
+  ships = Map.of(found, name => (name, store.load_ship(name)))
+  prove every name: Name {
+    if ships.has(name) { found.has(name) }
+  }
+
   for name in store.cargo_names() {
+    invariant every Store.load_cargo returned cargo {
+      if cargo.promise() is some(promise) and promise.status is :agreed(_) {
+        ships.has(promise.ship)
+      }
+    }
+
     promise = store.load_cargo(name).promise() else continue
     is_hidden = match ships.get(promise.ship) {
       some(ship) => not ship.cargoes.has(name)
