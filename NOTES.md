@@ -121,7 +121,8 @@ What 1, 7 and 8 say of reaching a promise, or waiting for an answer, holds unles
   promises that stand, as for any position or table. Until she's added again, a cargo that was last
   offered on her can't be traded or looked up.
 - `sailing-days` and the whole fleet's `schedule` stop at any damaged file, and at a promise that its
-  ship's file doesn't list. A ship's file may be removed once all her voyages are over.
+  ship's file doesn't list. If her file is missing, an offer that's still on file as open stops them
+  through its discharge day. A postponed voyage counts only by the one in its place.
 - A late ship's schedule needs the table. If that's lost or damaged, the next one decides which of her
   voyages have begun since her last delay or table.
 - `init` can't check a ship whose file is lost too. If `add-ship` then finds the table too slow for

@@ -144,7 +144,12 @@ To rebuild a ship's file, set it aside outside the desk and run `add-ship`, whic
 If two of them clash, put the file back and move one to another ship first. Rebuild her file too after
 you restore one of her cargoes, or to give up a lost one that you have no copy of. `add-ship` never makes
 a ship late, and takes each voyage whose loading day has passed to have begun. So add a late ship with a
-position that fits, and then report her delay again.
+position that fits, and then report her delay again. That can't restore her once a held-back voyage's loading
+day has passed: the voyage then counts as begun, can't be postponed, and after its discharge day can't be
+canceled. So if her file is still there, postpone or cancel such a voyage first.
+
+Keep a retired ship's file. Without it, `sailing-days` and the whole fleet's `schedule` stop with exit code 4
+for as long as an agreed voyage that wasn't canceled names her, however old it is.
 
 ## What's proved
 The proofs go by the desk's files and this machine's clock, and not by where a ship really is. So one
@@ -230,6 +235,8 @@ schedule and the one on waiting:
 - An offer that's left out of a check for its deadline has first been saved as expired.
 - A ship's file is saved with every cargo that was found to hold her.
 - A trade that succeeds has saved what was asked for, and kept the terms and outcomes that it read.
+- The check that `sailing-days` and the fleet's `schedule` begin with passes only if the ship of each agreed
+  voyage that was found has a file.
 - A cargo with no file counts as new only if none of the ships that were found lists it.
 - Nothing writes a file except through the functions that these rules cover.
 

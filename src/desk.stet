@@ -98,7 +98,8 @@ fn check_fleet(store: Store, sailing: Table, current: Table) -> List<Schedule> {
 }
 
 // Fails if a ship's file is lost, or is an old copy, so that it would hide one of her promises.
-// Once all her voyages are over, she may be left without one. This needs the whole desk's lock.
+// Without her file, nothing says whether an old voyage was sailed or held back. This needs the
+// whole desk's lock.
 fn check_promises_are_listed(store: Store, now: Moment) {
   // The ship of each agreed voyage has a file, however old the voyage is.
   claim if succeeds {
@@ -131,7 +132,7 @@ fn check_promises_are_listed(store: Store, now: Moment) {
     promise = store.load_cargo(name).promise() else continue
     is_hidden = match ships.get(promise.ship) {
       some(ship) => not ship.cargoes.has(name)
-      none => promise.terms.voyage.discharge.day >= time.date(now)
+      none => promise.status is :agreed(_) or promise.terms.voyage.discharge.day >= time.date(now)
     }
 
     if is_hidden { fail Problem.unlisted(promise) }

@@ -255,13 +255,26 @@ test "a ship that was promised twice from an old copy of her file can be mended"
   })
 }
 
-test "a ship's file may be removed once her voyages are over" with scenarios {
-  with_voyage_under_way(_ => {
+test "a retired ship's file has to stay, however old her voyage is" with scenarios {
+  with_voyage_under_way(agreed => {
     remove_file("desk/ships/aurora.json")
-    move_clock(24h)
-    expect run_command("schedule").exit_code == 4
-    move_clock(24h)
-    expect output("schedule") == "borea: free at a 2040-01-01"
+    move_clock(24h * each(1, 2, 4000))
+    expect run_command(each("schedule", "sailing-days days.csv")) == out_of_date(agreed)
+    given("add-ship aurora b {day(12)}")
+    given("sailing-days days.csv")
+  })
+}
+
+test "a ship's file may be removed if each voyage of hers was canceled, moved or never agreed"
+    with scenarios {
+  with_desk(() => {
+    given("offer diesel aurora --to Bolt --load b {day(20)} --discharge a {day(22)} {due}")
+    _ = agree("crude", "a", 10, "b", 12)
+    given(postpone_crude)
+    given(each("cancel crude/2", "substitute crude/2 borea"))
+    remove_file("desk/ships/aurora.json")
+    move_clock(24h * 22)
+    expect output("schedule").starts_with("borea: free at")
     given("sailing-days days.csv")
   })
 }
