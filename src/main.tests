@@ -2135,6 +2135,23 @@ test "a held-back voyage doesn't vanish with its ship's file" with scenarios {
   })
 }
 
+test "a ship at sea can be reported where her voyage ends, whatever staying in that port takes"
+    with scenarios {
+  with_cargo_that_never_turned_up(() => {
+    (stay, free) = each((1, "2040-01-20"), (3, "2040-01-20"), (3, "2040-01-21"))
+    write_file("desk/sailing-days.csv", "{atlantic_table(14)}\nHouston,Houston,{stay}\n")
+    report = "{each("position", "delay")} Aurora Houston"
+    expect changing_nothing("{report} 2040-01-19").exit_code == 1
+    expect output("{report} {free}")
+      == "aurora: free at houston {free}\n  {output("history crude")}"
+
+    // The row still counts before her next voyage.
+    offer = "offer jet Aurora --to Bolt --discharge Bonny 2040-03-01 {due_today} --load Houston"
+    expect run_command("{offer} {free}").stderr.contains("is 0 days, and sailing takes {stay}")
+    given("{offer} 2040-01-24")
+  })
+}
+
 const ships: List<Text> = ["aurora", "borea"]
 const ports: List<Text> = ["a", "b", "c"]
 
