@@ -226,7 +226,7 @@ fn Model.with_position(self, ship: Int, port: Int, day: Int) -> Model? {
   for deal in @deals {
     trip = deal.trip
     if deal.ship != ship or not deal.is_live() or not deal.has_begun { continue }
-    onward = if trip.discharge >= @today { @days[trip.to][port] } else { 0 }
+    onward = if trip.discharge >= @today and port != trip.to { @days[trip.to][port] } else { 0 }
     if day < trip.discharge + onward or not changed.ends_in_time(deal) { return none }
   }
 

@@ -615,6 +615,9 @@ pub fn Schedule.check_begun_voyage(self, sailing: Table, position: Call) {
   claim succeeds
     == (@can_be_free_at(sailing, position) and not @cuts_voyage_short(sailing, position))
 
+  // If a table is taken with her free where her schedule has her, she can be reported there.
+  claim if position == @free_at() and @can_be_free_at(sailing, position) { succeeds }
+
   if @last_begun is some(begun) {
     end = begun.terms.voyage.discharge
     if position.day < end.day or (end.day >= @today and not sailing.allows(end, position)) {
