@@ -79,7 +79,9 @@ What 1, 7 and 8 say of reaching a promise, or waiting for an answer, holds unles
   or agreed voyages, or couldn't wait for an answer.
 - Without `--not-loaded`, a voyage that's over is refused with "the loading day has passed".
 - After its loading day a voyage can't be moved to another ship, even if it hasn't begun.
-- A position is refused if it would strand a promise, or cut short a voyage that has begun.
+- A position is refused if it would strand a promise, or cut short a voyage that has begun. Staying where
+  it ends, from its discharge day on, cuts nothing short. A row from a port to itself still counts from there
+  to her next loading.
 - `delay` also makes her late if she only couldn't wait for an answer, so there may be no mark. She
   stays late when her last mark goes. A `delay` that would be taken as a position ends it.
 - A position counts an agreed voyage from the day that she's free, even if that's before its acceptance. So

@@ -179,7 +179,7 @@ About a ship's schedule (src/schedules.stet):
   free. She always counts as having sailed for it.
 - A new table or position passes exactly when she can honor her upcoming promises, and can finish a
   voyage that's under way in time to be where she's next free. A position also mustn't cut short a voyage
-  that has begun. A table needn't get a late ship to her upcoming promises, but each has to be sailable
+  that has begun, which staying where it ends never does. A table needn't get a late ship to her upcoming promises, but each has to be sailable
   and fit with the others.
 
 About a late ship (src/delays.stet, src/schedules.stet):

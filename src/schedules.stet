@@ -620,7 +620,8 @@ pub fn Schedule.check_begun_voyage(self, sailing: Table, position: Call) {
 
   if @last_begun is some(begun) {
     end = begun.terms.voyage.discharge
-    if position.day < end.day or (end.day >= @today and not sailing.allows(end, position)) {
+    needs_passage = end.day >= @today and position.port != end.port
+    if position.day < end.day or (needs_passage and not sailing.allows(end, position)) {
       fail @blocked_by(sailing, Obstacle { cause: :promise(begun), from: end, to: position })
     }
   }
@@ -632,7 +633,8 @@ pub fn Schedule.check_begun_voyage(self, sailing: Table, position: Call) {
 // The position is before the end of a voyage that has begun, or too far from one that's under way.
 pub spec fn Schedule.cuts_voyage_short(self, sailing: Table, position: Call) -> Bool {
   end = @last_begun?.terms.voyage.discharge else return false
-  if end.day < @today { position.day < end.day } else { not sailing.arrives_in_time(end, position) }
+  if end.day < @today or position.port == end.port { return position.day < end.day }
+  not sailing.arrives_in_time(end, position)
 }
 
 pub fn Schedule.without(self, cargo: Name) -> Schedule {
