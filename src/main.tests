@@ -147,6 +147,25 @@ test "an offer to nobody that's already on file still works" with scenarios {
   })
 }
 
+test "an empty rate is a mistake" with scenarios {
+  with_desk(() => {
+    given("offer crude aurora {crude}")
+    ran = changing_nothing("{each("offer jet borea {crude}", "counter crude/1")} --rate \"\"")
+    expect (ran.exit_code, ran.stdout) == (2, "") and ran.stderr.contains("--rate")
+  })
+}
+
+test "an offer with an empty rate that's already on file still works" with scenarios {
+  with_desk(() => {
+    given("offer crude aurora {crude} --rate WS90")
+    file = "desk/cargoes/crude.json"
+    write_file(file, (read_file(file) else panic("it was offered above")).replace("WS90", ""))
+    given("counter crude/1 {earlier}")
+    given("substitute crude/2 borea")
+    expect output("accept crude/2").starts_with("crude/2: borea for Acme at , a 2040-01-09")
+  })
+}
+
 test "an offer that could never be kept says why" with scenarios {
   with_desk(() => {
     offer = "offer crude aurora --to Acme {due}"
