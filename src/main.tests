@@ -126,9 +126,10 @@ test "an offer to nobody is a mistake" with scenarios {
   })
 }
 
+// These end with a no-break space, an ideographic space and a zero-width space.
+const blanks: List<Text> = ["", " ", "\t", "\u{a0}", "\u{3000}", "\u{200b}"]
+
 test "an offer is taken exactly when some of its customer's name can be seen" with scenarios {
-  // These end with a no-break space, an ideographic space and a zero-width space.
-  blanks: List<Text> = ["", " ", "\t", "\u{a0}", "\u{3000}", "\u{200b}"]
   with_desk(() => {
     seen = each("", "A", "海")
     expect offer_to("{each(blanks)}{seen}{each(blanks)}").exit_code
@@ -152,6 +153,16 @@ test "an empty rate is a mistake" with scenarios {
     given("offer crude aurora {crude}")
     ran = changing_nothing("{each("offer jet borea {crude}", "counter crude/1")} --rate \"\"")
     expect (ran.exit_code, ran.stdout) == (2, "") and ran.stderr.contains("--rate")
+  })
+}
+
+test "a rate is taken exactly when some of it can be seen" with scenarios {
+  with_desk(() => {
+    given("offer crude aurora {crude}")
+    command = each("offer jet borea {crude}", "counter crude/1")
+    seen = each("", "0")
+    expect run_command("{command} --rate \"{each(blanks)}{seen}{each(blanks)}\"").exit_code
+      == if seen.is_empty() { 2 } else { 0 }
   })
 }
 
