@@ -109,8 +109,9 @@ What 1, 7 and 8 say of reaching a promise, or waiting for an answer, holds unles
 - Names ignore case and extra spaces, and are shown in lower case. As they name files, they have at
   most 200 bytes, with no slash, control character or leading dot. A cargo can't be offered, or a
   ship added, under a name with an invisible character, such as a zero-width space or joiner.
-- A new offer's customer can't be empty, or only spaces and invisible characters (exit 2). An offer
-  that's already on file with such a customer can be answered, countered and moved.
+- A new offer's customer, and a rate that's given in an offer or a counteroffer, can't be empty, or only
+  spaces and invisible characters (exit 2). An offer that's already on file with such a customer or rate
+  can be answered, countered and moved.
 - A cargo's file that's lost or damaged stops trading in that cargo, and on a ship that lists it, until
   it's restored. That includes moving an agreed voyage off her. If it's damaged and names a ship that
   doesn't list it, it stops her as a promise that her file lacks would.

@@ -5,7 +5,7 @@ import settings
 import time
 import ./delays { Miss }
 import ./desk
-import ./names { Customer, Name, VisibleName }
+import ./names { Name, VisibleName, VisibleText }
 import ./offers { OfferId, Refusal, Terms }
 import ./requests { BadDates, Changes, Request }
 import ./sailing { BadTable, Call, Table }
@@ -167,18 +167,18 @@ type Command =
   | schedule(ship: Name?)  // list a ship's promises, or every ship's
 
 data NewTerms {
-  customer: Customer,            // who may accept the offer
+  customer: VisibleText,         // who may accept the offer
   load: (Name, time.Date),       // where and when loading begins
   discharge: (Name, time.Date),  // where and when discharge ends
   reply_by: Moment,              // the deadline, such as 2027-03-01T17:00:00+01:00
-  rate: Text?,                   // the freight, such as "WS 85"
+  rate: VisibleText?,            // the freight, such as "WS 85"
 }
 
 data ChangedTerms {
   load: (Name, time.Date)?,       // where and when loading begins
   discharge: (Name, time.Date)?,  // where and when discharge ends
   reply_by: Moment?,              // the new deadline
-  rate: Text?,                    // the new freight
+  rate: VisibleText?,             // the new freight
 }
 
 data Cancellation {

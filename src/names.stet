@@ -28,6 +28,6 @@ pub Name is FromText {
 pub type VisibleName = Name
   where not it.text().chars.any(unicode.is_default_ignorable), "has an invisible character"
 
-// Who a new offer is made to, as typed. An offer that's already on file may have any customer.
-pub type Customer = Text
+// A new customer or rate, as typed. An offer that's already on file may have a blank one.
+pub type VisibleText = Text
   where it.chars.any(c => not (c.is_space() or unicode.is_default_ignorable(c))), "can't be blank"
