@@ -1,11 +1,6 @@
 # Notes
 
 ## Open questions
-- **Should `cancel --not-loaded` be taken even if it strands another of her promises?** Today it's
-  refused, as rules 1 and 8 outrank the ticket. Without the voyage she's counted from where she was free
-  before it, though she may really be at its loading port. To get past the refusal, deal with the promise
-  that it names first. Or report her free where and when the voyage was to end, cancel it, and then give
-  her true position by `delay`. Letting `cancel` take a position would make that one step.
 - **Should any damaged cargo's file stop every ship?** An old copy of a ship's file could be hiding a promise
   in it. Today it stops only a ship that lists it or that it still names, so that one bad file doesn't halt
   the desk. If the damage took her name too, it's like a lost file: rebuild her file once it's restored.
