@@ -2020,6 +2020,15 @@ test "an old copy of her file doesn't stop answers, cancellations, moves off her
   })
 }
 
+test "an offer on a ship whose file is an old copy takes turns with what ends her hidden promise"
+    with scenarios {
+  with_old_copy(_ => {
+    commands = ["offer diesel aurora {crude}", each("decline crude/1", "substitute crude/1 borea")]
+    first = each(0, 1)
+    check_concurrent(commands[first], commands[1 - first], reads: ["schedule"])
+  })
+}
+
 test "an offer that her file lacks stops nothing once it has lapsed, and stays lapsed"
     with scenarios {
   with_old_copy(_ => {

@@ -96,3 +96,8 @@ save("ships/s0", {**load("ships/s0"), "position": {"port": "p0", "day": day(-4)}
 assert "the loading day has passed" in run("cancel extra/1", exit_code=1)
 assert run("cancel extra/1 --not-loaded").endswith(", canceled\n")
 assert run("schedule s0").startswith("s0: needs a new position")
+
+# Then an old copy of her file comes back, which lacks all her promises.
+save("ships/s0", {**load("ships/s0"), "cargoes": [], "is_late": True})
+for command in ["schedule s0", f"delay s0 p0 {day(0)}", f"offer extra s0 {terms}"]:
+    assert "ships/s0.json is lost or out of date" in run(command, exit_code=4)

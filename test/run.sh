@@ -27,6 +27,18 @@ code=0
 flock desk/locks/ships/aurora "$PROGRAM" --wait 50ms accept "$winner" || code=$?
 test $code = 3 || fail "expected a busy ship, but got exit code $code"
 flock desk/locks/ships/aurora "$PROGRAM" --wait 50ms schedule borea
+flock -s desk flock desk/locks/ships/aurora flock "desk/locks/cargoes/${winner%/*}" \
+  "$PROGRAM" --wait 50ms offer beside borea --to Acme \
+  --load b "$(day 20)" --discharge a "$(day 23)" --reply-by "$(moment '1 hour')"
+
+# A backup that's unpacked over the desk doesn't free a ship, and README.md's way restores it.
+flock desk tar cf desk.tar desk
+offer since ceres "$(moment '1 hour')"
+tar xf desk.tar
+code=0
+offer clash ceres "$(moment '1 hour')" || code=$?
+test $code = 4 || fail "expected an outdated ship, but got exit code $code"
+mv desk desk.old && tar xf desk.tar && "$PROGRAM" schedule
 
 # A substitution that's killed leaves the promise on one ship, and no lock behind.
 for n in $(seq 20); do
