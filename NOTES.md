@@ -72,7 +72,6 @@ What 1, 7 and 8 say of reaching a promise, or waiting for an answer, holds unles
   since it began.
 - Unless she's late, that cancellation is refused if from there she'd no longer reach one of her offers
   or agreed voyages, or couldn't wait for an answer.
-- Without `--not-loaded`, a voyage that's over is refused with "the loading day has passed".
 - After its loading day a voyage can't be moved to another ship, even if it hasn't begun.
 - A position is refused if it would strand a promise, or cut short a voyage that has begun. Staying where
   it ends, from its discharge day on, cuts nothing short. A row from a port to itself still counts from there

@@ -100,12 +100,11 @@ safely be repeated. Once the loading day is over it says "the loading day has pa
 held back, since she may have loaded late.
 
 `cancel --not-loaded` is the trader's word that nothing was loaded. It takes a held-back voyage at any time,
-even after its discharge day. It also takes a voyage that has begun,
-through its discharge day, and after that says "the voyage is over". The voyage no longer counts toward
-where or when she's next free, and she needs a new position. Unless she's late, it's refused if, from where
-she's then free, she'd miss another promise or couldn't wait for an answer. To get past that, deal with the
-promise first. Or report her free where and when the voyage was to end, cancel it, and then give her true
-position by `delay`.
+even after its discharge day. It also takes a voyage that has begun, through its discharge day, and after
+that says "the voyage is over". A voyage that had begun no longer counts toward where or when she's next
+free, and she needs a new position. Unless she's late, it's refused if, from where she's then free, she'd
+miss another promise or couldn't wait for an answer. To get past that, deal with the promise first. Or
+report her free where and when the voyage was to end, cancel it, and then give her true position by `delay`.
 
 `postpone` gives the voyage the next number and a later loading day, which may be past. It's refused unless
 the voyage can be sailed, she can go on from it to each promise that came after it, and it wouldn't be
@@ -146,7 +145,7 @@ you restore one of her cargoes, or to give up a lost one that you have no copy o
 a ship late, and takes each voyage whose loading day has passed to have begun. So add a late ship with a
 position that fits, and then report her delay again. That can't restore her once a held-back voyage's loading
 day has passed: the voyage then counts as begun, can't be postponed, and after its discharge day can't be
-canceled. So if her file is still there, postpone or cancel such a voyage first.
+canceled.
 
 Keep a retired ship's file. Without it, `sailing-days` and the whole fleet's `schedule` stop with exit code 4
 for as long as an agreed voyage that wasn't canceled names her, however old it is.
@@ -179,8 +178,8 @@ About a ship's schedule (src/schedules.stet):
   free. She always counts as having sailed for it.
 - A new table or position passes exactly when she can honor her upcoming promises, and can finish a
   voyage that's under way in time to be where she's next free. A position also mustn't cut short a voyage
-  that has begun, which staying where it ends never does. A table needn't get a late ship to her upcoming promises, but each has to be sailable
-  and fit with the others.
+  that has begun, which staying where it ends never does. A table needn't get a late ship to her upcoming
+  promises, but each has to be sailable and fit with the others.
 
 About a late ship (src/delays.stet, src/schedules.stet):
 - From a given start, the count under "When a ship runs late" is done correctly. She reaches a promise with

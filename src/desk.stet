@@ -196,11 +196,13 @@ fn unlisted_voyages(store: Store, sailing: Table, ship: Ship, now: Moment) -> Li
 spec fn is_sought(ship: Ship, cargo: Name) -> Bool {
   ship.cargoes.has(cargo)
     or Store.load_cargo(_, cargo) returned _
-    or Store.cargo_mentions(_, cargo, ship.name) returned false
+    or (Store.load_cargo(_, cargo) called
+      and Store.cargo_mentions(_, cargo, ship.name) returned false)
 }
 
 spec fn hides_no_promise(ship: Ship) -> Bool {
-  last unlisted_voyages(_, _, searched, _) returned _
+  last Clock.now returned now
+    and last unlisted_voyages(_, _, searched, now) returned _
     and searched.name == ship.name
     and searched.cargoes == ship.cargoes
 }
