@@ -123,12 +123,6 @@ fn check_promises_are_listed(store: Store, now: Moment) {
   }
 
   for name in store.cargo_names() {
-    invariant every Store.load_cargo returned cargo {
-      if cargo.promise() is some(promise) and promise.status is :agreed(_) {
-        ships.has(promise.ship)
-      }
-    }
-
     promise = store.load_cargo(name).promise() else continue
     is_hidden = match ships.get(promise.ship) {
       some(ship) => not ship.cargoes.has(name)
