@@ -1,10 +1,5 @@
 # Notes
 
-## Open questions
-- **Should any damaged cargo's file stop every ship?** An old copy of a ship's file could be hiding a promise
-  in it. Today it stops only a ship that lists it or that it still names, so that one bad file doesn't halt
-  the desk. If the damage took her name too, it's like a lost file: rebuild her file once it's restored.
-
 ## Rules that must always hold
 What 1, 7 and 8 say of reaching a promise, or waiting for an answer, holds unless she's shown as late.
 
@@ -107,8 +102,8 @@ What 1, 7 and 8 say of reaching a promise, or waiting for an answer, holds unles
   spaces and invisible characters (exit 2). An offer that's already on file with such a customer or rate
   can be answered, countered and moved.
 - A cargo's file that's lost or damaged stops trading in that cargo, and on a ship that lists it, until
-  it's restored. That includes moving an agreed voyage off her. If it's damaged and names a ship that
-  doesn't list it, it stops her as a promise that her file lacks would.
+  it's restored. That includes moving an agreed voyage off her. A damaged one also stops a ship that it
+  names, as a promise that her file lacks would. It stops no other ship.
 - A voyage that her file lacks, and that's over, counts when she's given a voyage, but not for her schedule
   or her position. Whether it was held back, and so isn't over, goes by whether that file has her late.
 - An old copy's position is believed like any other, except against a voyage that's under way.
