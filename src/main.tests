@@ -4,56 +4,34 @@ import sim
 import tasks
 import time
 import server/scenarios {
-  CommandResult, check_all_or_nothing, check_concurrent, checkpoint, move_clock, power_loss,
-  read_file, remove_file, run_command, write_file,
+  CommandResult, check_all_or_nothing, check_concurrent, move_clock, power_loss, read_file,
+  remove_file, run_command, write_file,
 }
 import ./model { Deal, Model, Trip }
 import ./samples { day, noon, sailing_days }
+import ./scenarios/helpers/commands { agree, changing_nothing, given, output, set_clock }
+import ./scenarios/helpers/desks {
+  with_atlantic_desk, with_desk, with_late_ship_under_way, with_offer_after_agreed_voyage,
+  with_old_copy, with_ship_on_her_way, with_voyage_under_way, with_voyages_held_back,
+}
+import ./scenarios/helpers/files {
+  aurora_file, change_deadline_on_file, copy_of_aurora, offer_on_file,
+}
+import ./scenarios/helpers/refusals {
+  failure, must_leave, needs_position, not_agreed, out_of_date, running_late, stranded,
+}
+import ./scenarios/helpers/terms {
+  at_a, atlantic_table, cancel_unloaded, crude, crude_expired, crude_line, diesel, due, due_today,
+  earlier, jet_loading, jet_terms, postpone_crude, slower_to_b, to_houston, until_noon,
+}
 
-// Starts at 10:00 on 2040-01-01, with the ships aurora and borea free at port a.
-fn with_desk(scene: fn()) {
-  scenarios.run(main, autostart: false, files: [("days.csv", sailing_days)], () => {
-    move_clock(noon(1) - 2h - Moment.from_ms(checkpoint().at))
-    given("init days.csv")
-    given("add-ship aurora a 2040-01-01")
-    given("add-ship borea a 2040-01-01")
+// Starts a simulated machine at that time, with a desk that has this table and no ships.
+pub fn with_empty_desk(table_text: Str, start: Moment, scene: fn()) {
+  scenarios.run(main, autostart: false, files: [("days.csv", table_text)], () => {
+    set_clock(start)
+    expect output("init days.csv") == "the desk is ready"
     scene()
   })
-}
-
-fn output(command: Str) -> Text {
-  ran = run_command(command)
-  expect (ran.exit_code, ran.stderr) == (0, "")
-  ran.stdout.trim_end()
-}
-
-fn given(command: Str) { _ = output(command) }
-
-fn failure(exit_code: Int, message: Str) -> CommandResult {
-  CommandResult { exit_code, stderr: "firm: {message}\n" }
-}
-
-// These are due at noon. No ship can carry both, as she'd have one day to get back from b to a.
-const due = "--reply-by 2040-01-01T12:00:00Z"
-const crude = "--to Acme --load a 2040-01-10 --discharge b 2040-01-12 {due}"
-const diesel = "--to Bolt --load a 2040-01-13 --discharge d 2040-01-14 {due}"
-
-const crude_line = "crude/1: aurora for Acme, a 2040-01-10 to b 2040-01-12"
-const until_noon = "open until 2040-01-01T12:00:00Z"
-const crude_expired = "{crude_line}, expired at 2040-01-01T12:00:00Z"
-
-// Puts an offer on file whose deadline was never checked against her sailing day, and returns it.
-fn offer_on_file(cargo: Str, arguments: Str, deadline: Moment) -> Text {
-  soon = Moment.from_ms(checkpoint().at) + 1h
-  given("offer {cargo} {arguments} --reply-by {soon}")
-  change_deadline_on_file(cargo, soon, deadline)
-  output("history {cargo}")
-}
-
-fn change_deadline_on_file(cargo: Str, from: Moment, to: Moment) {
-  file = "desk/cargoes/{cargo}.json"
-  saved = read_file(file) else panic("the cargo has been offered")
-  write_file(file, saved.replace("{from}", "{to}"))
 }
 
 test "a desk keeps its ships, and refuses mistakes" with scenarios {
@@ -412,8 +390,6 @@ test "exactly one wins, wherever in an acceptance the deadline falls" with scena
   })
 }
 
-const earlier = "--load a 2040-01-09 --discharge b 2040-01-11"
-
 test "a counteroffer takes its offer's place, and can make room for another" with scenarios {
   with_desk(() => {
     given("offer crude aurora {crude} --rate WS90")
@@ -477,19 +453,6 @@ test "a substitution that's refused leaves the original standing" with scenarios
     expect run_command("substitute crude/1 borea")
       == failure(1, "the loading day has passed\n  {original}")
     expect output("schedule aurora") == "aurora: free at b 2040-01-12\n  {original}"
-  })
-}
-
-// On day 8, aurora is 9 days from c, and reaches jet only if she has already left for crude.
-fn with_offer_after_agreed_voyage(scene: fn(Str, Str)) {
-  with_desk(() => {
-    given("offer crude aurora --to Acme --load c 2040-01-10 --discharge c 2040-01-11 {due}")
-    agreed = output("accept crude/1")
-    terms = "--to Acme --reply-by 2040-01-10T12:00:00Z"
-    offer = output("offer jet aurora --load c 2040-01-11 --discharge b 2040-01-14 {terms}")
-    given("position borea c 2040-01-01")
-    move_clock(24h * 7)
-    scene(agreed, offer)
   })
 }
 
@@ -643,33 +606,6 @@ test "a new table is taken only if every promise can still be kept" with scenari
   })
 }
 
-fn atlantic_table(rotterdam_to_bonny: Int, houston_to_bonny: Int = 20) -> Text {
-  """
-    from,to,days
-    Rotterdam,Houston,16
-    Rotterdam,Bonny,{rotterdam_to_bonny}
-    Houston,Bonny,{houston_to_bonny}
-    Faraway,Bonny,9000
-    """
-}
-
-// Starts at 10:00 on 2027-01-08, with no ships.
-fn with_atlantic_desk(scene: fn()) {
-  scenarios.run(main, autostart: false, files: [("days.csv", atlantic_table(14))], () => {
-    today = time.Date { year: 2027, month: 1, day: 8 }
-    move_clock(today.start_of_day() + 10h - Moment.from_ms(checkpoint().at))
-    expect output("init days.csv") == "the desk is ready"
-    scene()
-  })
-}
-
-const to_houston = "--to Acme --discharge Houston 2027-02-20"
-const due_today = "--reply-by 2027-01-08T12:00:00Z"
-
-fn stranded(promise: Str, shortfall: Str) -> CommandResult {
-  failure(1, "{promise.cut(':').0} stands in the way: {shortfall}\n  {promise}")
-}
-
 test "a table is refused if an idle ship, setting out today, would miss an offer" with scenarios {
   with_atlantic_desk(() => {
     given("add-ship Aurora Rotterdam 2026-12-29")
@@ -745,16 +681,6 @@ test "a ship is taken to have left for an agreed voyage and what follows, but no
       expect run_command(change)
         == stranded(first, "from a 2040-01-08 to c 2040-01-10 is 2 days, and sailing takes 9")
     }
-  })
-}
-
-// On day 11, aurora is at sea with crude, which she loaded at a and is to discharge at b on day 12.
-fn with_voyage_under_way(scene: fn(Str)) {
-  with_desk(() => {
-    given("offer crude aurora {crude}")
-    agreed = output("accept crude/1")
-    move_clock(24h * 10)
-    scene(agreed)
   })
 }
 
@@ -835,11 +761,6 @@ test "init checks the promises of a desk whose table was lost" with scenarios {
   })
 }
 
-fn must_leave(ship: Str, from: Str, to: Str, promises: [Text] = []) -> CommandResult {
-  named = promises.map(promise => "\n  {promise}").join("")
-  failure(1, "{ship} must leave {from} to load at {to}, before the deadline{named}")
-}
-
 test "an offer can't stay open after the day that she must sail" with scenarios {
   with_atlantic_desk(() => {
     given("add-ship Aurora Rotterdam 2027-01-08")
@@ -876,10 +797,6 @@ test "midnight in UTC belongs to the day before, and an earlier offer can't take
       == must_leave("aurora", "houston by 2040-02-24", "bonny 2040-03-15", [made])
   })
 }
-
-// To load at c on day 30, a ship must leave a by day 21, or b by day 27.
-const jet_terms = "--to Cirrus --load c 2040-01-30 --discharge b 2040-02-02"
-const jet_loading = "c 2040-01-30"
 
 test "no counteroffer, substitution, table or position lets an offer outlast her sailing day"
     with scenarios {
@@ -1003,8 +920,6 @@ test "a waiting port that a table edited by hand gives no way out of is refused"
   })
 }
 
-const needs_position = "aurora needs a new position"
-
 test "a ship that has sailed for a voyage that's moved off her needs a new position"
     with scenarios {
   with_atlantic_desk(() => {
@@ -1054,20 +969,6 @@ test "a ship whose file is from an earlier release can come to need a position" 
     expect output("position Aurora Bonny 2040-03-15") == "aurora: free at bonny 2040-03-15"
   })
 }
-
-// It's day 2, and aurora had to leave a on day 1 to load crude at c. Borea is at c.
-fn with_ship_on_her_way(scene: fn()) {
-  with_desk(() => {
-    given("position borea c 2040-01-01")
-    given("offer crude aurora --to Acme --load c {day(10)} --discharge c {day(11)} {due}")
-    given("accept crude/1")
-    move_clock(24h)
-    scene()
-  })
-}
-
-const at_a =
-  "--to Bolt --load a 2040-01-02 --discharge a 2040-01-03 --reply-by 2040-01-02T12:00:00Z"
 
 test "until a position is taken she gains no promise, but those that she has stand" with scenarios {
   with_ship_on_her_way(() => {
@@ -1211,20 +1112,6 @@ test "whatever fails among three traders, a ship is promised once, and no succes
   })
 }
 
-fn desk_files() -> List<Text?> {
-  ["ships/aurora", "ships/borea", "cargoes/crude", "cargoes/jet"].map(
-    name => read_file("desk/{name}.json")
-  )
-}
-
-// Runs a command that has to leave the files as they were.
-fn changing_nothing(command: Str) -> CommandResult {
-  saved = desk_files()
-  ran = run_command(command)
-  expect desk_files() == saved
-  ran
-}
-
 test "a canceled voyage frees the ship and the cargo, and stays in the history" with scenarios {
   with_desk(() => {
     given("offer crude aurora {crude}")
@@ -1245,13 +1132,6 @@ test "a canceled voyage frees the ship and the cargo, and stays in the history" 
     expect output("history crude") == "{canceled}\n{second}"
   })
 }
-
-fn not_agreed(offer: Str) -> CommandResult {
-  failure(1, "the offer isn't an agreed voyage that still stands\n  {offer}")
-}
-
-const postpone_crude = "postpone crude/1 2040-01-11 2040-01-13"
-const cancel_unloaded = "cancel crude/1 --not-loaded"
 
 test "only an agreed voyage can be canceled or postponed" with scenarios {
   with_desk(() => {
@@ -1333,13 +1213,6 @@ test "a postponed voyage gets the next number, and the history keeps its accepta
   })
 }
 
-// Has aurora agree to a voyage, and returns its line.
-fn agree(cargo: Str, from: Str, load: Int, to: Str, discharge: Int) -> Text {
-  voyage = "--load {from} {day(load)} --discharge {to} {day(discharge)}"
-  given("offer {cargo} aurora --to Acme {voyage} {due}")
-  output("accept {cargo}/1")
-}
-
 test "a postponement needs later days, with time to sail between them" with scenarios {
   with_desk(() => {
     _ = agree("crude", "a", 10, "b", 20)
@@ -1392,8 +1265,6 @@ test "a voyage that an old copy of her file hides can be canceled, but not postp
     given("cancel crude/1")
   })
 }
-
-const running_late = "aurora is running late"
 
 test "a delay is just a position where that's taken, mistaken or ruled out by a voyage under way"
     with scenarios {
@@ -1490,17 +1361,6 @@ test "only a late ship's schedule needs the table" with scenarios {
   })
 }
 
-// It's day 31. Aurora was reported a day too late for crude, though not for jet, which followed it.
-fn with_voyages_held_back(scene: fn(Str, Str)) {
-  with_desk(() => {
-    first = agree("crude", "a", 10, "b", 12)
-    second = agree("jet", "b", 30, "c", 35)
-    given("delay aurora a {day(11)}")
-    move_clock(24h * 30)
-    scene(first, second)
-  })
-}
-
 test "neither a marked voyage nor a later one begins, whatever is reported next" with scenarios {
   with_voyages_held_back((first, second) => {
     expect output("schedule aurora")
@@ -1532,17 +1392,6 @@ test "voyages that were held back begin once there's no mark" with scenarios {
   })
 }
 
-// It's day 11. Aurora is late, but only for jet, and has loaded crude since she was reported.
-fn with_late_ship_under_way(scene: fn(Str, Str)) {
-  with_desk(() => {
-    agreed = agree("crude", "b", 10, "a", 12)
-    offer = offer_on_file("jet", "aurora {jet_terms}", noon(22))
-    given("delay aurora a {day(8)}")
-    move_clock(24h * 10)
-    scene(agreed, offer)
-  })
-}
-
 test "a voyage before the first mark begins, and no later delay takes that back" with scenarios {
   with_late_ship_under_way((agreed, offer) => {
     expect output("schedule aurora")
@@ -1566,9 +1415,6 @@ test "nor does a delay or a table while the clock is set back" with scenarios {
     expect output("schedule aurora") == schedule
   })
 }
-
-// With this, she couldn't have reached b in time to load crude there.
-const slower_to_b = "from,to,days\na,b,3\nb,a,2\nb,c,3\na,c,9\n"
 
 test "whatever fails, a slower table doesn't take back a voyage that a late ship has begun"
     with scenarios {
@@ -1948,15 +1794,6 @@ test "whatever fails, a voyage that wasn't loaded stands, or is canceled and she
   })
 }
 
-const aurora_file = "desk/ships/aurora.json"
-
-fn copy_of_aurora() -> Text { read_file(aurora_file) else panic("she has been added") }
-
-fn out_of_date(promise: Str) -> CommandResult {
-  advice = "set it aside if it's there, and add the ship again"
-  failure(4, "ships/aurora.json is lost or out of date: {advice}\n  {promise}")
-}
-
 test "a backup that's unpacked over the desk doesn't let a ship be promised twice" with scenarios {
   with_atlantic_desk(() => {
     given("add-ship Aurora Rotterdam 2040-03-01")
@@ -1966,20 +1803,6 @@ test "a backup that's unpacked over the desk doesn't let a ship be promised twic
     write_file(aurora_file, backup)
     expect changing_nothing("offer diesel Aurora --to Bolt {terms}") == out_of_date(promise)
     expect output("history diesel") == "diesel: no offers"
-  })
-}
-
-// Aurora's file lists her agreed jet and her offer of fuel, but not her offer of crude. Borea has
-// naphtha.
-fn with_old_copy(scene: fn(Str)) {
-  with_desk(() => {
-    _ = agree("jet", "b", 20, "b", 21)
-    given("offer fuel aurora --to Bolt --load b {day(30)} --discharge b {day(31)} {due}")
-    given("offer naphtha borea --to Bolt --load b {day(40)} --discharge b {day(41)} {due}")
-    backup = copy_of_aurora()
-    promise = output("offer crude aurora {crude}")
-    write_file(aurora_file, backup)
-    scene(promise)
   })
 }
 
@@ -2108,7 +1931,7 @@ test "accepting an offer doesn't wipe out the mark for having waited" with scena
     heading = "aurora: running late, free at rotterdam 2040-03-04"
     expect output("delay Aurora Rotterdam 2040-03-04") == "{heading}\n  {offer}, 4 days late"
 
-    move_clock(deadline - 8h - Moment.from_ms(checkpoint().at))
+    set_clock(deadline - 8h)
     given("accept crude/1")
     terms = "bonny 2040-03-21 to houston 2040-04-10, agreed at 2040-03-11T09:00:00Z"
     marked = "{heading}\n  crude/1: aurora for Acme, {terms}, 4 days late"
@@ -2192,6 +2015,7 @@ test "a ship at sea can be reported where her voyage ends, whatever staying in t
 }
 
 const ships: List<Text> = ["aurora", "borea"]
+
 const ports: List<Text> = ["a", "b", "c"]
 
 fn trip_options(trip: Trip, last_day: Int) -> Text {
