@@ -9,16 +9,19 @@ import server/scenarios {
 }
 import ./model { Deal, Model, Trip }
 import ./samples { day, noon, sailing_days }
-import ./scenarios/helpers/commands { agree, changing_nothing, given, output, set_clock }
+import ./scenarios/helpers/commands {
+  agree, agree_crude, changing_nothing, given, output, set_clock,
+}
 import ./scenarios/helpers/desks {
   with_atlantic_desk, with_desk, with_late_ship_under_way, with_offer_after_agreed_voyage,
   with_old_copy, with_ship_on_her_way, with_voyage_under_way, with_voyages_held_back,
 }
 import ./scenarios/helpers/files {
-  aurora_file, change_deadline_on_file, copy_of_aurora, offer_on_file,
+  aurora_file, change_deadline_on_file, copy_of, copy_of_aurora, edit_cargo, offer_on_file,
 }
 import ./scenarios/helpers/refusals {
-  failure, must_leave, needs_position, not_agreed, out_of_date, running_late, stranded,
+  failure, loading_day_passed, must_leave, needs_position, no_longer_open, not_agreed, out_of_date,
+  running_late, stranded,
 }
 import ./scenarios/helpers/terms {
   at_a, atlantic_table, cancel_unloaded, crude, crude_expired, crude_line, diesel, due, due_today,
@@ -49,7 +52,7 @@ test "a desk keeps its ships, and refuses mistakes" with scenarios {
 
 test "a damaged ship's file is reported" with scenarios {
   with_desk(() => {
-    write_file("desk/ships/aurora.json", "\{")
+    write_file(aurora_file, "\{")
     ran = run_command("schedule")
     expect ran.exit_code == 4 and ran.stderr.contains("ships/aurora.json is damaged")
   })
@@ -118,8 +121,7 @@ test "an offer is taken exactly when some of its customer's name can be seen" wi
 test "an offer to nobody that's already on file still works" with scenarios {
   with_desk(() => {
     given("offer crude aurora {crude}")
-    file = "desk/cargoes/crude.json"
-    write_file(file, (read_file(file) else panic("it was offered above")).replace("Acme", ""))
+    edit_cargo("crude", "Acme", "")
     given("counter crude/1 --rate WS90")
     given("substitute crude/2 borea")
     expect output("accept crude/2").starts_with("crude/2: borea for  at WS90, a 2040-01-10")
@@ -147,8 +149,7 @@ test "a rate is taken exactly when some of it can be seen" with scenarios {
 test "an offer with an empty rate that's already on file still works" with scenarios {
   with_desk(() => {
     given("offer crude aurora {crude} --rate WS90")
-    file = "desk/cargoes/crude.json"
-    write_file(file, (read_file(file) else panic("it was offered above")).replace("WS90", ""))
+    edit_cargo("crude", "WS90", "")
     given("counter crude/1 {earlier}")
     given("substitute crude/2 borea")
     expect output("accept crude/2").starts_with("crude/2: borea for Acme at , a 2040-01-09")
@@ -185,8 +186,7 @@ test "a cargo's file that's lost or damaged doesn't free the ship" with scenario
 
 test "a cargo whose file is lost can't be started afresh on another ship" with scenarios {
   with_desk(() => {
-    given("offer crude aurora {crude}")
-    given("accept crude/1")
+    _ = agree_crude()
     remove_file("desk/cargoes/crude.json")
     expect run_command(each("offer crude borea {crude}", "history crude", "accept crude/1"))
       == failure(4, "cargoes/crude.json is lost, and may hold a promise of aurora")
@@ -194,7 +194,7 @@ test "a cargo whose file is lost can't be started afresh on another ship" with s
     given("offer diesel borea {diesel}")
 
     // A desk with no backup gives the promise up by rebuilding her file.
-    remove_file("desk/ships/aurora.json")
+    remove_file(aurora_file)
     given("add-ship aurora a 2040-01-01")
     given("offer crude aurora {crude}")
   })
@@ -209,7 +209,7 @@ test "a damaged table, or a file that's under another's name, isn't relied on" w
       ("ships/aurora.json", "ships/borea.json"),
       ("cargoes/crude.json", "cargoes/jet.json"),
     )
-    write_file("desk/{file}", read_file("desk/{source}") else panic("it was saved above"))
+    write_file("desk/{file}", copy_of("desk/{source}"))
     ran = run_command("offer diesel aurora {diesel}")
     expect ran.exit_code == 4 and ran.stderr.starts_with("firm: {file} is damaged")
   })
@@ -218,7 +218,7 @@ test "a damaged table, or a file that's under another's name, isn't relied on" w
 test "a ship that's added again after her file was lost keeps her promises" with scenarios {
   with_desk(() => {
     promise = output("offer crude aurora {crude}")
-    remove_file("desk/ships/aurora.json")
+    remove_file(aurora_file)
     expect output("add-ship aurora a 2040-01-01") == "aurora: free at a 2040-01-01\n  {promise}"
     expect run_command("offer diesel aurora {diesel}").exit_code == 1
   })
@@ -227,17 +227,14 @@ test "a ship that's added again after her file was lost keeps her promises" with
 test "a ship's file that's lost or out of date doesn't hide her promises from a table or a listing"
     with scenarios {
   with_desk(() => {
-    file = "desk/ships/aurora.json"
-    backup = read_file(file) else panic("with_desk adds her")
+    backup = copy_of_aurora()
     promise = output("offer crude aurora {crude}")
-    if each(true, false) { remove_file(file) } else { write_file(file, backup) }
+    if each(true, false) { remove_file(aurora_file) } else { write_file(aurora_file, backup) }
 
     write_file("slower.csv", "from,to,days\na,b,3\n")
-    advice = "set it aside if it's there, and add the ship again"
-    expect run_command(each("sailing-days slower.csv", "schedule"))
-      == failure(4, "ships/aurora.json is lost or out of date: {advice}\n  {promise}")
+    expect run_command(each("sailing-days slower.csv", "schedule")) == out_of_date(promise)
 
-    remove_file(file)
+    remove_file(aurora_file)
     given("add-ship aurora a 2040-01-01")
     expect output("schedule").contains(promise)
   })
@@ -245,27 +242,25 @@ test "a ship's file that's lost or out of date doesn't hide her promises from a 
 
 test "a ship that was promised twice from an old copy of her file can be mended" with scenarios {
   with_desk(() => {
-    file = "desk/ships/aurora.json"
-    backup = read_file(file) else panic("with_desk adds her")
+    backup = copy_of_aurora()
     promise = output("offer crude aurora {crude}")
     given("offer jet borea {diesel}")
 
     // The second promise is written by hand, as a trade that went by the old copy would leave it.
-    jet = read_file("desk/cargoes/jet.json") else panic("it was offered above")
-    write_file("desk/cargoes/jet.json", jet.replace("borea", "aurora"))
-    remove_file(file)
+    edit_cargo("jet", "borea", "aurora")
+    remove_file(aurora_file)
     expect run_command("add-ship aurora a 2040-01-01").exit_code == 1
 
-    write_file(file, backup)
+    write_file(aurora_file, backup)
     given("substitute jet/1 borea")
-    remove_file(file)
+    remove_file(aurora_file)
     expect output("add-ship aurora a 2040-01-01") == "aurora: free at a 2040-01-01\n  {promise}"
   })
 }
 
 test "a retired ship's file has to stay, however old her voyage is" with scenarios {
   with_voyage_under_way(agreed => {
-    remove_file("desk/ships/aurora.json")
+    remove_file(aurora_file)
     move_clock(24h * each(1, 2, 4000))
     expect run_command(each("schedule", "sailing-days days.csv")) == out_of_date(agreed)
     given("add-ship aurora b {day(12)}")
@@ -277,10 +272,10 @@ test "a ship's file may be removed if each voyage of hers was canceled, moved or
     with scenarios {
   with_desk(() => {
     given("offer diesel aurora --to Bolt --load b {day(20)} --discharge a {day(22)} {due}")
-    _ = agree("crude", "a", 10, "b", 12)
+    _ = agree_crude()
     given(postpone_crude)
     given(each("cancel crude/2", "substitute crude/2 borea"))
-    remove_file("desk/ships/aurora.json")
+    remove_file(aurora_file)
     move_clock(24h * 22)
     expect output("schedule").starts_with("borea: free at")
     given("sailing-days days.csv")
@@ -292,7 +287,7 @@ test "a desk that has lost both its table and a ship's file can be rebuilt" with
     given("offer crude aurora {crude}")
     fleet = output("schedule")
     remove_file("desk/sailing-days.csv")
-    remove_file("desk/ships/aurora.json")
+    remove_file(aurora_file)
     given("init days.csv")
     given("add-ship aurora a 2040-01-01")
     expect output("schedule") == fleet
@@ -310,14 +305,13 @@ test "an offer is made completely or not at all" with scenarios {
 
 test "an agreed voyage holds the ship past its deadline" with scenarios {
   with_desk(() => {
-    given("offer crude aurora {crude}")
-    agreed = output("accept crude/1")
+    agreed = agree_crude()
     expect agreed.starts_with("{crude_line}, agreed at 2040-01-01T10:00:")
 
     move_clock(3h)
     expect output("expire") == ""
     expect output("accept crude/1") == agreed
-    expect run_command("decline crude/1") == failure(1, "the offer is no longer open\n  {agreed}")
+    expect run_command("decline crude/1") == no_longer_open(agreed)
     expect run_command("offer diesel aurora {diesel.replace("T12", "T18")}").exit_code == 1
   })
 }
@@ -355,8 +349,7 @@ test "whichever command meets an expiry, it outlasts a power cut and a clock set
 
     power_loss()
     move_clock(-1h)
-    expect run_command("accept crude/1")
-      == failure(1, "the offer is no longer open\n  {crude_expired}")
+    expect run_command("accept crude/1") == no_longer_open(crude_expired)
   })
 }
 
@@ -450,8 +443,7 @@ test "a substitution that's refused leaves the original standing" with scenarios
       .starts_with("firm: diesel/1 stands in the way")
 
     move_clock(24h * 10)
-    expect run_command("substitute crude/1 borea")
-      == failure(1, "the loading day has passed\n  {original}")
+    expect run_command("substitute crude/1 borea") == loading_day_passed(original)
     expect output("schedule aurora") == "aurora: free at b 2040-01-12\n  {original}"
   })
 }
@@ -562,9 +554,7 @@ test "whichever file is lost, a command answers as it would have, or stops" with
   with_two_offers(() => {
     write_file("slower.csv", sailing_days.replace("a,b,2", "a,b,3"))
     given("--desk whole init days.csv")
-    for file in files {
-      write_file("whole/{file}", read_file("desk/{file}") else panic("it was saved above"))
-    }
+    for file in files { write_file("whole/{file}", copy_of("desk/{file}")) }
 
     lost = each(files)
     remove_file("desk/{lost}")
@@ -579,8 +569,7 @@ test "whichever file is lost, a command answers as it would have, or stops" with
 
 test "a new position can't strand a promise, or cut a voyage short" with scenarios {
   with_desk(() => {
-    given("offer crude aurora {crude}")
-    given("accept crude/1")
+    _ = agree_crude()
     in_the_way = "firm: crude/1 stands in the way"
     given("position aurora b 2040-01-08")
     expect run_command("position aurora b 2040-01-09").stderr.starts_with(in_the_way)
@@ -836,8 +825,7 @@ test "she waits where an agreed voyage ends, so it can't be moved from under an 
 test "a refusal names the voyage that leaves her waiting, even one that's under way"
     with scenarios {
   with_desk(() => {
-    given("offer crude aurora {crude}")
-    agreed = output("accept crude/1")
+    agreed = agree_crude()
     move_clock(24h * each(0, 10))
     expect run_command("offer jet aurora {jet_terms} --reply-by {noon(28)}")
       == must_leave("aurora", "b by {day(27)}", jet_loading, [agreed])
@@ -907,10 +895,8 @@ test "it holds up another cargo's trade only over a waiting port that the trade 
 
 test "a waiting port that a table edited by hand gives no way out of is refused" with scenarios {
   with_desk(() => {
-    given("offer crude aurora --to Acme --load a {day(2)} --discharge d {day(3)} {due}")
-    agreed = output("accept crude/1")
-    given("offer fuel aurora --to Bolt --load a {day(4)} --discharge b {day(6)} {due}")
-    given("accept fuel/1")
+    agreed = agree("crude", "a", 2, "d", 3)
+    _ = agree("fuel", "a", 4, "b", 6)
     offer = output("offer jet aurora --to Bolt --load a {day(20)} --discharge b {day(22)} {due}")
     write_file("desk/sailing-days.csv", "from,to,days\na,b,2\n{each("", "a,d,9000000")}")
     expect run_command("substitute fuel/1 borea") == failure(
@@ -1114,13 +1100,12 @@ test "whatever fails among three traders, a ship is promised once, and no succes
 
 test "a canceled voyage frees the ship and the cargo, and stays in the history" with scenarios {
   with_desk(() => {
-    given("offer crude aurora {crude}")
-    canceled = "{output("accept crude/1")}, canceled"
+    canceled = "{agree_crude()}, canceled"
     move_clock(1h)
     expect output("cancel crude/1") == canceled
     expect output("schedule aurora") == "aurora: free at a 2040-01-01"
     for command in ["accept crude/1", "decline crude/1", "substitute crude/1 borea"] {
-      expect run_command(command) == failure(1, "the offer is no longer open\n  {canceled}")
+      expect run_command(command) == no_longer_open(canceled)
     }
 
     repeated = CommandResult { stdout: "{canceled}\n" }
@@ -1148,15 +1133,14 @@ test "only an agreed voyage can be canceled or postponed" with scenarios {
 test "a voyage can be canceled or postponed until its loading day is over" with scenarios {
   with_desk(() => {
     command = each("cancel crude/1", postpone_crude)
-    given("offer crude aurora {crude}")
-    agreed = output("accept crude/1")
+    agreed = agree_crude()
     move_clock(24h * 9)
     if each(true, false) {
       given(command)
       expect output("schedule aurora").starts_with("aurora: free at a 2040-01-01")
     } else {
       move_clock(14h)
-      expect changing_nothing(command) == failure(1, "the loading day has passed\n  {agreed}")
+      expect changing_nothing(command) == loading_day_passed(agreed)
     }
   })
 }
@@ -1231,7 +1215,7 @@ test "a postponement needs later days, with time to sail between them" with scen
 
 test "a tight run of voyages is postponed last first, and keeps its order" with scenarios {
   with_desk(() => {
-    _ = agree("crude", "a", 10, "b", 12)
+    _ = agree_crude()
     jet = agree("jet", "a", 14, "b", 16)
     expect changing_nothing(postpone_crude)
       == stranded(jet, "from b 2040-01-13 to a 2040-01-14 is 1 day, and sailing takes 2")
@@ -1256,12 +1240,10 @@ test "she needs a position once a voyage that she left for is postponed, and it 
 test "a voyage that an old copy of her file hides can be canceled, but not postponed"
     with scenarios {
   with_desk(() => {
-    file = "desk/ships/aurora.json"
-    backup = read_file(file) else panic("with_desk adds her")
-    _ = agree("crude", "a", 10, "b", 12)
-    write_file(file, backup)
-    ran = changing_nothing(postpone_crude)
-    expect ran.exit_code == 4 and ran.stderr.contains("ships/aurora.json is lost or out of date")
+    backup = copy_of_aurora()
+    agreed = agree_crude()
+    write_file(aurora_file, backup)
+    expect changing_nothing(postpone_crude) == out_of_date(agreed)
     given("cancel crude/1")
   })
 }
@@ -1330,7 +1312,7 @@ test "what's left on a late ship never holds up moving or canceling a voyage" wi
 test "a table needn't get a late ship to her promises, but they have to be sailable and fit"
     with scenarios {
   with_desk(() => {
-    first = agree("crude", "a", 10, "b", 12)
+    first = agree_crude()
     second = agree("jet", "c", 15, "c", 16)
     given("delay aurora c {day(5)}")
     write_file("new.csv", "from,to,days\na,b,3\nb,c,3\n")
@@ -1367,8 +1349,7 @@ test "neither a marked voyage nor a later one begins, whatever is reported next"
       == "aurora: running late, free at a {day(11)}\n  {first}, 1 day late\n  {second}"
     expect changing_nothing("position aurora c {day(40)}")
       == stranded(first, "aurora would be due at a {day(10)}, but not free until c {day(40)}")
-    expect changing_nothing("substitute crude/1 borea")
-      == failure(1, "the loading day has passed\n  {first}")
+    expect changing_nothing("substitute crude/1 borea") == loading_day_passed(first)
 
     delayed = output("delay aurora a {day(40)}")
     expect delayed.ends_with("a {day(40)}\n  {first}, 30 days late\n  {second}, 12 days late")
@@ -1388,7 +1369,7 @@ test "voyages that were held back begin once there's no mark" with scenarios {
       expect output("schedule aurora") == "aurora: running late, {under_way}"
     }
 
-    expect changing_nothing("cancel jet/1") == failure(1, "the loading day has passed\n  {second}")
+    expect changing_nothing("cancel jet/1") == loading_day_passed(second)
   })
 }
 
@@ -1400,8 +1381,7 @@ test "a voyage before the first mark begins, and no later delay takes that back"
       == stranded(agreed, "aurora would be due at a {day(11)}, but not free until a {day(12)}")
     expect output("delay aurora a {day(25)}")
       == "aurora: running late, free at a {day(25)}\n  {agreed}\n  {offer}, 4 days late"
-    expect changing_nothing(each("cancel crude/1", postpone_crude))
-      == failure(1, "the loading day has passed\n  {agreed}")
+    expect changing_nothing(each("cancel crude/1", postpone_crude)) == loading_day_passed(agreed)
   })
 }
 
@@ -1449,7 +1429,7 @@ test "a delay, a cancellation or a postponement takes turns with another command
   ]
   (command, rival) = (each(setbacks), each(setbacks + rivals))
   with_desk(() => {
-    _ = agree("crude", "a", 10, "b", 12)
+    _ = agree_crude()
     check_concurrent(command, rival, reads: ["schedule"])
   })
 }
@@ -1466,7 +1446,7 @@ test "a new table takes turns with a late ship's next delay" with scenarios {
 test "a kill, a power cut or a bad disk leaves all of a delay, cancellation or postponement, or none"
     with scenarios {
   with_desk(() => {
-    _ = agree("crude", "a", 10, "b", 12)
+    _ = agree_crude()
     check_all_or_nothing(each(setbacks), reads: ["schedule", "history crude"])
   })
 }
@@ -1623,7 +1603,7 @@ test "a voyage whose cargo never turned up is canceled, and the cargo is offered
   with_cargo_that_never_turned_up(() => {
     agreed = "agreed at 2026-12-09T09:00:00Z"
     first = "crude/1: aurora for Acme at WS 85, bonny 2026-12-30 to houston 2040-01-20, {agreed}"
-    expect changing_nothing("cancel crude/1") == failure(1, "the loading day has passed\n  {first}")
+    expect changing_nothing("cancel crude/1") == loading_day_passed(first)
     expect output("cancel crude/1 --not-loaded") == "{first}, canceled"
     expect output("cancel crude/1") == "{first}, canceled"
     expect output("position Aurora Bonny 2039-12-01") == "aurora: free at bonny 2039-12-01"
@@ -1650,7 +1630,7 @@ test "a voyage that has begun is canceled only as not loaded, and until its disc
     wait = each(0h, 38h - 1m, 38h)
     move_clock(wait)
     for command in ["cancel crude/1", postpone_crude, "substitute crude/1 borea"] {
-      expect changing_nothing(command) == failure(1, "the loading day has passed\n  {agreed}")
+      expect changing_nothing(command) == loading_day_passed(agreed)
     }
 
     if wait == 38h {
@@ -1858,8 +1838,7 @@ test "an offer that her file lacks stops nothing once it has lapsed, and stays l
     move_clock(2h)
     given("offer diesel aurora {crude.replace("T12", "T18")}")
     move_clock(-1h)
-    expect run_command("accept crude/1")
-      == failure(1, "the offer is no longer open\n  {crude_expired}")
+    expect run_command("accept crude/1") == no_longer_open(crude_expired)
   })
 }
 
@@ -1867,7 +1846,7 @@ test "a voyage that her file lacks stops her until it's over, and then counts fo
     with scenarios {
   with_desk(() => {
     backup = copy_of_aurora()
-    agreed = agree("crude", "a", 10, "b", 12)
+    agreed = agree_crude()
     write_file(aurora_file, backup)
     move_clock(24h * 11)
     expect run_command("schedule aurora") == out_of_date(agreed)
@@ -1913,8 +1892,7 @@ test "a held-back voyage that her file lacks isn't over after its discharge day"
 
 test "a damaged cargo that her file doesn't list stops her only if it names her" with scenarios {
   with_old_copy(_ => {
-    file = "desk/cargoes/crude.json"
-    write_file(file, (read_file(file) else panic("it was offered")).replace("open", "opne"))
+    edit_cargo("crude", "open", "opne")
     ran = run_command("offer diesel aurora {crude}")
     expect ran.exit_code == 4 and ran.stderr.contains("cargoes/crude.json is damaged")
     given("offer diesel borea {crude}")
@@ -1975,8 +1953,7 @@ test "after its loading day, a held-back voyage is canceled only as not loaded" 
   with_crude_held_back("2026-12-30", ("houston", "2027-01-19"), "2026-12-17", agreed => {
     // The second of these is after its discharge day.
     move_clock(24h * each(0, 12))
-    expect changing_nothing("cancel crude/1")
-      == failure(1, "the loading day has passed\n  {agreed}")
+    expect changing_nothing("cancel crude/1") == loading_day_passed(agreed)
     if each(true, false) {
       expect output(cancel_unloaded) == "{agreed}, canceled"
       expect output("cancel crude/1") == "{agreed}, canceled"
@@ -2264,7 +2241,7 @@ data Backup { ship: Int, file: Text, desk: Model }
 fn try_offer_from(backup: Backup, expected: Model, edit rng: random.Rng) {
   ship = backup.ship
   path = "desk/ships/{ships[ship]}.json"
-  current = read_file(path) else panic("with_desk adds her")
+  current = copy_of(path)
   write_file(path, backup.file)
 
   var restored = Model { ..expected, needs_position: backup.desk.needs_position }
@@ -2297,7 +2274,7 @@ test "whichever old copy of her file is put back, an offer is judged by all her 
     for _ in 0..30 {
       for _ in 0..3 {
         ship = rng.below(2)
-        file = read_file("desk/ships/{ships[ship]}.json") else panic("with_desk adds her")
+        file = copy_of("desk/ships/{ships[ship]}.json")
         backups.push(Backup { ship, file, desk: expected })
         (command, exit_code) = match rng.below(6) {
           0 => random_position(edit expected, edit rng)

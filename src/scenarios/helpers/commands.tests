@@ -18,6 +18,9 @@ pub fn agree(cargo: Str, from: Str, load: Int, to: Str, discharge: Int) -> Text 
   output("accept {cargo}/1")
 }
 
+// Has aurora agree to the voyage that `crude` gives, and returns its line.
+pub fn agree_crude() -> Text { agree("crude", "a", 10, "b", 12) }
+
 fn desk_files() -> List<Text?> {
   ["ships/aurora", "ships/borea", "cargoes/crude", "cargoes/jet"].map(
     name => read_file("desk/{name}.json")

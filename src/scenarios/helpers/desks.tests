@@ -3,7 +3,7 @@ import time
 import server/scenarios { move_clock, write_file }
 import /src/main { with_empty_desk }
 import /src/samples { day, noon, sailing_days }
-import ./commands { agree, given, output }
+import ./commands { agree, agree_crude, given, output }
 import ./files { aurora_file, copy_of_aurora, offer_on_file }
 import ./terms { atlantic_table, crude, due, jet_terms }
 
@@ -26,8 +26,7 @@ pub fn with_atlantic_desk(scene: fn()) {
 pub fn with_ship_on_her_way(scene: fn()) {
   with_desk(() => {
     given("position borea c 2040-01-01")
-    given("offer crude aurora --to Acme --load c {day(10)} --discharge c {day(11)} {due}")
-    given("accept crude/1")
+    _ = agree("crude", "c", 10, "c", 11)
     move_clock(24h)
     scene()
   })
@@ -36,8 +35,7 @@ pub fn with_ship_on_her_way(scene: fn()) {
 // On day 8, aurora is 9 days from c, and reaches jet only if she has already left for crude.
 pub fn with_offer_after_agreed_voyage(scene: fn(Str, Str)) {
   with_desk(() => {
-    given("offer crude aurora --to Acme --load c 2040-01-10 --discharge c 2040-01-11 {due}")
-    agreed = output("accept crude/1")
+    agreed = agree("crude", "c", 10, "c", 11)
     terms = "--to Acme --reply-by 2040-01-10T12:00:00Z"
     offer = output("offer jet aurora --load c 2040-01-11 --discharge b 2040-01-14 {terms}")
     given("position borea c 2040-01-01")
@@ -49,8 +47,7 @@ pub fn with_offer_after_agreed_voyage(scene: fn(Str, Str)) {
 // On day 11, aurora is at sea with crude, which she loaded at a and is to discharge at b on day 12.
 pub fn with_voyage_under_way(scene: fn(Str)) {
   with_desk(() => {
-    given("offer crude aurora {crude}")
-    agreed = output("accept crude/1")
+    agreed = agree_crude()
     move_clock(24h * 10)
     scene(agreed)
   })
@@ -59,7 +56,7 @@ pub fn with_voyage_under_way(scene: fn(Str)) {
 // It's day 31. Aurora was reported a day too late for crude, though not for jet, which followed it.
 pub fn with_voyages_held_back(scene: fn(Str, Str)) {
   with_desk(() => {
-    first = agree("crude", "a", 10, "b", 12)
+    first = agree_crude()
     second = agree("jet", "b", 30, "c", 35)
     given("delay aurora a {day(11)}")
     move_clock(24h * 30)

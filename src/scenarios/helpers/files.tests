@@ -4,7 +4,14 @@ import ./commands { given, output }
 
 pub const aurora_file = "desk/ships/aurora.json"
 
-pub fn copy_of_aurora() -> Text { read_file(aurora_file) else panic("she has been added") }
+pub fn copy_of(file: Str) -> Text { read_file(file) else panic("the test has made this file") }
+
+pub fn copy_of_aurora() -> Text { copy_of(aurora_file) }
+
+pub fn edit_cargo(cargo: Str, from: Str, to: Str) {
+  file = "desk/cargoes/{cargo}.json"
+  write_file(file, copy_of(file).replace(from, to))
+}
 
 // Puts an offer on file whose deadline was never checked against her sailing day, and returns it.
 pub fn offer_on_file(cargo: Str, arguments: Str, deadline: Moment) -> Text {
@@ -15,7 +22,5 @@ pub fn offer_on_file(cargo: Str, arguments: Str, deadline: Moment) -> Text {
 }
 
 pub fn change_deadline_on_file(cargo: Str, from: Moment, to: Moment) {
-  file = "desk/cargoes/{cargo}.json"
-  saved = read_file(file) else panic("the cargo has been offered")
-  write_file(file, saved.replace("{from}", "{to}"))
+  edit_cargo(cargo, "{from}", "{to}")
 }

@@ -14,6 +14,14 @@ pub fn must_leave(ship: Str, from: Str, to: Str, promises: [Text] = []) -> Comma
   failure(1, "{ship} must leave {from} to load at {to}, before the deadline{named}")
 }
 
+pub fn no_longer_open(offer: Str) -> CommandResult {
+  failure(1, "the offer is no longer open\n  {offer}")
+}
+
+pub fn loading_day_passed(promise: Str) -> CommandResult {
+  failure(1, "the loading day has passed\n  {promise}")
+}
+
 pub fn not_agreed(offer: Str) -> CommandResult {
   failure(1, "the offer isn't an agreed voyage that still stands\n  {offer}")
 }
