@@ -85,13 +85,13 @@ test "an offer is recorded, or the promise in its way is named" with scenarios {
 test "an invisible character doesn't make another cargo or ship" with scenarios {
   with_desk(() => {
     given("offer crude aurora {crude}")
-    fleet = output("schedule")
 
     // A zero-width space, a soft hyphen, a word joiner and a byte-order mark.
     mark = each("\u{200b}", "\u{ad}", "\u{2060}", "\u{feff}")
-    ran = run_command(each("offer crude{mark} borea {crude}", "add-ship au{mark}rora a 2040-01-01"))
+    ran = changing_nothing(
+      each("offer crude{mark} borea {crude}", "add-ship au{mark}rora a 2040-01-01")
+    )
     expect ran.exit_code == 2 and ran.stderr.contains("invisible character")
-    expect output("schedule") == fleet
   })
 }
 
@@ -450,10 +450,8 @@ test "a substitution that's refused leaves the original standing" with scenarios
 
 test "a substitution can't leave the first ship with an offer that she can't reach" with scenarios {
   with_offer_after_agreed_voyage((agreed, offer) => {
-    fleet = output("schedule")
-    expect run_command("substitute crude/1 borea")
+    expect changing_nothing("substitute crude/1 borea")
       == stranded(offer, "from a 2040-01-08 to c 2040-01-11 is 3 days, and sailing takes 9")
-    expect output("schedule") == fleet
 
     given(
       each(
@@ -601,11 +599,10 @@ test "a table is refused if an idle ship, setting out today, would miss an offer
     offer = output("offer crude Aurora --load Bonny 2027-01-22 {to_houston} {due_today}")
     days = each(15, 20, 25)
     write_file("slower.csv", atlantic_table(days))
-    expect run_command("sailing-days slower.csv") == stranded(
+    expect changing_nothing("sailing-days slower.csv") == stranded(
       offer,
       "from rotterdam 2027-01-08 to bonny 2027-01-22 is 14 days, and sailing takes {days}",
     )
-    expect read_file("desk/sailing-days.csv") == atlantic_table(14)
 
     // Arriving on the loading day is in time.
     given("sailing-days days.csv")
@@ -617,16 +614,13 @@ test "lying idle at a past position brings a ship no nearer to an offer" with sc
     given("add-ship Borea Bonny 2027-01-08")
     offer = output("offer crude Borea --load Bonny 2027-01-23 {to_houston} {due_today}")
     command = each("position", "add-ship")
-    file = "desk/ships/borea.json"
-    if command == "add-ship" { remove_file(file) }
+    if command == "add-ship" { remove_file("desk/ships/borea.json") }
 
-    saved = read_file(file)
     since = each("2027-01-08", "2027-01-07", "2027-01-03")
-    expect run_command("{command} Borea Houston {since}") == stranded(
+    expect changing_nothing("{command} Borea Houston {since}") == stranded(
       offer,
       "from houston 2027-01-08 to bonny 2027-01-23 is 15 days, and sailing takes 20",
     )
-    expect read_file(file) == saved
 
     given("{command} Borea Rotterdam 2027-01-03")
     expect output("schedule") == "borea: free at rotterdam 2027-01-03\n  {offer}"
@@ -739,11 +733,10 @@ test "init checks the promises of a desk whose table was lost" with scenarios {
     offer = output("offer crude Aurora --load Bonny 2027-01-22 {to_houston} {due_today}")
     remove_file("desk/sailing-days.csv")
     write_file("slower.csv", atlantic_table(20))
-    expect run_command("init slower.csv") == stranded(
+    expect changing_nothing("init slower.csv") == stranded(
       offer,
       "from rotterdam 2027-01-08 to bonny 2027-01-22 is 14 days, and sailing takes 20",
     )
-    expect read_file("desk/sailing-days.csv") is none
 
     given("init days.csv")
     expect output("schedule") == "aurora: free at rotterdam 2026-12-29\n  {offer}"
@@ -793,15 +786,13 @@ test "no counteroffer, substitution, table or position lets an offer outlast her
     given("position aurora b 2040-01-01")
     offer = output("offer jet aurora {jet_terms} --reply-by {noon(27)}")
     write_file("slower.csv", sailing_days.replace("b,c,3", "b,c,4\nc,b,3"))
-    fleet = output("schedule")
     (command, refusal) = each(
       ("counter jet/1 --reply-by {noon(28)}", must_leave("aurora", "b by {day(27)}", jet_loading)),
       ("substitute jet/1 borea", must_leave("borea", "a by {day(21)}", jet_loading)),
       ("sailing-days slower.csv", must_leave("aurora", "b by {day(26)}", jet_loading, [offer])),
       ("position aurora a {day(1)}", must_leave("aurora", "a by {day(21)}", jet_loading, [offer])),
     )
-    expect run_command(command) == refusal
-    expect output("schedule") == fleet
+    expect changing_nothing(command) == refusal
   })
 }
 
@@ -814,11 +805,8 @@ test "she waits where an agreed voyage ends, so it can't be moved from under an 
 
     given("accept crude/1")
     offer = output(later)
-    files = ["desk/ships/aurora.json", "desk/ships/borea.json", "desk/cargoes/crude.json"]
-    saved = files.map(file => read_file(file))
-    expect run_command("substitute crude/1 borea")
+    expect changing_nothing("substitute crude/1 borea")
       == must_leave("aurora", "a by {day(21)}", jet_loading, [offer])
-    expect files.map(file => read_file(file)) == saved
   })
 }
 
@@ -990,9 +978,7 @@ test "a move that's refused doesn't leave her needing a position" with scenarios
       given("offer jet aurora {jet_terms} --reply-by {noon(22)}")
     }
 
-    fleet = output("schedule")
-    expect run_command("substitute crude/1 borea").exit_code == 1
-    expect output("schedule") == fleet
+    expect changing_nothing("substitute crude/1 borea").exit_code == 1
   })
 }
 
@@ -1969,7 +1955,7 @@ test "a held-back voyage doesn't vanish with its ship's file" with scenarios {
     write_file("slower.csv", atlantic_table(30))
     expect run_command("sailing-days slower.csv").exit_code == 1
     remove_file(aurora_file)
-    expect run_command(each("schedule", "sailing-days slower.csv")) == out_of_date(agreed)
+    expect changing_nothing(each("schedule", "sailing-days slower.csv")) == out_of_date(agreed)
     expect read_file("desk/sailing-days.csv") == atlantic_table(14)
   })
 }

@@ -1,5 +1,5 @@
 // Ways for a test to run a command, and to set the time at which it runs.
-import server/scenarios { CommandResult, checkpoint, move_clock, read_file, run_command }
+import server/scenarios { CommandResult, checkpoint, main_host, move_clock, run_command }
 import /src/samples { day }
 import ./terms { due }
 
@@ -21,18 +21,14 @@ pub fn agree(cargo: Str, from: Str, load: Int, to: Str, discharge: Int) -> Text 
 // Has aurora agree to the voyage that `crude` gives, and returns its line.
 pub fn agree_crude() -> Text { agree("crude", "a", 10, "b", 12) }
 
-fn desk_files() -> List<Text?> {
-  ["ships/aurora", "ships/borea", "cargoes/crude", "cargoes/jet"].map(
-    name => read_file("desk/{name}.json")
-  )
-}
-
-// Runs a command that has to leave the files as they were.
+// Runs a command that mustn't add, change or remove any file.
 pub fn changing_nothing(command: Str) -> CommandResult {
-  saved = desk_files()
+  saved = every_file()
   ran = run_command(command)
-  expect desk_files() == saved
+  expect every_file() == saved
   ran
 }
+
+fn every_file() -> Map<Text, List<u8>> { main_host().edit_disk(disk => copy disk.files) }
 
 pub fn set_clock(to: Moment) { move_clock(to - Moment.from_ms(checkpoint().at)) }
