@@ -17,7 +17,8 @@ import ./scenarios/helpers/desks {
   with_old_copy, with_ship_on_her_way, with_voyage_under_way, with_voyages_held_back,
 }
 import ./scenarios/helpers/files {
-  aurora_file, change_deadline_on_file, copy_of, copy_of_aurora, edit_cargo, offer_on_file,
+  OldOffer, aurora_file, change_deadline_on_file, copy_of, copy_of_aurora, edit_cargo,
+  offer_on_file, write_old_cargo, write_old_ship,
 }
 import ./scenarios/helpers/refusals {
   failure, loading_day_passed, must_leave, needs_position, no_longer_open, not_agreed, out_of_date,
@@ -917,21 +918,14 @@ test "a ship that has sailed for a voyage that's moved off her needs a new posit
 
 test "a ship whose file is from an earlier release can come to need a position" with scenarios {
   with_atlantic_desk(() => {
-    write_file(
-      "desk/ships/aurora.json",
-      `{"name": "aurora", "position": {"port": "faraway", "day": "2000-01-01"}, "cargoes": ["crude"]}`,
-    )
-    write_file(
-      "desk/ships/borea.json",
-      `{"name": "borea", "position": {"port": "bonny", "day": "2040-03-10"}, "cargoes": []}`,
-    )
-    write_file(
-      "desk/cargoes/crude.json",
-      `{"name": "crude", "offers": [{"id": "crude/1", "ship": "aurora", "terms": {"customer": "Acme", `
-        + `"voyage": {"load": {"port": "bonny", "day": "2040-03-15"}, `
-        + `"discharge": {"port": "houston", "day": "2040-04-08"}}, `
-        + `"deadline": "2000-01-01T17:00:00.000Z"}, "status": {"agreed": "2000-01-01T09:00:00.000Z"}}]}`,
-    )
+    write_old_ship("aurora", "faraway 2000-01-01", ["crude"])
+    write_old_ship("borea", "bonny 2040-03-10", [])
+    write_old_cargo("crude", OldOffer {
+      load: "bonny 2040-03-15",
+      discharge: "houston 2040-04-08",
+      deadline: "2000-01-01T17:00:00",
+      agreed_at: "2000-01-01T09:00:00",
+    })
 
     voyage = "bonny 2040-03-15 to houston 2040-04-08"
     expect output("substitute crude/1 Borea")
@@ -1457,19 +1451,6 @@ test "whatever fails, she's never free to be offered once a voyage that she sail
   })
 }
 
-// Writes a cargo's file, with one offer of aurora, as an earlier release did.
-fn write_old_cargo(cargo: Str, parties: Str, load: (Str, Str), discharge: (Str, Str), status: Str) {
-  calls = [load, discharge].map(((port, date)) => "\{\"port\": \"{port}\", \"day\": \"{date}\"}")
-  write_file(
-    "desk/cargoes/{cargo}.json",
-    """
-      \{"name": "{cargo}", "offers": [\{"id": "{cargo}/1", "ship": "aurora", "terms": \{{parties},
-      "voyage": \{"load": {calls[0]}, "discharge": {calls[1]}},
-      "deadline": "2040-02-20T17:00:00.000Z"}, "status": {status}}]}
-      """,
-  )
-}
-
 fn with_three_atlantic_promises(scene: fn()) {
   with_atlantic_desk(() => {
     write_file(
@@ -1484,34 +1465,27 @@ fn with_three_atlantic_promises(scene: fn()) {
         Bonny,Ras Tanura,24
         """,
     )
-    write_file(
-      "desk/ships/aurora.json",
-      `{"name": "aurora", "position": {"port": "rotterdam", "day": "2040-03-01"}, `
-        + `"cargoes": ["crude", "diesel", "fuel"]}`,
-    )
+    write_old_ship("aurora", "rotterdam 2040-03-01", ["crude", "diesel", "fuel"])
+    write_old_cargo("crude", OldOffer {
+      rate: "WS 85",
+      load: "bonny 2040-03-15",
+      discharge: "houston 2040-04-08",
+      agreed_at: "2040-02-19T09:00:00",
+    })
 
-    agreed = `{"agreed": "2040-02-19T09:00:00.000Z"}`
-    write_old_cargo(
-      "crude",
-      `"customer": "Acme", "rate": "WS 85"`,
-      ("bonny", "2040-03-15"),
-      ("houston", "2040-04-08"),
-      agreed,
-    )
-    write_old_cargo(
-      "diesel",
-      `"customer": "Bolt"`,
-      ("houston", "2040-04-10"),
-      ("rotterdam", "2040-04-28"),
-      agreed,
-    )
-    write_old_cargo(
-      "fuel",
-      `"customer": "Cole"`,
-      ("bonny", "2040-05-13"),
-      ("houston", "2040-06-04"),
-      `"open"`,
-    )
+    write_old_cargo("diesel", OldOffer {
+      customer: "Bolt",
+      load: "houston 2040-04-10",
+      discharge: "rotterdam 2040-04-28",
+      agreed_at: "2040-02-19T09:00:00",
+    })
+
+    write_old_cargo("fuel", OldOffer {
+      customer: "Cole",
+      load: "bonny 2040-05-13",
+      discharge: "houston 2040-06-04",
+    })
+
     scene()
   })
 }
@@ -1546,40 +1520,38 @@ test "a ship that's held three days has a voyage postponed and then canceled" wi
   })
 }
 
-// The desk's files are as an earlier release wrote them.
+// Aurora was to load crude on 2026-12-30. Borea has one voyage that's over, and one to come. The
+// desk's files are as an earlier release wrote them.
 fn with_cargo_that_never_turned_up(scene: fn()) {
   with_atlantic_desk(() => {
-    write_file(
-      "desk/ships/aurora.json",
-      `{"name": "aurora", "position": {"port": "rotterdam", "day": "2026-12-16"}, `
-        + `"cargoes": ["crude"]}`,
-    )
-    write_file(
-      "desk/ships/borea.json",
-      `{"name": "borea", "position": {"port": "houston", "day": "2026-11-01"}, `
-        + `"cargoes": ["fuel", "diesel"]}`,
-    )
-    write_file(
-      "desk/cargoes/crude.json",
-      `{"name": "crude", "offers": [{"id": "crude/1", "ship": "aurora", "terms": {"customer": "Acme", `
-        + `"voyage": {"load": {"port": "bonny", "day": "2026-12-30"}, `
-        + `"discharge": {"port": "houston", "day": "2040-01-20"}}, "rate": "WS 85", `
-        + `"deadline": "2026-12-10T17:00:00.000Z"}, "status": {"agreed": "2026-12-09T09:00:00.000Z"}}]}`,
-    )
-    write_file(
-      "desk/cargoes/fuel.json",
-      `{"name": "fuel", "offers": [{"id": "fuel/1", "ship": "borea", "terms": {"customer": "Cole", `
-        + `"voyage": {"load": {"port": "houston", "day": "2026-11-02"}, `
-        + `"discharge": {"port": "rotterdam", "day": "2026-11-20"}}, `
-        + `"deadline": "2026-10-21T17:00:00.000Z"}, "status": {"agreed": "2026-10-20T09:00:00.000Z"}}]}`,
-    )
-    write_file(
-      "desk/cargoes/diesel.json",
-      `{"name": "diesel", "offers": [{"id": "diesel/1", "ship": "borea", "terms": {"customer": "Bolt", `
-        + `"voyage": {"load": {"port": "rotterdam", "day": "2040-04-20"}, `
-        + `"discharge": {"port": "bonny", "day": "2040-05-08"}}, `
-        + `"deadline": "2026-12-10T17:00:00.000Z"}, "status": {"agreed": "2026-12-09T09:00:00.000Z"}}]}`,
-    )
+    write_old_ship("aurora", "rotterdam 2026-12-16", ["crude"])
+    write_old_ship("borea", "houston 2026-11-01", ["fuel", "diesel"])
+    write_old_cargo("crude", OldOffer {
+      rate: "WS 85",
+      load: "bonny 2026-12-30",
+      discharge: "houston 2040-01-20",
+      deadline: "2026-12-10T17:00:00",
+      agreed_at: "2026-12-09T09:00:00",
+    })
+
+    write_old_cargo("fuel", OldOffer {
+      ship: "borea",
+      customer: "Cole",
+      load: "houston 2026-11-02",
+      discharge: "rotterdam 2026-11-20",
+      deadline: "2026-10-21T17:00:00",
+      agreed_at: "2026-10-20T09:00:00",
+    })
+
+    write_old_cargo("diesel", OldOffer {
+      ship: "borea",
+      customer: "Bolt",
+      load: "rotterdam 2040-04-20",
+      discharge: "bonny 2040-05-08",
+      deadline: "2026-12-10T17:00:00",
+      agreed_at: "2026-12-09T09:00:00",
+    })
+
     scene()
   })
 }
@@ -1917,26 +1889,19 @@ test "accepting an offer doesn't wipe out the mark for having waited" with scena
 }
 
 // Aurora is shown a day late for crude, and the desk's files are as an earlier release wrote them.
-fn with_crude_held_back(load: Str, discharge: (Str, Str), free: Str, scene: fn(Str)) {
+fn with_crude_held_back(position: Str, load: Str, discharge: Str, scene: fn(Str)) {
   with_atlantic_desk(() => {
-    write_file(
-      aurora_file,
-      `{"name": "aurora", "position": {"port": "rotterdam", "day": "`
-        + free
-        + `"}, "cargoes": ["crude"], "is_late": true}`,
-    )
-    agreed = "2026-12-09T09:00:00"
-    status = "\{\"agreed\": \"{agreed}.000Z\"}"
-    write_old_cargo("crude", `"customer": "Acme"`, ("bonny", load), discharge, status)
-    voyage = "bonny {load} to {discharge.0} {discharge.1}"
-    line = "crude/1: aurora for Acme, {voyage}, agreed at {agreed}Z"
+    agreed_at = "2026-12-09T09:00:00"
+    write_old_ship("aurora", position, ["crude"], is_late: true)
+    write_old_cargo("crude", OldOffer { load, discharge, agreed_at })
+    line = "crude/1: aurora for Acme, {load} to {discharge}, agreed at {agreed_at}Z"
     expect output("schedule Aurora").ends_with("{line}, 1 day late")
     scene(line)
   })
 }
 
 test "after its loading day, a held-back voyage is canceled only as not loaded" with scenarios {
-  with_crude_held_back("2026-12-30", ("houston", "2027-01-19"), "2026-12-17", agreed => {
+  with_crude_held_back("rotterdam 2026-12-17", "bonny 2026-12-30", "houston 2027-01-19", agreed => {
     // The second of these is after its discharge day.
     move_clock(24h * each(0, 12))
     expect changing_nothing("cancel crude/1") == loading_day_passed(agreed)
@@ -1950,14 +1915,19 @@ test "after its loading day, a held-back voyage is canceled only as not loaded" 
 }
 
 test "a held-back voyage doesn't vanish with its ship's file" with scenarios {
-  with_crude_held_back("2026-12-23", ("rotterdam", "2027-01-06"), "2026-12-10", agreed => {
-    given("add-ship Borea Bonny 2040-03-10")
-    write_file("slower.csv", atlantic_table(30))
-    expect run_command("sailing-days slower.csv").exit_code == 1
-    remove_file(aurora_file)
-    expect changing_nothing(each("schedule", "sailing-days slower.csv")) == out_of_date(agreed)
-    expect read_file("desk/sailing-days.csv") == atlantic_table(14)
-  })
+  with_crude_held_back(
+    "rotterdam 2026-12-10",
+    "bonny 2026-12-23",
+    "rotterdam 2027-01-06",
+    agreed => {
+      given("add-ship Borea Bonny 2040-03-10")
+      write_file("slower.csv", atlantic_table(30))
+      expect run_command("sailing-days slower.csv").exit_code == 1
+      remove_file(aurora_file)
+      expect changing_nothing(each("schedule", "sailing-days slower.csv")) == out_of_date(agreed)
+      expect read_file("desk/sailing-days.csv") == atlantic_table(14)
+    },
+  )
 }
 
 test "a ship at sea can be reported where her voyage ends, whatever staying in that port takes"
