@@ -10,7 +10,7 @@ import server/scenarios {
 import ./model { Deal, Model, Trip }
 import ./samples { day, noon, sailing_days }
 import ./scenarios/helpers/commands {
-  agree, agree_crude, changing_nothing, given, output, set_clock,
+  agree, agree_crude, changing_nothing, check_race, given, output, set_clock,
 }
 import ./scenarios/helpers/desks {
   with_atlantic_desk, with_desk, with_late_ship_under_way, with_offer_after_agreed_voyage,
@@ -494,12 +494,10 @@ test "a substitution takes turns with an offer that relies on the voyage it move
   with_offer_after_agreed_voyage((_, _) => {
     given("decline jet/1")
     voyage = "--load c 2040-01-11 --discharge b 2040-01-14"
-    commands = [
+    check_race(
       "substitute crude/1 borea",
       "offer jet aurora --to Acme {voyage} --reply-by 2040-01-10T12:00:00Z",
-    ]
-    first = each(0, 1)
-    check_concurrent(commands[first], commands[1 - first], reads: ["schedule"])
+    )
   })
 }
 
@@ -1003,9 +1001,7 @@ test "moving a voyage that she has sailed for takes turns with her offer or posi
       "offer jet aurora {jet_terms} --reply-by {noon(20)}",
       "position aurora {each("a", "c")} 2040-01-01",
     )
-    commands = ["substitute crude/1 borea", rival]
-    first = each(0, 1)
-    check_concurrent(commands[first], commands[1 - first], reads: ["schedule"])
+    check_race("substitute crude/1 borea", rival)
   })
 }
 
@@ -1013,12 +1009,7 @@ test "an offer takes turns with a new table or position" with scenarios {
   with_desk(() => {
     write_file("slower.csv", "from,to,days\na,b,3\n")
     change = each("sailing-days slower.csv", "position aurora b 2040-01-09")
-    offer = "offer crude aurora {crude}"
-    if each(true, false) {
-      check_concurrent(change, offer, reads: ["schedule"])
-    } else {
-      check_concurrent(offer, change, reads: ["schedule"])
-    }
+    check_race(change, "offer crude aurora {crude}")
   })
 }
 
@@ -1026,18 +1017,14 @@ test "a new table and a new position take turns, where either alone would fit" w
   with_desk(() => {
     given("offer crude aurora {crude}")
     write_file("slower.csv", "{sailing_days}b,a,3\n")
-    commands = ["sailing-days slower.csv", "position aurora b 2040-01-08"]
-    first = each(0, 1)
-    check_concurrent(commands[first], commands[1 - first], reads: ["schedule"])
+    check_race("sailing-days slower.csv", "position aurora b 2040-01-08")
   })
 }
 
 test "a substitution takes turns with a new position for either ship" with scenarios {
   with_offer_after_agreed_voyage((_, _) => {
     given("position aurora c 2040-01-01")
-    commands = ["substitute crude/1 borea", "position {each("aurora", "borea")} a 2040-01-01"]
-    first = each(0, 1)
-    check_concurrent(commands[first], commands[1 - first], reads: ["schedule"])
+    check_race("substitute crude/1 borea", "position {each("aurora", "borea")} a 2040-01-01")
   })
 }
 
@@ -1417,9 +1404,7 @@ test "a delay, a cancellation or a postponement takes turns with another command
 test "a new table takes turns with a late ship's next delay" with scenarios {
   with_late_ship_under_way((_, _) => {
     write_file("slower.csv", slower_to_b)
-    commands = ["sailing-days slower.csv", "delay aurora a 2040-01-25"]
-    first = each(0, 1)
-    check_concurrent(commands[first], commands[1 - first], reads: ["schedule"])
+    check_race("sailing-days slower.csv", "delay aurora a 2040-01-25")
   })
 }
 
@@ -1708,9 +1693,7 @@ test "canceling a voyage that wasn't loaded takes turns with a command that rest
       "position aurora b {day(12)}",
       "sailing-days slower.csv",
     )
-    commands = ["{cancel_unloaded}", rival]
-    first = each(0, 1)
-    check_concurrent(commands[first], commands[1 - first], reads: ["schedule"])
+    check_race(cancel_unloaded, rival)
   })
 }
 
@@ -1784,9 +1767,7 @@ test "an old copy of her file doesn't stop answers, cancellations, moves off her
 test "an offer on a ship whose file is an old copy takes turns with what ends her hidden promise"
     with scenarios {
   with_old_copy(_ => {
-    commands = ["offer diesel aurora {crude}", each("decline crude/1", "substitute crude/1 borea")]
-    first = each(0, 1)
-    check_concurrent(commands[first], commands[1 - first], reads: ["schedule"])
+    check_race("offer diesel aurora {crude}", each("decline crude/1", "substitute crude/1 borea"))
   })
 }
 

@@ -1,5 +1,7 @@
 // Ways for a test to run a command, and to set the time at which it runs.
-import server/scenarios { CommandResult, checkpoint, main_host, move_clock, run_command }
+import server/scenarios {
+  CommandResult, check_concurrent, checkpoint, main_host, move_clock, run_command,
+}
 import /src/samples { day }
 import ./terms { due }
 
@@ -30,5 +32,11 @@ pub fn changing_nothing(command: Str) -> CommandResult {
 }
 
 fn every_file() -> Map<Text, List<u8>> { main_host().edit_disk(disk => copy disk.files) }
+
+// Checks that two commands at once act as if one came after the other, whichever is interrupted.
+pub fn check_race(one: Str, other: Str) {
+  (paused, rival) = each((one, other), (other, one))
+  check_concurrent(paused, rival, reads: ["schedule"])
+}
 
 pub fn set_clock(to: Moment) { move_clock(to - Moment.from_ms(checkpoint().at)) }
