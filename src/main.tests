@@ -96,64 +96,36 @@ test "an invisible character doesn't make another cargo or ship" with scenarios 
   })
 }
 
-fn offer_to(customer: Str) -> CommandResult {
-  run_command("offer crude aurora {crude.replace("Acme", "\"{customer}\"")}")
-}
-
-test "an offer to nobody is a mistake" with scenarios {
-  with_desk(() => {
-    ran = offer_to(each("", " ", "   "))
-    expect (ran.exit_code, ran.stdout) == (2, "") and ran.stderr.contains("--to")
-    expect output("history crude") == "crude: no offers"
-  })
-}
-
 // These end with a no-break space, an ideographic space and a zero-width space.
-const blanks: List<Text> = ["", " ", "\t", "\u{a0}", "\u{3000}", "\u{200b}"]
+const blanks: List<Text> = ["", " ", "  ", "\t", "\u{a0}", "\u{3000}", "\u{200b}"]
 
-test "an offer is taken exactly when some of its customer's name can be seen" with scenarios {
-  with_desk(() => {
-    seen = each("", "A", "海")
-    expect offer_to("{each(blanks)}{seen}{each(blanks)}").exit_code
-      == if seen.is_empty() { 2 } else { 0 }
-  })
-}
-
-test "an offer to nobody that's already on file still works" with scenarios {
+test "a customer or a rate is taken exactly when some of it can be seen" with scenarios {
   with_desk(() => {
     given("offer crude aurora {crude}")
-    edit_cargo("crude", "Acme", "")
-    given("counter crude/1 --rate WS90")
-    given("substitute crude/2 borea")
-    expect output("accept crude/2").starts_with("crude/2: borea for  at WS90, a 2040-01-10")
+    (start, option) = each(
+      ("offer jet borea {crude.replace("--to Acme", "")}", "--to"),
+      ("offer jet borea {crude}", "--rate"),
+      ("counter crude/1", "--rate"),
+    )
+    seen = each("", "A", "0", "海")
+    command = "{start} {option} \"{each(blanks)}{seen}{each(blanks)}\""
+    if seen.is_empty() {
+      ran = changing_nothing(command)
+      expect (ran.exit_code, ran.stdout) == (2, "") and ran.stderr.contains(option)
+    } else {
+      given(command)
+    }
   })
 }
 
-test "an empty rate is a mistake" with scenarios {
-  with_desk(() => {
-    given("offer crude aurora {crude}")
-    ran = changing_nothing("{each("offer jet borea {crude}", "counter crude/1")} --rate \"\"")
-    expect (ran.exit_code, ran.stdout) == (2, "") and ran.stderr.contains("--rate")
-  })
-}
-
-test "a rate is taken exactly when some of it can be seen" with scenarios {
-  with_desk(() => {
-    given("offer crude aurora {crude}")
-    command = each("offer jet borea {crude}", "counter crude/1")
-    seen = each("", "0")
-    expect run_command("{command} --rate \"{each(blanks)}{seen}{each(blanks)}\"").exit_code
-      == if seen.is_empty() { 2 } else { 0 }
-  })
-}
-
-test "an offer with an empty rate that's already on file still works" with scenarios {
+test "an offer that's already on file with a blank customer or rate still works" with scenarios {
   with_desk(() => {
     given("offer crude aurora {crude} --rate WS90")
-    edit_cargo("crude", "WS90", "")
+    (blanked, parties) = each(("Acme", " at WS90"), ("WS90", "Acme at "))
+    edit_cargo("crude", blanked, "")
     given("counter crude/1 {earlier}")
     given("substitute crude/2 borea")
-    expect output("accept crude/2").starts_with("crude/2: borea for Acme at , a 2040-01-09")
+    expect output("accept crude/2").starts_with("crude/2: borea for {parties}, a 2040-01-09")
   })
 }
 
