@@ -13,8 +13,9 @@ import ./scenarios/helpers/commands {
   agree, agree_crude, changing_nothing, check_race, given, output, set_clock,
 }
 import ./scenarios/helpers/desks {
-  with_atlantic_desk, with_desk, with_late_ship_under_way, with_offer_after_agreed_voyage,
-  with_old_copy, with_ship_on_her_way, with_voyage_under_way, with_voyages_held_back,
+  with_atlantic_desk, with_cargo_that_never_turned_up, with_desk, with_late_ship_under_way,
+  with_offer_after_agreed_voyage, with_old_copy, with_ship_on_her_way, with_voyage_under_way,
+  with_voyages_held_back,
 }
 import ./scenarios/helpers/files {
   OldOffer, aurora_file, change_deadline_on_file, copy_of, copy_of_aurora, edit_cargo,
@@ -25,8 +26,8 @@ import ./scenarios/helpers/refusals {
   running_late, stranded,
 }
 import ./scenarios/helpers/terms {
-  at_a, atlantic_table, cancel_unloaded, crude, crude_expired, crude_line, diesel, due, due_today,
-  earlier, jet_loading, jet_terms, postpone_crude, slower_to_b, to_houston, until_noon,
+  at_a, atlantic_table, cancel_unloaded, crude, crude_expired, diesel, due, due_today, earlier,
+  jet_loading, jet_terms, postpone_crude, slower_to_b, to_houston,
 }
 
 // Starts a simulated machine at that time, with a desk that has this table and no ships.
@@ -69,18 +70,6 @@ test "of two traders who add the same ship, one wins" with scenarios {
 
 test "a desk is made completely or not at all" with scenarios {
   with_desk(() => check_all_or_nothing("--desk new init days.csv", reads: ["--desk new schedule"]))
-}
-
-test "an offer is recorded, or the promise in its way is named" with scenarios {
-  with_desk(() => {
-    expect output("offer crude aurora {crude}") == "{crude_line}, {until_noon}"
-    shortfall = "from b 2040-01-12 to a 2040-01-13 is 1 day, and sailing takes 2"
-    expect run_command("offer diesel aurora {diesel}")
-      == failure(1, "crude/1 stands in the way: {shortfall}\n  {crude_line}, {until_noon}")
-    expect run_command("offer crude borea {crude}")
-      == failure(1, "the cargo is already promised\n  {crude_line}, {until_noon}")
-    expect output("schedule aurora") == "aurora: free at a 2040-01-01\n  {crude_line}, {until_noon}"
-  })
 }
 
 test "an invisible character doesn't make another cargo or ship" with scenarios {
@@ -126,25 +115,6 @@ test "an offer that's already on file with a blank customer or rate still works"
     given("counter crude/1 {earlier}")
     given("substitute crude/2 borea")
     expect output("accept crude/2").starts_with("crude/2: borea for {parties}, a 2040-01-09")
-  })
-}
-
-test "an offer that could never be kept says why" with scenarios {
-  with_desk(() => {
-    offer = "offer crude aurora --to Acme {due}"
-    expect run_command("{offer} --load b 2040-01-10 --discharge d 2040-01-30")
-      == failure(1, "the voyage can't be sailed: the table has no sailing days from b to d")
-    expect run_command("{offer} --load c 2040-01-09 --discharge b 2040-01-30").stderr
-      .starts_with("firm: aurora can't get there from her position: from a 2040-01-01 to c")
-    expect run_command("{offer} --load a 2040-01-10 --discharge a 2040-01-10")
-      == failure(2, "discharge has to be on a later day than loading")
-    expect run_command("{offer} --load a 2039-12-31 --discharge b 2040-01-10")
-      == failure(2, "the deadline is after the loading day")
-    expect run_command("offer crude ceres {crude}") == failure(2, "there's no ship called ceres")
-
-    move_clock(2h)
-    expect run_command("offer crude aurora {crude}")
-      == failure(2, "the deadline has already passed")
   })
 }
 
@@ -276,56 +246,6 @@ test "an offer is made completely or not at all" with scenarios {
   with_desk(() => check_all_or_nothing("offer crude aurora {crude}", reads: ["schedule"]))
 }
 
-test "an agreed voyage holds the ship past its deadline" with scenarios {
-  with_desk(() => {
-    agreed = agree_crude()
-    expect agreed.starts_with("{crude_line}, agreed at 2040-01-01T10:00:")
-
-    move_clock(3h)
-    expect output("expire") == ""
-    expect output("accept crude/1") == agreed
-    expect run_command("decline crude/1") == no_longer_open(agreed)
-    expect run_command("offer diesel aurora {diesel.replace("T12", "T18")}").exit_code == 1
-  })
-}
-
-test "a declined offer frees the ship and the cargo" with scenarios {
-  with_desk(() => {
-    expect run_command("decline crude/1") == failure(1, "there's no offer crude/1")
-    given("offer crude aurora {crude}")
-    given("decline crude/1")
-    given("offer diesel aurora {diesel}")
-    second = output("offer crude borea {crude}")
-    expect output("history crude") == "{crude_line}, declined\n{second}"
-  })
-}
-
-test "expire lists each offer that it ends" with scenarios {
-  with_desk(() => {
-    given("offer crude aurora {crude}")
-    expect output("expire") == ""
-    move_clock(2h)
-    expect output("expire") == crude_expired
-    expect output("expire") == ""
-  })
-}
-
-test "whichever command meets an expiry, it outlasts a power cut and a clock set back"
-    with scenarios {
-  later_diesel = "offer diesel aurora {diesel.replace("T12", "T18")}"
-  command =
-    each("expire", "schedule", "schedule aurora", "history crude", "accept crude/1", later_diesel)
-  with_desk(() => {
-    given("offer crude aurora {crude}")
-    move_clock(2h)
-    expect run_command(command).exit_code == if command == "accept crude/1" { 1 } else { 0 }
-
-    power_loss()
-    move_clock(-1h)
-    expect run_command("accept crude/1") == no_longer_open(crude_expired)
-  })
-}
-
 test "exactly one wins, wherever in an acceptance the deadline falls" with scenarios {
   with_desk(() => {
     given("offer crude aurora {crude}")
@@ -353,112 +273,6 @@ test "exactly one wins, wherever in an acceptance the deadline falls" with scena
     if rival != "expire" { expect is_accepted or rival_won }
     expect output("history crude")
       == if is_accepted { acceptance.stdout.trim_end() } else { crude_expired }
-  })
-}
-
-test "a counteroffer takes its offer's place, and can make room for another" with scenarios {
-  with_desk(() => {
-    given("offer crude aurora {crude} --rate WS90")
-    expect output("counter crude/1 {earlier}")
-      == "crude/2: aurora for Acme at WS90, a 2040-01-09 to b 2040-01-11, {until_noon}"
-    expect run_command("accept crude/1") == failure(
-      1,
-      "the offer is no longer open\n  {crude_line.replace("Acme", "Acme at WS90")}, replaced by crude/2",
-    )
-    given("offer diesel aurora {diesel}")
-
-    given("accept crude/2")
-    expect run_command("counter crude/2 --rate WS80").exit_code == 1
-  })
-}
-
-test "a deadline may be as late as the end of the loading day, however it comes about"
-    with scenarios {
-  with_desk(() => {
-    given("offer crude aurora {crude}")
-    too_late = failure(2, "the deadline is after the loading day")
-    expect run_command("counter crude/1 --reply-by 2040-01-11T00:00:01Z") == too_late
-    given("counter crude/1 --reply-by 2040-01-11T00:00:00Z")
-    expect run_command("counter crude/2 --load a 2040-01-09") == too_late
-
-    // So an offer is never still open once its voyage would have begun.
-    move_clock(24h * 9 + 14h)
-    expect output("schedule aurora") == "aurora: free at a 2040-01-01"
-  })
-}
-
-test "a counteroffer that doesn't fit leaves the offer standing" with scenarios {
-  with_desk(() => {
-    given("offer diesel aurora {diesel}")
-    original = output("offer crude aurora --to Acme {earlier} {due}")
-    expect run_command("counter crude/1 --discharge b 2040-01-12").stderr
-      .starts_with("firm: diesel/1 stands in the way")
-    expect output("history crude") == original
-  })
-}
-
-test "a substitution moves the whole promise, and frees the first ship" with scenarios {
-  with_desk(() => {
-    var promise = output("offer crude aurora {crude} --rate WS90")
-    if each(false, true) { promise = output("accept crude/1") }
-    expect output("substitute crude/1 borea") == promise.replace("aurora", "borea")
-    expect run_command("offer diesel borea {diesel}").exit_code == 1
-    given("offer diesel aurora {diesel}")
-  })
-}
-
-test "a substitution that's refused leaves the original standing" with scenarios {
-  with_desk(() => {
-    given("offer crude aurora {crude}")
-    given("offer diesel borea {diesel}")
-    original = output("accept crude/1")
-    expect run_command("substitute crude/1 borea").stderr
-      .starts_with("firm: diesel/1 stands in the way")
-
-    move_clock(24h * 10)
-    expect run_command("substitute crude/1 borea") == loading_day_passed(original)
-    expect output("schedule aurora") == "aurora: free at b 2040-01-12\n  {original}"
-  })
-}
-
-test "a substitution can't leave the first ship with an offer that she can't reach" with scenarios {
-  with_offer_after_agreed_voyage((agreed, offer) => {
-    expect changing_nothing("substitute crude/1 borea")
-      == stranded(offer, "from a 2040-01-08 to c 2040-01-11 is 3 days, and sailing takes 9")
-
-    given(
-      each(
-        "position aurora c 2040-01-10",
-        "substitute jet/1 borea",
-        "decline jet/1",
-        "accept jet/1",
-      )
-    )
-    expect output("substitute crude/1 borea") == agreed.replace("aurora", "borea")
-  })
-}
-
-test "the first ship may set out today, and reach her next offer on its loading day"
-    with scenarios {
-  with_offer_after_agreed_voyage((_, _) => {
-    load = each(16, 17)
-    given("counter jet/1 --load c {day(load)} --discharge b 2040-01-20 --reply-by {noon(8)}")
-    expect run_command("substitute crude/1 borea").exit_code == if load == 17 { 0 } else { 1 }
-  })
-}
-
-test "an offer that was already out of reach doesn't hold up a substitution" with scenarios {
-  with_desk(() => {
-    terms = "--to Acme --reply-by 2040-01-10T12:00:00Z"
-    _ = offer_on_file(
-      "jet",
-      "aurora --to Acme --load c {day(10)} --discharge b {day(13)}",
-      noon(10),
-    )
-    given("offer crude aurora --load a 2040-01-20 --discharge b 2040-01-22 {terms}")
-    given("accept crude/1")
-    move_clock(24h * 7)
-    given("substitute crude/1 borea")
   })
 }
 
@@ -533,168 +347,6 @@ test "whichever file is lost, a command answers as it would have, or stops" with
     is_unknown = ran.exit_code == 2 and not lost.starts_with("cargoes/")
     has_stopped = (ran.exit_code == 4 or is_unknown) and ran.stdout.is_empty()
     expect has_stopped or ran == run_command("--desk whole {command}")
-  })
-}
-
-test "a new position can't strand a promise, or cut a voyage short" with scenarios {
-  with_desk(() => {
-    _ = agree_crude()
-    in_the_way = "firm: crude/1 stands in the way"
-    given("position aurora b 2040-01-08")
-    expect run_command("position aurora b 2040-01-09").stderr.starts_with(in_the_way)
-    expect output("schedule aurora").starts_with("aurora: free at b 2040-01-08\n")
-
-    move_clock(24h * 10)
-    expect run_command("position aurora b 2040-01-11").stderr.starts_with(in_the_way)
-    expect run_command("position aurora a 2040-01-13").stderr.starts_with(in_the_way)
-    given("position aurora b 2040-01-15")
-  })
-}
-
-test "a new table is taken only if every promise can still be kept" with scenarios {
-  with_desk(() => {
-    given("offer crude aurora {crude}")
-    write_file("quicker.csv", "{sailing_days}b,a,1\n")
-    given("sailing-days quicker.csv")
-    given("offer diesel aurora {diesel}")
-    expect run_command("sailing-days days.csv").stderr
-      .starts_with("firm: diesel/1 stands in the way")
-    expect run_command("sailing-days missing.csv")
-      == failure(2, "the table can't be used: missing.csv: no such file or folder")
-  })
-}
-
-test "a table is refused if an idle ship, setting out today, would miss an offer" with scenarios {
-  with_atlantic_desk(() => {
-    given("add-ship Aurora Rotterdam 2026-12-29")
-    offer = output("offer crude Aurora --load Bonny 2027-01-22 {to_houston} {due_today}")
-    days = each(15, 20, 25)
-    write_file("slower.csv", atlantic_table(days))
-    expect changing_nothing("sailing-days slower.csv") == stranded(
-      offer,
-      "from rotterdam 2027-01-08 to bonny 2027-01-22 is 14 days, and sailing takes {days}",
-    )
-
-    // Arriving on the loading day is in time.
-    given("sailing-days days.csv")
-  })
-}
-
-test "lying idle at a past position brings a ship no nearer to an offer" with scenarios {
-  with_atlantic_desk(() => {
-    given("add-ship Borea Bonny 2027-01-08")
-    offer = output("offer crude Borea --load Bonny 2027-01-23 {to_houston} {due_today}")
-    command = each("position", "add-ship")
-    if command == "add-ship" { remove_file("desk/ships/borea.json") }
-
-    since = each("2027-01-08", "2027-01-07", "2027-01-03")
-    expect changing_nothing("{command} Borea Houston {since}") == stranded(
-      offer,
-      "from houston 2027-01-08 to bonny 2027-01-23 is 15 days, and sailing takes 20",
-    )
-
-    given("{command} Borea Rotterdam 2027-01-03")
-    expect output("schedule") == "borea: free at rotterdam 2027-01-03\n  {offer}"
-  })
-}
-
-test "an offer that has slipped out of reach blocks any table until its ship is reported"
-    with scenarios {
-  with_atlantic_desk(() => {
-    given("add-ship Aurora Rotterdam 2027-01-08")
-    given("add-ship Borea Bonny 2027-01-08")
-    next_week = time.Date { year: 2027, month: 1, day: 15 }.start_of_day() + 12h
-    offer = offer_on_file("crude", "Aurora --load Bonny 2027-01-22 {to_houston}", next_week)
-    move_clock(24h)
-    refusal = stranded(
-      offer,
-      "from rotterdam 2027-01-09 to bonny 2027-01-22 is 13 days, and sailing takes 14",
-    )
-    expect run_command("sailing-days days.csv") == refusal
-    expect run_command("position Aurora Rotterdam 2027-01-08") == refusal
-    given("position Borea Houston 2027-01-09")
-
-    given("position Aurora Bonny 2027-01-22")
-    given("sailing-days days.csv")
-  })
-}
-
-test "a ship is taken to have left for an agreed voyage and what follows, but not what precedes"
-    with scenarios {
-  with_desk(() => {
-    offer = "aurora --to Acme --load c"
-    first = offer_on_file("crude", "{offer} 2040-01-10 --discharge c 2040-01-11", noon(10))
-    _ = offer_on_file("jet", "{offer} 2040-01-11 --discharge b 2040-01-14", noon(10))
-    move_clock(24h * 7)
-    change = each("sailing-days days.csv", "position aurora a 2040-01-01")
-    if each(true, false) {
-      given("accept crude/1")
-      given(change)
-    } else {
-      given("accept jet/1")
-      expect run_command(change)
-        == stranded(first, "from a 2040-01-08 to c 2040-01-10 is 2 days, and sailing takes 9")
-    }
-  })
-}
-
-test "a table is refused if a voyage under way would end too late" with scenarios {
-  with_voyage_under_way(agreed => {
-    voyage = "--load b 2040-01-12 --discharge c 2040-01-15"
-    given("offer jet aurora --to Bolt {voyage} --reply-by 2040-01-12T12:00:00Z")
-    write_file("slower.csv", sailing_days.replace("a,b,2", "a,b,3"))
-    expect run_command("sailing-days slower.csv")
-      == stranded(agreed, "from a 2040-01-10 to b 2040-01-12 is 2 days, and sailing takes 3")
-  })
-}
-
-test "a table is refused if a ship at sea couldn't go on to her position" with scenarios {
-  with_voyage_under_way(agreed => {
-    given("position aurora c 2040-01-15")
-    write_file("slower.csv", sailing_days.replace("b,c,3", "b,c,4"))
-    expect run_command("sailing-days slower.csv")
-      == stranded(agreed, "from b 2040-01-12 to c 2040-01-15 is 3 days, and sailing takes 4")
-  })
-}
-
-test "a slower table is taken once the ship at sea is reported late, or her voyage is over"
-    with scenarios {
-  with_voyage_under_way(agreed => {
-    write_file("slower.csv", sailing_days.replace("a,b,2", "a,b,4"))
-    if each(true, false) {
-      given("position aurora b 2040-01-14")
-      given("sailing-days slower.csv")
-      expect run_command("position aurora c 2040-01-16")
-        == stranded(agreed, "from b 2040-01-14 to c 2040-01-16 is 2 days, and sailing takes 3")
-      given("position aurora c 2040-01-17")
-    } else {
-      move_clock(24h)
-      expect run_command("sailing-days slower.csv").exit_code == 1
-      move_clock(24h)
-      given("sailing-days slower.csv")
-    }
-  })
-}
-
-test "years of lying idle don't count toward a passage" with scenarios {
-  with_atlantic_desk(() => {
-    write_file("too-slow.csv", atlantic_table(9000))
-    write_file("slower.csv", atlantic_table(15, 24))
-    terms = "bonny 2040-03-15 to houston 2040-04-08, open until 2040-02-20T17:00:00Z"
-    expect output("add-ship Aurora Rotterdam 2000-01-01") == "aurora: free at rotterdam 2000-01-01"
-    voyage = "--load Bonny 2040-03-15 --discharge Houston 2040-04-08"
-    expect output("offer crude Aurora --to Acme {voyage} --reply-by 2040-02-20T17:00:00Z")
-      == "crude/1: aurora for Acme, {terms}"
-    for change in ["sailing-days too-slow.csv", "position Aurora Faraway 2000-01-01"] {
-      ran = run_command(change)
-      expect (ran.exit_code, ran.stdout) == (1, "") and ran.stderr.contains("crude/1")
-    }
-
-    countered = "crude/2: aurora for Acme at WS 85, {terms}"
-    expect output(`counter crude/1 --rate "WS 85"`) == countered
-    expect output("position Aurora Houston 2020-01-01")
-      == "aurora: free at houston 2020-01-01\n  {countered}"
-    expect output("sailing-days slower.csv") == "the table has been replaced"
   })
 }
 
@@ -1477,42 +1129,6 @@ test "a ship that's held three days has a voyage postponed and then canceled" wi
   })
 }
 
-// Aurora was to load crude on 2026-12-30. Borea has one voyage that's over, and one to come. The
-// desk's files are as an earlier release wrote them.
-fn with_cargo_that_never_turned_up(scene: fn()) {
-  with_atlantic_desk(() => {
-    write_old_ship("aurora", "rotterdam 2026-12-16", ["crude"])
-    write_old_ship("borea", "houston 2026-11-01", ["fuel", "diesel"])
-    write_old_cargo("crude", OldOffer {
-      rate: "WS 85",
-      load: "bonny 2026-12-30",
-      discharge: "houston 2040-01-20",
-      deadline: "2026-12-10T17:00:00",
-      agreed_at: "2026-12-09T09:00:00",
-    })
-
-    write_old_cargo("fuel", OldOffer {
-      ship: "borea",
-      customer: "Cole",
-      load: "houston 2026-11-02",
-      discharge: "rotterdam 2026-11-20",
-      deadline: "2026-10-21T17:00:00",
-      agreed_at: "2026-10-20T09:00:00",
-    })
-
-    write_old_cargo("diesel", OldOffer {
-      ship: "borea",
-      customer: "Bolt",
-      load: "rotterdam 2040-04-20",
-      discharge: "bonny 2040-05-08",
-      deadline: "2026-12-10T17:00:00",
-      agreed_at: "2026-12-09T09:00:00",
-    })
-
-    scene()
-  })
-}
-
 test "a voyage whose cargo never turned up is canceled, and the cargo is offered again"
     with scenarios {
   with_cargo_that_never_turned_up(() => {
@@ -1881,23 +1497,6 @@ test "a held-back voyage doesn't vanish with its ship's file" with scenarios {
       expect read_file("desk/sailing-days.csv") == atlantic_table(14)
     },
   )
-}
-
-test "a ship at sea can be reported where her voyage ends, whatever staying in that port takes"
-    with scenarios {
-  with_cargo_that_never_turned_up(() => {
-    (stay, free) = each((1, "2040-01-20"), (3, "2040-01-20"), (3, "2040-01-21"))
-    write_file("desk/sailing-days.csv", "{atlantic_table(14)}\nHouston,Houston,{stay}\n")
-    report = "{each("position", "delay")} Aurora Houston"
-    expect changing_nothing("{report} 2040-01-19").exit_code == 1
-    expect output("{report} {free}")
-      == "aurora: free at houston {free}\n  {output("history crude")}"
-
-    // The row still counts before her next voyage.
-    offer = "offer jet Aurora --to Bolt --discharge Bonny 2040-03-01 {due_today} --load Houston"
-    expect run_command("{offer} {free}").stderr.contains("is 0 days, and sailing takes {stay}")
-    given("{offer} 2040-01-24")
-  })
 }
 
 const ships: List<Text> = ["aurora", "borea"]

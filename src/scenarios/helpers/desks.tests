@@ -4,7 +4,9 @@ import server/scenarios { move_clock, write_file }
 import /src/main { with_empty_desk }
 import /src/samples { day, noon, sailing_days }
 import ./commands { agree, agree_crude, given, output }
-import ./files { aurora_file, copy_of_aurora, offer_on_file }
+import ./files {
+  OldOffer, aurora_file, copy_of_aurora, offer_on_file, write_old_cargo, write_old_ship,
+}
 import ./terms { atlantic_table, crude, due, jet_terms }
 
 // Starts at 10:00 on 2040-01-01, with the ships aurora and borea free at port a.
@@ -86,5 +88,41 @@ pub fn with_old_copy(scene: fn(Str)) {
     promise = output("offer crude aurora {crude}")
     write_file(aurora_file, backup)
     scene(promise)
+  })
+}
+
+// Aurora was to load crude on 2026-12-30. Borea has one voyage that's over, and one to come. The
+// desk's files are as an earlier release wrote them.
+pub fn with_cargo_that_never_turned_up(scene: fn()) {
+  with_atlantic_desk(() => {
+    write_old_ship("aurora", "rotterdam 2026-12-16", ["crude"])
+    write_old_ship("borea", "houston 2026-11-01", ["fuel", "diesel"])
+    write_old_cargo("crude", OldOffer {
+      rate: "WS 85",
+      load: "bonny 2026-12-30",
+      discharge: "houston 2040-01-20",
+      deadline: "2026-12-10T17:00:00",
+      agreed_at: "2026-12-09T09:00:00",
+    })
+
+    write_old_cargo("fuel", OldOffer {
+      ship: "borea",
+      customer: "Cole",
+      load: "houston 2026-11-02",
+      discharge: "rotterdam 2026-11-20",
+      deadline: "2026-10-21T17:00:00",
+      agreed_at: "2026-10-20T09:00:00",
+    })
+
+    write_old_cargo("diesel", OldOffer {
+      ship: "borea",
+      customer: "Bolt",
+      load: "rotterdam 2040-04-20",
+      discharge: "bonny 2040-05-08",
+      deadline: "2026-12-10T17:00:00",
+      agreed_at: "2026-12-09T09:00:00",
+    })
+
+    scene()
   })
 }
