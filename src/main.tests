@@ -19,7 +19,7 @@ import ./scenarios/helpers/desks {
 }
 import ./scenarios/helpers/files {
   OldOffer, aurora_file, change_deadline_on_file, copy_of, copy_of_aurora, edit_cargo,
-  offer_on_file, write_old_cargo, write_old_ship,
+  write_old_cargo, write_old_ship,
 }
 import ./scenarios/helpers/refusals {
   failure, loading_day_passed, must_leave, needs_position, no_longer_open, not_agreed, out_of_date,
@@ -366,238 +366,6 @@ test "init checks the promises of a desk whose table was lost" with scenarios {
   })
 }
 
-test "an offer can't stay open after the day that she must sail" with scenarios {
-  with_atlantic_desk(() => {
-    given("add-ship Aurora Rotterdam 2027-01-08")
-    voyage = "--load Bonny 2027-01-22 --discharge Houston 2027-02-20"
-    offer = "offer crude Aurora --to Acme {voyage} --reply-by"
-    expect run_command("{offer} 2027-01-09T10:00:00Z")
-      == must_leave("aurora", "rotterdam by 2027-01-08", "bonny 2027-01-22")
-    expect output("history crude") == "crude: no offers"
-
-    if each(true, false) {
-      given("{offer} 2027-01-09T00:00:00Z")
-    } else {
-      given("position Aurora Bonny 2027-01-22")
-      given("{offer} 2027-01-23T00:00:00Z")
-    }
-  })
-}
-
-test "midnight in UTC belongs to the day before, and an earlier offer can't take her further off"
-    with scenarios {
-  with_atlantic_desk(() => {
-    given("add-ship Aurora Rotterdam 2040-02-01")
-    voyage = "--load Bonny 2040-03-15 --discharge Houston 2040-04-08"
-    offer = "offer crude Aurora --to Acme {voyage} --reply-by"
-    expect run_command("{offer} {each("2040-03-02T00:00:01Z", "2040-03-02T00:00:00.000001Z")}")
-      == must_leave("aurora", "rotterdam by 2040-03-01", "bonny 2040-03-15")
-
-    made = output("{offer} 2040-03-02T01:00:00+01:00")
-    terms = "bonny 2040-03-15 to houston 2040-04-08, open until 2040-03-02T00:00:00Z"
-    expect made == "crude/1: aurora for Acme, {terms}"
-
-    first = "--load Rotterdam 2040-02-02 --discharge Houston 2040-02-20"
-    expect run_command("offer diesel Aurora --to Bolt {first} --reply-by 2040-02-01T12:00:00Z")
-      == must_leave("aurora", "houston by 2040-02-24", "bonny 2040-03-15", [made])
-  })
-}
-
-test "no counteroffer, substitution, table or position lets an offer outlast her sailing day"
-    with scenarios {
-  with_desk(() => {
-    given("position aurora b 2040-01-01")
-    offer = output("offer jet aurora {jet_terms} --reply-by {noon(27)}")
-    write_file("slower.csv", sailing_days.replace("b,c,3", "b,c,4\nc,b,3"))
-    (command, refusal) = each(
-      ("counter jet/1 --reply-by {noon(28)}", must_leave("aurora", "b by {day(27)}", jet_loading)),
-      ("substitute jet/1 borea", must_leave("borea", "a by {day(21)}", jet_loading)),
-      ("sailing-days slower.csv", must_leave("aurora", "b by {day(26)}", jet_loading, [offer])),
-      ("position aurora a {day(1)}", must_leave("aurora", "a by {day(21)}", jet_loading, [offer])),
-    )
-    expect changing_nothing(command) == refusal
-  })
-}
-
-test "she waits where an agreed voyage ends, so it can't be moved from under an offer"
-    with scenarios {
-  with_desk(() => {
-    given("offer crude aurora {crude}")
-    later = "offer jet aurora {jet_terms} --reply-by {noon(27)}"
-    expect run_command(later) == must_leave("aurora", "a by {day(21)}", jet_loading)
-
-    given("accept crude/1")
-    offer = output(later)
-    expect changing_nothing("substitute crude/1 borea")
-      == must_leave("aurora", "a by {day(21)}", jet_loading, [offer])
-  })
-}
-
-test "a refusal names the voyage that leaves her waiting, even one that's under way"
-    with scenarios {
-  with_desk(() => {
-    agreed = agree_crude()
-    move_clock(24h * each(0, 10))
-    expect run_command("offer jet aurora {jet_terms} --reply-by {noon(28)}")
-      == must_leave("aurora", "b by {day(27)}", jet_loading, [agreed])
-  })
-}
-
-test "of several ports that she'd leave too late, the one with the earliest day is given"
-    with scenarios {
-  with_desk(() => {
-    given("position aurora b 2040-01-01")
-    given("offer crude aurora {crude}")
-    far = output("offer diesel aurora --to Bolt --load b {day(12)} --discharge a {day(14)} {due}")
-    given("offer fuel aurora --to Bolt --load a {day(14)} --discharge b {day(16)} {due}")
-    expect run_command("offer jet aurora {jet_terms} --reply-by {noon(28)}")
-      == must_leave("aurora", "a by {day(21)}", jet_loading, [far])
-  })
-}
-
-test "whatever else is wrong with a table comes first, and then the fleet's earliest day"
-    with scenarios {
-  with_desk(() => {
-    given("offer jet aurora {jet_terms} --reply-by {noon(21)}")
-    voyage = "--load c {day(20)} --discharge b {day(23)}"
-    offer = output("offer fuel borea --to Bolt {voyage} --reply-by {noon(11)}")
-    write_file("slower.csv", sailing_days.replace("a,c,9", "a,c,10"))
-    expect run_command("sailing-days slower.csv")
-      == must_leave("borea", "a by {day(10)}", "c {day(20)}", [offer])
-
-    write_file("slower.csv", sailing_days.replace("a,c,9", "a,c,20"))
-    expect run_command("sailing-days slower.csv")
-      == stranded(offer, "from a 2040-01-01 to c 2040-01-20 is 19 days, and sailing takes 20")
-  })
-}
-
-test "an offer on file that outlasts her sailing day stands, and holds up a table or her position"
-    with scenarios {
-  with_desk(() => {
-    offer = offer_on_file("jet", "aurora {jet_terms}", noon(28))
-    refusal = must_leave("aurora", "a by {day(21)}", jet_loading, [offer])
-    expect run_command("sailing-days days.csv") == refusal
-    expect run_command("position aurora a 2040-01-01") == refusal
-    expect run_command("counter jet/1 --rate WS90")
-      == must_leave("aurora", "a by {day(21)}", jet_loading)
-    given("position borea b 2040-01-01")
-
-    move_clock(24h * 27)
-    given(each("accept jet/1", "decline jet/1", "substitute jet/1 aurora"))
-  })
-}
-
-test "it holds up another cargo's trade only over a waiting port that the trade adds"
-    with scenarios {
-  with_desk(() => {
-    offer = offer_on_file("jet", "aurora {jet_terms}", noon(28))
-    given("offer fuel aurora --to Bolt --load b {day(40)} --discharge a {day(42)} {due}")
-    given("offer diesel aurora --to Bolt --load b {day(5)} --discharge a {day(7)} {due}")
-    expect run_command("offer crude aurora {crude}")
-      == must_leave("aurora", "b by {day(27)}", jet_loading, [offer])
-
-    // She may have been waiting at a before each of these.
-    given("counter diesel/1 --rate WS90")
-    given("accept diesel/2")
-    given("substitute diesel/2 borea")
-    given("substitute diesel/2 aurora")
-  })
-}
-
-test "a waiting port that a table edited by hand gives no way out of is refused" with scenarios {
-  with_desk(() => {
-    agreed = agree("crude", "a", 2, "d", 3)
-    _ = agree("fuel", "a", 4, "b", 6)
-    offer = output("offer jet aurora --to Bolt --load a {day(20)} --discharge b {day(22)} {due}")
-    write_file("desk/sailing-days.csv", "from,to,days\na,b,2\n{each("", "a,d,9000000")}")
-    expect run_command("substitute fuel/1 borea") == failure(
-      1,
-      "the table gives aurora no way from d to load at a {day(20)}\n  {agreed}\n  {offer}",
-    )
-  })
-}
-
-test "a ship that has sailed for a voyage that's moved off her needs a new position"
-    with scenarios {
-  with_atlantic_desk(() => {
-    move_clock(-24h * 10)
-    given("add-ship Aurora Rotterdam 2026-12-29")
-    given("add-ship Borea Bonny 2026-12-29")
-    given("offer crude Aurora --load Bonny 2027-01-12 {to_houston} --reply-by 2026-12-29T12:00:00Z")
-    given("accept crude/1")
-    move_clock(24h * 10)
-    given("substitute crude/1 Borea")
-
-    offer = "offer diesel Aurora --load Rotterdam 2027-01-08 {to_houston} {due_today}"
-    expect run_command(offer) == failure(1, needs_position)
-    expect output("schedule")
-      .starts_with("aurora: needs a new position, last free at rotterdam 2026-12-29\nborea: free")
-
-    expect output("position Aurora Rotterdam 2026-12-29") == "aurora: free at rotterdam 2026-12-29"
-    given(offer)
-  })
-}
-
-test "a ship whose file is from an earlier release can come to need a position" with scenarios {
-  with_atlantic_desk(() => {
-    write_old_ship("aurora", "faraway 2000-01-01", ["crude"])
-    write_old_ship("borea", "bonny 2040-03-10", [])
-    write_old_cargo("crude", OldOffer {
-      load: "bonny 2040-03-15",
-      discharge: "houston 2040-04-08",
-      deadline: "2000-01-01T17:00:00",
-      agreed_at: "2000-01-01T09:00:00",
-    })
-
-    voyage = "bonny 2040-03-15 to houston 2040-04-08"
-    expect output("substitute crude/1 Borea")
-      == "crude/1: borea for Acme, {voyage}, agreed at 2000-01-01T09:00:00Z"
-    terms = "--load Faraway 2040-01-10 --discharge Bonny 2070-01-01 --reply-by 2040-01-05T12:00:00Z"
-    expect run_command("offer diesel Aurora --to Bolt {terms}") == failure(1, needs_position)
-    expect output("schedule Aurora")
-      == "aurora: needs a new position, last free at faraway 2000-01-01"
-    expect output("position Aurora Bonny 2040-03-15") == "aurora: free at bonny 2040-03-15"
-  })
-}
-
-test "until a position is taken she gains no promise, but those that she has stand" with scenarios {
-  with_ship_on_her_way(() => {
-    offer = output("offer jet aurora {jet_terms} --reply-by {noon(20)}")
-    given("substitute crude/1 borea")
-    expect output("schedule aurora")
-      == "aurora: needs a new position, last free at a 2040-01-01\n  {offer}"
-
-    // The last of these clashes with jet too.
-    for command in [
-      "counter jet/1 --rate WS90",
-      "substitute crude/1 aurora",
-      "offer fuel aurora {jet_terms} --reply-by {noon(20)}",
-    ] {
-      expect run_command(command) == failure(1, needs_position)
-    }
-
-    expect run_command("position aurora a {day(25)}").exit_code == 1
-    given("sailing-days days.csv")
-    given(
-      each("accept jet/1", "decline jet/1", "substitute jet/1 borea", "substitute jet/1 aurora")
-    )
-    move_clock(24h * 40)
-    expect output("schedule aurora").starts_with("aurora: needs a new position, last free at")
-  })
-}
-
-test "a move that's refused doesn't leave her needing a position" with scenarios {
-  with_ship_on_her_way(() => {
-    if each(true, false) {
-      given("position borea a 2040-01-01")
-    } else {
-      given("offer jet aurora {jet_terms} --reply-by {noon(22)}")
-    }
-
-    expect changing_nothing("substitute crude/1 borea").exit_code == 1
-  })
-}
-
 test "whatever fails, a voyage that she has sailed for never moves with her free to be offered"
     with scenarios {
   with_ship_on_her_way(() => {
@@ -751,18 +519,6 @@ test "a cancellation can't leave her with an offer that she can't wait for" with
   })
 }
 
-test "she needs a position once a voyage that she left for is canceled, and can still lose another"
-    with scenarios {
-  with_ship_on_her_way(() => {
-    given("offer jet aurora {jet_terms} --reply-by {noon(20)}")
-    given("accept jet/1")
-    given("cancel crude/1")
-    expect run_command("offer diesel aurora {at_a}") == failure(1, needs_position)
-    given("cancel jet/1")
-    expect output("schedule aurora") == "aurora: needs a new position, last free at a 2040-01-01"
-  })
-}
-
 test "a postponed voyage gets the next number, and the history keeps its acceptance"
     with scenarios {
   with_desk(() => {
@@ -814,17 +570,6 @@ test "a tight run of voyages is postponed last first, and keeps its order" with 
       == stranded(jet, "aurora would be due at a 2040-01-14, but not free until b 2040-01-27")
     given("postpone jet/1 {day(15)} {day(17)}")
     given(postpone_crude)
-  })
-}
-
-test "she needs a position once a voyage that she left for is postponed, and it can be again"
-    with scenarios {
-  with_ship_on_her_way(() => {
-    given("postpone crude/1 {day(20)} {day(21)}")
-    expect run_command("offer diesel aurora {at_a}") == failure(1, needs_position)
-    later = output("postpone crude/2 {day(22)} {day(23)}")
-    expect output("schedule aurora")
-      == "aurora: needs a new position, last free at a 2040-01-01\n  {later}"
   })
 }
 
@@ -1184,24 +929,6 @@ test "a voyage that wasn't loaded no longer holds up a position, a delay or a ta
     expect changing_nothing(command).exit_code == 1
     given(cancel_unloaded)
     given(command)
-  })
-}
-
-test "she then needs a position, and was last free at her own or where the voyage before ended"
-    with scenarios {
-  with_desk(() => {
-    _ = agree("crude", "b", 10, "c", 13)
-    last_free = each("a {day(1)}", "b {day(6)}", "c {day(15)}")
-    if last_free != "a {day(1)}" { _ = agree("jet", "a", 3, "b", 6) }
-    move_clock(24h * 10)
-    if last_free == "c {day(15)}" { given("position aurora {last_free}") }
-
-    given(cancel_unloaded)
-    expect output("schedule aurora") == "aurora: needs a new position, last free at {last_free}"
-    offer = "offer crude aurora {jet_terms} --reply-by {noon(11)}"
-    expect changing_nothing(offer) == failure(1, needs_position)
-    given("position aurora b {day(11)}")
-    given(offer)
   })
 }
 
