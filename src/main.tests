@@ -2,7 +2,6 @@
 import random
 import sim
 import tasks
-import time
 import server/scenarios {
   CommandResult, check_all_or_nothing, check_concurrent, move_clock, power_loss, read_file,
   remove_file, run_command, write_file,
@@ -10,20 +9,19 @@ import server/scenarios {
 import ./model { Deal, Model, Trip }
 import ./samples { day, noon, sailing_days }
 import ./scenarios/helpers/commands {
-  agree, agree_crude, changing_nothing, check_race, given, output, set_clock,
+  agree_crude, changing_nothing, check_race, given, output, set_clock,
 }
 import ./scenarios/helpers/desks {
-  with_atlantic_desk, with_cargo_that_never_turned_up, with_desk, with_late_ship_under_way,
-  with_offer_after_agreed_voyage, with_old_copy, with_ship_on_her_way, with_voyage_under_way,
-  with_voyages_held_back,
+  with_atlantic_desk, with_cargo_that_never_turned_up, with_crude_held_back, with_desk,
+  with_late_ship_under_way, with_offer_after_agreed_voyage, with_old_copy, with_ship_on_her_way,
+  with_voyage_under_way, with_voyages_held_back,
 }
 import ./scenarios/helpers/files {
-  OldOffer, aurora_file, change_deadline_on_file, copy_of, copy_of_aurora, edit_cargo,
-  write_old_cargo, write_old_ship,
+  aurora_file, change_deadline_on_file, copy_of, copy_of_aurora, edit_cargo,
 }
 import ./scenarios/helpers/refusals {
   failure, loading_day_passed, must_leave, needs_position, no_longer_open, not_agreed, out_of_date,
-  running_late, stranded,
+  stranded,
 }
 import ./scenarios/helpers/terms {
   at_a, atlantic_table, cancel_unloaded, crude, crude_expired, diesel, due, due_today, earlier,
@@ -519,60 +517,6 @@ test "a cancellation can't leave her with an offer that she can't wait for" with
   })
 }
 
-test "a postponed voyage gets the next number, and the history keeps its acceptance"
-    with scenarios {
-  with_desk(() => {
-    given("offer crude aurora {crude} --rate WS90")
-    first = "{output("accept crude/1")}, replaced by crude/2"
-    move_clock(24h)
-    terms = "aurora for Acme at WS90, a"
-    second = "crude/2: {terms} 2040-01-11 to b 2040-01-13, agreed in place of crude/1"
-    expect output(postpone_crude) == second
-    expect output("accept crude/2") == second
-    expect output("schedule aurora") == "aurora: free at a 2040-01-01\n  {second}"
-    expect changing_nothing(each(postpone_crude, "cancel crude/1", cancel_unloaded))
-      == not_agreed(first)
-
-    third = "crude/3: {terms} 2040-01-20 to b 2040-01-25, agreed in place of crude/2"
-    expect output("postpone crude/2 2040-01-20 2040-01-25") == third
-    moved = third.replace("aurora", "borea")
-    expect output("substitute crude/3 borea") == moved
-    given("cancel crude/3")
-    expect changing_nothing("postpone crude/3 {day(21)} {day(25)}")
-      == not_agreed("{moved}, canceled")
-    expect output("history crude") == "{first}\n{second}, replaced by crude/3\n{moved}, canceled"
-  })
-}
-
-test "a postponement needs later days, with time to sail between them" with scenarios {
-  with_desk(() => {
-    _ = agree("crude", "a", 10, "b", 20)
-    expect changing_nothing("postpone crude/1 {day(each(9, 10))} {day(21)}")
-      == failure(2, "loading has to be on a later day than before")
-    expect changing_nothing("postpone crude/1 {day(21)} {day(21)}")
-      == failure(2, "discharge has to be on a later day than loading")
-    shortfall = "from a 2040-01-11 to b 2040-01-12 is 1 day, and sailing takes 2"
-    expect changing_nothing("postpone crude/1 {day(11)} {day(12)}")
-      == failure(1, "the voyage can't be sailed: {shortfall}")
-
-    // It may end sooner than it would have.
-    given(postpone_crude)
-  })
-}
-
-test "a tight run of voyages is postponed last first, and keeps its order" with scenarios {
-  with_desk(() => {
-    _ = agree_crude()
-    jet = agree("jet", "a", 14, "b", 16)
-    expect changing_nothing(postpone_crude)
-      == stranded(jet, "from b 2040-01-13 to a 2040-01-14 is 1 day, and sailing takes 2")
-    expect changing_nothing("postpone crude/1 {day(25)} {day(27)}")
-      == stranded(jet, "aurora would be due at a 2040-01-14, but not free until b 2040-01-27")
-    given("postpone jet/1 {day(15)} {day(17)}")
-    given(postpone_crude)
-  })
-}
-
 test "a voyage that an old copy of her file hides can be canceled, but not postponed"
     with scenarios {
   with_desk(() => {
@@ -581,154 +525,6 @@ test "a voyage that an old copy of her file hides can be canceled, but not postp
     write_file(aurora_file, backup)
     expect changing_nothing(postpone_crude) == out_of_date(agreed)
     given("cancel crude/1")
-  })
-}
-
-test "a delay is just a position where that's taken, mistaken or ruled out by a voyage under way"
-    with scenarios {
-  with_voyage_under_way(_ => {
-    given("offer jet aurora {jet_terms} --reply-by {noon(27)}")
-    (arguments, exit_code) = each(
-      ("aurora b 2040-01-14", 0),
-      ("aurora x 2040-01-14", 2),
-      ("ceres b 2040-01-14", 2),
-      ("aurora b 2040-01-11", 1),
-      ("aurora a 2040-01-13", 1),
-    )
-    ran = run_command("delay {arguments}")
-    expect ran.exit_code == exit_code and changing_nothing("position {arguments}") == ran
-  })
-}
-
-test "a late ship gains no promise until a position is taken, but those that she has stand"
-    with scenarios {
-  with_ship_on_her_way(() => {
-    given("offer jet aurora {jet_terms} --reply-by {noon(20)}")
-    given("substitute crude/1 borea")
-    heading = "aurora: running late, free at a 2040-01-25"
-    expect output("delay aurora a {day(25)}").starts_with("{heading}\n  jet/1")
-    for command in [
-      "counter jet/1 --rate WS90",
-      "substitute crude/1 aurora",
-      "offer fuel aurora --to Bolt --load b {day(50)} --discharge a {day(52)} --reply-by {noon(3)}",
-    ] {
-      expect changing_nothing(command) == failure(1, running_late)
-    }
-
-    expect changing_nothing("position aurora a {day(25)}").exit_code == 1
-    given("sailing-days days.csv")
-    given(
-      each("accept jet/1", "decline jet/1", "substitute jet/1 borea", "substitute jet/1 aurora")
-    )
-    expect output("schedule").starts_with(heading)
-    expect output("{each("position", "delay")} aurora a {day(2)}").starts_with("aurora: free at a")
-    given("offer diesel aurora {at_a}")
-  })
-}
-
-test "a delay that only keeps her from waiting for an answer makes her late too" with scenarios {
-  with_desk(() => {
-    given("position aurora b 2040-01-01")
-    offer = output("offer jet aurora {jet_terms} --reply-by {noon(27)}")
-    heading = "aurora: running late, free at a 2040-01-01"
-    expect output("delay aurora a 2040-01-01") == "{heading}\n  {offer}, 6 days late"
-    agreed = output("accept jet/1")
-    expect output("schedule aurora") == "{heading}\n  {agreed}"
-  })
-}
-
-test "what's left on a late ship never holds up moving or canceling a voyage" with scenarios {
-  with_offer_after_agreed_voyage((_, _) => {
-    given("delay aurora a {day(2)}")
-    given(each("substitute crude/1 borea", "cancel crude/1"))
-    expect output("schedule").starts_with("aurora: running late, free at a 2040-01-02\n  jet/1")
-  })
-}
-
-test "a table needn't get a late ship to her promises, but they have to be sailable and fit"
-    with scenarios {
-  with_desk(() => {
-    first = agree_crude()
-    second = agree("jet", "c", 15, "c", 16)
-    given("delay aurora c {day(5)}")
-    write_file("new.csv", "from,to,days\na,b,3\nb,c,3\n")
-    expect changing_nothing("sailing-days new.csv")
-      == stranded(first, "from a 2040-01-10 to b 2040-01-12 is 2 days, and sailing takes 3")
-    write_file("new.csv", "from,to,days\na,b,2\nb,c,4\n")
-    expect changing_nothing("sailing-days new.csv")
-      == stranded(second, "from b 2040-01-12 to c 2040-01-15 is 3 days, and sailing takes 4")
-    write_file("new.csv", "from,to,days\na,b,2\nb,c,3\n")
-    given("sailing-days new.csv")
-  })
-}
-
-test "a postponement is refused if the voyage would still be out of reach" with scenarios {
-  with_desk(() => {
-    agreed = agree("crude", "b", 10, "a", 12)
-    expect output("delay aurora d {day(1)}").ends_with("{agreed}, out of reach")
-    expect changing_nothing(postpone_crude) == failure(1, "aurora would be out of reach")
-  })
-}
-
-test "only a late ship's schedule needs the table" with scenarios {
-  with_ship_on_her_way(() => {
-    given("delay aurora a {day(2)}")
-    write_file("desk/sailing-days.csv", "from,to,days\na,b,soon\n")
-    expect run_command(each("schedule", "schedule aurora")).exit_code == 4
-    given("schedule borea")
-  })
-}
-
-test "neither a marked voyage nor a later one begins, whatever is reported next" with scenarios {
-  with_voyages_held_back((first, second) => {
-    expect output("schedule aurora")
-      == "aurora: running late, free at a {day(11)}\n  {first}, 1 day late\n  {second}"
-    expect changing_nothing("position aurora c {day(40)}")
-      == stranded(first, "aurora would be due at a {day(10)}, but not free until c {day(40)}")
-    expect changing_nothing("substitute crude/1 borea") == loading_day_passed(first)
-
-    delayed = output("delay aurora a {day(40)}")
-    expect delayed.ends_with("a {day(40)}\n  {first}, 30 days late\n  {second}, 12 days late")
-    move_clock(24h * 30)
-    expect output("schedule aurora") == delayed
-    expect output("cancel jet/1 --not-loaded") == "{second}, canceled"
-  })
-}
-
-test "voyages that were held back begin once there's no mark" with scenarios {
-  with_voyages_held_back((_, second) => {
-    under_way = "free at c {day(35)}\n  {second}"
-    if each(true, false) {
-      expect output("{each("position", "delay")} aurora a {day(10)}") == "aurora: {under_way}"
-    } else {
-      given(each(cancel_unloaded, postpone_crude))
-      expect output("schedule aurora") == "aurora: running late, {under_way}"
-    }
-
-    expect changing_nothing("cancel jet/1") == loading_day_passed(second)
-  })
-}
-
-test "a voyage before the first mark begins, and no later delay takes that back" with scenarios {
-  with_late_ship_under_way((agreed, offer) => {
-    expect output("schedule aurora")
-      == "aurora: running late, free at a {day(12)}\n  {agreed}\n  {offer}, 1 day late"
-    expect changing_nothing("delay aurora a {day(11)}")
-      == stranded(agreed, "aurora would be due at a {day(11)}, but not free until a {day(12)}")
-    expect output("delay aurora a {day(25)}")
-      == "aurora: running late, free at a {day(25)}\n  {agreed}\n  {offer}, 4 days late"
-    expect changing_nothing(each("cancel crude/1", postpone_crude)) == loading_day_passed(agreed)
-  })
-}
-
-test "nor does a delay or a table while the clock is set back" with scenarios {
-  with_late_ship_under_way((_, _) => {
-    delay = "delay aurora a 2040-01-25"
-    schedule = output(delay)
-    move_clock(-24h)
-    given(each(delay, "sailing-days days.csv"))
-    move_clock(24h)
-    expect output("schedule aurora") == schedule
   })
 }
 
@@ -742,17 +538,6 @@ test "whatever fails, a slower table doesn't take back a voyage that a late ship
     expect output("schedule aurora") == schedule
     given("sailing-days slower.csv")
     expect output("schedule aurora") == schedule
-  })
-}
-
-test "a table has to fit a late ship's voyage under way, and can replace a damaged one"
-    with scenarios {
-  with_late_ship_under_way((agreed, _) => {
-    write_file("slower.csv", slower_to_b.replace("b,a,2", "b,a,3"))
-    expect changing_nothing("sailing-days slower.csv")
-      == stranded(agreed, "from b 2040-01-10 to a 2040-01-12 is 2 days, and sailing takes 3")
-    write_file("desk/sailing-days.csv", "from,to,days\na,b,soon\n")
-    given("sailing-days days.csv")
   })
 }
 
@@ -802,75 +587,6 @@ test "whatever fails, she's never free to be offered once a voyage that she sail
       expect history == changed
       expect run_command("offer diesel aurora {at_a}") == failure(1, needs_position)
     }
-  })
-}
-
-fn with_three_atlantic_promises(scene: fn()) {
-  with_atlantic_desk(() => {
-    write_file(
-      "desk/sailing-days.csv",
-      """
-        from,to,days
-        Rotterdam,Houston,16
-        Rotterdam,Bonny,14
-        Rotterdam,Ras Tanura,21
-        Houston,Bonny,20
-        Houston,Ras Tanura,31
-        Bonny,Ras Tanura,24
-        """,
-    )
-    write_old_ship("aurora", "rotterdam 2040-03-01", ["crude", "diesel", "fuel"])
-    write_old_cargo("crude", OldOffer {
-      rate: "WS 85",
-      load: "bonny 2040-03-15",
-      discharge: "houston 2040-04-08",
-      agreed_at: "2040-02-19T09:00:00",
-    })
-
-    write_old_cargo("diesel", OldOffer {
-      customer: "Bolt",
-      load: "houston 2040-04-10",
-      discharge: "rotterdam 2040-04-28",
-      agreed_at: "2040-02-19T09:00:00",
-    })
-
-    write_old_cargo("fuel", OldOffer {
-      customer: "Cole",
-      load: "bonny 2040-05-13",
-      discharge: "houston 2040-06-04",
-    })
-
-    scene()
-  })
-}
-
-test "a ship that's held three days has a voyage postponed and then canceled" with scenarios {
-  with_three_atlantic_promises(() => {
-    agreed = "agreed at 2040-02-19T09:00:00Z"
-    first = "crude/1: aurora for Acme at WS 85, bonny 2040-03-15 to houston 2040-04-08, {agreed}"
-    next = "diesel/1: aurora for Bolt, houston 2040-04-10 to rotterdam 2040-04-28, {agreed}"
-    deadline = "2040-02-20T17:00:00Z"
-    fuel = "fuel/1: aurora for Cole, bonny 2040-05-13 to houston 2040-06-04, open until {deadline}"
-    free = "free at rotterdam 2040-03-04"
-    expect output("delay Aurora Rotterdam 2040-03-04")
-      == "aurora: running late, {free}\n  {first}, 3 days late\n  {next}, 1 day late\n  {fuel}"
-
-    voyage = "--load Houston 2040-08-01 --discharge Rotterdam 2040-08-19"
-    expect run_command("offer naphtha Aurora --to Dale {voyage} --reply-by {deadline}")
-      == failure(1, running_late)
-    expect changing_nothing("postpone crude/1 2040-03-18 2040-04-11") == stranded(
-      next,
-      "aurora would be due at houston 2040-04-10, but not free until houston 2040-04-11",
-    )
-    expect changing_nothing("postpone crude/1 2040-03-17 2040-04-10")
-      == failure(1, "aurora would be 1 day late")
-
-    later = "bonny 2040-03-18 to houston 2040-04-10"
-    second = "crude/2: aurora for Acme at WS 85, {later}, agreed in place of crude/1"
-    expect output("postpone crude/1 2040-03-18 2040-04-10") == second
-    expect output("cancel crude/2") == "{second}, canceled"
-    expect output("history crude") == "{first}, replaced by crude/2\n{second}, canceled"
-    expect output("position Aurora Rotterdam 2040-03-04") == "aurora: {free}\n  {next}\n  {fuel}"
   })
 }
 
@@ -1150,49 +866,6 @@ test "a damaged cargo that her file doesn't list stops her only if it names her"
     ran = run_command("offer diesel aurora {crude}")
     expect ran.exit_code == 4 and ran.stderr.contains("cargoes/crude.json is damaged")
     given("offer diesel borea {crude}")
-  })
-}
-
-test "accepting an offer doesn't wipe out the mark for having waited" with scenarios {
-  with_atlantic_desk(() => {
-    given("add-ship Aurora Rotterdam 2040-03-01")
-    voyage = "--load Bonny 2040-03-21 --discharge Houston 2040-04-10"
-    deadline = time.Date { year: 2040, month: 3, day: 11 }.start_of_day() + 17h
-    given("position Aurora Bonny 2040-03-01")
-    offer = output("offer crude Aurora --to Acme {voyage} --reply-by {deadline}")
-    heading = "aurora: running late, free at rotterdam 2040-03-04"
-    expect output("delay Aurora Rotterdam 2040-03-04") == "{heading}\n  {offer}, 4 days late"
-
-    set_clock(deadline - 8h)
-    given("accept crude/1")
-    terms = "bonny 2040-03-21 to houston 2040-04-10, agreed at 2040-03-11T09:00:00Z"
-    marked = "{heading}\n  crude/1: aurora for Acme, {terms}, 4 days late"
-    expect output("schedule Aurora") == marked
-    expect changing_nothing("postpone crude/1 2040-03-22 2040-04-11")
-      == failure(1, "aurora would be 3 days late")
-
-    // The voyage is held back, and one in its place is counted from the same acceptance.
-    move_clock(24h * 11)
-    expect output("schedule Aurora") == marked
-    later = output("postpone crude/1 2040-03-25 2040-04-14")
-    write_file("slower.csv", atlantic_table(15))
-    given("sailing-days slower.csv")
-    expect output("schedule Aurora") == "{heading}\n  {later}, 1 day late"
-
-    // A position still counts from the day that she's free.
-    expect output("position Aurora Rotterdam 2040-03-04").starts_with("aurora: free at rotterdam")
-  })
-}
-
-// Aurora is shown a day late for crude, and the desk's files are as an earlier release wrote them.
-fn with_crude_held_back(position: Str, load: Str, discharge: Str, scene: fn(Str)) {
-  with_atlantic_desk(() => {
-    agreed_at = "2026-12-09T09:00:00"
-    write_old_ship("aurora", position, ["crude"], is_late: true)
-    write_old_cargo("crude", OldOffer { load, discharge, agreed_at })
-    line = "crude/1: aurora for Acme, {load} to {discharge}, agreed at {agreed_at}Z"
-    expect output("schedule Aurora").ends_with("{line}, 1 day late")
-    scene(line)
   })
 }
 

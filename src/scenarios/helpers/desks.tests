@@ -126,3 +126,15 @@ pub fn with_cargo_that_never_turned_up(scene: fn()) {
     scene()
   })
 }
+
+// Aurora is shown a day late for crude, and the desk's files are as an earlier release wrote them.
+pub fn with_crude_held_back(position: Str, load: Str, discharge: Str, scene: fn(Str)) {
+  with_atlantic_desk(() => {
+    agreed_at = "2026-12-09T09:00:00"
+    write_old_ship("aurora", position, ["crude"], is_late: true)
+    write_old_cargo("crude", OldOffer { load, discharge, agreed_at })
+    line = "crude/1: aurora for Acme, {load} to {discharge}, agreed at {agreed_at}Z"
+    expect output("schedule Aurora").ends_with("{line}, 1 day late")
+    scene(line)
+  })
+}
