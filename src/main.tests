@@ -3,8 +3,7 @@ import random
 import sim
 import tasks
 import server/scenarios {
-  check_all_or_nothing, check_concurrent, move_clock, power_loss, read_file, remove_file,
-  run_command, write_file,
+  check_all_or_nothing, check_concurrent, move_clock, power_loss, run_command, write_file,
 }
 import ./model { Deal, Model, Trip }
 import ./samples { day, noon, sailing_days }
@@ -12,19 +11,14 @@ import ./scenarios/helpers/commands {
   agree_crude, changing_nothing, check_race, given, output, set_clock,
 }
 import ./scenarios/helpers/desks {
-  with_atlantic_desk, with_crude_held_back, with_desk, with_late_ship_under_way,
-  with_offer_after_agreed_voyage, with_old_copy, with_ship_on_her_way, with_voyage_under_way,
-  with_voyages_held_back,
+  Trade, with_desk, with_late_ship_under_way, with_offer_after_agreed_voyage, with_old_copy,
+  with_ship_on_her_way, with_two_offers, with_voyage_under_way,
 }
-import ./scenarios/helpers/files {
-  aurora_file, change_deadline_on_file, copy_of, copy_of_aurora, edit_cargo,
-}
-import ./scenarios/helpers/refusals {
-  failure, needs_position, no_longer_open, out_of_date, stranded,
-}
+import ./scenarios/helpers/files { change_deadline_on_file, copy_of, edit_cargo }
+import ./scenarios/helpers/refusals { failure, needs_position }
 import ./scenarios/helpers/terms {
-  at_a, atlantic_table, cancel_unloaded, crude, crude_expired, diesel, due, due_today, earlier,
-  jet_terms, postpone_crude, slower_to_b, to_houston,
+  at_a, cancel_unloaded, crude, crude_expired, diesel, due, earlier, jet_terms, postpone_crude,
+  slower_to_b,
 }
 
 // Starts a simulated machine at that time, with a desk that has this table and no ships.
@@ -46,14 +40,6 @@ test "a desk keeps its ships, and refuses mistakes" with scenarios {
     expect run_command("add-ship ../ceres a 2040-01-01").exit_code == 2
     expect run_command("FIRM_DESK=elsewhere schedule").stderr.contains("there's no desk")
     expect output("schedule") == "aurora: free at a 2040-01-01\nborea: free at a 2040-01-01"
-  })
-}
-
-test "a damaged ship's file is reported" with scenarios {
-  with_desk(() => {
-    write_file(aurora_file, "\{")
-    ran = run_command("schedule")
-    expect ran.exit_code == 4 and ran.stderr.contains("ships/aurora.json is damaged")
   })
 }
 
@@ -115,125 +101,6 @@ test "an offer that's already on file with a blank customer or rate still works"
   })
 }
 
-test "a cargo's file that's lost or damaged doesn't free the ship" with scenarios {
-  with_desk(() => {
-    given("offer crude aurora {crude}")
-    file = "desk/cargoes/crude.json"
-    if each(true, false) { remove_file(file) } else { write_file(file, `{"name": "crude"}`) }
-    expect run_command("offer diesel aurora {diesel}").exit_code == 4
-  })
-}
-
-test "a cargo whose file is lost can't be started afresh on another ship" with scenarios {
-  with_desk(() => {
-    _ = agree_crude()
-    remove_file("desk/cargoes/crude.json")
-    expect run_command(each("offer crude borea {crude}", "history crude", "accept crude/1"))
-      == failure(4, "cargoes/crude.json is lost, and may hold a promise of aurora")
-    expect run_command("offer diesel aurora {diesel}").exit_code == 4
-    given("offer diesel borea {diesel}")
-
-    // A desk with no backup gives the promise up by rebuilding her file.
-    remove_file(aurora_file)
-    given("add-ship aurora a 2040-01-01")
-    given("offer crude aurora {crude}")
-  })
-}
-
-test "a damaged table, or a file that's under another's name, isn't relied on" with scenarios {
-  with_desk(() => {
-    given("offer crude aurora {crude}")
-    given("offer jet borea {crude}")
-    (file, source) = each(
-      ("sailing-days.csv", "ships/borea.json"),
-      ("ships/aurora.json", "ships/borea.json"),
-      ("cargoes/crude.json", "cargoes/jet.json"),
-    )
-    write_file("desk/{file}", copy_of("desk/{source}"))
-    ran = run_command("offer diesel aurora {diesel}")
-    expect ran.exit_code == 4 and ran.stderr.starts_with("firm: {file} is damaged")
-  })
-}
-
-test "a ship that's added again after her file was lost keeps her promises" with scenarios {
-  with_desk(() => {
-    promise = output("offer crude aurora {crude}")
-    remove_file(aurora_file)
-    expect output("add-ship aurora a 2040-01-01") == "aurora: free at a 2040-01-01\n  {promise}"
-    expect run_command("offer diesel aurora {diesel}").exit_code == 1
-  })
-}
-
-test "a ship's file that's lost or out of date doesn't hide her promises from a table or a listing"
-    with scenarios {
-  with_desk(() => {
-    backup = copy_of_aurora()
-    promise = output("offer crude aurora {crude}")
-    if each(true, false) { remove_file(aurora_file) } else { write_file(aurora_file, backup) }
-
-    write_file("slower.csv", "from,to,days\na,b,3\n")
-    expect run_command(each("sailing-days slower.csv", "schedule")) == out_of_date(promise)
-
-    remove_file(aurora_file)
-    given("add-ship aurora a 2040-01-01")
-    expect output("schedule").contains(promise)
-  })
-}
-
-test "a ship that was promised twice from an old copy of her file can be mended" with scenarios {
-  with_desk(() => {
-    backup = copy_of_aurora()
-    promise = output("offer crude aurora {crude}")
-    given("offer jet borea {diesel}")
-
-    // The second promise is written by hand, as a trade that went by the old copy would leave it.
-    edit_cargo("jet", "borea", "aurora")
-    remove_file(aurora_file)
-    expect run_command("add-ship aurora a 2040-01-01").exit_code == 1
-
-    write_file(aurora_file, backup)
-    given("substitute jet/1 borea")
-    remove_file(aurora_file)
-    expect output("add-ship aurora a 2040-01-01") == "aurora: free at a 2040-01-01\n  {promise}"
-  })
-}
-
-test "a retired ship's file has to stay, however old her voyage is" with scenarios {
-  with_voyage_under_way(agreed => {
-    remove_file(aurora_file)
-    move_clock(24h * each(1, 2, 4000))
-    expect run_command(each("schedule", "sailing-days days.csv")) == out_of_date(agreed)
-    given("add-ship aurora b {day(12)}")
-    given("sailing-days days.csv")
-  })
-}
-
-test "a ship's file may be removed if each voyage of hers was canceled, moved or never agreed"
-    with scenarios {
-  with_desk(() => {
-    given("offer diesel aurora --to Bolt --load b {day(20)} --discharge a {day(22)} {due}")
-    _ = agree_crude()
-    given(postpone_crude)
-    given(each("cancel crude/2", "substitute crude/2 borea"))
-    remove_file(aurora_file)
-    move_clock(24h * 22)
-    expect output("schedule").starts_with("borea: free at")
-    given("sailing-days days.csv")
-  })
-}
-
-test "a desk that has lost both its table and a ship's file can be rebuilt" with scenarios {
-  with_desk(() => {
-    given("offer crude aurora {crude}")
-    fleet = output("schedule")
-    remove_file("desk/sailing-days.csv")
-    remove_file(aurora_file)
-    given("init days.csv")
-    given("add-ship aurora a 2040-01-01")
-    expect output("schedule") == fleet
-  })
-}
-
 test "offers that race for a ship or a cargo take turns" with scenarios {
   rival = each("offer diesel aurora {diesel}", "offer crude borea {crude}", "schedule")
   with_desk(() => check_concurrent("offer crude aurora {crude}", rival, reads: ["schedule"]))
@@ -284,24 +151,6 @@ test "a substitution takes turns with an offer that relies on the voyage it move
   })
 }
 
-// Each of these works by itself, once `with_two_offers` has set the desk up.
-table Trade       | arguments: Str {
-  offer           | "offer naphtha borea {crude}"
-  counter         | "counter crude/1 --discharge b 2040-01-18"
-  accept          | "accept crude/1"
-  decline         | "decline crude/1"
-  substitute      | "substitute crude/1 borea"
-  substitute_back | "substitute jet/1 aurora"
-}
-
-fn with_two_offers(scene: fn()) {
-  with_desk(() => {
-    given("offer crude aurora {crude}")
-    given("offer jet borea --to Cirrus --load b 2040-01-17 --discharge c 2040-01-20 {due}")
-    scene()
-  })
-}
-
 test "two trades at once act as if one came after the other" with scenarios {
   first = each(Trade.all)
   second = each(Trade.all)
@@ -311,56 +160,6 @@ test "two trades at once act as if one came after the other" with scenarios {
 test "a kill, a power cut or a bad disk leaves all of a trade or none" with scenarios {
   command = each(Trade.all).arguments
   with_two_offers(() => check_all_or_nothing(command, reads: ["schedule", "history crude"]))
-}
-
-test "whichever file is lost, a command answers as it would have, or stops" with scenarios {
-  files = [
-    "sailing-days.csv",
-    "ships/aurora.json",
-    "ships/borea.json",
-    "cargoes/crude.json",
-    "cargoes/jet.json",
-  ]
-  others: List<Text> = [
-    "offer crude borea {crude}",
-    "offer diesel aurora {diesel}",
-    "position aurora b 2040-01-09",
-    "sailing-days slower.csv",
-    "history crude",
-    "schedule aurora",
-    "schedule",
-  ]
-  command = each(Trade.all.map(trade => "{trade.arguments}") + others)
-  with_two_offers(() => {
-    write_file("slower.csv", sailing_days.replace("a,b,2", "a,b,3"))
-    given("--desk whole init days.csv")
-    for file in files { write_file("whole/{file}", copy_of("desk/{file}")) }
-
-    lost = each(files)
-    remove_file("desk/{lost}")
-    ran = run_command(command)
-
-    // Without its file, a desk or a ship that's asked for by name isn't known.
-    is_unknown = ran.exit_code == 2 and not lost.starts_with("cargoes/")
-    has_stopped = (ran.exit_code == 4 or is_unknown) and ran.stdout.is_empty()
-    expect has_stopped or ran == run_command("--desk whole {command}")
-  })
-}
-
-test "init checks the promises of a desk whose table was lost" with scenarios {
-  with_atlantic_desk(() => {
-    given("add-ship Aurora Rotterdam 2026-12-29")
-    offer = output("offer crude Aurora --load Bonny 2027-01-22 {to_houston} {due_today}")
-    remove_file("desk/sailing-days.csv")
-    write_file("slower.csv", atlantic_table(20))
-    expect changing_nothing("init slower.csv") == stranded(
-      offer,
-      "from rotterdam 2027-01-08 to bonny 2027-01-22 is 14 days, and sailing takes 20",
-    )
-
-    given("init days.csv")
-    expect output("schedule") == "aurora: free at rotterdam 2026-12-29\n  {offer}"
-  })
 }
 
 test "whatever fails, a voyage that she has sailed for never moves with her free to be offered"
@@ -451,17 +250,6 @@ test "whatever fails among three traders, a ship is promised once, and no succes
     for ran in results {
       if ran.exit_code == 0 { expect fleet.contains(ran.stdout.trim_end()) }
     }
-  })
-}
-
-test "a voyage that an old copy of her file hides can be canceled, but not postponed"
-    with scenarios {
-  with_desk(() => {
-    backup = copy_of_aurora()
-    agreed = agree_crude()
-    write_file(aurora_file, backup)
-    expect changing_nothing(postpone_crude) == out_of_date(agreed)
-    given("cancel crude/1")
   })
 }
 
@@ -559,143 +347,11 @@ test "whatever fails, a voyage that wasn't loaded stands, or is canceled and she
   })
 }
 
-test "a backup that's unpacked over the desk doesn't let a ship be promised twice" with scenarios {
-  with_atlantic_desk(() => {
-    given("add-ship Aurora Rotterdam 2040-03-01")
-    backup = copy_of_aurora()
-    terms = "--load Bonny 2040-03-15 --discharge Houston 2040-04-08 --reply-by 2040-02-20T17:00:00Z"
-    promise = output("offer crude Aurora --to Acme {terms}")
-    write_file(aurora_file, backup)
-    expect changing_nothing("offer diesel Aurora --to Bolt {terms}") == out_of_date(promise)
-    expect output("history diesel") == "diesel: no offers"
-  })
-}
-
-test "an old copy of her file stops her schedule, her position and whatever gives her a voyage"
-    with scenarios {
-  with_old_copy(promise => {
-    if each(false, true) { given("accept naphtha/1") }
-    for command in [
-      "schedule aurora",
-      "position aurora a {day(1)}",
-      "delay aurora a {day(25)}",
-      "offer diesel aurora --to Bolt --load b {day(50)} --discharge b {day(51)} {due}",
-      "counter fuel/1 --rate WS90",
-      "counter crude/1 --rate WS90",
-      "substitute naphtha/1 aurora",
-      "postpone jet/1 {day(21)} {day(22)}",
-    ] {
-      expect changing_nothing(command) == out_of_date(promise)
-    }
-  })
-}
-
-test "an old copy of her file doesn't stop answers, cancellations, moves off her or other ships"
-    with scenarios {
-  with_old_copy(_ => {
-    given(
-      each(
-        "accept crude/1",
-        "decline fuel/1",
-        "cancel jet/1",
-        "substitute jet/1 borea",
-        "substitute crude/1 borea",
-        "substitute crude/1 aurora",
-        "counter naphtha/1 --rate WS90",
-        "schedule borea",
-      )
-    )
-  })
-}
-
 test "an offer on a ship whose file is an old copy takes turns with what ends her hidden promise"
     with scenarios {
   with_old_copy(_ => {
     check_race("offer diesel aurora {crude}", each("decline crude/1", "substitute crude/1 borea"))
   })
-}
-
-test "an offer that her file lacks stops nothing once it has lapsed, and stays lapsed"
-    with scenarios {
-  with_old_copy(_ => {
-    move_clock(2h)
-    given("offer diesel aurora {crude.replace("T12", "T18")}")
-    move_clock(-1h)
-    expect run_command("accept crude/1") == no_longer_open(crude_expired)
-  })
-}
-
-test "a voyage that her file lacks stops her until it's over, and then counts for a new promise"
-    with scenarios {
-  with_desk(() => {
-    backup = copy_of_aurora()
-    agreed = agree_crude()
-    write_file(aurora_file, backup)
-    move_clock(24h * 11)
-    expect run_command("schedule aurora") == out_of_date(agreed)
-
-    move_clock(24h)
-    expect output("schedule aurora") == "aurora: free at a {day(1)}"
-    offer = "offer jet aurora --to Bolt --discharge d {day(20)} --reply-by {noon(13)} --load a"
-    shortfall = "from b {day(13)} to a {day(13)} is 0 days, and sailing takes 2"
-    expect changing_nothing("{offer} {day(13)}")
-      == failure(1, "aurora can't get there from her position: {shortfall}")
-    given("{offer} {day(15)}")
-    expect run_command("schedule") == out_of_date(agreed)
-  })
-}
-
-test "an old copy's position doesn't free her from a voyage that's under way" with scenarios {
-  with_desk(() => {
-    // The copy lists the cargo, from an offer that was declined.
-    given("offer crude aurora {crude}")
-    given("decline crude/1")
-    given("position aurora a {day(13)}")
-    backup = copy_of_aurora()
-    given("position aurora a {day(1)}")
-    given("offer crude aurora {crude}")
-    agreed = output("accept crude/2")
-    move_clock(24h * 10)
-    write_file(aurora_file, backup)
-
-    offer = "offer jet aurora --to Bolt --discharge d {day(20)} --reply-by {noon(11)} --load a"
-    expect changing_nothing("{offer} {day(13)}")
-      == stranded(agreed, "from b {day(12)} to a {day(13)} is 1 day, and sailing takes 2")
-    given("{offer} {day(14)}")
-  })
-}
-
-test "a held-back voyage that her file lacks isn't over after its discharge day" with scenarios {
-  with_voyages_held_back((first, _) => {
-    write_file(aurora_file, copy_of_aurora().replace(`"crude",`, ""))
-    command = each("schedule aurora", "position aurora c {day(40)}", postpone_crude)
-    expect changing_nothing(command) == out_of_date(first)
-  })
-}
-
-test "a damaged cargo that her file doesn't list stops her only if it names her" with scenarios {
-  with_old_copy(_ => {
-    edit_cargo("crude", "open", "opne")
-    ran = run_command("offer diesel aurora {crude}")
-    expect ran.exit_code == 4 and ran.stderr.contains("cargoes/crude.json is damaged")
-    given("offer diesel borea {crude}")
-  })
-}
-
-test "a held-back voyage doesn't vanish with its ship's file" with scenarios {
-  with_crude_held_back(
-    "rotterdam 2026-12-10",
-    "bonny 2026-12-23",
-    "rotterdam 2027-01-06",
-    agreed => {
-      given("add-ship Borea Bonny 2040-03-10")
-      write_file("slower.csv", atlantic_table(30))
-      expect run_command("sailing-days slower.csv").exit_code == 1
-      remove_file(aurora_file)
-      expect changing_nothing(each("schedule", "sailing-days slower.csv")) == out_of_date(agreed)
-      expect read_file("desk/sailing-days.csv") == atlantic_table(14)
-    },
-  )
 }
 
 const ships: List<Text> = ["aurora", "borea"]

@@ -138,3 +138,21 @@ pub fn with_crude_held_back(position: Str, load: Str, discharge: Str, scene: fn(
     scene(line)
   })
 }
+
+// Each of these works by itself, once `with_two_offers` has set the desk up.
+pub table Trade   | arguments: Str {
+  offer           | "offer naphtha borea {crude}"
+  counter         | "counter crude/1 --discharge b 2040-01-18"
+  accept          | "accept crude/1"
+  decline         | "decline crude/1"
+  substitute      | "substitute crude/1 borea"
+  substitute_back | "substitute jet/1 aurora"
+}
+
+pub fn with_two_offers(scene: fn()) {
+  with_desk(() => {
+    given("offer crude aurora {crude}")
+    given("offer jet borea --to Cirrus --load b 2040-01-17 --discharge c 2040-01-20 {due}")
+    scene()
+  })
+}
