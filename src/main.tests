@@ -1,25 +1,13 @@
 // These tests run the real main on a simulated machine.
 import random
-import sim
-import tasks
-import server/scenarios {
-  check_all_or_nothing, check_concurrent, move_clock, power_loss, run_command, write_file,
-}
+import server/scenarios { move_clock, run_command, write_file }
 import ./model { Deal, Model, Trip }
-import ./samples { day, noon, sailing_days }
-import ./scenarios/helpers/commands {
-  agree_crude, changing_nothing, check_race, given, output, set_clock,
-}
-import ./scenarios/helpers/desks {
-  Trade, with_desk, with_late_ship_under_way, with_offer_after_agreed_voyage, with_old_copy,
-  with_ship_on_her_way, with_two_offers, with_voyage_under_way,
-}
+import ./samples { day, noon }
+import ./scenarios/helpers/commands { changing_nothing, given, output, set_clock }
+import ./scenarios/helpers/desks { with_desk }
 import ./scenarios/helpers/files { change_deadline_on_file, copy_of, edit_cargo }
-import ./scenarios/helpers/refusals { failure, needs_position }
-import ./scenarios/helpers/terms {
-  at_a, cancel_unloaded, crude, crude_expired, diesel, due, earlier, jet_terms, postpone_crude,
-  slower_to_b,
-}
+import ./scenarios/helpers/refusals { failure }
+import ./scenarios/helpers/terms { crude, earlier }
 
 // Starts a simulated machine at that time, with a desk that has this table and no ships.
 pub fn with_empty_desk(table_text: Str, start: Moment, scene: fn()) {
@@ -41,18 +29,6 @@ test "a desk keeps its ships, and refuses mistakes" with scenarios {
     expect run_command("FIRM_DESK=elsewhere schedule").stderr.contains("there's no desk")
     expect output("schedule") == "aurora: free at a 2040-01-01\nborea: free at a 2040-01-01"
   })
-}
-
-test "of two traders who add the same ship, one wins" with scenarios {
-  with_desk(
-    () => check_concurrent("add-ship ceres a 2040-01-01", "add-ship ceres b 2040-01-02", reads: [
-      "schedule",
-    ])
-  )
-}
-
-test "a desk is made completely or not at all" with scenarios {
-  with_desk(() => check_all_or_nothing("--desk new init days.csv", reads: ["--desk new schedule"]))
 }
 
 test "an invisible character doesn't make another cargo or ship" with scenarios {
@@ -98,259 +74,6 @@ test "an offer that's already on file with a blank customer or rate still works"
     given("counter crude/1 {earlier}")
     given("substitute crude/2 borea")
     expect output("accept crude/2").starts_with("crude/2: borea for {parties}, a 2040-01-09")
-  })
-}
-
-test "offers that race for a ship or a cargo take turns" with scenarios {
-  rival = each("offer diesel aurora {diesel}", "offer crude borea {crude}", "schedule")
-  with_desk(() => check_concurrent("offer crude aurora {crude}", rival, reads: ["schedule"]))
-}
-
-test "an offer is made completely or not at all" with scenarios {
-  with_desk(() => check_all_or_nothing("offer crude aurora {crude}", reads: ["schedule"]))
-}
-
-test "exactly one wins, wherever in an acceptance the deadline falls" with scenarios {
-  with_desk(() => {
-    given("offer crude aurora {crude}")
-    operation = each(1..=100)
-    rival = each("expire", "offer diesel aurora {diesel.replace("T12", "T18")}")
-    (acceptance, other) = sim.pause_at_file_operation(
-      operation,
-      1s,
-      () => run_command("accept crude/1"),
-      _ => {
-        move_clock(2h)
-        run_command(rival)
-      },
-    )
-
-    // The first pause is before the acceptance has its locks, and the last is after it has ended.
-    is_accepted = acceptance.exit_code == 0
-    if operation == 1 { expect not is_accepted }
-    if operation == 100 { expect other is none }
-
-    // A late acceptance that has the lock first records the expiry, and leaves `expire` none to
-    // list.
-    rival_won = other is some(ran) and not ran.stdout.is_empty()
-    expect not (is_accepted and rival_won)
-    if rival != "expire" { expect is_accepted or rival_won }
-    expect output("history crude")
-      == if is_accepted { acceptance.stdout.trim_end() } else { crude_expired }
-  })
-}
-
-test "a substitution takes turns with an offer that relies on the voyage it moves" with scenarios {
-  with_offer_after_agreed_voyage((_, _) => {
-    given("decline jet/1")
-    voyage = "--load c 2040-01-11 --discharge b 2040-01-14"
-    check_race(
-      "substitute crude/1 borea",
-      "offer jet aurora --to Acme {voyage} --reply-by 2040-01-10T12:00:00Z",
-    )
-  })
-}
-
-test "two trades at once act as if one came after the other" with scenarios {
-  first = each(Trade.all)
-  second = each(Trade.all)
-  with_two_offers(() => check_concurrent(first.arguments, second.arguments, reads: ["schedule"]))
-}
-
-test "a kill, a power cut or a bad disk leaves all of a trade or none" with scenarios {
-  command = each(Trade.all).arguments
-  with_two_offers(() => check_all_or_nothing(command, reads: ["schedule", "history crude"]))
-}
-
-test "whatever fails, a voyage that she has sailed for never moves with her free to be offered"
-    with scenarios {
-  with_ship_on_her_way(() => {
-    ran = simulate(() => run_command("substitute crude/1 borea"))
-    power_loss()
-
-    fleet = output("schedule")
-    expect fleet.count("crude/1") == 1
-    is_moved = fleet.contains("crude/1: borea")
-    if ran.exit_code == 0 { expect is_moved }
-    if is_moved {
-      expect run_command("offer diesel aurora {at_a}") == failure(1, needs_position)
-    }
-
-    given("substitute crude/1 borea")
-    expect run_command("offer diesel aurora {at_a}") == failure(1, needs_position)
-  })
-}
-
-test "moving a voyage that she has sailed for takes turns with her offer or position"
-    with scenarios {
-  with_ship_on_her_way(() => {
-    rival = each(
-      "offer diesel aurora {at_a}",
-      "offer jet aurora {jet_terms} --reply-by {noon(20)}",
-      "position aurora {each("a", "c")} 2040-01-01",
-    )
-    check_race("substitute crude/1 borea", rival)
-  })
-}
-
-test "an offer takes turns with a new table or position" with scenarios {
-  with_desk(() => {
-    write_file("slower.csv", "from,to,days\na,b,3\n")
-    change = each("sailing-days slower.csv", "position aurora b 2040-01-09")
-    check_race(change, "offer crude aurora {crude}")
-  })
-}
-
-test "a new table and a new position take turns, where either alone would fit" with scenarios {
-  with_desk(() => {
-    given("offer crude aurora {crude}")
-    write_file("slower.csv", "{sailing_days}b,a,3\n")
-    check_race("sailing-days slower.csv", "position aurora b 2040-01-08")
-  })
-}
-
-test "a substitution takes turns with a new position for either ship" with scenarios {
-  with_offer_after_agreed_voyage((_, _) => {
-    given("position aurora c 2040-01-01")
-    check_race("substitute crude/1 borea", "position {each("aurora", "borea")} a 2040-01-01")
-  })
-}
-
-test "a kill, a power cut or a bad disk leaves all of a new table, position or ship, or none"
-    with scenarios {
-  with_desk(() => {
-    given("offer crude aurora {crude}")
-    write_file("quicker.csv", "{sailing_days}b,a,1\n")
-    command = each(
-      "sailing-days quicker.csv",
-      "position aurora b 2040-01-08",
-      "add-ship ceres a 2040-01-01",
-    )
-
-    // No command prints the table, so the files themselves are compared.
-    check_all_or_nothing(command)
-  })
-}
-
-test "whatever fails among three traders, a ship is promised once, and no success is lost"
-    with scenarios {
-  with_desk(() => {
-    given("offer crude aurora {crude}")
-    commands = [
-      "substitute crude/1 borea",
-      "offer diesel borea {diesel}",
-      "offer jet aurora {diesel}",
-    ]
-    results = simulate(() => tasks.map(commands, command => run_command(command)))
-    power_loss()
-
-    fleet = output("schedule")
-    expect fleet.count("crude/1") == 1
-    expect fleet.count("aurora for") <= 1 and fleet.count("borea for") <= 1
-    for ran in results {
-      if ran.exit_code == 0 { expect fleet.contains(ran.stdout.trim_end()) }
-    }
-  })
-}
-
-test "whatever fails, a slower table doesn't take back a voyage that a late ship has begun"
-    with scenarios {
-  with_late_ship_under_way((_, _) => {
-    schedule = output("schedule aurora")
-    write_file("slower.csv", slower_to_b)
-    _ = simulate(() => run_command("sailing-days slower.csv"))
-    power_loss()
-    expect output("schedule aurora") == schedule
-    given("sailing-days slower.csv")
-    expect output("schedule aurora") == schedule
-  })
-}
-
-const setbacks: List<Text> = ["delay aurora a 2040-01-12", "cancel crude/1", postpone_crude]
-
-test "a delay, a cancellation or a postponement takes turns with another command" with scenarios {
-  rivals: List<Text> = [
-    "offer jet aurora --to Bolt --load b {day(12)} --discharge c {day(15)} {due}",
-    "substitute crude/1 borea",
-  ]
-  (command, rival) = (each(setbacks), each(setbacks + rivals))
-  with_desk(() => {
-    _ = agree_crude()
-    check_concurrent(command, rival, reads: ["schedule"])
-  })
-}
-
-test "a new table takes turns with a late ship's next delay" with scenarios {
-  with_late_ship_under_way((_, _) => {
-    write_file("slower.csv", slower_to_b)
-    check_race("sailing-days slower.csv", "delay aurora a 2040-01-25")
-  })
-}
-
-test "a kill, a power cut or a bad disk leaves all of a delay, cancellation or postponement, or none"
-    with scenarios {
-  with_desk(() => {
-    _ = agree_crude()
-    check_all_or_nothing(each(setbacks), reads: ["schedule", "history crude"])
-  })
-}
-
-test "whatever fails, she's never free to be offered once a voyage that she sailed for is put off"
-    with scenarios {
-  with_ship_on_her_way(() => {
-    agreed = output("history crude")
-    later = "crude/2: aurora for Acme, c {day(20)} to c {day(21)}, agreed in place of crude/1"
-    (command, changed) = each(
-      ("cancel crude/1", "{agreed}, canceled"),
-      ("postpone crude/1 2040-01-20 2040-01-21", "{agreed}, replaced by crude/2\n{later}"),
-    )
-    ran = simulate(() => run_command(command))
-    power_loss()
-
-    history = output("history crude")
-    if ran.exit_code == 0 or history != agreed {
-      expect history == changed
-      expect run_command("offer diesel aurora {at_a}") == failure(1, needs_position)
-    }
-  })
-}
-
-test "canceling a voyage that wasn't loaded takes turns with a command that rests on it"
-    with scenarios {
-  with_voyage_under_way(_ => {
-    write_file("slower.csv", sailing_days.replace("a,b,2", "a,b,3"))
-    rival = each(
-      "offer jet aurora {jet_terms} --reply-by {noon(27)}",
-      "offer crude borea {jet_terms} --reply-by {noon(21)}",
-      "position aurora b {day(12)}",
-      "sailing-days slower.csv",
-    )
-    check_race(cancel_unloaded, rival)
-  })
-}
-
-test "whatever fails, a voyage that wasn't loaded stands, or is canceled and she needs a position"
-    with scenarios {
-  with_voyage_under_way(agreed => {
-    ran = simulate(() => run_command(cancel_unloaded))
-    power_loss()
-
-    history = output("history crude")
-    if ran.exit_code != 0 and history == agreed {
-      expect output("schedule aurora").ends_with("free at b {day(12)}\n  {agreed}")
-      expect output(cancel_unloaded) == "{agreed}, canceled"
-    } else {
-      expect history == "{agreed}, canceled"
-    }
-
-    expect output("schedule aurora") == "aurora: needs a new position, last free at a {day(1)}"
-  })
-}
-
-test "an offer on a ship whose file is an old copy takes turns with what ends her hidden promise"
-    with scenarios {
-  with_old_copy(_ => {
-    check_race("offer diesel aurora {crude}", each("decline crude/1", "substitute crude/1 borea"))
   })
 }
 
@@ -866,18 +589,5 @@ test "tables and positions for a ship at sea match the model, in any order" with
       move_clock(24h)
       expected.pass_a_day()
     }
-  })
-}
-
-test "an expiry that was interrupted is made durable before anyone is told of it" with scenarios {
-  with_desk(() => {
-    given("offer crude aurora {crude}")
-    move_clock(2h)
-    _ = simulate(() => run_command("expire"))
-    expect output("history crude") == crude_expired
-
-    power_loss()
-    move_clock(-1h)
-    expect run_command("accept crude/1").exit_code == 1
   })
 }

@@ -43,3 +43,5 @@ pub fn atlantic_table(rotterdam_to_bonny: Int, houston_to_bonny: Int = 20) -> Te
 pub const to_houston = "--to Acme --discharge Houston 2027-02-20"
 
 pub const due_today = "--reply-by 2027-01-08T12:00:00Z"
+
+pub const setbacks: List<Text> = ["delay aurora a 2040-01-12", "cancel crude/1", postpone_crude]
