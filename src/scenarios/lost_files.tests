@@ -6,7 +6,9 @@ import ./helpers/desks {
   Trade, with_atlantic_desk, with_crude_held_back, with_desk, with_two_offers,
   with_voyage_under_way,
 }
-import ./helpers/files { aurora_file, copy_of, copy_of_aurora }
+import ./helpers/files {
+  OldOffer, aurora_file, copy_of, copy_of_aurora, write_old_cargo, write_old_ship,
+}
 import ./helpers/refusals { failure, out_of_date, stranded }
 import ./helpers/terms { atlantic_table, crude, diesel, due, due_today, postpone_crude, to_houston }
 
@@ -98,6 +100,24 @@ test "a ship that's added again after her file was lost keeps her promises" with
     remove_file(aurora_file)
     expect output("add-ship aurora a 2040-01-01") == "aurora: free at a 2040-01-01\n  {promise}"
     expect run_command("offer diesel aurora {diesel}").exit_code == 1
+  })
+}
+
+test "she keeps an agreed voyage too, from a cargo's file that an earlier release wrote"
+    with scenarios {
+  with_atlantic_desk(() => {
+    write_old_ship("borea", "bonny 2040-03-10", [])
+    write_old_cargo("crude", OldOffer {
+      load: "bonny 2040-03-15",
+      discharge: "houston 2040-04-08",
+      deadline: "2026-12-10T17:00:00",
+      agreed_at: "2026-12-09T09:00:00",
+    })
+
+    voyage = "bonny 2040-03-15 to houston 2040-04-08"
+    agreed = "crude/1: aurora for Acme, {voyage}, agreed at 2026-12-09T09:00:00Z"
+    expect output("add-ship Aurora Rotterdam 2040-03-01")
+      == "aurora: free at rotterdam 2040-03-01\n  {agreed}"
   })
 }
 
