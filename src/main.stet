@@ -5,12 +5,14 @@ import settings
 import time
 import ./delays { Miss }
 import ./desk
+import ./lookup
 import ./names { Name, VisibleName, VisibleText }
 import ./offers { OfferId, Refusal, Terms }
 import ./requests { BadDates, Changes, Request }
-import ./sailing { BadTable, Call, Table }
+import ./sailing { BadTable, Call, Table, UnknownPort }
 import ./schedules { Blocked, NeedsPosition, RunningLate, Schedule }
 import ./store { Problem, Store }
+import ./trading
 import ./waiting { LateWait }
 import ./wording
 
@@ -26,15 +28,15 @@ claim before Store.save_table(_, text) {
 // her late only has to agree with a voyage that has begun.
 claim before Store.save_ship(_, saved) inside desk.save_position,
   desk.save_delay,
-  desk.reserve,
-  desk.require_position,
+  trading.reserve,
+  trading.require_position,
   desk.record_last_loading {
     (last Schedule.with_position returned moved
         and moved.ship == saved.name
         and moved.position == saved.position
         and last waiting.late_waits(checked, judged) returned late
         and judged == moved
-        and desk.is_filed_table(checked)
+        and lookup.is_filed_table(checked)
         and late.is_empty()
         and not saved.is_late)
       or (last Schedule.check_begun_voyage(schedule, _, position) returned _
@@ -51,10 +53,10 @@ claim before Store.save_ship(_, saved) inside desk.save_position,
 // A ship's file is saved with every cargo that was just found to hold her, or with all that it had.
 claim before Store.save_ship(_, saved) inside desk.save_position,
   desk.save_delay,
-  desk.reserve,
-  desk.require_position,
+  trading.reserve,
+  trading.require_position,
   desk.record_last_loading {
-    (last desk.promises_of(_, ship, _) returned promises
+    (last lookup.promises_of(_, ship, _) returned promises
         and ship.name == saved.name
         and every promise in promises { saved.cargoes.has(promise.id.cargo) })
       or (last Store.load_ship returned was
@@ -63,15 +65,15 @@ claim before Store.save_ship(_, saved) inside desk.save_position,
   }
 
 // Those are sought among all the cargoes that her file lists, or if she has none, among the desk's.
-claim before desk.promises_of(_, ship, _) {
+claim before lookup.promises_of(_, ship, _) {
   (last Store.load_ship returned filed
       and filed.name == ship.name
       and filed.cargoes == ship.cargoes)
-    or last desk.find_cargoes_of(_, ship.name) returned ship.cargoes
+    or last lookup.find_cargoes_of(_, ship.name) returned ship.cargoes
 }
 
 // A wait for a lock can't leave a command judging a ship by an earlier time.
-claim before desk.promises_of {
+claim before lookup.promises_of {
   after Store.lock returned _ { Clock.now called }
 }
 
@@ -79,54 +81,54 @@ claim before desk.promises_of {
 // voyage that she's given doesn't rely on her file to list her promises.
 claim before Schedule.check_promise(schedule, sailing, promise) {
   schedule.ship == promise.ship
-    and desk.is_complete_schedule(schedule)
-    and desk.is_filed_table(sailing)
+    and lookup.is_complete_schedule(schedule)
+    and lookup.is_filed_table(sailing)
 }
 
 claim before Schedule.check_release(schedule, sailing, _) {
-  desk.is_filed_schedule(schedule) and desk.is_filed_table(sailing)
+  lookup.is_filed_schedule(schedule) and lookup.is_filed_table(sailing)
 }
 
 claim before Schedule.check_postponement(schedule, sailing, held, _) {
   schedule.ship == held.ship
-    and desk.is_complete_schedule(schedule)
-    and desk.is_filed_table(sailing)
+    and lookup.is_complete_schedule(schedule)
+    and lookup.is_filed_table(sailing)
 }
 
 claim before Schedule.check_not_begun(schedule, held) {
   schedule.ship == held.ship
-    and (desk.is_filed_schedule(schedule) or desk.is_complete_schedule(schedule))
+    and (lookup.is_filed_schedule(schedule) or lookup.is_complete_schedule(schedule))
 }
 
 claim before Schedule.check_not_over(schedule, held) {
-  schedule.ship == held.ship and desk.is_filed_schedule(schedule)
+  schedule.ship == held.ship and lookup.is_filed_schedule(schedule)
 }
 
 claim before Schedule.may_have_sailed_for(schedule, sailing, _) {
-  (desk.is_filed_schedule(schedule) or desk.is_complete_schedule(schedule))
-    and desk.is_filed_table(sailing)
+  (lookup.is_filed_schedule(schedule) or lookup.is_complete_schedule(schedule))
+    and lookup.is_filed_table(sailing)
 }
 
 claim before waiting.added_by_promise(sailing, schedule, promise) {
   schedule.ship == promise.ship
-    and desk.is_complete_schedule(schedule)
-    and desk.is_filed_table(sailing)
+    and lookup.is_complete_schedule(schedule)
+    and lookup.is_filed_table(sailing)
 }
 
 claim before waiting.added_by_release(sailing, schedule, _) {
-  desk.is_filed_schedule(schedule) and desk.is_filed_table(sailing)
+  lookup.is_filed_schedule(schedule) and lookup.is_filed_table(sailing)
 }
 
 claim before Schedule.with_position(schedule, sailing, _) {
-  desk.is_whole_schedule(schedule) and desk.is_filed_table(sailing)
+  lookup.is_whole_schedule(schedule) and lookup.is_filed_table(sailing)
 }
 
 claim before Schedule.check_begun_voyage(schedule, sailing, _) {
-  desk.is_whole_schedule(schedule) and desk.is_filed_table(sailing)
+  lookup.is_whole_schedule(schedule) and lookup.is_filed_table(sailing)
 }
 
 // There's no way to write that goes round these rules, or those on `trade` and `settle`.
-claim never uses Store.save_cargo except [desk.trade, desk.settle]
+claim never uses Store.save_cargo except [trading.trade, lookup.settle]
 
 claim never uses files except [
   files.read,
@@ -227,7 +229,7 @@ fn run(options: Options) {
   }
 
   // Only `--not-loaded` gives the trader's word that nothing was loaded.
-  claim before desk.trade(_, _, request) {
+  claim before trading.trade(_, _, request) {
     (request is :cancel(_, true)) == (options.command is :cancel(_, given) and given.not_loaded)
   }
 
@@ -271,7 +273,7 @@ fn run(options: Options) {
 }
 
 fn trade(store: Store, cargo: Name, request: Request) {
-  Console.print(wording.offer(desk.trade(store, cargo, request)))
+  Console.print(wording.offer(trading.trade(store, cargo, request)))
 }
 
 fn read_table(file: cli.File) -> Text {
@@ -301,8 +303,7 @@ fn main() -> u8 {
       Refusal(refusal) => report(:refused, wording.refusal(refusal))
       BadDates(bad) => report(:mistaken, bad.message)
       BadTable(bad) => report(:mistaken, "the table can't be used: {bad.reason}")
-      desk.UnknownPort(unknown) =>
-        report(:mistaken, "{unknown.port} isn't in the table of sailing days")
+      UnknownPort(unknown) => report(:mistaken, "{unknown.port} isn't in the table of sailing days")
       settings.Invalid(e) => report(:mistaken, "{e}")
       Problem(problem) => report(exit_for(problem), wording.problem(problem))
       io.Error(e) => report(:file_trouble, e.unquoted())

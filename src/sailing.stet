@@ -15,6 +15,7 @@ pub Call is Shown {
 pub type Table { routes: Map<(Name, Name), Size> }
 
 pub data BadTable { reason: Text }
+pub data UnknownPort { port: Name }
 
 data Row { from: Name, to: Name, days: Size }
 Row is csv.Csv
@@ -47,6 +48,12 @@ pub fn Table.empty() -> Table { Table { routes: Map() } }
 pub fn Table.days(self, from: Name, to: Name) -> Size? { @routes.get((from, to)) }
 
 pub fn Table.has_port(self, port: Name) -> Bool { @days(port, port) is not none }
+
+pub fn Table.check_ports(self, calls: [Call]) {
+  for call in calls {
+    if not @has_port(call.port) { fail UnknownPort { port: call.port } }
+  }
+}
 
 // The soonest that a ship can be at a port, or none if she can't sail there.
 pub fn Table.arrival(self, from: Call, port: Name) -> Call? {
