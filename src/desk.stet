@@ -60,8 +60,8 @@ fn check_fleet(store: Store, sailing: Table, current: Table) -> List<Schedule> {
     }
   }
 
-  claim before Schedule.check_all(schedule, _) { lookup.is_filed_schedule(schedule) }
-  claim before waiting.late_waits(_, schedule) { lookup.is_filed_schedule(schedule) }
+  claim before Schedule.check_all(schedule, _) { lookup.matches_her_file(schedule) }
+  claim before waiting.late_waits(_, schedule) { lookup.matches_her_file(schedule) }
 
   now = locks.begin(store)
   ships = store.ship_names()
@@ -79,7 +79,7 @@ fn check_fleet(store: Store, sailing: Table, current: Table) -> List<Schedule> {
       }
     }
 
-    schedule = lookup.load_schedule(store, current, name, now)
+    schedule = lookup.by_listed_cargoes(store, current, store.load_ship(name), now).schedule
     schedule.check_all(sailing)
     late.append(waiting.late_waits(sailing, schedule))
     if schedule.is_late { running_late.push(schedule) }
@@ -109,7 +109,7 @@ pub fn report_position(store: Store, name: Name, position: Call) -> Schedule {
 
   _locks = locks.on_ship(store, name)
   now = locks.begin(store)
-  ship = lookup.load_current_ship(store, lookup.table_for_marks(store, [name]), name, now)
+  ship = lookup.load_up_to_date_ship(store, lookup.table_for_marks(store, [name]), name, now)
   save_position(store, ship, position, now)
 }
 
@@ -119,7 +119,7 @@ pub fn report_delay(store: Store, name: Name, position: Call) -> Schedule {
 
   _locks = locks.on_ship(store, name)
   now = locks.begin(store)
-  ship = lookup.load_current_ship(store, lookup.table_for_marks(store, [name]), name, now)
+  ship = lookup.load_up_to_date_ship(store, lookup.table_for_marks(store, [name]), name, now)
   save_position(store, ship, position, now) catch Blocked(_) | LateWait(_) {
     save_delay(store, ship, position, now)
   }
@@ -128,24 +128,24 @@ pub fn report_delay(store: Store, name: Name, position: Call) -> Schedule {
 fn save_position(store: Store, ship: Ship, position: Call, now: Moment) -> Schedule {
   sailing = store.load_table()
   sailing.check_ports([position])
-  promises = lookup.promises_of(store, ship, now)
-  moved = lookup.schedule_of(sailing, ship, promises, now).with_position(sailing, position)
+  loaded = lookup.by_listed_cargoes(store, sailing, ship, now)
+  moved = loaded.schedule.with_position(sailing, position)
   waiting.refuse_any(waiting.late_waits(sailing, moved))
   reported = Ship { ..ship, position, needs_position: false, is_late: false, last_loading: none }
   store.save_ship(reported)
 
   // This differs from `moved` if a voyage that was held back has now begun.
-  lookup.schedule_of(sailing, reported, promises, now)
+  loaded.schedule_as(sailing, reported)
 }
 
 fn save_delay(store: Store, ship: Ship, position: Call, now: Moment) -> Schedule {
   sailing = store.load_table()
-  promises = lookup.promises_of(store, ship, now)
-  schedule = lookup.schedule_of(sailing, ship, promises, now)
+  loaded = lookup.by_listed_cargoes(store, sailing, ship, now)
+  schedule = loaded.schedule
   schedule.check_begun_voyage(sailing, position)
   delayed = Ship { ..ship, position, is_late: true, last_loading: last_loading_of(ship, schedule) }
   store.save_ship(delayed)
-  lookup.schedule_of(sailing, delayed, promises, now)
+  loaded.schedule_as(sailing, delayed)
 }
 
 pub fn history(store: Store, name: Name) -> List<Offer> {
@@ -177,8 +177,8 @@ pub fn ship_schedule(store: Store, name: Name) -> Schedule {
   _locks = locks.on_ship(store, name)
   now = locks.begin(store)
   sailing = lookup.table_for_marks(store, [name])
-  ship = lookup.load_current_ship(store, sailing, name, now)
-  lookup.schedule_of(sailing, ship, lookup.promises_of(store, ship, now), now)
+  ship = lookup.load_up_to_date_ship(store, sailing, name, now)
+  lookup.by_listed_cargoes(store, sailing, ship, now).schedule
 }
 
 // Locks the whole desk, so that the schedules are all from one moment.
@@ -188,5 +188,5 @@ pub fn fleet_schedules(store: Store) -> List<Schedule> {
   lookup.check_promises_are_listed(store, now)
   ships = store.ship_names()
   sailing = lookup.table_for_marks(store, ships)
-  ships.map(name => lookup.load_schedule(store, sailing, name, now))
+  ships.map(name => lookup.by_listed_cargoes(store, sailing, store.load_ship(name), now).schedule)
 }

@@ -1,10 +1,201 @@
 // Finds a cargo, or a ship's promises, in the desk's files.
+//
+// A ship's file lists her cargoes, but it may be an old copy that lacks some. What a command does
+// about a promise that's unlisted depends on the harm that overlooking it would do:
+// - A trade that gives her a voyage could promise her twice. It goes `by_every_cargo`, so it stops
+//   for an unlisted promise, and counts even one whose voyage is over.
+// - Her own `schedule`, `position` and `delay` could hide or strand the promise. They stop for it
+//   in `load_up_to_date_ship` unless its voyage is over, and then go `by_listed_cargoes`.
+// - `sailing-days` and the fleet's `schedule` could do the same. They stop for it in one search for
+//   all the ships, `check_promises_are_listed`, and then go `by_listed_cargoes`.
+// - A cancellation or a move off her can be the way to mend a clash, and `init` has to work before
+//   her file can be rebuilt. They don't search, and just go `by_listed_cargoes`.
+// - `add-ship` has no file to doubt. It makes her list by `find_cargoes_of`.
 import time
 import ./names { Name }
 import ./offers { Cargo, Offer }
 import ./sailing { Table }
 import ./schedules { Schedule }
 import ./store { Problem, Ship, Store }
+
+// A ship's file, the standing promises in the cargoes that it lists, and her schedule at `now`.
+pub data LoadedShip { ship: Ship, listed: List<Offer>, schedule: Schedule, now: Moment }
+
+pub fn by_listed_cargoes(store: Store, sailing: Table, take ship: Ship, now: Moment) -> LoadedShip {
+  listed = listed_promises(store, ship, now)
+  schedule = schedule_of(sailing, ship, listed, now)
+  LoadedShip { ship, listed, schedule, now }
+}
+
+// Fails with an unlisted promise whose voyage isn't over. Her schedule has any others too.
+pub fn by_every_cargo(store: Store, sailing: Table, name: Name, now: Moment) -> LoadedShip {
+  ship = store.load_ship(name)
+  unlisted = unlisted_promises(store, ship, now)
+  listed = listed_promises(store, ship, now)
+  schedule = schedule_of(sailing, ship, listed + unlisted, now)
+  refuse_unless_over(schedule, unlisted)
+  LoadedShip { ship, listed, schedule, now }
+}
+
+// Fails with an unlisted promise whose voyage isn't over. It reads her listed cargoes only if it
+// needs them to tell.
+pub fn load_up_to_date_ship(store: Store, sailing: Table, name: Name, now: Moment) -> Ship {
+  ship = store.load_ship(name)
+  unlisted = unlisted_promises(store, ship, now)
+  if unlisted.is_empty() { return ship }
+
+  schedule = schedule_of(sailing, ship, listed_promises(store, ship, now) + unlisted, now)
+  refuse_unless_over(schedule, unlisted)
+  ship
+}
+
+fn refuse_unless_over(schedule: Schedule, unlisted: [Offer]) {
+  claim if succeeds { are_past_discharge(unlisted, schedule.today) }
+
+  for promise in unlisted {
+    if not schedule.is_over(promise) { fail Problem.unlisted(promise) }
+  }
+}
+
+// The schedule that she'd have by her other listed cargoes.
+pub fn LoadedShip.schedule_without(self, sailing: Table, cargo: Name) -> Schedule {
+  schedule_of(sailing, @ship, schedules.all_but(cargo, @listed), @now)
+}
+
+// The schedule that she'd have with another file for the same listed cargoes.
+pub fn LoadedShip.schedule_as(self, sailing: Table, changed: Ship) -> Schedule {
+  schedule_of(sailing, changed, @listed, @now)
+}
+
+fn schedule_of(sailing: Table, ship: Ship, promises: [Offer], now: Moment) -> Schedule {
+  claim result.ship == ship.name and result.is_late == ship.is_late
+  claim result.today == time.date(now)
+
+  today = time.date(now)
+  if ship.is_late {
+    Schedule.running_late(sailing, ship.name, ship.position, promises, today, ship.last_loading)
+  } else {
+    Schedule(ship.name, ship.position, promises, today, ship.needs_position)
+  }
+}
+
+// Only a late ship's schedule depends on the table, so others don't wait for it to be read.
+pub fn table_for_marks(store: Store, ships: [Name]) -> Table {
+  if ships.any(name => store.load_ship(name).is_late) { store.load_table() } else { Table.empty() }
+}
+
+fn listed_promises(store: Store, ship: Ship, now: Moment) -> List<Offer> {
+  // Each cargo that she lists is read, and no promise there is left out.
+  claim if succeeds { has_read_cargoes(ship) }
+  claim if succeeds {
+    every Store.load_cargo returned cargo {
+      if promise_on(cargo, ship.name, now) is some(promise) { result.has(promise) }
+    }
+  }
+
+  // Nor is any made up, or kept after its deadline.
+  claim if succeeds {
+    every promise in result {
+      ship.cargoes.has(promise.id.cargo)
+        and any Store.load_cargo returned cargo { promise_on(cargo, ship.name, now) == promise }
+    }
+  }
+
+  claim if succeeds { has_saved_expiries(ship.name, now) }
+
+  var cargoes = cargoes_holding(store, ship)
+  spec found = cargoes
+  for at, edit cargo in cargoes {
+    invariant cargoes.size == found.size
+    invariant every i in at..found.size { cargoes[i] == found[i] }
+    invariant every i in 0..at { cargoes[i].promise() == promise_on(found[i], ship.name, now) }
+    invariant every i in 0..at {
+      cargoes[i].promise() is not none or has_saved_expiry(found[i])
+    }
+
+    _ = settle(store, edit cargo, now)
+  }
+
+  cargoes.filter_map(cargo => cargo.promise())
+}
+
+pub fn cargoes_holding(store: Store, ship: Ship) -> List<Cargo> {
+  claim if succeeds { has_read_cargoes(ship) }
+  claim if succeeds {
+    every Store.load_cargo returned cargo {
+      cargo.promise()?.ship != ship.name or result.has(cargo)
+    }
+  }
+
+  claim if succeeds {
+    every cargo in result {
+      cargo.promise()?.ship == ship.name
+        and ship.cargoes.has(cargo.name)
+        and Store.load_cargo returned cargo
+    }
+  }
+
+  ship.cargoes
+    .map(name => store.load_cargo(name))
+    .filter(cargo => cargo.promise()?.ship == ship.name)
+}
+
+spec fn has_read_cargoes(ship: Ship) -> Bool {
+  every name in ship.cargoes { Store.load_cargo(_, name) returned _ }
+}
+
+// Her standing promises in the cargoes that her file doesn't list. Her own lock is enough for this,
+// since no other command can then give her a promise or take one away.
+fn unlisted_promises(store: Store, ship: Ship, now: Moment) -> List<Offer> {
+  // No cargo is passed over, unless its file is damaged and doesn't name her.
+  claim if succeeds {
+    last Store.cargo_names returned names and every name in names { is_sought(ship, name) }
+  }
+
+  // Each promise of hers is listed or returned, and none is made up.
+  claim if succeeds {
+    every Store.load_cargo returned cargo {
+      if promise_on(cargo, ship.name, now) is some(promise) {
+        ship.cargoes.has(cargo.name) or result.has(promise)
+      }
+    }
+  }
+
+  claim if succeeds {
+    every promise in result {
+      any Store.load_cargo returned cargo { promise_on(cargo, ship.name, now) == promise }
+    }
+  }
+
+  claim if succeeds { has_saved_expiries(ship.name, now) }
+
+  listed = Set.of(ship.cargoes)
+  var unlisted = List<Offer>()
+  for name in store.cargo_names() {
+    invariant every promise in unlisted {
+      any Store.load_cargo returned cargo { promise_on(cargo, ship.name, now) == promise }
+    }
+
+    if listed.has(name) { continue }
+    var cargo = store.load_cargo(name) catch Problem(damage) {
+      if store.cargo_mentions(name, ship.name) { fail damage }
+      continue
+    }
+
+    if cargo.promise()?.ship != ship.name { continue }
+    _ = settle(store, edit cargo, now)
+    if cargo.promise() is some(promise) { unlisted.push(promise) }
+  }
+
+  unlisted
+}
+
+spec fn is_sought(ship: Ship, cargo: Name) -> Bool {
+  ship.cargoes.has(cargo)
+    or Store.load_cargo(_, cargo) returned _
+    or (Store.load_cargo(_, cargo) called
+      and Store.cargo_mentions(_, cargo, ship.name) returned false)
+}
 
 // Fails if a ship's file is lost, or is an old copy, so that it would hide one of her promises.
 // Without her file, nothing says whether an old voyage was sailed or held back. This needs the
@@ -42,81 +233,6 @@ pub fn check_promises_are_listed(store: Store, now: Moment) {
   }
 }
 
-// Seeks her promises in the cargoes that her file doesn't list, as it may be an old copy. Fails
-// with one whose voyage isn't over, and returns the rest. Her own lock is enough for this, since no
-// other command can then give her a promise or take one away.
-pub fn unlisted_voyages(store: Store, sailing: Table, ship: Ship, now: Moment) -> List<Offer> {
-  // No cargo is passed over, unless its file is damaged and doesn't name her.
-  claim if succeeds {
-    last Store.cargo_names returned names and every name in names { is_sought(ship, name) }
-  }
-
-  // Each promise of hers is listed or returned, and each that's returned is past its discharge day.
-  claim if succeeds {
-    every Store.load_cargo returned cargo {
-      if promise_on(cargo, ship.name, now) is some(promise) {
-        ship.cargoes.has(cargo.name) or result.has(promise)
-      }
-    }
-  }
-
-  claim if succeeds {
-    every promise in result {
-      promise.terms.voyage.discharge.day < time.date(now)
-        and any Store.load_cargo returned cargo { promise_on(cargo, ship.name, now) == promise }
-    }
-  }
-
-  claim if succeeds { has_saved_expiries(ship.name, now) }
-
-  listed = Set.of(ship.cargoes)
-  var unlisted = List<Offer>()
-  for name in store.cargo_names() {
-    invariant every promise in unlisted {
-      any Store.load_cargo returned cargo { promise_on(cargo, ship.name, now) == promise }
-    }
-
-    if listed.has(name) { continue }
-    var cargo = store.load_cargo(name) catch Problem(damage) {
-      if store.cargo_mentions(name, ship.name) { fail damage }
-      continue
-    }
-
-    if cargo.promise()?.ship != ship.name { continue }
-    _ = settle(store, edit cargo, now)
-    if cargo.promise() is some(promise) { unlisted.push(promise) }
-  }
-
-  if unlisted.is_empty() { return [] }
-  schedule = schedule_of(sailing, ship, promises_of(store, ship, now) + unlisted, now)
-  for promise in unlisted {
-    if not schedule.is_over(promise) { fail Problem.unlisted(promise) }
-  }
-
-  unlisted
-}
-
-spec fn is_sought(ship: Ship, cargo: Name) -> Bool {
-  ship.cargoes.has(cargo)
-    or Store.load_cargo(_, cargo) returned _
-    or (Store.load_cargo(_, cargo) called
-      and Store.cargo_mentions(_, cargo, ship.name) returned false)
-}
-
-pub spec fn hides_no_promise(ship: Ship) -> Bool {
-  last Clock.now returned now
-    and last unlisted_voyages(_, _, searched, now) returned _
-    and searched.name == ship.name
-    and searched.cargoes == ship.cargoes
-}
-
-// Fails if her file lacks a promise whose voyage isn't over.
-pub fn load_current_ship(store: Store, sailing: Table, name: Name, now: Moment) -> Ship {
-  ship = store.load_ship(name)
-  _ = unlisted_voyages(store, sailing, ship, now)
-  ship
-}
-
 pub fn find_cargoes_of(store: Store, ship: Name) -> List<Name> {
   claim if succeeds {
     last Store.cargo_names returned names
@@ -132,9 +248,29 @@ pub fn find_cargoes_of(store: Store, ship: Name) -> List<Name> {
   store.cargo_names().filter(name => store.load_cargo(name).promise()?.ship == ship)
 }
 
-// Only a late ship's schedule depends on the table, so others don't wait for it to be read.
-pub fn table_for_marks(store: Store, ships: [Name]) -> Table {
-  if ships.any(name => store.load_ship(name).is_late) { store.load_table() } else { Table.empty() }
+pub fn find_cargo(store: Store, name: Name) -> Cargo {
+  claim if succeeds {
+    result.name == name
+      and (Store.load_cargo(_, name) returned result
+        or (result.offers.is_empty()
+          and Store.has_cargo(_, name) returned false
+          and is_listed_by_no_ship(name)))
+  }
+
+  if store.has_cargo(name) { return store.load_cargo(name) }
+
+  // This needs no ship's lock, since a cargo is first listed only under its own.
+  for ship in store.ship_names() {
+    if store.load_ship(ship).cargoes.has(name) { fail Problem.lost_cargo(name, ship) }
+  }
+
+  Cargo(name)
+}
+
+spec fn is_listed_by_no_ship(cargo: Name) -> Bool {
+  last Store.ship_names returned names and every name in names {
+    any Store.load_ship(_, read) returned ship { read == name and not ship.cargoes.has(cargo) }
+  }
 }
 
 // An expiry is saved before anything relies on it. Otherwise, setting the clock back would revive
@@ -170,52 +306,6 @@ spec fn has_saved_expiries(ship: Name, now: Moment) -> Bool {
   }
 }
 
-pub fn find_cargo(store: Store, name: Name) -> Cargo {
-  claim if succeeds {
-    result.name == name
-      and (Store.load_cargo(_, name) returned result
-        or (result.offers.is_empty()
-          and Store.has_cargo(_, name) returned false
-          and is_listed_by_no_ship(name)))
-  }
-
-  if store.has_cargo(name) { return store.load_cargo(name) }
-
-  // This needs no ship's lock, since a cargo is first listed only under its own.
-  for ship in store.ship_names() {
-    if store.load_ship(ship).cargoes.has(name) { fail Problem.lost_cargo(name, ship) }
-  }
-
-  Cargo(name)
-}
-
-spec fn is_listed_by_no_ship(cargo: Name) -> Bool {
-  last Store.ship_names returned names and every name in names {
-    any Store.load_ship(_, read) returned ship { read == name and not ship.cargoes.has(cargo) }
-  }
-}
-
-pub fn cargoes_holding(store: Store, ship: Ship) -> List<Cargo> {
-  claim if succeeds { has_read_cargoes(ship) }
-  claim if succeeds {
-    every Store.load_cargo returned cargo {
-      cargo.promise()?.ship != ship.name or result.has(cargo)
-    }
-  }
-
-  claim if succeeds {
-    every cargo in result {
-      cargo.promise()?.ship == ship.name
-        and ship.cargoes.has(cargo.name)
-        and Store.load_cargo returned cargo
-    }
-  }
-
-  ship.cargoes
-    .map(name => store.load_cargo(name))
-    .filter(cargo => cargo.promise()?.ship == ship.name)
-}
-
 // The cargo's promise, unless its deadline has come.
 pub spec fn standing_promise(cargo: Cargo, now: Moment) -> Offer? {
   latest = try cargo.offers.last()
@@ -228,43 +318,50 @@ spec fn promise_on(cargo: Cargo, ship: Name, now: Moment) -> Offer? {
   if promise.ship == ship { promise } else { none }
 }
 
-spec fn has_read_cargoes(ship: Ship) -> Bool {
-  every name in ship.cargoes { Store.load_cargo(_, name) returned _ }
+// The rest of this file has the terms in which claims elsewhere say how a schedule was loaded.
+
+// It's for the clock's day, and has all the listed promises that were just read for its ship. She
+// may be one that's being added, and so has no file yet.
+pub spec fn uses_promises_just_read(schedule: Schedule) -> Bool {
+  last Clock.now returned now
+    and last listed_promises(_, ship, found_at) returned promises
+    and found_at == now
+    and is_schedule_of(schedule, ship, promises, now)
 }
 
-pub fn promises_of(store: Store, ship: Ship, now: Moment) -> List<Offer> {
-  // Each cargo that she lists is read, and no promise there is left out.
-  claim if succeeds { has_read_cargoes(ship) }
-  claim if succeeds {
-    every Store.load_cargo returned cargo {
-      if promise_on(cargo, ship.name, now) is some(promise) { result.has(promise) }
-    }
-  }
+// As well as that, her position and her list of cargoes are the ones on file.
+pub spec fn matches_her_file(schedule: Schedule) -> Bool {
+  uses_promises_just_read(schedule)
+    and last Store.load_ship returned filed
+    and last listed_promises(_, ship, _) returned _
+    and ship == filed
+}
 
-  // Nor is any made up, or kept after its deadline.
-  claim if succeeds {
-    every promise in result {
-      ship.cargoes.has(promise.id.cargo)
-        and any Store.load_cargo returned cargo { promise_on(cargo, ship.name, now) == promise }
-    }
-  }
+// It's by her file and the clock too, but also has her unlisted promises, which are all past.
+pub spec fn includes_unlisted_promises(schedule: Schedule) -> Bool {
+  last Clock.now returned now
+    and last Store.load_ship returned ship
+    and last listed_promises(_, ship, now) returned listed
+    and last unlisted_promises(_, ship, now) returned unlisted
+    and are_past_discharge(unlisted, time.date(now))
+    and is_schedule_of(schedule, ship, listed + unlisted, now)
+}
 
-  claim if succeeds { has_saved_expiries(ship.name, now) }
+// This file of hers was just found to lack no promise, unless its discharge day is over.
+pub spec fn hides_no_promise(ship: Ship) -> Bool {
+  last Clock.now returned now
+    and last unlisted_promises(_, searched, now) returned unlisted
+    and searched.name == ship.name
+    and searched.cargoes == ship.cargoes
+    and are_past_discharge(unlisted, time.date(now))
+}
 
-  var cargoes = cargoes_holding(store, ship)
-  spec found = cargoes
-  for at, edit cargo in cargoes {
-    invariant cargoes.size == found.size
-    invariant every i in at..found.size { cargoes[i] == found[i] }
-    invariant every i in 0..at { cargoes[i].promise() == promise_on(found[i], ship.name, now) }
-    invariant every i in 0..at {
-      cargoes[i].promise() is not none or has_saved_expiry(found[i])
-    }
+pub spec fn is_filed_table(sailing: Table) -> Bool {
+  last Store.load_table returned filed and identical(filed, sailing)
+}
 
-    _ = settle(store, edit cargo, now)
-  }
-
-  cargoes.filter_map(cargo => cargo.promise())
+spec fn are_past_discharge(promises: [Offer], today: time.Date) -> Bool {
+  every promise in promises { promise.terms.voyage.discharge.day < today }
 }
 
 spec fn is_schedule_of(schedule: Schedule, ship: Ship, promises: [Offer], now: Moment) -> Bool {
@@ -279,50 +376,5 @@ spec fn is_schedule_of(schedule: Schedule, ship: Ship, promises: [Offer], now: M
     ) returned schedule
   } else {
     schedule == Schedule(ship.name, ship.position, promises, time.date(now), ship.needs_position)
-  }
-}
-
-// The schedule has all the promises that were just found for its ship, and is for the clock's day.
-pub spec fn is_whole_schedule(schedule: Schedule) -> Bool {
-  last Clock.now returned now
-    and last promises_of(_, ship, found_at) returned promises
-    and found_at == now
-    and is_schedule_of(schedule, ship, promises, now)
-}
-
-// Its ship's position and cargoes are also those in her file.
-pub spec fn is_filed_schedule(schedule: Schedule) -> Bool {
-  is_whole_schedule(schedule)
-    and last Store.load_ship returned filed
-    and last promises_of(_, ship, _) returned _
-    and ship == filed
-}
-
-// Like `is_filed_schedule`, but it also has those that were found in the cargoes her file lacks.
-pub spec fn is_complete_schedule(schedule: Schedule) -> Bool {
-  last Clock.now returned now
-    and last Store.load_ship returned ship
-    and last promises_of(_, ship, now) returned promises
-    and last unlisted_voyages(_, _, ship, now) returned unlisted
-    and is_schedule_of(schedule, ship, promises + unlisted, now)
-}
-
-pub spec fn is_filed_table(sailing: Table) -> Bool {
-  last Store.load_table returned filed and identical(filed, sailing)
-}
-
-pub fn load_schedule(store: Store, sailing: Table, name: Name, now: Moment) -> Schedule {
-  ship = store.load_ship(name)
-  schedule_of(sailing, ship, promises_of(store, ship, now), now)
-}
-
-pub fn schedule_of(sailing: Table, ship: Ship, promises: [Offer], now: Moment) -> Schedule {
-  claim result.ship == ship.name and result.is_late == ship.is_late
-
-  today = time.date(now)
-  if ship.is_late {
-    Schedule.running_late(sailing, ship.name, ship.position, promises, today, ship.last_loading)
-  } else {
-    Schedule(ship.name, ship.position, promises, today, ship.needs_position)
   }
 }

@@ -56,7 +56,7 @@ claim before Store.save_ship(_, saved) inside desk.save_position,
   trading.reserve,
   trading.require_position,
   desk.record_last_loading {
-    (last lookup.promises_of(_, ship, _) returned promises
+    (last lookup.listed_promises(_, ship, _) returned promises
         and ship.name == saved.name
         and every promise in promises { saved.cargoes.has(promise.id.cargo) })
       or (last Store.load_ship returned was
@@ -65,7 +65,7 @@ claim before Store.save_ship(_, saved) inside desk.save_position,
   }
 
 // Those are sought among all the cargoes that her file lists, or if she has none, among the desk's.
-claim before lookup.promises_of(_, ship, _) {
+claim before lookup.listed_promises(_, ship, _) {
   (last Store.load_ship returned filed
       and filed.name == ship.name
       and filed.cargoes == ship.cargoes)
@@ -73,7 +73,7 @@ claim before lookup.promises_of(_, ship, _) {
 }
 
 // A wait for a lock can't leave a command judging a ship by an earlier time.
-claim before lookup.promises_of {
+claim before lookup.listed_promises {
   after Store.lock returned _ { Clock.now called }
 }
 
@@ -81,50 +81,50 @@ claim before lookup.promises_of {
 // voyage that she's given doesn't rely on her file to list her promises.
 claim before Schedule.check_promise(schedule, sailing, promise) {
   schedule.ship == promise.ship
-    and lookup.is_complete_schedule(schedule)
+    and lookup.includes_unlisted_promises(schedule)
     and lookup.is_filed_table(sailing)
 }
 
 claim before Schedule.check_release(schedule, sailing, _) {
-  lookup.is_filed_schedule(schedule) and lookup.is_filed_table(sailing)
+  lookup.matches_her_file(schedule) and lookup.is_filed_table(sailing)
 }
 
 claim before Schedule.check_postponement(schedule, sailing, held, _) {
   schedule.ship == held.ship
-    and lookup.is_complete_schedule(schedule)
+    and lookup.includes_unlisted_promises(schedule)
     and lookup.is_filed_table(sailing)
 }
 
 claim before Schedule.check_not_begun(schedule, held) {
   schedule.ship == held.ship
-    and (lookup.is_filed_schedule(schedule) or lookup.is_complete_schedule(schedule))
+    and (lookup.matches_her_file(schedule) or lookup.includes_unlisted_promises(schedule))
 }
 
 claim before Schedule.check_not_over(schedule, held) {
-  schedule.ship == held.ship and lookup.is_filed_schedule(schedule)
+  schedule.ship == held.ship and lookup.matches_her_file(schedule)
 }
 
 claim before Schedule.may_have_sailed_for(schedule, sailing, _) {
-  (lookup.is_filed_schedule(schedule) or lookup.is_complete_schedule(schedule))
+  (lookup.matches_her_file(schedule) or lookup.includes_unlisted_promises(schedule))
     and lookup.is_filed_table(sailing)
 }
 
 claim before waiting.added_by_promise(sailing, schedule, promise) {
   schedule.ship == promise.ship
-    and lookup.is_complete_schedule(schedule)
+    and lookup.includes_unlisted_promises(schedule)
     and lookup.is_filed_table(sailing)
 }
 
 claim before waiting.added_by_release(sailing, schedule, _) {
-  lookup.is_filed_schedule(schedule) and lookup.is_filed_table(sailing)
+  lookup.matches_her_file(schedule) and lookup.is_filed_table(sailing)
 }
 
 claim before Schedule.with_position(schedule, sailing, _) {
-  lookup.is_whole_schedule(schedule) and lookup.is_filed_table(sailing)
+  lookup.uses_promises_just_read(schedule) and lookup.is_filed_table(sailing)
 }
 
 claim before Schedule.check_begun_voyage(schedule, sailing, _) {
-  lookup.is_whole_schedule(schedule) and lookup.is_filed_table(sailing)
+  lookup.uses_promises_just_read(schedule) and lookup.is_filed_table(sailing)
 }
 
 // There's no way to write that goes round these rules, or those on `trade` and `settle`.

@@ -101,14 +101,14 @@ fn release(store: Store, request: Request, held: Offer, successor: Offer?, now: 
   claim before waiting.added_by_release(_, _, rest) { is_schedule_without(held, rest) }
 
   sailing = store.load_table()
-  ship = store.load_ship(held.ship)
-
-  // An old copy of her file doesn't keep a voyage from leaving her.
   stays = successor?.ship == held.ship
-  unlisted = if stays { lookup.unlisted_voyages(store, sailing, ship, now) } else { List<Offer>() }
+  loaded = if stays {
+    lookup.by_every_cargo(store, sailing, held.ship, now)
+  } else {
+    lookup.by_listed_cargoes(store, sailing, store.load_ship(held.ship), now)
+  }
 
-  promises = lookup.promises_of(store, ship, now)
-  schedule = lookup.schedule_of(sailing, ship, promises + unlisted, now)
+  schedule = loaded.schedule
   if request is :cancel(_, true) {
     schedule.check_not_over(held)
   } else {
@@ -120,7 +120,7 @@ fn release(store: Store, request: Request, held: Offer, successor: Offer?, now: 
     if not schedule.upcoming.has(held) { fail Problem.unlisted(held) }
     schedule.check_postponement(sailing, held, later)
   } else {
-    rest = lookup.schedule_of(sailing, ship, schedules.all_but(held.id.cargo, promises), now)
+    rest = loaded.schedule_without(sailing, held.id.cargo)
     schedule.check_release(sailing, rest)
     left_behind = waiting.added_by_release(sailing, schedule, rest)
     match successor {
@@ -160,7 +160,7 @@ spec fn is_released_from(held: Offer) -> Bool {
 
 // A late ship passes both checks whatever she's left with.
 spec fn is_schedule_without(held: Offer, rest: Schedule) -> Bool {
-  last lookup.promises_of(_, ship, now) returned promises
+  last lookup.listed_promises(_, ship, now) returned promises
     and ship.name == held.ship
     and (ship.is_late
       or rest == Schedule(
@@ -203,10 +203,8 @@ fn reserve(store: Store, sailing: Table, promise: Offer, left_behind: [LateWait]
   }
 
   sailing.check_ports([promise.terms.voyage.load, promise.terms.voyage.discharge])
-  ship = store.load_ship(promise.ship)
-  unlisted = lookup.unlisted_voyages(store, sailing, ship, now)
-  promises = lookup.promises_of(store, ship, now)
-  schedule = lookup.schedule_of(sailing, ship, promises + unlisted, now)
+  loaded = lookup.by_every_cargo(store, sailing, promise.ship, now)
+  schedule = loaded.schedule
   schedule.check_promise(sailing, promise)
   waiting.refuse_any(waiting.added_by_promise(sailing, schedule, promise) + left_behind)
 
@@ -214,9 +212,9 @@ fn reserve(store: Store, sailing: Table, promise: Offer, left_behind: [LateWait]
   name = promise.id.cargo
   if not store.has_cargo(name) { store.save_cargo(Cargo(name)) }
 
-  var cargoes = promises.map(held => held.id.cargo)
+  var cargoes = loaded.listed.map(held => held.id.cargo)
   cargoes.push_unique(name)
-  store.save_ship(Ship { ..ship, cargoes })
+  store.save_ship(Ship { ..loaded.ship, cargoes })
 }
 
 // This has to come after every check, so that a trade that's refused changes nothing, and before
