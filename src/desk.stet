@@ -1,7 +1,7 @@
 // The commands that aren't trades: what each locks, reads and saves, and in which order.
 import time
 import ./locks
-import ./lookup
+import ./lookup { LoadedShip }
 import ./names { Name }
 import ./offers { Offer }
 import ./sailing { Call, Table }
@@ -96,56 +96,57 @@ pub fn add_ship(store: Store, name: Name, position: Call) -> Schedule {
   if store.has_ship(name) { fail Problem.ship_exists(name) }
 
   // A ship that's added again, after her file was lost, still has her promises.
-  save_position(
-    store,
-    Ship { name, position, cargoes: lookup.find_cargoes_of(store, name) },
-    position,
-    now,
-  )
+  ship = Ship { name, position, cargoes: lookup.find_cargoes_of(store, name) }
+  save_position(store, ship, position, :position, now)
 }
 
-pub fn report_position(store: Store, name: Name, position: Call) -> Schedule {
+// If her upcoming promises stand in the way, a position is refused, and a delay makes her late.
+pub type Report = position | delay
+
+pub fn report_position(store: Store, name: Name, position: Call, report: Report) -> Schedule {
   claim before Store.save_ship(_, saved) { lookup.hides_no_promise(saved) }
 
   _locks = locks.on_ship(store, name)
   now = locks.begin(store)
   ship = lookup.load_up_to_date_ship(store, lookup.table_for_marks(store, [name]), name, now)
-  save_position(store, ship, position, now)
+  save_position(store, ship, position, report, now)
 }
 
-// Like `report_position`, but if her upcoming promises stand in the way, she's recorded as late.
-pub fn report_delay(store: Store, name: Name, position: Call) -> Schedule {
-  claim before Store.save_ship(_, saved) { lookup.hides_no_promise(saved) }
-
-  _locks = locks.on_ship(store, name)
-  now = locks.begin(store)
-  ship = lookup.load_up_to_date_ship(store, lookup.table_for_marks(store, [name]), name, now)
-  save_position(store, ship, position, now) catch Blocked(_) | LateWait(_) {
-    save_delay(store, ship, position, now)
-  }
-}
-
-fn save_position(store: Store, ship: Ship, position: Call, now: Moment) -> Schedule {
+fn save_position(
+  store: Store,
+  ship: Ship,
+  position: Call,
+  report: Report,
+  now: Moment,
+) -> Schedule {
   sailing = store.load_table()
   sailing.check_ports([position])
   loaded = lookup.by_listed_cargoes(store, sailing, ship, now)
-  moved = loaded.schedule.with_position(sailing, position)
-  waiting.refuse_any(waiting.late_waits(sailing, moved))
-  reported = Ship { ..ship, position, needs_position: false, is_late: false, last_loading: none }
+  reported = match report {
+    :position => in_time_at(sailing, loaded, position)
+    :delay => in_time_at(sailing, loaded, position) catch Blocked(_) | LateWait(_) {
+      late_at(sailing, loaded, position)
+    }
+  }
+
   store.save_ship(reported)
 
-  // This differs from `moved` if a voyage that was held back has now begun.
+  // The new position may let a voyage begin that was held back.
   loaded.schedule_as(sailing, reported)
 }
 
-fn save_delay(store: Store, ship: Ship, position: Call, now: Moment) -> Schedule {
-  sailing = store.load_table()
-  loaded = lookup.by_listed_cargoes(store, sailing, ship, now)
-  schedule = loaded.schedule
-  schedule.check_begun_voyage(sailing, position)
-  delayed = Ship { ..ship, position, is_late: true, last_loading: last_loading_of(ship, schedule) }
-  store.save_ship(delayed)
-  loaded.schedule_as(sailing, delayed)
+// Returns her file with this position, or fails if it would strand a promise.
+fn in_time_at(sailing: Table, loaded: LoadedShip, position: Call) -> Ship {
+  moved = loaded.schedule.with_position(sailing, position)
+  waiting.refuse_any(waiting.late_waits(sailing, moved))
+  Ship { ..loaded.ship, position, needs_position: false, is_late: false, last_loading: none }
+}
+
+// Returns her file as a late ship's, or fails if a voyage that has begun rules the position out.
+fn late_at(sailing: Table, loaded: LoadedShip, position: Call) -> Ship {
+  loaded.schedule.check_begun_voyage(sailing, position)
+  last_loading = last_loading_of(loaded.ship, loaded.schedule)
+  Ship { ..loaded.ship, position, is_late: true, last_loading }
 }
 
 pub fn history(store: Store, name: Name) -> List<Offer> {

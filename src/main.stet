@@ -27,7 +27,6 @@ claim before Store.save_table(_, text) {
 // a position that has passed them ends her need of one, or her being late. A position that makes
 // her late only has to agree with a voyage that has begun.
 claim before Store.save_ship(_, saved) inside desk.save_position,
-  desk.save_delay,
   trading.reserve,
   trading.require_position,
   desk.record_last_loading {
@@ -52,7 +51,6 @@ claim before Store.save_ship(_, saved) inside desk.save_position,
 
 // A ship's file is saved with every cargo that was just found to hold her, or with all that it had.
 claim before Store.save_ship(_, saved) inside desk.save_position,
-  desk.save_delay,
   trading.reserve,
   trading.require_position,
   desk.record_last_loading {
@@ -247,12 +245,8 @@ fn run(options: Options) {
     :add_ship(ship, port, day) => {
       Console.print(wording.schedule(desk.add_ship(store, ship, Call { port, day })))
     }
-    :position(ship, port, day) => {
-      Console.print(wording.schedule(desk.report_position(store, ship, Call { port, day })))
-    }
-    :delay(ship, port, day) => {
-      Console.print(wording.schedule(desk.report_delay(store, ship, Call { port, day })))
-    }
+    :position(ship, port, day) => report_position(store, ship, Call { port, day }, :position)
+    :delay(ship, port, day) => report_position(store, ship, Call { port, day }, :delay)
     :offer(cargo, ship, given) => trade(store, cargo, :offer(ship, given.terms()))
     :counter(id, given) => trade(store, id.cargo, :counter(id.number, given.changes()))
     :substitute(id, ship) => trade(store, id.cargo, :substitute(id.number, ship))
@@ -270,6 +264,10 @@ fn run(options: Options) {
       Console.print(wording.schedule(schedule))
     }
   }
+}
+
+fn report_position(store: Store, ship: Name, position: Call, kind: desk.Report) {
+  Console.print(wording.schedule(desk.report_position(store, ship, position, kind)))
 }
 
 fn trade(store: Store, cargo: Name, request: Request) {
