@@ -14,7 +14,7 @@ import ./waiting { LateWait }
 pub fn create(store: Store, table_text: Str) {
   sailing = Table.parse(table_text)
   _desk_lock = store.lock_new_desk()
-  _ = check_fleet(store, sailing, sailing)
+  prepare_fleet(store, sailing, outgoing: none)
   store.save_table(table_text)
 }
 
@@ -23,27 +23,16 @@ pub fn replace_table(store: Store, table_text: Str) {
   _desk_lock = store.lock_desk(shared: false)
   lookup.check_promises_are_listed(store, locks.begin(store))
 
-  // A table that's damaged can still be replaced.
-  current = lookup.table_for_marks(store, store.ship_names()) catch Problem(_) { copy sailing }
-  for schedule in check_fleet(store, sailing, current) { record_last_loading(store, schedule) }
+  // A table that's damaged can still be replaced, and the new one then stands in for it.
+  outgoing = lookup.table_for_marks(store, store.ship_names()) catch Problem(_) { copy sailing }
+  prepare_fleet(store, sailing, outgoing)
   store.save_table(table_text)
 }
 
-// This has to come before a new table is saved, or a slower one could mark a voyage that has begun.
-fn record_last_loading(store: Store, schedule: Schedule) {
-  ship = store.load_ship(schedule.ship)
-  last_loading = last_loading_of(ship, schedule)
-  if last_loading != ship.last_loading { store.save_ship(Ship { ..ship, last_loading }) }
-}
-
-// This is never earlier than the day on file, even if the clock has been set back.
-fn last_loading_of(ship: Ship, schedule: Schedule) -> time.Date? {
-  [ship.last_loading, schedule.last_begun?.terms.voyage.load.day].filter_map(day => day).max()
-}
-
-// Checks every ship with `sailing`, and returns the schedules of those that are late. `current` is
-// the table that says which of their voyages have begun.
-fn check_fleet(store: Store, sailing: Table, current: Table) -> List<Schedule> {
+// Fails unless every ship passes her checks with the new table, `sailing`. If that replaces an
+// `outgoing` one, the voyages that late ships have begun by it are then recorded, so that a slower
+// table can't take them back. Without one, the new table says which have begun.
+fn prepare_fleet(store: Store, sailing: Table, outgoing: read Table?) {
   claim if succeeds {
     last Store.ship_names returned ships and every ship in ships {
       any Schedule.check_all(schedule, checked) returned _ {
@@ -64,8 +53,9 @@ fn check_fleet(store: Store, sailing: Table, current: Table) -> List<Schedule> {
   claim before waiting.late_waits(_, schedule) { lookup.matches_her_file(schedule) }
 
   now = locks.begin(store)
+  for_marks = outgoing else sailing
   ships = store.ship_names()
-  var late = List<LateWait>(), running_late = List<Schedule>()
+  var waits = List<LateWait>(), to_record = List<Schedule>()
   for at, name in ships {
     invariant every ship in ships[..at] {
       any Schedule.check_all(schedule, checked) returned _ {
@@ -73,20 +63,31 @@ fn check_fleet(store: Store, sailing: Table, current: Table) -> List<Schedule> {
       }
     }
 
-    invariant not late.is_empty() or every ship in ships[..at] {
+    invariant not waits.is_empty() or every ship in ships[..at] {
       any waiting.late_waits(checked, schedule) returned found {
         schedule.ship == ship and identical(checked, sailing) and found.is_empty()
       }
     }
 
-    schedule = lookup.by_listed_cargoes(store, current, store.load_ship(name), now).schedule
+    schedule = lookup.by_listed_cargoes(store, for_marks, store.load_ship(name), now).schedule
     schedule.check_all(sailing)
-    late.append(waiting.late_waits(sailing, schedule))
-    if schedule.is_late { running_late.push(schedule) }
+    waits.append(waiting.late_waits(sailing, schedule))
+    if schedule.is_late and outgoing is not none { to_record.push(schedule) }
   }
 
-  waiting.refuse_any(late)
-  running_late
+  waiting.refuse_any(waits)
+  for schedule in to_record { record_last_loading(store, schedule) }
+}
+
+fn record_last_loading(store: Store, schedule: Schedule) {
+  ship = store.load_ship(schedule.ship)
+  last_loading = last_loading_of(ship, schedule)
+  if last_loading != ship.last_loading { store.save_ship(Ship { ..ship, last_loading }) }
+}
+
+// This is never earlier than the day on file, even if the clock has been set back.
+fn last_loading_of(ship: Ship, schedule: Schedule) -> time.Date? {
+  [ship.last_loading, schedule.last_begun?.terms.voyage.load.day].filter_map(day => day).max()
 }
 
 pub fn add_ship(store: Store, name: Name, position: Call) -> Schedule {

@@ -19,7 +19,7 @@ import ./wording
 // No command saves a table until every ship on the desk has passed the check with it.
 claim before Store.save_table(_, text) {
   last Table.parse(text) returned sailing
-    and last desk.check_fleet(_, checked) returned _
+    and last desk.prepare_fleet(_, checked, _) returned _
     and identical(checked, sailing)
 }
 
