@@ -94,8 +94,7 @@ claim before Schedule.check_postponement(schedule, sailing, held, _) {
 }
 
 claim before Schedule.check_not_begun(schedule, held) {
-  schedule.ship == held.ship
-    and (lookup.matches_her_file(schedule) or lookup.includes_unlisted_promises(schedule))
+  schedule.ship == held.ship and lookup.includes_unlisted_promises(schedule)
 }
 
 claim before Schedule.check_not_over(schedule, held) {

@@ -3,7 +3,7 @@
 // A promise is in just one file, its cargo's, so every change to it takes effect in one rename.
 import time
 import ./locks
-import ./lookup
+import ./lookup { LoadedShip }
 import ./names { Name }
 import ./offers { Cargo, Offer }
 import ./requests { Request }
@@ -23,16 +23,16 @@ pub fn trade(store: Store, name: Name, request: Request) -> Offer {
           and found.promise() is some(held)
           and held.ship == promise.ship
           and (held.terms == promise.terms
-            or (promise.postpones(held) and is_postponed(held, promise))))
+            or (promise.postpones(held) and may_postpone(held, promise))))
     }
   }
 
-  // Nor is an agreed voyage moved, canceled or postponed until it's safe to release its ship.
+  // Nor is an agreed voyage moved, canceled or postponed until its ships have been prepared.
   claim before Store.save_cargo(_, saved) {
     if saved.offers.last() is some(latest) and latest.status is not :expired {
       last lookup.find_cargo returned found
         and if found.promise() is some(held) and held.status is :agreed(_) and latest != held {
-          may_give_up(request, held, saved.promise()) and needs_position_if_sailed(held)
+          has_passed_checks(held, saved.promise()) and needs_position_if_sailed(held)
         }
     }
   }
@@ -45,6 +45,17 @@ pub fn trade(store: Store, name: Name, request: Request) -> Offer {
         or (last lookup.find_cargo returned found and found.offers.has(latest))
     }
   }
+
+  // Nor is one moved to another ship.
+  claim before Store.save_cargo(_, saved) {
+    if saved.promise() is some(promise) and promise.status is :agreed(_) {
+      (last Clock.now returned now and time.date(now) <= promise.terms.voyage.load.day)
+        or (last lookup.find_cargo returned found and found.promise()?.ship == promise.ship)
+    }
+  }
+
+  // A request that the cargo refuses leaves no ship needing a position.
+  claim before require_position { Request.apply returned _ }
 
   // The request is judged by the cargo's file and the clock as they are once it has all its locks.
   claim before Store.lock { Clock.now never called }
@@ -76,112 +87,78 @@ pub fn trade(store: Store, name: Name, request: Request) -> Offer {
 
   was = cargo.promise()
   answer = request.apply(edit cargo, now)
-  if was is some(held) and held.status is :agreed(_) and cargo.promise() != held {
-    release(store, request, held, cargo.promise(), now)
-  } else if cargo.promise() is some(promise) and not holds_same_ship(was, promise) {
-    reserve(store, store.load_table(), promise, [], now)
-  }
 
+  // A request that's repeated changes nothing, so it needs nothing of a ship.
+  if cargo.promise() != was { prepare_ships(store, request, was, answer, now) }
   store.save_cargo(cargo)
   answer
 }
 
-// Checks that a ship can give up an agreed voyage, and that whatever takes its place can be kept.
-// An open offer needs no such check, since it's never what keeps another promise in reach.
-fn release(store: Store, request: Request, held: Offer, successor: Offer?, now: Moment) {
-  claim if succeeds {
-    may_give_up(request, held, successor) and needs_position_if_sailed(held)
+// Checks each ship that a change concerns, and saves what her file needs before the change is
+// saved. `was` is the cargo's promise before it, and `made` is the offer that it made or changed.
+fn prepare_ships(store: Store, request: Request, was: Offer?, made: Offer, now: Moment) {
+  match (request, was) {
+    // A ship can always do without an open offer, since that never keeps another promise in reach.
+    (:accept(_) | :decline(_), _) => {}
+    (:substitute(_, _), some(held)) if held.status is :agreed(_) =>
+      move_voyage(store, held, made, now)
+    (:offer(_, _) | :counter(_, _) | :substitute(_, _), _) =>
+      reserve(store, store.load_table(), made, [], now)
+    (:cancel(_, _), some(held)) => cancel_voyage(store, held, now)
+    (:postpone(_, _, _), some(held)) => postpone_voyage(store, held, made, now)
+    (:cancel(_, _) | :postpone(_, _, _), none) => panic("only a promise is canceled or postponed")
   }
+}
 
-  // A trade that's refused leaves no ship needing a position.
-  claim before require_position { may_give_up(request, held, successor) }
+fn move_voyage(store: Store, held: Offer, moved: Offer, now: Moment) {
+  claim if succeeds { may_move(held, moved) and needs_position_if_sailed(held) }
+  claim before require_position { may_move(held, moved) }
 
   // Both checks compare her schedule with the one that she'll have without this voyage.
   claim before Schedule.check_release(_, _, rest) { is_schedule_without(held, rest) }
   claim before waiting.added_by_release(_, _, rest) { is_schedule_without(held, rest) }
 
   sailing = store.load_table()
-  stays = successor?.ship == held.ship
-  loaded = if stays {
-    lookup.by_every_cargo(store, sailing, held.ship, now)
-  } else {
-    lookup.by_listed_cargoes(store, sailing, store.load_ship(held.ship), now)
-  }
-
-  schedule = loaded.schedule
-  if request is :cancel(_, true) {
-    schedule.check_not_over(held)
-  } else {
-    schedule.check_not_begun(held)
-  }
-
-  has_sailed = schedule.may_have_sailed_for(sailing, held.terms.voyage)
-  if stays and successor is some(later) {
-    if not schedule.upcoming.has(held) { fail Problem.unlisted(held) }
-    schedule.check_postponement(sailing, held, later)
-  } else {
-    rest = loaded.schedule_without(sailing, held.id.cargo)
-    schedule.check_release(sailing, rest)
-    left_behind = waiting.added_by_release(sailing, schedule, rest)
-    match successor {
-      some(moved) => reserve(store, sailing, moved, left_behind, now)
-      none => waiting.refuse_any(left_behind)
-    }
-  }
-
+  loaded = lookup.by_listed_cargoes(store, sailing, store.load_ship(held.ship), now)
+  has_sailed = loaded.schedule.may_have_sailed_for(sailing, held.terms.voyage)
+  left_behind = waits_after_release(sailing, loaded, held)
+  reserve(store, sailing, moved, left_behind, now)
   if has_sailed { require_position(store, held.ship) }
 }
 
-// The voyage hasn't begun, or it's canceled as not loaded and isn't over. And each ship that's
-// concerned has passed her checks.
-spec fn may_give_up(request: Request, held: Offer, successor: Offer?) -> Bool {
-  is_in_time = Schedule.check_not_begun(_, held) returned _
-    or (request is :cancel(_, true) and Schedule.check_not_over(_, held) returned _)
-  is_in_time and match successor {
-    some(later) if later.ship == held.ship => is_postponed(held, later)
-    some(moved) => is_released_from(held) and reserve(promise: moved) returned _
-    none => is_released_from(held)
-  }
+fn cancel_voyage(store: Store, held: Offer, now: Moment) {
+  claim if succeeds { may_cancel(held) and needs_position_if_sailed(held) }
+  claim before require_position { may_cancel(held) }
+  claim before Schedule.check_release(_, _, rest) { is_schedule_without(held, rest) }
+  claim before waiting.added_by_release(_, _, rest) { is_schedule_without(held, rest) }
+
+  sailing = store.load_table()
+  loaded = lookup.by_listed_cargoes(store, sailing, store.load_ship(held.ship), now)
+  loaded.schedule.check_not_over(held)
+  has_sailed = loaded.schedule.may_have_sailed_for(sailing, held.terms.voyage)
+  waiting.refuse_any(waits_after_release(sailing, loaded, held))
+  if has_sailed { require_position(store, held.ship) }
 }
 
-spec fn is_postponed(held: Offer, later: Offer) -> Bool {
-  any Schedule.check_postponement(schedule, _, from, to) returned _ {
-    from == held and to == later and schedule.upcoming.has(held)
-  }
+fn postpone_voyage(store: Store, held: Offer, later: Offer, now: Moment) {
+  claim if succeeds { may_postpone(held, later) and needs_position_if_sailed(held) }
+  claim before require_position { may_postpone(held, later) }
+
+  sailing = store.load_table()
+  schedule = lookup.by_every_cargo(store, sailing, held.ship, now).schedule
+  schedule.check_not_begun(held)
+  if not schedule.upcoming.has(held) { fail Problem.unlisted(held) }
+  has_sailed = schedule.may_have_sailed_for(sailing, held.terms.voyage)
+  schedule.check_postponement(sailing, held, later)
+  if has_sailed { require_position(store, held.ship) }
 }
 
-// Its ship has passed the checks without this voyage.
-spec fn is_released_from(held: Offer) -> Bool {
-  (any Schedule.check_release(schedule, _, _) returned _ { schedule.ship == held.ship })
-    and any waiting.added_by_release(_, schedule, _) returned late {
-      schedule.ship == held.ship and late.is_empty()
-    }
-}
-
-// A late ship passes both checks whatever she's left with.
-spec fn is_schedule_without(held: Offer, rest: Schedule) -> Bool {
-  last lookup.listed_promises(_, ship, now) returned promises
-    and ship.name == held.ship
-    and (ship.is_late
-      or rest == Schedule(
-        ship.name,
-        ship.position,
-        schedules.all_but(held.id.cargo, promises),
-        time.date(now),
-        ship.needs_position,
-      ))
-}
-
-spec fn needs_position_if_sailed(held: Offer) -> Bool {
-  any Schedule.may_have_sailed_for(schedule, _, voyage) returned has_sailed {
-    schedule.ship == held.ship
-      and voyage == held.terms.voyage
-      and (not has_sailed or require_position(_, held.ship) returned _)
-  }
-}
-
-fn holds_same_ship(was: Offer?, promise: Offer) -> Bool {
-  was is some(held) and held.id == promise.id and held.ship == promise.ship
+// Fails if giving up this voyage would put another of her promises out of reach. Otherwise returns
+// the late waits that it would add, which the caller refuses once nothing else stands in the way.
+fn waits_after_release(sailing: Table, loaded: LoadedShip, held: Offer) -> List<LateWait> {
+  rest = loaded.schedule_without(sailing, held.id.cargo)
+  loaded.schedule.check_release(sailing, rest)
+  waiting.added_by_release(sailing, loaded.schedule, rest)
 }
 
 // Checks that the ship has room, and lists the cargo in her file. That has to come before the
@@ -225,4 +202,58 @@ fn require_position(store: Store, name: Name) {
   }
 
   store.save_ship(Ship { ..store.load_ship(name), needs_position: true })
+}
+
+// `successor` is the cargo's promise once the agreed voyage `held` has been given up.
+spec fn has_passed_checks(held: Offer, successor: Offer?) -> Bool {
+  match successor {
+    some(later) if later.ship == held.ship => may_postpone(held, later)
+    some(moved) => may_move(held, moved)
+    none => may_cancel(held)
+  }
+}
+
+spec fn may_move(held: Offer, moved: Offer) -> Bool {
+  is_released_from(held) and reserve(promise: moved) returned _
+}
+
+spec fn may_cancel(held: Offer) -> Bool {
+  Schedule.check_not_over(_, held) returned _ and is_released_from(held)
+}
+
+spec fn may_postpone(held: Offer, later: Offer) -> Bool {
+  Schedule.check_not_begun(_, held) returned _
+    and any Schedule.check_postponement(schedule, _, from, to) returned _ {
+      from == held and to == later and schedule.upcoming.has(held)
+    }
+}
+
+// Its ship has passed the checks without this voyage.
+spec fn is_released_from(held: Offer) -> Bool {
+  (any Schedule.check_release(schedule, _, _) returned _ { schedule.ship == held.ship })
+    and any waiting.added_by_release(_, schedule, _) returned late {
+      schedule.ship == held.ship and late.is_empty()
+    }
+}
+
+// A late ship passes both checks whatever she's left with.
+spec fn is_schedule_without(held: Offer, rest: Schedule) -> Bool {
+  last lookup.listed_promises(_, ship, now) returned promises
+    and ship.name == held.ship
+    and (ship.is_late
+      or rest == Schedule(
+        ship.name,
+        ship.position,
+        schedules.all_but(held.id.cargo, promises),
+        time.date(now),
+        ship.needs_position,
+      ))
+}
+
+spec fn needs_position_if_sailed(held: Offer) -> Bool {
+  any Schedule.may_have_sailed_for(schedule, _, voyage) returned has_sailed {
+    schedule.ship == held.ship
+      and voyage == held.terms.voyage
+      and (not has_sailed or require_position(_, held.ship) returned _)
+  }
 }
