@@ -64,6 +64,17 @@ pub fn Offer.is_promise(self) -> Bool {
   }
 }
 
+// Fails with "the loading day has passed", going by the calendar alone.
+// - A substitution and a plain cancellation always ask this, since a late ship may have loaded even
+//   a voyage that her schedule holds back.
+// - A postponement asks it only if the voyage isn't upcoming, by `Schedule.check_not_begun`.
+// - A cancellation as not loaded never asks it, and is limited by `Schedule.check_not_over`.
+pub fn Offer.check_loading_day(self, today: time.Date) {
+  claim succeeds == (today <= @terms.voyage.load.day)
+
+  if @terms.voyage.load.day < today { fail Refusal.has_loaded(self) }
+}
+
 // It's agreed in the other's place, under the next number. It loads later, and only its days
 // differ.
 pub spec fn Offer.postpones(self, was: Offer) -> Bool {
@@ -208,7 +219,7 @@ pub fn Cargo.substitute(edit self, number: Int, ship: Name, today: time.Date) {
 
   promise = @promise_numbered(number)
   if promise.ship == ship { return }
-  if promise.terms.voyage.load.day < today { fail Refusal.has_loaded(promise) }
+  promise.check_loading_day(today)
   @offers[number - 1].ship = ship
 }
 

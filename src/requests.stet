@@ -68,10 +68,8 @@ pub fn Request.apply(self, edit cargo: Cargo, now: Moment) -> Offer {
     }
     :substitute(number, ship) => cargo.substitute(number, ship, time.date(now))
     :cancel(number, not_loaded) => {
-      // A late ship may have loaded even a voyage that her schedule holds back.
       offer = cargo.offer_numbered(number)
-      may_be_laden = offer.status is :agreed(_) and offer.terms.voyage.load.day < time.date(now)
-      if may_be_laden and not not_loaded { fail Refusal.has_loaded(offer) }
+      if offer.status is :agreed(_) and not not_loaded { offer.check_loading_day(time.date(now)) }
       cargo.cancel(number)
       return cargo.offer_numbered(number)
     }

@@ -343,13 +343,11 @@ pub spec fn Schedule.can_finish_before(self, sailing: Table, voyage: Voyage) -> 
   @can_be_free_at(sailing, @free_at()) or sailing.arrives_in_time(end, voyage.load)
 }
 
-// An old copy of her file may leave the promise out of her schedule, and then its day decides.
+// For a postponement. A voyage that's held back is still upcoming after its loading day.
 pub fn Schedule.check_not_begun(self, promise: Offer) {
   claim succeeds == (@upcoming.has(promise) or promise.terms.voyage.load.day >= @today)
 
-  if promise.terms.voyage.load.day < @today and not @upcoming.has(promise) {
-    fail Refusal.has_loaded(promise)
-  }
+  if not @upcoming.has(promise) { promise.check_loading_day(@today) }
 }
 
 // A voyage that's held back hasn't begun, so it isn't over even after its discharge day.
@@ -357,6 +355,7 @@ pub fn Schedule.is_over(self, promise: Offer) -> Bool {
   promise.terms.voyage.discharge.day < @today and not @upcoming.has(promise)
 }
 
+// For a cancellation. Only one as not loaded can come this late.
 pub fn Schedule.check_not_over(self, promise: Offer) {
   claim succeeds == (@upcoming.has(promise) or promise.terms.voyage.discharge.day >= @today)
 
