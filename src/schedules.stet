@@ -1,9 +1,15 @@
 // What a ship has promised, and whether she can promise one more voyage.
 import time
 import ./delays { Miss }
+import ./honoring {
+  can_go_on, can_honor, can_sail, can_sail_both, can_still_honor, fit_together, fits_among,
+  follows_agreed_voyage, is_in_reach, strands_nothing,
+}
 import ./names { Name }
 import ./offers { Offer, Refusal, Voyage }
 import ./sailing { Call, Table }
+
+part schedules/lemmas
 
 // A ship's schedule as it stands on one day. A voyage is upcoming until its loading day has passed,
 // and for as long after that as it or an earlier one is marked.
@@ -20,6 +26,7 @@ pub data Schedule {
 
 // A passage that a voyage would need and the table doesn't allow, and what makes it necessary.
 pub data Obstacle { cause: Cause, from: Call, to: Call }
+
 pub type Cause = own_dates | position | promise(Offer)
 
 // `sailing_days` is what the table gives for the obstacle's passage, if it has that route.
@@ -134,172 +141,6 @@ fn Schedule.voyage_since_position(self) -> Offer? {
   if begun.terms.voyage.discharge.day > @position.day { begun } else { none }
 }
 
-// Every two voyages have to fit, and not just neighbors. An offer between them may lapse, and the
-// table needn't make the direct passage as quick as the detour.
-pub spec fn can_honor(sailing: Table, start: Call, promises: [Offer]) -> Bool {
-  (every promise in promises { can_sail(sailing, start, promise.terms.voyage) })
-    and every first in promises {
-      every second in promises {
-        first == second or can_sail_both(sailing, first.terms.voyage, second.terms.voyage)
-      }
-    }
-}
-
-// What's left of `can_honor` for a ship that's late, wherever she is.
-pub spec fn fit_together(sailing: Table, promises: [Offer]) -> Bool {
-  every promise in promises { fits_among(sailing, promise, promises) }
-}
-
-pub spec fn fits_among(sailing: Table, promise: Offer, promises: [Offer]) -> Bool {
-  voyage = promise.terms.voyage
-  sailing.arrives_in_time(voyage.load, voyage.discharge) and every other in promises {
-    other == promise or can_sail_both(sailing, other.terms.voyage, voyage)
-  }
-}
-
-pub spec fn can_sail(sailing: Table, start: Call, voyage: Voyage) -> Bool {
-  sailing.arrives_in_time(start, voyage.load)
-    and sailing.arrives_in_time(voyage.load, voyage.discharge)
-}
-
-pub spec fn can_sail_both(sailing: Table, a: Voyage, b: Voyage) -> Bool {
-  sailing.arrives_in_time(a.discharge, b.load) or sailing.arrives_in_time(b.discharge, a.load)
-}
-
-// What `can_honor` means for customers: whichever promises are taken up, the ship can sail them in
-// order of loading, and reach each one in time from the one before.
-pub proof fn nobody_is_let_down(sailing: Table, start: Call, promises: [Offer], taken: [Offer]) {
-  require can_honor(sailing, start, promises), every promise in taken { promises.has(promise) }
-  require every i in 1..taken.size {
-    taken[i - 1] != taken[i]
-      and taken[i - 1].terms.voyage.load.day <= taken[i].terms.voyage.load.day
-  }
-
-  claim every i, promise in taken {
-    can_sail(
-      sailing,
-      if i == 0 { start } else { taken[i - 1].terms.voyage.discharge },
-      promise.terms.voyage,
-    )
-  }
-}
-
-// Once a voyage has begun, the ship can honor the rest from where it ends.
-pub proof fn voyages_that_begin_strand_nothing(
-  sailing: Table,
-  ship: Name,
-  position: Call,
-  promises: [Offer],
-  earlier: time.Date,
-  later: time.Date,
-) {
-  require earlier <= later
-
-  spec before = Schedule(ship, position, promises, earlier)
-  spec after = Schedule(ship, position, promises, later)
-  claim if can_honor(sailing, before.free_at(), before.upcoming) {
-    can_honor(sailing, after.free_at(), after.upcoming)
-  }
-
-  if not can_honor(sailing, before.free_at(), before.upcoming) { return }
-  prove every promise in after.upcoming { before.upcoming.has(promise) }
-  if before.upcoming.first_where(promise => promise.terms.voyage.load.day < later) is some(begun) {
-    prove before.free_at().day < begun.terms.voyage.discharge.day
-    prove after.last_begun is some(latest)
-      and before.upcoming.has(latest)
-      and after.free_at() == latest.terms.voyage.discharge
-    prove every promise in after.upcoming {
-      can_sail(sailing, after.free_at(), promise.terms.voyage)
-    }
-  } else {
-    prove promises.filter(promise => promise.terms.voyage.load.day < later)
-      == promises.filter(promise => promise.terms.voyage.load.day < earlier)
-    prove after.free_at() == before.free_at()
-  }
-}
-
-// The ship can honor her promises in the days that are left.
-pub spec fn can_still_honor(
-  sailing: Table,
-  start: Call,
-  promises: [Offer],
-  today: time.Date,
-) -> Bool {
-  can_honor(sailing, start, promises) and every promise in promises {
-    is_in_reach(sailing, Call { port: start.port, day: today }, promise, promises)
-  }
-}
-
-// Only an agreed voyage, and whatever follows it, may rely on her having set out before `now`.
-pub spec fn is_in_reach(sailing: Table, now: Call, promise: Offer, promises: [Offer]) -> Bool {
-  promise.status is :agreed(_)
-    or follows_agreed_voyage(promise.terms.voyage, promises)
-    or sailing.arrives_in_time(now, promise.terms.voyage.load)
-}
-
-pub spec fn follows_agreed_voyage(voyage: Voyage, promises: [Offer]) -> Bool {
-  any promise in promises {
-    promise.status is :agreed(_) and promise.terms.voyage.load.day < voyage.load.day
-  }
-}
-
-// What `can_still_honor` adds for customers: whichever open offers are taken up beside the agreed
-// voyages, the ship needn't have left before today, unless it's for an agreed voyage.
-pub proof fn no_offer_needs_days_gone_by(
-  sailing: Table,
-  start: Call,
-  promises: [Offer],
-  today: time.Date,
-  taken: [Offer],
-  first: Offer,
-) {
-  require can_still_honor(sailing, start, promises, today), promises.has(first)
-  require every promise in promises {
-    if promise.status is :agreed(_) { taken.has(promise) }
-  }
-
-  require every promise in taken { first.terms.voyage.load.day <= promise.terms.voyage.load.day }
-
-  claim first.status is :agreed(_)
-    or sailing.arrives_in_time(Call { port: start.port, day: today }, first.terms.voyage.load)
-}
-
-// Of the promises that are left, none was in reach from `was_free` and is out of reach from `free`,
-// whether she sets out on that day or today.
-pub spec fn strands_nothing(
-  sailing: Table,
-  was_free: Call,
-  before: [Offer],
-  free: Call,
-  left: [Offer],
-  today: time.Date,
-) -> Bool {
-  every promise in left {
-    load = promise.terms.voyage.load
-    (not sailing.arrives_in_time(was_free, load) or sailing.arrives_in_time(free, load))
-      and if is_in_reach(sailing, Call { port: was_free.port, day: today }, promise, before) {
-        is_in_reach(sailing, Call { port: free.port, day: today }, promise, left)
-      }
-  }
-}
-
-// Only giving up an agreed voyage needs a check. An open offer may end or move at any time.
-pub proof fn losing_open_offers_strands_nothing(
-  sailing: Table,
-  start: Call,
-  before: [Offer],
-  left: [Offer],
-  today: time.Date,
-) {
-  require every promise in left { before.has(promise) }
-  require every promise in before { promise.status is :open or left.has(promise) }
-
-  claim strands_nothing(sailing, start, before, start, left, today)
-  claim if can_still_honor(sailing, start, before, today) {
-    can_still_honor(sailing, start, left, today)
-  }
-}
-
 // Fails unless the ship can keep this promise along with those that she has made for other cargoes.
 pub fn Schedule.check_promise(self, sailing: Table, promise: Offer) {
   spec others = @without(promise.id.cargo)
@@ -388,52 +229,6 @@ pub fn Schedule.check_release(self, sailing: Table, rest: Schedule) {
   }
 }
 
-// What passing that check means for her other customers: a ship that could honor all her promises
-// can honor the rest, from wherever she's next free without this cargo.
-pub proof fn releasing_strands_nothing(
-  sailing: Table,
-  ship: Name,
-  position: Call,
-  promises: [Offer],
-  today: time.Date,
-  cargo: Name,
-) {
-  spec before = Schedule(ship, position, promises, today)
-  spec rest = Schedule(ship, position, all_but(cargo, promises), today)
-  claim if can_still_honor(sailing, before.free_at(), before.upcoming, today)
-      and strands_nothing(
-        sailing,
-        before.free_at(),
-        before.upcoming,
-        rest.free_at(),
-        rest.upcoming,
-        today,
-      ) {
-    can_still_honor(sailing, rest.free_at(), rest.upcoming, today)
-  }
-}
-
-// A voyage that wasn't loaded neither holds her nor says where she's free once it's canceled, and
-// she always counts as having sailed for it.
-pub proof fn unloaded_voyage_leaves_her_unplaced(
-  sailing: Table,
-  ship: Name,
-  position: Call,
-  promises: [Offer],
-  today: time.Date,
-  held: Offer,
-) {
-  require held.terms.voyage.load.day < today
-
-  spec rest = Schedule(ship, position, all_but(held.id.cargo, promises), today)
-  claim rest.last_begun != held and not rest.upcoming.has(held)
-  claim rest.free_at() == position or any other in promises {
-    other.id.cargo != held.id.cargo and rest.free_at() == other.terms.voyage.discharge
-  }
-
-  claim Schedule(ship, position, promises, today).may_have_sailed_for(sailing, held.terms.voyage)
-}
-
 // Fails unless the later voyage can be sailed, and she can go on from it to each promise that came
 // after the one that it replaces. It then fails with its mark, if it would have one.
 pub fn Schedule.check_postponement(self, sailing: Table, held: Offer, later: Offer) {
@@ -462,32 +257,6 @@ fn Schedule.check_going_on(self, sailing: Table, held: Offer, later: Offer) {
     if load.day >= held.terms.voyage.load.day {
       @check_passage(sailing, :promise(promise), voyage.discharge, load)
     }
-  }
-}
-
-pub spec fn can_go_on(sailing: Table, held: Offer, later: Offer, others: [Offer]) -> Bool {
-  voyage = later.terms.voyage
-  sailing.arrives_in_time(voyage.load, voyage.discharge) and every promise in others {
-    promise.terms.voyage.load.day < held.terms.voyage.load.day
-      or sailing.arrives_in_time(voyage.discharge, promise.terms.voyage.load)
-  }
-}
-
-// What `can_go_on` means for her other customers: a postponement makes no two promises clash, and a
-// ship that could honor them all still can.
-pub proof fn postponing_strands_nothing(
-  sailing: Table,
-  start: Call,
-  today: time.Date,
-  held: Offer,
-  later: Offer,
-  others: [Offer],
-) {
-  require later.postpones(held), can_go_on(sailing, held, later, others)
-
-  claim if fit_together(sailing, others + [held]) { fit_together(sailing, others + [later]) }
-  claim if can_still_honor(sailing, start, others + [held], today) {
-    can_still_honor(sailing, start, others + [later], today)
   }
 }
 

@@ -1,10 +1,11 @@
 // Where a ship may be waiting while an offer is open, and whether she could still load in time.
 // None of that is asked of a ship that's running late.
 import time
+import ./honoring { can_go_on, can_honor, follows_agreed_voyage }
 import ./names { Name }
 import ./offers { Offer, Voyage }
 import ./sailing { Call, Table }
-import ./schedules { Schedule, can_go_on, can_honor, follows_agreed_voyage }
+import ./schedules { Schedule }
 
 // A port that the ship may have to leave while an offer to load at `load` is still open. `leave_by`
 // is none if no day would do, and `promises` are the standing ones that are part of the clash.
