@@ -285,9 +285,8 @@ fn promise_ending_at(schedule: Schedule, port: Name, voyage: Voyage) -> Offer? {
     }
   }
 
-  begun = try schedule.last_begun
-  end = begun.terms.voyage.discharge
-  if end == schedule.free_at() and end.day >= schedule.today { begun } else { none }
+  begun = try schedule.voyage_under_way()
+  if begun.terms.voyage.discharge == schedule.free_at() { begun } else { none }
 }
 
 // The loading day of the last agreed voyage before this one.

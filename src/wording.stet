@@ -54,9 +54,7 @@ pub fn schedule(shown: Schedule) -> Text {
   }
 
   var text = "{shown.ship}: {state} at {shown.free_at()}"
-  if shown.last_begun is some(begun) and begun.terms.voyage.discharge.day >= shown.today {
-    text.add("\n  {offer(begun)}")
-  }
+  if shown.voyage_under_way() is some(begun) { text.add("\n  {offer(begun)}") }
 
   marks = Map.of(shown.missed, miss => (miss.promise.id.cargo, miss.mark))
   for promise in shown.upcoming.sorted_by(held => held.terms.voyage.load.day) {
