@@ -12,7 +12,8 @@ fn promise(of: Voyage, status: Status = :open) -> Offer {
 
 // The ship was reported at port a on day 1.
 fn obstacle_to(proposed: Voyage, promises: [Offer], today: Int = 1) -> Obstacle? {
-  Schedule(name("aurora"), call("a", 1), promises, day(today)).obstacle(sailing_table(), proposed)
+  Schedule(name("aurora"), call("a", 1), promises, day(today))
+    .obstacle_to_new_voyage(sailing_table(), proposed)
 }
 
 test "a voyage needs time to reach its cargo, and to carry it" {

@@ -26,7 +26,8 @@ pub fn Schedule.check_promise(self, sailing: Table, promise: Offer) {
 
   if @is_late { fail RunningLate { ship: @ship } }
   if @needs_position { fail NeedsPosition { ship: @ship } }
-  if @without(promise.id.cargo).obstacle(sailing, promise.terms.voyage) is some(obstacle) {
+  if @without(promise.id.cargo).obstacle_to_new_voyage(sailing, promise.terms.voyage)
+      is some(obstacle) {
     fail @blocked_by(sailing, obstacle)
   }
 
@@ -47,8 +48,8 @@ pub fn Schedule.check_release(self, sailing: Table, rest: Schedule) {
   if @is_late { return }
 
   for promise in rest.upcoming {
-    if rest.obstacle_to_reaching(sailing, promise) is some(found)
-        and @obstacle_to_reaching(sailing, promise) is none {
+    if rest.obstacle_if_she_leaves_today(sailing, promise) is some(found)
+        and @obstacle_if_she_leaves_today(sailing, promise) is none {
       fail @blocked_by(sailing, found)
     }
 
@@ -124,9 +125,9 @@ pub fn Schedule.check_all(self, sailing: Table) {
   if @obstacle_to_finishing(sailing) is some(found) { fail @blocked_by(sailing, found) }
   for promise in @upcoming {
     obstacle = if @is_late {
-      @misfit(sailing, promise)
+      @obstacle_wherever_she_is(sailing, promise)
     } else {
-      @obstacle_to_keeping(sailing, promise)
+      @obstacle_to_standing_promise(sailing, promise)
     }
 
     if obstacle is some(found) { fail @blocked_by(sailing, found) }

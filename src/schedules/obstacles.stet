@@ -3,13 +3,15 @@ part of schedules
 
 // A passage that a voyage would need and the table doesn't allow, and what makes it necessary.
 pub data Obstacle { cause: Cause, from: Call, to: Call }
+
 pub type Cause = own_dates | position | promise(Offer)
 
 // `sailing_days` is what the table gives for the obstacle's passage, if it has that route.
 pub data Blocked { ship: Name, obstacle: Obstacle, sailing_days: Size? }
 
-// Returns what keeps the ship from promising this voyage too, or none if nothing does.
-fn Schedule.obstacle(self, sailing: Table, voyage: Voyage) -> Obstacle? {
+// For a voyage that she hasn't promised yet: its own days, her promises, and the way to its
+// loading.
+fn Schedule.obstacle_to_new_voyage(self, sailing: Table, voyage: Voyage) -> Obstacle? {
   claim (result is none) == @has_room(sailing, voyage)
   claim if result is none { can_sail(sailing, @free_at(), voyage) }
   claim if result is some(found) { not sailing.arrives_in_time(found.from, found.to) }
@@ -20,7 +22,7 @@ fn Schedule.obstacle(self, sailing: Table, voyage: Voyage) -> Obstacle? {
 
   passage(sailing, :own_dates, voyage.load, voyage.discharge)
     else first_clash(sailing, @upcoming, voyage)
-    else @approach(sailing, @departure(voyage), voyage)
+    else @obstacle_before_loading(sailing, voyage)
 }
 
 pub spec fn Schedule.has_room(self, sailing: Table, voyage: Voyage) -> Bool {
@@ -30,9 +32,9 @@ pub spec fn Schedule.has_room(self, sailing: Table, voyage: Voyage) -> Bool {
     and every promise in @upcoming { can_sail_both(sailing, promise.terms.voyage, voyage) }
 }
 
-// An open offer is judged as a new one would be, but she's taken to have left in time for an agreed
-// voyage.
-fn Schedule.obstacle_to_keeping(self, sailing: Table, promise: Offer) -> Obstacle? {
+// The same for a promise that she already has. An open offer is judged as a new one would be, but
+// she's taken to have left in time for an agreed voyage.
+fn Schedule.obstacle_to_standing_promise(self, sailing: Table, promise: Offer) -> Obstacle? {
   claim (result is none)
     == (can_sail(sailing, @free_at(), promise.terms.voyage)
       and is_in_reach(sailing, Call { port: @free_at().port, day: @today }, promise, @upcoming)
@@ -42,11 +44,12 @@ fn Schedule.obstacle_to_keeping(self, sailing: Table, promise: Offer) -> Obstacl
 
   voyage = promise.terms.voyage
   start = if promise.status is :agreed(_) { @free_at() } else { @departure(voyage) }
-  passage(sailing, :promise(promise), start, voyage.load) else @misfit(sailing, promise)
+  passage(sailing, :promise(promise), start, voyage.load)
+    else @obstacle_wherever_she_is(sailing, promise)
 }
 
-// What keeps a promise from being sailed, or from fitting with her others.
-fn Schedule.misfit(self, sailing: Table, promise: Offer) -> Obstacle? {
+// Only the part of that which a late ship has to pass: the promise's own days, and her others.
+fn Schedule.obstacle_wherever_she_is(self, sailing: Table, promise: Offer) -> Obstacle? {
   claim (result is none) == fits_among(sailing, promise, @upcoming)
 
   voyage = promise.terms.voyage
@@ -54,7 +57,8 @@ fn Schedule.misfit(self, sailing: Table, promise: Offer) -> Obstacle? {
     else first_clash(sailing, @upcoming.filter(other => other != promise), voyage)
 }
 
-fn Schedule.obstacle_to_reaching(self, sailing: Table, promise: Offer) -> Obstacle? {
+// Only the way to an open offer's loading, where no agreed voyage lets her have left before today.
+fn Schedule.obstacle_if_she_leaves_today(self, sailing: Table, promise: Offer) -> Obstacle? {
   claim (result is none)
     == is_in_reach(sailing, Call { port: @free_at().port, day: @today }, promise, @upcoming)
   claim if result is some(found) {
@@ -66,7 +70,10 @@ fn Schedule.obstacle_to_reaching(self, sailing: Table, promise: Offer) -> Obstac
   passage(sailing, :promise(promise), Call { port: @free_at().port, day: @today }, voyage.load)
 }
 
-fn Schedule.approach(self, sailing: Table, from: Call, voyage: Voyage) -> Obstacle? {
+// Only the way to a new voyage's loading. It's blamed on her last voyage if she sets out straight
+// from the end of that, and otherwise on her position.
+fn Schedule.obstacle_before_loading(self, sailing: Table, voyage: Voyage) -> Obstacle? {
+  from = @departure(voyage)
   cause: Cause = match @last_begun {
     some(begun) if begun.terms.voyage.discharge == from => :promise(begun)
     else => :position
