@@ -44,9 +44,12 @@ pub spec fn can_still_honor(
   today: time.Date,
 ) -> Bool {
   can_honor(sailing, start, promises) and every promise in promises {
-    is_in_reach(sailing, Call { port: start.port, day: today }, promise, promises)
+    is_in_reach(sailing, leaving_today(start, today), promise, promises)
   }
 }
+
+// She sets out today from the port where she's free, however long she has been there.
+pub spec fn leaving_today(free: Call, today: time.Date) -> Call { Call { ..free, day: today } }
 
 // Only an agreed voyage, and whatever follows it, may rely on her having set out before `now`.
 pub spec fn is_in_reach(sailing: Table, now: Call, promise: Offer, promises: [Offer]) -> Bool {
@@ -74,8 +77,8 @@ pub spec fn strands_nothing(
   every promise in left {
     load = promise.terms.voyage.load
     (not sailing.arrives_in_time(was_free, load) or sailing.arrives_in_time(free, load))
-      and if is_in_reach(sailing, Call { port: was_free.port, day: today }, promise, before) {
-        is_in_reach(sailing, Call { port: free.port, day: today }, promise, left)
+      and if is_in_reach(sailing, leaving_today(was_free, today), promise, before) {
+        is_in_reach(sailing, leaving_today(free, today), promise, left)
       }
   }
 }

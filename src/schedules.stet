@@ -4,7 +4,7 @@ import time
 import ./delays { Miss }
 import ./honoring {
   can_go_on, can_honor, can_sail, can_sail_both, can_still_honor, fit_together, fits_among,
-  follows_agreed_voyage, is_in_reach, strands_nothing,
+  follows_agreed_voyage, is_in_reach, leaving_today, strands_nothing,
 }
 import ./names { Name }
 import ./offers { Offer, Refusal, Voyage }
@@ -125,6 +125,9 @@ pub fn Schedule.free_at(self) -> Call {
 
   @voyage_since_position()?.terms.voyage.discharge else @position
 }
+
+// Where and when she sets out if she leaves today from the port where she's next free.
+fn Schedule.setting_out_today(self) -> Call { Call { port: @free_at().port, day: @today } }
 
 fn Schedule.voyage_since_position(self) -> Offer? {
   begun = try @last_begun

@@ -64,10 +64,9 @@ pub fn Schedule.check_release(self, sailing: Table, rest: Schedule) {
 pub fn Schedule.may_have_sailed_for(self, sailing: Table, voyage: Voyage) -> Bool {
   claim result
     == not (follows_agreed_voyage(voyage, @upcoming)
-      or sailing.arrives_in_time(Call { port: @free_at().port, day: @today }, voyage.load))
+      or sailing.arrives_in_time(leaving_today(@free_at(), @today), voyage.load))
 
-  now = Call { port: @free_at().port, day: @today }
-  not @is_on_her_way_before(voyage) and not sailing.allows(now, voyage.load)
+  not @is_on_her_way_before(voyage) and not sailing.allows(@setting_out_today(), voyage.load)
 }
 
 // For a cancellation. Only one as not loaded can come this late.

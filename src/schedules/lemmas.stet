@@ -37,7 +37,7 @@ pub proof fn no_offer_needs_days_gone_by(
   require every promise in taken { first.terms.voyage.load.day <= promise.terms.voyage.load.day }
 
   claim first.status is :agreed(_)
-    or sailing.arrives_in_time(Call { port: start.port, day: today }, first.terms.voyage.load)
+    or sailing.arrives_in_time(leaving_today(start, today), first.terms.voyage.load)
 }
 
 // Once a voyage has begun, the ship can honor the rest from where it ends.

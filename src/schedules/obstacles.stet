@@ -28,7 +28,7 @@ fn Schedule.obstacle_to_new_voyage(self, sailing: Table, voyage: Voyage) -> Obst
 pub spec fn Schedule.has_room(self, sailing: Table, voyage: Voyage) -> Bool {
   can_sail(sailing, @free_at(), voyage)
     and (follows_agreed_voyage(voyage, @upcoming)
-      or sailing.arrives_in_time(Call { port: @free_at().port, day: @today }, voyage.load))
+      or sailing.arrives_in_time(leaving_today(@free_at(), @today), voyage.load))
     and every promise in @upcoming { can_sail_both(sailing, promise.terms.voyage, voyage) }
 }
 
@@ -37,7 +37,7 @@ pub spec fn Schedule.has_room(self, sailing: Table, voyage: Voyage) -> Bool {
 fn Schedule.obstacle_to_standing_promise(self, sailing: Table, promise: Offer) -> Obstacle? {
   claim (result is none)
     == (can_sail(sailing, @free_at(), promise.terms.voyage)
-      and is_in_reach(sailing, Call { port: @free_at().port, day: @today }, promise, @upcoming)
+      and is_in_reach(sailing, leaving_today(@free_at(), @today), promise, @upcoming)
       and every other in @upcoming {
         other == promise or can_sail_both(sailing, other.terms.voyage, promise.terms.voyage)
       })
@@ -60,14 +60,14 @@ fn Schedule.obstacle_wherever_she_is(self, sailing: Table, promise: Offer) -> Ob
 // Only the way to an open offer's loading, where no agreed voyage lets her have left before today.
 fn Schedule.obstacle_if_she_leaves_today(self, sailing: Table, promise: Offer) -> Obstacle? {
   claim (result is none)
-    == is_in_reach(sailing, Call { port: @free_at().port, day: @today }, promise, @upcoming)
+    == is_in_reach(sailing, leaving_today(@free_at(), @today), promise, @upcoming)
   claim if result is some(found) {
     found.cause == :promise(promise) and not sailing.arrives_in_time(found.from, found.to)
   }
 
   voyage = promise.terms.voyage
   if promise.status is :agreed(_) or @is_on_her_way_before(voyage) { return none }
-  passage(sailing, :promise(promise), Call { port: @free_at().port, day: @today }, voyage.load)
+  passage(sailing, :promise(promise), @setting_out_today(), voyage.load)
 }
 
 // Only the way to a new voyage's loading. It's blamed on her last voyage if she sets out straight
@@ -91,7 +91,7 @@ fn Schedule.departure(self, voyage: Voyage) -> Call {
 
   free = @free_at()
   if free.day >= @today or @is_on_her_way_before(voyage) { return free }
-  Call { port: free.port, day: @today }
+  @setting_out_today()
 }
 
 fn Schedule.is_on_her_way_before(self, voyage: Voyage) -> Bool {
