@@ -56,9 +56,7 @@ pub fn Schedule.new(
     promises.has(latest) and latest.terms.voyage.load.day < today
   }
 
-  begun = promises.filter(promise => promise.terms.voyage.load.day < today)
-  upcoming = promises.filter(promise => promise.terms.voyage.load.day >= today)
-  last_begun = begun.max_by(promise => promise.terms.voyage.discharge.day)
+  (last_begun, upcoming) = split_at(today, promises)
   Schedule { ship, today, position, last_begun, upcoming, needs_position }
 }
 
@@ -92,11 +90,32 @@ pub fn Schedule.running_late(
     every promise in result.upcoming { promise.terms.voyage.load.day > day }
   }
 
+  // Only the voyages that are known to have begun say where her marks are counted from. Any other
+  // may turn out to be marked, even if its loading day has passed.
   pending = promises.filter(promise => loads_after(promise, last_loading))
-  reported = Schedule(ship, position, promises, first_loading(pending, today))
-  missed = delays.misses(sailing, reported.free_at(), reported.upcoming)
-  held_since = first_loading(missed.map(miss => miss.promise), today)
-  Schedule { ..Schedule(ship, position, promises, held_since), today, is_late: true, missed }
+  (known_begun, to_sail) = split_at(first_loading(pending, today), promises)
+  missed = delays.misses(sailing, next_free(position, known_begun), to_sail)
+
+  // Her voyages then begin as usual, but only up to the first that's marked.
+  held_back_from = first_loading(missed.map(miss => miss.promise), today)
+  (last_begun, upcoming) = split_at(held_back_from, promises)
+  Schedule {
+    ship,
+    today,
+    position,
+    last_begun,
+    upcoming,
+    needs_position: false,
+    is_late: true,
+    missed,
+  }
+}
+
+// Takes the voyages that load before `day` to have begun. Returns the last of those, and the rest.
+fn split_at(day: time.Date, promises: [Offer]) -> (Offer?, List<Offer>) {
+  begun = promises.filter(promise => promise.terms.voyage.load.day < day)
+  upcoming = promises.filter(promise => promise.terms.voyage.load.day >= day)
+  (begun.max_by(promise => promise.terms.voyage.discharge.day), upcoming)
 }
 
 fn loads_after(promise: Offer, day: time.Date?) -> Bool {
@@ -123,15 +142,15 @@ pub fn Schedule.free_at(self) -> Call {
     or (result == @last_begun?.terms.voyage.discharge and result.day > @position.day)
   claim if @last_begun is some(begun) { result.day >= begun.terms.voyage.discharge.day }
 
-  @voyage_since_position()?.terms.voyage.discharge else @position
+  next_free(@position, @last_begun)
 }
 
 // Where and when she sets out if she leaves today from the port where she's next free.
 fn Schedule.setting_out_today(self) -> Call { Call { port: @free_at().port, day: @today } }
 
-fn Schedule.voyage_since_position(self) -> Offer? {
-  begun = try @last_begun
-  if begun.terms.voyage.discharge.day > @position.day { begun } else { none }
+fn next_free(position: Call, last_begun: read Offer?) -> Call {
+  end = last_begun?.terms.voyage.discharge else return position
+  if end.day > position.day { end } else { position }
 }
 
 // A voyage that's held back hasn't begun, so it isn't over even after its discharge day.
