@@ -1,4 +1,4 @@
-// The command line of `firm`, and its exit codes.
+// The command line of `firm` and its exit codes, and then the rules that every command has to keep.
 import cli
 import io
 import settings
@@ -15,127 +15,6 @@ import ./store { Problem, Store }
 import ./trading
 import ./waiting { LateWait }
 import ./wording
-
-// No command saves a table until every ship on the desk has passed the check with it.
-claim before Store.save_table(_, text) {
-  last Table.parse(text) returned sailing
-    and last desk.prepare_fleet(_, checked, _) returned _
-    and identical(checked, sailing)
-}
-
-// Nor does one save a position that hasn't passed its checks, unless the ship already had it. Only
-// a position that has passed them ends her need of one, or her being late. A position that makes
-// her late only has to agree with a voyage that has begun.
-claim before Store.save_ship(_, saved) inside desk.save_position,
-  trading.reserve,
-  trading.require_position,
-  desk.record_last_loading {
-    (last Schedule.with_position returned moved
-        and moved.ship == saved.name
-        and moved.position == saved.position
-        and last waiting.late_waits(checked, judged) returned late
-        and judged == moved
-        and lookup.is_filed_table(checked)
-        and late.is_empty()
-        and not saved.is_late)
-      or (last Schedule.check_begun_voyage(schedule, _, position) returned _
-        and schedule.ship == saved.name
-        and position == saved.position
-        and saved.is_late)
-      or (last Store.load_ship returned was
-        and was.name == saved.name
-        and was.position == saved.position
-        and was.is_late == saved.is_late
-        and (saved.needs_position or not was.needs_position))
-  }
-
-// A ship's file is saved with every cargo that was just found to hold her, or with all that it had.
-claim before Store.save_ship(_, saved) inside desk.save_position,
-  trading.reserve,
-  trading.require_position,
-  desk.record_last_loading {
-    (last lookup.listed_promises(_, ship, _) returned promises
-        and ship.name == saved.name
-        and every promise in promises { saved.cargoes.has(promise.id.cargo) })
-      or (last Store.load_ship returned was
-        and was.name == saved.name
-        and was.cargoes == saved.cargoes)
-  }
-
-// Those are sought among all the cargoes that her file lists, or if she has none, among the desk's.
-claim before lookup.listed_promises(_, ship, _) {
-  (last Store.load_ship returned filed
-      and filed.name == ship.name
-      and filed.cargoes == ship.cargoes)
-    or last lookup.find_cargoes_of(_, ship.name) returned ship.cargoes
-}
-
-// A wait for a lock can't leave a command judging a ship by an earlier time.
-claim before lookup.listed_promises {
-  after Store.lock returned _ { Clock.now called }
-}
-
-// A check is given the ship's whole schedule as it stands today, and the desk's table. One on a
-// voyage that she's given doesn't rely on her file to list her promises.
-claim before Schedule.check_promise(schedule, sailing, promise) {
-  schedule.ship == promise.ship
-    and lookup.includes_unlisted_promises(schedule)
-    and lookup.is_filed_table(sailing)
-}
-
-claim before Schedule.check_release(schedule, sailing, _) {
-  lookup.matches_her_file(schedule) and lookup.is_filed_table(sailing)
-}
-
-claim before Schedule.check_postponement(schedule, sailing, held, _) {
-  schedule.ship == held.ship
-    and lookup.includes_unlisted_promises(schedule)
-    and lookup.is_filed_table(sailing)
-}
-
-claim before Schedule.check_not_begun(schedule, held) {
-  schedule.ship == held.ship and lookup.includes_unlisted_promises(schedule)
-}
-
-claim before Schedule.check_not_over(schedule, held) {
-  schedule.ship == held.ship and lookup.matches_her_file(schedule)
-}
-
-claim before Schedule.may_have_sailed_for(schedule, sailing, _) {
-  (lookup.matches_her_file(schedule) or lookup.includes_unlisted_promises(schedule))
-    and lookup.is_filed_table(sailing)
-}
-
-claim before waiting.added_by_promise(sailing, schedule, promise) {
-  schedule.ship == promise.ship
-    and lookup.includes_unlisted_promises(schedule)
-    and lookup.is_filed_table(sailing)
-}
-
-claim before waiting.added_by_release(sailing, schedule, _) {
-  lookup.matches_her_file(schedule) and lookup.is_filed_table(sailing)
-}
-
-claim before Schedule.with_position(schedule, sailing, _) {
-  lookup.uses_promises_just_read(schedule) and lookup.is_filed_table(sailing)
-}
-
-claim before Schedule.check_begun_voyage(schedule, sailing, _) {
-  lookup.uses_promises_just_read(schedule) and lookup.is_filed_table(sailing)
-}
-
-// There's no way to write that goes round these rules, or those on `trade` and `settle`.
-claim never uses Store.save_cargo except [trading.trade, lookup.settle]
-
-claim never uses files except [
-  files.read,
-  Store.save_table,
-  Store.save_ship,
-  Store.save_cargo,
-  Store.sync,
-  Store.lock,
-  Store.lock_new_desk,
-]
 
 // Keeps a tanker desk from making firm offers that its ships can't all honor.
 data Options {
@@ -309,3 +188,130 @@ fn main() -> u8 {
 
   0
 }
+
+// The rules for the whole program.
+//
+// These are about the insides of desk.stet, trading.stet and lookup.stet, but have to be in main's
+// file. A claim on one of their functions would say nothing of a command that's added later and
+// goes round it. One at the margin here is a claim of `main`, and so covers every command.
+
+// No command saves a table until every ship on the desk has passed the check with it.
+claim before Store.save_table(_, text) {
+  last Table.parse(text) returned sailing
+    and last desk.prepare_fleet(_, checked, _) returned _
+    and identical(checked, sailing)
+}
+
+// Nor does one save a position that hasn't passed its checks, unless the ship already had it. Only
+// a position that has passed them ends her need of one, or her being late. A position that makes
+// her late only has to agree with a voyage that has begun.
+claim before Store.save_ship(_, saved) inside desk.save_position,
+  trading.reserve,
+  trading.require_position,
+  desk.record_last_loading {
+    (last Schedule.with_position returned moved
+        and moved.ship == saved.name
+        and moved.position == saved.position
+        and last waiting.late_waits(checked, judged) returned late
+        and judged == moved
+        and lookup.is_filed_table(checked)
+        and late.is_empty()
+        and not saved.is_late)
+      or (last Schedule.check_begun_voyage(schedule, _, position) returned _
+        and schedule.ship == saved.name
+        and position == saved.position
+        and saved.is_late)
+      or (last Store.load_ship returned was
+        and was.name == saved.name
+        and was.position == saved.position
+        and was.is_late == saved.is_late
+        and (saved.needs_position or not was.needs_position))
+  }
+
+// A ship's file is saved with every cargo that was just found to hold her, or with all that it had.
+claim before Store.save_ship(_, saved) inside desk.save_position,
+  trading.reserve,
+  trading.require_position,
+  desk.record_last_loading {
+    (last lookup.listed_promises(_, ship, _) returned promises
+        and ship.name == saved.name
+        and every promise in promises { saved.cargoes.has(promise.id.cargo) })
+      or (last Store.load_ship returned was
+        and was.name == saved.name
+        and was.cargoes == saved.cargoes)
+  }
+
+// Those are sought among all the cargoes that her file lists, or if she has none, among the desk's.
+claim before lookup.listed_promises(_, ship, _) {
+  (last Store.load_ship returned filed
+      and filed.name == ship.name
+      and filed.cargoes == ship.cargoes)
+    or last lookup.find_cargoes_of(_, ship.name) returned ship.cargoes
+}
+
+// A wait for a lock can't leave a command judging a ship by an earlier time.
+claim before lookup.listed_promises {
+  after Store.lock returned _ { Clock.now called }
+}
+
+// A check is given the ship's whole schedule as it stands today, and the desk's table. One on a
+// voyage that she's given doesn't rely on her file to list her promises.
+claim before Schedule.check_promise(schedule, sailing, promise) {
+  schedule.ship == promise.ship
+    and lookup.includes_unlisted_promises(schedule)
+    and lookup.is_filed_table(sailing)
+}
+
+claim before Schedule.check_release(schedule, sailing, _) {
+  lookup.matches_her_file(schedule) and lookup.is_filed_table(sailing)
+}
+
+claim before Schedule.check_postponement(schedule, sailing, held, _) {
+  schedule.ship == held.ship
+    and lookup.includes_unlisted_promises(schedule)
+    and lookup.is_filed_table(sailing)
+}
+
+claim before Schedule.check_not_begun(schedule, held) {
+  schedule.ship == held.ship and lookup.includes_unlisted_promises(schedule)
+}
+
+claim before Schedule.check_not_over(schedule, held) {
+  schedule.ship == held.ship and lookup.matches_her_file(schedule)
+}
+
+claim before Schedule.may_have_sailed_for(schedule, sailing, _) {
+  (lookup.matches_her_file(schedule) or lookup.includes_unlisted_promises(schedule))
+    and lookup.is_filed_table(sailing)
+}
+
+claim before waiting.added_by_promise(sailing, schedule, promise) {
+  schedule.ship == promise.ship
+    and lookup.includes_unlisted_promises(schedule)
+    and lookup.is_filed_table(sailing)
+}
+
+claim before waiting.added_by_release(sailing, schedule, _) {
+  lookup.matches_her_file(schedule) and lookup.is_filed_table(sailing)
+}
+
+claim before Schedule.with_position(schedule, sailing, _) {
+  lookup.uses_promises_just_read(schedule) and lookup.is_filed_table(sailing)
+}
+
+claim before Schedule.check_begun_voyage(schedule, sailing, _) {
+  lookup.uses_promises_just_read(schedule) and lookup.is_filed_table(sailing)
+}
+
+// There's no way to write that goes round these rules, or those on `trade` and `settle`.
+claim never uses Store.save_cargo except [trading.trade, lookup.settle]
+
+claim never uses files except [
+  files.read,
+  Store.save_table,
+  Store.save_ship,
+  Store.save_cargo,
+  Store.sync,
+  Store.lock,
+  Store.lock_new_desk,
+]

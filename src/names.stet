@@ -1,4 +1,4 @@
-// The names of ships, cargoes and ports.
+// The words that a trader types: the names of ships, cargoes and ports, and customers and rates.
 import unicode
 
 // A name becomes part of a file's name, which Linux limits to 255 bytes.
@@ -28,6 +28,7 @@ pub Name is FromText {
 pub type VisibleName = Name
   where not it.text().chars.any(unicode.is_default_ignorable), "has an invisible character"
 
-// A new customer or rate, as typed. An offer that's already on file may have a blank one.
+// A new customer or rate. Unlike a name, it's kept as typed. An offer that's already on file may
+// have a blank one.
 pub type VisibleText = Text
   where it.chars.any(c => not (c.is_space() or unicode.is_default_ignorable(c))), "can't be blank"
