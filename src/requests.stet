@@ -44,6 +44,11 @@ pub fn Request.apply(self, edit cargo: Cargo, now: Moment) -> Offer {
     }
   }
 
+  // No promise goes to another ship after its loading day.
+  claim if succeeds and (old cargo).promise() is some(was) and cargo.promise() is some(promise) {
+    promise.ship == was.ship or time.date(now) <= promise.terms.voyage.load.day
+  }
+
   // An open offer can be accepted or countered exactly when the dates allow it.
   claim if (old cargo).promise() is some(was) and was.status is :open {
     match self {
