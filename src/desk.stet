@@ -115,7 +115,7 @@ pub fn report_position(store: Store, name: Name, position: Call, report: Report)
 
 fn save_position(
   store: Store,
-  ship: Ship,
+  take ship: Ship,
   position: Call,
   report: Report,
   now: Moment,

@@ -32,8 +32,8 @@ pub spec fn Schedule.has_room(self, sailing: Table, voyage: Voyage) -> Bool {
     and every promise in @upcoming { can_sail_both(sailing, promise.terms.voyage, voyage) }
 }
 
-// The same for a promise that she already has. An open offer is judged as a new one would be, but
-// she's taken to have left in time for an agreed voyage.
+// For a promise that she already has. An open offer is judged as a new one would be, but she's
+// taken to have left in time for an agreed voyage.
 fn Schedule.obstacle_to_standing_promise(self, sailing: Table, promise: Offer) -> Obstacle? {
   claim (result is none)
     == (can_sail(sailing, @free_at(), promise.terms.voyage)
@@ -48,7 +48,7 @@ fn Schedule.obstacle_to_standing_promise(self, sailing: Table, promise: Offer) -
     else @obstacle_wherever_she_is(sailing, promise)
 }
 
-// Only the part of that which a late ship has to pass: the promise's own days, and her others.
+// Only a promise's own days and her other promises, which even a late ship has to fit.
 fn Schedule.obstacle_wherever_she_is(self, sailing: Table, promise: Offer) -> Obstacle? {
   claim (result is none) == fits_among(sailing, promise, @upcoming)
 

@@ -32,5 +32,4 @@ pub fn out_of_date(promise: Str) -> CommandResult {
 }
 
 pub const needs_position = "aurora needs a new position"
-
 pub const running_late = "aurora is running late"
